@@ -1,0 +1,24 @@
+# Notes
+
+## Open questions about the spec
+- **What kind of graph?** The spec only says "labeled". Graphs are directed, each node and edge has
+  one text label, and loops and parallel edges are allowed.
+- **May two parts of a rule match the same thing?** No. Different names stand for different nodes,
+  and different edges for different edges. That includes what must be absent.
+- **How does a rule say what is present and what is kept?** It has a list to keep and a list to
+  delete, and both must be present. So nothing is deleted because it was left off a list.
+- **Does "exactly" cover the identifiers that come next?** Yes, when the latest change is the one
+  that is reversed. So an identifier that a reversed application made is given out again.
+- **What is a step?** One application of one match, also in a batch.
+
+## What must always hold
+1. No edge is ever left dangling: a node is deleted only when the rule also deletes every edge that
+   touches it.
+2. Nothing outside the match changes, and a rewrite that is refused changes nothing at all.
+3. Reversing an application restores the graph exactly.
+4. Matches that are batched as independent give the same graph in any order, apart from fresh
+   identifiers.
+5. A rule applies where all that it needs is present and nothing that it forbids is, and nowhere
+   else.
+6. A run never takes more steps than its limit, and never says that it finished while a rule still
+   applies.
