@@ -1,0 +1,37 @@
+// What graphs are made of, and the reasons why a change to one can be refused.
+
+pub data NodeId { number: Int }
+pub data EdgeId { number: Int }
+
+NodeId is Ordered
+EdgeId is Ordered
+
+pub NodeId is Shown {
+  fn text(self) -> Text { "n{@number}" }
+}
+
+pub EdgeId is Shown {
+  fn text(self) -> Text { "e{@number}" }
+}
+
+pub data Edge { from: NodeId, label: Text, to: NodeId }
+
+pub fn Edge.touches(self, node: NodeId) -> Bool { @from == node or @to == node }
+
+// Why a change wasn't made.
+pub type Refusal =
+  // The change needs this node or edge, which is gone or is no longer as it was.
+  | missing_node(NodeId)
+  | missing_edge(EdgeId)
+  // Deleting the node would leave the edge dangling.
+  | dangling(NodeId, EdgeId)
+
+pub Refusal is Shown {
+  fn text(self) -> Text {
+    match self {
+      :missing_node(node) => "node {node} is missing or has changed"
+      :missing_edge(edge) => "edge {edge} is missing or has changed"
+      :dangling(node, edge) => "deleting node {node} would leave edge {edge} dangling"
+    }
+  }
+}

@@ -1,0 +1,140 @@
+// The graph itself. Only this module can change one, so its claims cover every change.
+
+import ./elements { Edge, EdgeId, NodeId, Refusal }
+
+// The numbers that the next node and the next edge will get.
+internal data Counters { next_node: Int = 0, next_edge: Int = 0 }
+
+// A directed graph with a label on each node and edge. It may have loops and parallel edges.
+pub type Graph {
+  nodes: Map<NodeId, Text>,
+  edges: Map<EdgeId, Edge>,
+  touching: Map<NodeId, Set<EdgeId>>,
+  internal readonly counters: Counters,
+}
+  // No edge dangles.
+  claim every _, edge in @edges { @nodes.has(edge.from) and @nodes.has(edge.to) }
+  // `touching` lists exactly the edges at each node.
+  claim every node: NodeId { @touching.has(node) == @nodes.has(node) }
+  claim every node, ids in @touching {
+    every id: EdgeId {
+      ids.has(id) == (@edges.get(id) is some(edge) and edge.touches(node))
+    }
+  }
+  // A fresh identifier is never one that's in use.
+  claim every id, _ in @nodes { id.number < @counters.next_node }
+  claim every id, _ in @edges { id.number < @counters.next_edge }
+
+// Two graphs are equal if they have the same nodes and edges, under the same identifiers.
+Graph is Equal {
+  fn equals(self, other: Graph) -> Bool { @nodes == other.nodes and @edges == other.edges }
+}
+
+pub fn Graph.new() -> Graph {
+  Graph { nodes: Map(), edges: Map(), touching: Map(), counters: Counters {} }
+}
+
+pub fn Graph.node_count(self) -> Size { @nodes.size }
+
+pub fn Graph.edge_count(self) -> Size { @edges.size }
+
+// Returns the nodes, oldest first.
+pub fn Graph.node_ids(self) -> List<NodeId> { @nodes.keys().sorted() }
+
+// Returns the edges, oldest first.
+pub fn Graph.edge_ids(self) -> List<EdgeId> { @edges.keys().sorted() }
+
+// Returns a node's label, or none if the graph has no such node.
+pub fn Graph.label(self, node: NodeId) -> read Text? { @nodes.get(node) }
+
+pub fn Graph.edge(self, id: EdgeId) -> read Edge? { @edges.get(id) }
+
+// Returns the edges that leave or enter a node, oldest first, or none if there's no such node.
+pub fn Graph.edges_at(self, node: NodeId) -> List<EdgeId>? {
+  (try @touching.get(node)).keys().sorted()
+}
+
+pub fn Graph.add_node(edit self, take label: Text) -> ignorable NodeId {
+  claim (old self).label(result) is none and @label(result) == old label
+
+  id = NodeId { number: @counters.next_node }
+  @counters.next_node += 1
+  @put_node(id, label)
+  id
+}
+
+pub fn Graph.add_edge(edit self, from: NodeId, take label: Text, to: NodeId) -> ignorable EdgeId
+    fails Refusal {
+  claim fails == ((old self).label(from) is none or (old self).label(to) is none)
+  claim if fails { identical(self, old self) }
+  claim if succeeds {
+    (old self).edge(result) is none and @edge(result) is not none
+  }
+
+  if not @nodes.has(from) { fail :missing_node(from) }
+  if not @nodes.has(to) { fail :missing_node(to) }
+  id = EdgeId { number: @counters.next_edge }
+  @counters.next_edge += 1
+  @put_edge(id, Edge { from, label, to })
+  id
+}
+
+// Removes a node, which is refused while any edge touches it.
+pub fn Graph.remove_node(edit self, node: NodeId) fails Refusal {
+  claim if fails { identical(self, old self) } else { @label(node) is none }
+
+  edges = @edges_at(node) else fail :missing_node(node)
+  if edges.first() is some(edge) { fail :dangling(node, edge) }
+  @drop_node(node)
+}
+
+pub fn Graph.remove_edge(edit self, id: EdgeId) fails Refusal {
+  claim fails == ((old self).edge(id) is none)
+  claim if fails { identical(self, old self) } else { @edge(id) is none }
+
+  if not @edges.has(id) { fail :missing_edge(id) }
+  @drop_edge(id)
+}
+
+// Prints a line for each node and then for each edge.
+pub Graph is Shown {
+  fn text(self) -> Text {
+    nodes = @node_ids().map(id => "{id}: {@nodes[id]}")
+    edges = @edge_ids().map(id => "{id}: {@edges[id].from} -{@edges[id].label}-> {@edges[id].to}")
+    (nodes + edges).join("\n")
+  }
+}
+
+// Every change is made of the four steps below.
+
+fn Graph.put_node(edit self, id: NodeId, take label: Text) {
+  proved require not @nodes.has(id) and id.number < @counters.next_node
+
+  @nodes[id] = label
+  @touching[id] = Set()
+}
+
+fn Graph.put_edge(edit self, id: EdgeId, take edge: Edge) {
+  proved require not @edges.has(id) and id.number < @counters.next_edge
+  proved require @nodes.has(edge.from) and @nodes.has(edge.to)
+
+  @touching[edge.from].add(id)
+  @touching[edge.to].add(id)
+  @edges[id] = edge
+}
+
+fn Graph.drop_node(edit self, id: NodeId) {
+  proved require @nodes.has(id)
+  proved require every _, edge in @edges { not edge.touches(id) }
+
+  @nodes.swap_remove(id)
+  @touching.swap_remove(id)
+}
+
+fn Graph.drop_edge(edit self, id: EdgeId) {
+  proved require @edges.has(id)
+
+  edge = @edges.swap_remove(id) else panic("the caller checked that the edge is there")
+  @touching[edge.from].swap_remove(id)
+  @touching[edge.to].swap_remove(id)
+}
