@@ -4,9 +4,15 @@ pub module
 
 import ./elements
 import ./graphs
+import ./rules
 
 pub type Graph = graphs.Graph
 pub type NodeId = elements.NodeId
 pub type EdgeId = elements.EdgeId
 pub type Edge = elements.Edge
 pub type Refusal = elements.Refusal
+
+pub type Rule = rules.Rule
+pub type Item = rules.Item
+pub type InvalidRule = rules.InvalidRule
+pub type Mistake = rules.Mistake

@@ -1,0 +1,6 @@
+// An arrangement of nodes and edges to look for. A label of none stands for any label.
+
+// The ends are positions in the pattern's nodes.
+internal data PatternEdge { from: Size, label: Text?, to: Size }
+
+internal data Pattern { nodes: List<Text?> = [], edges: List<PatternEdge> = [] }

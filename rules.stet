@@ -1,0 +1,141 @@
+// Rules, which are written with names and then checked and turned into patterns.
+
+import ./patterns { Pattern, PatternEdge }
+
+// A node or an edge in a rule. A node has a name, which edges use to refer to it.
+pub type Item =
+  | node(Text, Text)  // The name and the label.
+  | any_node(Text)
+  | edge(Text, Text, Text)  // The name that it leaves, the label and the name that it enters.
+  | any_edge(Text, Text)
+
+pub type Mistake =
+  | duplicate_name(Text)
+  | unknown_name(Text)
+  // A kept or added edge ends at this deleted node, so the rule could never be applied.
+  | edge_at_deleted_node(Text)
+  | added_without_label
+  // An empty arrangement is found everywhere, so the rule could never be applied.
+  | empty_absent_list
+
+pub data InvalidRule { rule: Text, mistake: Mistake }
+
+pub InvalidRule is Shown {
+  fn text(self) -> Text {
+    problem = match @mistake {
+      :duplicate_name(name) => "two nodes are named \"{name}\""
+      :unknown_name(name) => "an edge ends at \"{name}\", but it can't see a node of that name"
+      :edge_at_deleted_node(name) => "a kept or added edge ends at \"{name}\", which is deleted"
+      :added_without_label => "what is added needs a label"
+      :empty_absent_list => "one of the lists in absent is empty"
+    }
+
+    "rule \"{@rule}\": {problem}"
+  }
+}
+
+// The ends are positions in the rule's names.
+internal data AddedEdge { from: Size, label: Text, to: Size }
+
+pub type Rule {
+  pub readonly name: Text,
+  // The names of the kept nodes, then of the deleted ones, and then of the added ones.
+  internal readonly names: List<Text>,
+  // What has to be there. The kept nodes and edges come before the deleted ones.
+  internal readonly present: Pattern,
+  internal readonly kept_node_count: Size,
+  internal readonly kept_edge_count: Size,
+  internal readonly added_labels: List<Text>,
+  internal readonly added_edges: List<AddedEdge>,
+  // What mustn't be there. Each of these starts with all the nodes and edges of `present`.
+  internal readonly absent: List<Pattern>,
+} where kept_node_count <= present.nodes.size and kept_edge_count <= present.edges.size
+
+Rule is Equal
+
+// Makes a rule that matches wherever all of `keep` and `delete` is present, and is refused wherever
+// all of any one list in `absent` is there too. Edges in `add` and `absent` may end at the matched
+// nodes and at the nodes of their own list.
+pub fn Rule.new(
+  name: Str,
+  keep: [Item] = [],
+  delete: [Item] = [],
+  add: [Item] = [],
+  absent: [List<Item>] = [],
+) -> Rule fails InvalidRule {
+  build(name, keep, delete, add, absent) catch mistake { fail InvalidRule { rule: name, mistake } }
+}
+
+fn build(name: Str, keep: [Item], delete: [Item], add: [Item], absent: [List<Item>]) -> Rule {
+  present = Draft {}.extended(keep + delete)
+  present_nodes = present.pattern.nodes.size
+  kept_node_count = keep.count(item => item is :node(_, _) | :any_node(_))
+  kept_edge_count = keep.size - kept_node_count
+  whole = present.extended(add)
+  added_edges = whole.pattern.edges[present.pattern.edges.size..]
+
+  for edge in present.pattern.edges[..kept_edge_count] + added_edges {
+    for end in [edge.from, edge.to] {
+      if kept_node_count <= end < present_nodes {
+        fail Mistake.edge_at_deleted_node(whole.names[end])
+      }
+    }
+  }
+
+  if absent.any(items => items.is_empty()) { fail Mistake.empty_absent_list }
+
+  Rule {
+    name,
+    names: whole.names,
+    present: present.pattern,
+    kept_node_count,
+    kept_edge_count,
+    added_labels: whole.pattern.nodes[present_nodes..].map(label => required(label)),
+    added_edges: added_edges.map(edge => AddedEdge {
+      from: edge.from,
+      label: required(edge.label),
+      to: edge.to,
+    }),
+    absent: absent.map(items => present.extended(items).pattern),
+  }
+}
+
+fn required(label: Text?) -> Text { label else fail Mistake.added_without_label }
+
+// A pattern, with the name of each of its nodes.
+type Draft { names: List<Text> = [], pattern: Pattern = Pattern {} }
+
+// The nodes go in first, so that an edge may be listed before its ends.
+fn Draft.extended(take self, items: [Item]) -> Draft {
+  for item in items {
+    match item {
+      :node(name, label) => @add_node(name, label)
+      :any_node(name) => @add_node(name, none)
+      :edge(_, _, _) | :any_edge(_, _) => {}
+    }
+  }
+
+  for item in items {
+    match item {
+      :edge(from, label, to) => @add_edge(from, label, to)
+      :any_edge(from, to) => @add_edge(from, none, to)
+      :node(_, _) | :any_node(_) => {}
+    }
+  }
+
+  self
+}
+
+fn Draft.add_node(edit self, name: Text, take label: Text?) {
+  if @names.has(name) { fail Mistake.duplicate_name(name) }
+  @names.push(name)
+  @pattern.nodes.push(label)
+}
+
+fn Draft.add_edge(edit self, from: Text, take label: Text?, to: Text) {
+  @pattern.edges.push(PatternEdge { from: @position(from), label, to: @position(to) })
+}
+
+fn Draft.position(self, name: Text) -> Size {
+  @names.find(name) else fail Mistake.unknown_name(name)
+}

@@ -1,0 +1,58 @@
+import graph_rewrite { InvalidRule, Item, Mistake, Rule }
+
+fn mistake_in(
+  keep: [Item] = [],
+  delete: [Item] = [],
+  add: [Item] = [],
+  absent: [List<Item>] = [],
+) -> Mistake? {
+  _ = Rule.new("test", keep, delete, add, absent) catch e { return e.mistake }
+  none
+}
+
+test "an edge may come before its ends, and a deleted edge may end at a kept node" {
+  expect mistake_in(
+    keep: [:edge("a", "x", "b"), :any_node("a"), :node("b", "task")],
+    delete: [:any_edge("a", "c"), :any_node("c")],
+    add: [:edge("d", "x", "a"), :node("d", "task")],
+  ) is none
+}
+
+test "a name stands for one node" {
+  a = Item.any_node("a")
+  expect mistake_in(keep: [a, a]) == :duplicate_name("a")
+  expect mistake_in(keep: [a], delete: [a]) == :duplicate_name("a")
+  expect mistake_in(delete: [a], add: [:node("a", "task")]) == :duplicate_name("a")
+  expect mistake_in(keep: [a], absent: [[a]]) == :duplicate_name("a")
+}
+
+test "the nodes of add and of each absent list are hidden from the other lists" {
+  a = Item.node("a", "task")
+  edge = Item.edge("a", "x", "a")
+  expect mistake_in(keep: [edge], add: [a]) == :unknown_name("a")
+  expect mistake_in(add: [a], absent: [[edge]]) == :unknown_name("a")
+  expect mistake_in(add: [edge], absent: [[a]]) == :unknown_name("a")
+  expect mistake_in(absent: [[a], [edge]]) == :unknown_name("a")
+  expect mistake_in(add: [a], absent: [[a], [a, edge]]) is none
+}
+
+test "a rule can't keep or add an edge at a node that it deletes" {
+  a = Item.any_node("a")
+  b = Item.any_node("b")
+  edge = each(Item.edge("a", "x", "b"), Item.edge("b", "x", "a"))
+  expect mistake_in(keep: [a, edge], delete: [b]) == :edge_at_deleted_node("b")
+  expect mistake_in(keep: [a], delete: [b], add: [edge]) == :edge_at_deleted_node("b")
+  expect mistake_in(keep: [a], delete: [b], absent: [[edge]]) is none
+}
+
+test "what is added has a label, and what is absent isn't empty" {
+  expect mistake_in(add: [:any_node("a")]) == :added_without_label
+  expect mistake_in(keep: [:any_node("a")], add: [:any_edge("a", "a")]) == :added_without_label
+  expect mistake_in(absent: [[]]) == :empty_absent_list
+}
+
+test "a mistake's message names the rule" {
+  invalid = InvalidRule { rule: "merge", mistake: :duplicate_name("a") }
+  expect Rule.new("merge", keep: [:any_node("a"), :any_node("a")]) fails invalid
+  expect "{invalid}" == `rule "merge": two nodes are named "a"`
+}
