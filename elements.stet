@@ -16,6 +16,10 @@ pub EdgeId is Shown {
 
 pub data Edge { from: NodeId, label: Text, to: NodeId }
 
+pub Edge is Shown {
+  fn text(self) -> Text { "{@from} -{@label}-> {@to}" }
+}
+
 pub fn Edge.touches(self, node: NodeId) -> Bool { @from == node or @to == node }
 
 // Why a change wasn't made.

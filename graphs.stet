@@ -1,5 +1,6 @@
 // The graph itself. Only this module can change one, so its claims cover every change.
 
+import ./catalog { Catalog }
 import ./elements { Edge, EdgeId, NodeId, Refusal }
 
 // The numbers that the next node and the next edge will get.
@@ -7,47 +8,50 @@ internal data Counters { next_node: Int = 0, next_edge: Int = 0 }
 
 // A directed graph with a label on each node and edge. It may have loops and parallel edges.
 pub type Graph {
-  nodes: Map<NodeId, Text>,
-  edges: Map<EdgeId, Edge>,
+  internal readonly catalog: Catalog,
   touching: Map<NodeId, Set<EdgeId>>,
   internal readonly counters: Counters,
 }
   // No edge dangles.
-  claim every _, edge in @edges { @nodes.has(edge.from) and @nodes.has(edge.to) }
+  claim every _, edge in @catalog.edges {
+    @catalog.nodes.has(edge.from) and @catalog.nodes.has(edge.to)
+  }
   // `touching` lists exactly the edges at each node.
-  claim every node: NodeId { @touching.has(node) == @nodes.has(node) }
+  claim every node: NodeId { @touching.has(node) == @catalog.nodes.has(node) }
   claim every node, ids in @touching {
     every id: EdgeId {
-      ids.has(id) == (@edges.get(id) is some(edge) and edge.touches(node))
+      ids.has(id) == (@catalog.edges.get(id) is some(edge) and edge.touches(node))
     }
   }
   // A fresh identifier is never one that's in use.
-  claim every id, _ in @nodes { id.number < @counters.next_node }
-  claim every id, _ in @edges { id.number < @counters.next_edge }
+  claim every id, _ in @catalog.nodes { id.number < @counters.next_node }
+  claim every id, _ in @catalog.edges { id.number < @counters.next_edge }
 
 // Two graphs are equal if they have the same nodes and edges, under the same identifiers.
 Graph is Equal {
-  fn equals(self, other: Graph) -> Bool { @nodes == other.nodes and @edges == other.edges }
+  fn equals(self, other: Graph) -> Bool {
+    @catalog.nodes == other.catalog.nodes and @catalog.edges == other.catalog.edges
+  }
 }
 
 pub fn Graph.new() -> Graph {
-  Graph { nodes: Map(), edges: Map(), touching: Map(), counters: Counters {} }
+  Graph { catalog: Catalog.new(), touching: Map(), counters: Counters {} }
 }
 
-pub fn Graph.node_count(self) -> Size { @nodes.size }
+pub fn Graph.node_count(self) -> Size { @catalog.nodes.size }
 
-pub fn Graph.edge_count(self) -> Size { @edges.size }
+pub fn Graph.edge_count(self) -> Size { @catalog.edges.size }
 
 // Returns the nodes, oldest first.
-pub fn Graph.node_ids(self) -> List<NodeId> { @nodes.keys().sorted() }
+pub fn Graph.node_ids(self) -> List<NodeId> { @catalog.nodes.keys().sorted() }
 
 // Returns the edges, oldest first.
-pub fn Graph.edge_ids(self) -> List<EdgeId> { @edges.keys().sorted() }
+pub fn Graph.edge_ids(self) -> List<EdgeId> { @catalog.edges.keys().sorted() }
 
 // Returns a node's label, or none if the graph has no such node.
-pub fn Graph.label(self, node: NodeId) -> read Text? { @nodes.get(node) }
+pub fn Graph.label(self, node: NodeId) -> read Text? { @catalog.nodes.get(node) }
 
-pub fn Graph.edge(self, id: EdgeId) -> read Edge? { @edges.get(id) }
+pub fn Graph.edge(self, id: EdgeId) -> read Edge? { @catalog.edges.get(id) }
 
 // Returns the edges that leave or enter a node, oldest first, or none if there's no such node.
 pub fn Graph.edges_at(self, node: NodeId) -> List<EdgeId>? {
@@ -71,8 +75,8 @@ pub fn Graph.add_edge(edit self, from: NodeId, take label: Text, to: NodeId) -> 
     (old self).edge(result) is none and @edge(result) is not none
   }
 
-  if not @nodes.has(from) { fail :missing_node(from) }
-  if not @nodes.has(to) { fail :missing_node(to) }
+  if not @catalog.nodes.has(from) { fail :missing_node(from) }
+  if not @catalog.nodes.has(to) { fail :missing_node(to) }
   id = EdgeId { number: @counters.next_edge }
   @counters.next_edge += 1
   @put_edge(id, Edge { from, label, to })
@@ -92,15 +96,15 @@ pub fn Graph.remove_edge(edit self, id: EdgeId) fails Refusal {
   claim fails == ((old self).edge(id) is none)
   claim if fails { identical(self, old self) } else { @edge(id) is none }
 
-  if not @edges.has(id) { fail :missing_edge(id) }
+  if not @catalog.edges.has(id) { fail :missing_edge(id) }
   @drop_edge(id)
 }
 
 // Prints a line for each node and then for each edge.
 pub Graph is Shown {
   fn text(self) -> Text {
-    nodes = @node_ids().map(id => "{id}: {@nodes[id]}")
-    edges = @edge_ids().map(id => "{id}: {@edges[id].from} -{@edges[id].label}-> {@edges[id].to}")
+    nodes = @node_ids().map(id => "{id}: {@catalog.nodes[id]}")
+    edges = @edge_ids().map(id => "{id}: {@catalog.edges[id]}")
     (nodes + edges).join("\n")
   }
 }
@@ -108,33 +112,34 @@ pub Graph is Shown {
 // Every change is made of the four steps below.
 
 fn Graph.put_node(edit self, id: NodeId, take label: Text) {
-  proved require not @nodes.has(id) and id.number < @counters.next_node
+  proved require not @catalog.nodes.has(id) and id.number < @counters.next_node
 
-  @nodes[id] = label
+  @catalog.put_node(id, label)
   @touching[id] = Set()
 }
 
 fn Graph.put_edge(edit self, id: EdgeId, take edge: Edge) {
-  proved require not @edges.has(id) and id.number < @counters.next_edge
-  proved require @nodes.has(edge.from) and @nodes.has(edge.to)
+  proved require not @catalog.edges.has(id) and id.number < @counters.next_edge
+  proved require @catalog.nodes.has(edge.from) and @catalog.nodes.has(edge.to)
 
   @touching[edge.from].add(id)
   @touching[edge.to].add(id)
-  @edges[id] = edge
+  @catalog.put_edge(id, edge)
 }
 
 fn Graph.drop_node(edit self, id: NodeId) {
-  proved require @nodes.has(id)
-  proved require every _, edge in @edges { not edge.touches(id) }
+  proved require @catalog.nodes.has(id)
+  proved require every _, edge in @catalog.edges { not edge.touches(id) }
 
-  @nodes.swap_remove(id)
+  @catalog.drop_node(id)
   @touching.swap_remove(id)
 }
 
 fn Graph.drop_edge(edit self, id: EdgeId) {
-  proved require @edges.has(id)
+  proved require @catalog.edges.has(id)
 
-  edge = @edges.swap_remove(id) else panic("the caller checked that the edge is there")
+  edge = @catalog.edges[id]
   @touching[edge.from].swap_remove(id)
   @touching[edge.to].swap_remove(id)
+  @catalog.drop_edge(id)
 }

@@ -96,7 +96,7 @@ fn build(name: Str, keep: [Item], delete: [Item], add: [Item], absent: [List<Ite
       label: required(edge.label),
       to: edge.to,
     }),
-    absent: absent.map(items => present.extended(items).pattern),
+    absent: absent.map(items => (copy present).extended(items).pattern),
   }
 }
 
