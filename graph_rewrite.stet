@@ -5,6 +5,9 @@ pub module
 import ./elements
 import ./graphs
 import ./rules
+import ./search { Search }
+
+part matches
 
 pub type Graph = graphs.Graph
 pub type NodeId = elements.NodeId

@@ -4,3 +4,7 @@
 internal data PatternEdge { from: Size, label: Text?, to: Size }
 
 internal data Pattern { nodes: List<Text?> = [], edges: List<PatternEdge> = [] }
+
+internal fn label_fits(wanted: Text?, label: Str) -> Bool {
+  if wanted is some(text) { text == label } else { true }
+}
