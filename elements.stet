@@ -29,6 +29,11 @@ pub type Refusal =
   | missing_edge(EdgeId)
   // Deleting the node would leave the edge dangling.
   | dangling(NodeId, EdgeId)
+  | forbidden(Sighting)
+
+// An arrangement that a rule forbids. `absent` is its position in the rule's list of those, and the
+// nodes and the edges are in the order that it lists them.
+pub data Sighting { absent: Size, nodes: List<NodeId>, edges: List<EdgeId> }
 
 pub Refusal is Shown {
   fn text(self) -> Text {
@@ -36,6 +41,7 @@ pub Refusal is Shown {
       :missing_node(node) => "node {node} is missing or has changed"
       :missing_edge(edge) => "edge {edge} is missing or has changed"
       :dangling(node, edge) => "deleting node {node} would leave edge {edge} dangling"
+      :forbidden(seen) => "the rule forbids nodes {seen.nodes} with edges {seen.edges}"
     }
   }
 }

@@ -4,16 +4,18 @@ pub module
 
 import ./elements
 import ./graphs
+import ./patterns { Pattern, label_fits }
 import ./rules
 import ./search { Search }
 
-part matches
+part matches, safety
 
 pub type Graph = graphs.Graph
 pub type NodeId = elements.NodeId
 pub type EdgeId = elements.EdgeId
 pub type Edge = elements.Edge
 pub type Refusal = elements.Refusal
+pub type Sighting = elements.Sighting
 
 pub type Rule = rules.Rule
 pub type Item = rules.Item

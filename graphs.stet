@@ -55,7 +55,41 @@ pub fn Graph.edge(self, id: EdgeId) -> read Edge? { @catalog.edges.get(id) }
 
 // Returns the edges that leave or enter a node, oldest first, or none if there's no such node.
 pub fn Graph.edges_at(self, node: NodeId) -> List<EdgeId>? {
+  claim (result is none) == (@label(node) is none)
+  claim if result is some(ids) {
+    every id: EdgeId { ids.has(id) == (@edge(id) is some(edge) and edge.touches(node)) }
+  }
+
   (try @touching.get(node)).keys().sorted()
+}
+
+// Counts the edges that touch a node of this graph. A loop counts once.
+internal fn Graph.degree(self, node: NodeId) -> Size { @touching[node].size }
+
+// Says which edge would be left dangling if these nodes and edges were deleted.
+internal fn Graph.dangling(self, nodes: [NodeId], edges: [EdgeId]) -> Refusal? {
+  claim if result is some(refusal) {
+    refusal is :dangling(node, id)
+      and nodes.has(node)
+      and not edges.has(id)
+      and @edge(id) is some(edge)
+      and edge.touches(node)
+  } else {
+    every id, edge in @catalog.edges {
+      if nodes.has(edge.from) or nodes.has(edge.to) { edges.has(id) }
+    }
+  }
+
+  for at, node in nodes {
+    invariant every id, edge in @catalog.edges {
+      if nodes[..at].has(edge.from) or nodes[..at].has(edge.to) { edges.has(id) }
+    }
+
+    at_node = @edges_at(node) else continue
+    if at_node.first_where(id => not edges.has(id)) is some(id) { return :dangling(node, id) }
+  }
+
+  none
 }
 
 pub fn Graph.add_node(edit self, take label: Text) -> ignorable NodeId {

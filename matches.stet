@@ -24,6 +24,10 @@ pub fn Match.node(self, name: Str) -> NodeId? {
   @nodes.get(try @rule.names.find_where(other => other == name))
 }
 
+pub fn Match.deleted_nodes(self) -> [NodeId] { @nodes[@rule.kept_node_count..] }
+
+pub fn Match.deleted_edges(self) -> [EdgeId] { @edges[@rule.kept_edge_count..] }
+
 // A name was given in `at` that isn't in the rule's `keep` or `delete`.
 pub data UnknownName { rule: Text, name: Text }
 

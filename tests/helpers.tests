@@ -1,4 +1,4 @@
-import graph_rewrite { EdgeId, Graph, NodeId }
+import graph_rewrite { EdgeId, Graph, Match, NodeId, Rule, find_candidates }
 
 pub fn n(number: Int) -> NodeId { NodeId { number } }
 
@@ -10,4 +10,25 @@ pub fn graph_of(labels: [Str], edges: [(Int, Str, Int)] = []) -> Graph {
   for label in labels { graph.add_node(label) }
   for (from, label, to) in edges { graph.add_edge(n(from), label, n(to)) }
   graph
+}
+
+pub fn only_candidate(graph: Graph, rule: Rule, at: [(Str, NodeId)] = []) -> Match {
+  [found] = find_candidates(graph, rule, at) else panic("the test expects exactly one match")
+  found
+}
+
+// Replaces a relay and its two wires with one wire, unless that wire is already there.
+pub fn bypass() -> Rule {
+  Rule.new(
+    "bypass",
+    keep: [:any_node("a"), :any_node("b")],
+    delete: [:node("r", "relay"), :edge("a", "wire", "r"), :edge("r", "wire", "b")],
+    add: [:edge("a", "wire", "b")],
+    absent: [[:edge("a", "wire", "b")]],
+  )
+}
+
+// A plug n0 that's wired to a lamp n2 through a relay n1.
+pub fn circuit() -> Graph {
+  graph_of(["plug", "relay", "lamp"], [(0, "wire", 1), (1, "wire", 2)])
 }

@@ -1,0 +1,82 @@
+// Deciding whether a match is safe to apply.
+
+part of graph_rewrite
+
+// Says why a match can't be applied to the graph as it is now, or returns none if it can be.
+pub fn check(graph: Graph, found: Match) -> Refusal? {
+  claim if result is none { leaves_no_edge_dangling(graph, found) }
+
+  missing_part(graph, found)
+    else graph.dangling(found.deleted_nodes(), found.deleted_edges())
+    else forbidden_part(graph, found)
+}
+
+// The match deletes every edge that touches a node which it deletes.
+spec fn leaves_no_edge_dangling(graph: Graph, found: Match) -> Bool {
+  every id, edge in graph.catalog.edges {
+    if found.deleted_nodes().has(edge.from) or found.deleted_nodes().has(edge.to) {
+      found.deleted_edges().has(id)
+    }
+  }
+}
+
+// Like `find_candidates`, but returns only the matches that are safe to apply.
+pub fn find(graph: Graph, rule: Rule, at: [(Str, NodeId)] = [], limit: Size? = none) -> List<Match>
+    fails UnknownName {
+  var finder = Finder.new(Frozen.of(rule)), matches = List<Match>()
+  if not finder.pin(graph, at) { return [] }
+  while matches.size != limit and finder.next_safe(graph) is some(found) { matches.push(found) }
+  matches
+}
+
+fn Finder.next_safe(edit self, graph: Graph) -> Match? {
+  rule = copy @rule
+  loop {
+    found = try @next(graph, (at, id) => has_right_degree(graph, rule, at, id), (_, _) => true)
+    if check(graph, found) is none { return found }
+  }
+}
+
+// A node can only be deleted if it has just as many edges as the rule gives it. `check` decides,
+// but testing this early saves a search from trying every combination of a hub's edges.
+fn has_right_degree(graph: Graph, rule: Rule, at: Size, id: NodeId) -> Bool {
+  at < rule.kept_node_count
+    or graph.degree(id) == rule.present.edges.count(edge => edge.from == at or edge.to == at)
+}
+
+fn missing_part(graph: Graph, found: Match) -> Refusal? {
+  present = found.rule.present
+  for at, id in found.nodes {
+    label = graph.label(id) else return :missing_node(id)
+    if not label_fits(present.nodes[at], label) { return :missing_node(id) }
+  }
+
+  for at, id in found.edges {
+    wanted = present.edges[at]
+    edge = graph.edge(id) else return :missing_edge(id)
+    has_same_ends = edge.from == found.nodes[wanted.from] and edge.to == found.nodes[wanted.to]
+    if not has_same_ends or not label_fits(wanted.label, edge.label) { return :missing_edge(id) }
+  }
+
+  none
+}
+
+fn forbidden_part(graph: Graph, found: Match) -> Refusal? {
+  for absent, pattern in found.rule.absent {
+    var search = found.search_around(pattern)
+    if search.next(graph.catalog, pattern, (_, _) => true, (_, _) => true) {
+      return :forbidden(Sighting {
+        absent,
+        nodes: search.found_nodes()[found.nodes.size..],
+        edges: search.found_edges()[found.edges.size..],
+      })
+    }
+  }
+
+  none
+}
+
+// Starts a search for one of the rule's absent patterns, around this match.
+fn Match.search_around(self, pattern: Pattern) -> Search {
+  Search.new(pattern, @nodes.map(id => some(id)), @edges.map(id => some(id)))
+}
