@@ -22,6 +22,9 @@ pub Edge is Shown {
 
 pub fn Edge.touches(self, node: NodeId) -> Bool { @from == node or @to == node }
 
+// Some of a graph's nodes, with their labels, and some of its edges. An edge's ends may be outside.
+pub data Piece { nodes: Map<NodeId, Text> = Map(), edges: Map<EdgeId, Edge> = Map() }
+
 // Why a change wasn't made.
 pub type Refusal =
   // The change needs this node or edge, which is gone or is no longer as it was.
@@ -30,6 +33,9 @@ pub type Refusal =
   // Deleting the node would leave the edge dangling.
   | dangling(NodeId, EdgeId)
   | forbidden(Sighting)
+  // An undo can't put this back, as its identifier is in use or isn't one that the graph gave out.
+  | unavailable_node(NodeId)
+  | unavailable_edge(EdgeId)
 
 // An arrangement that a rule forbids. `absent` is its position in the rule's list of those, and the
 // nodes and the edges are in the order that it lists them.
@@ -42,6 +48,10 @@ pub Refusal is Shown {
       :missing_edge(edge) => "edge {edge} is missing or has changed"
       :dangling(node, edge) => "deleting node {node} would leave edge {edge} dangling"
       :forbidden(seen) => "the rule forbids nodes {seen.nodes} with edges {seen.edges}"
+      :unavailable_node(node) =>
+        "node {node} wasn't deleted from this graph, so it can't be put back"
+      :unavailable_edge(edge) =>
+        "edge {edge} wasn't deleted from this graph, so it can't be put back"
     }
   }
 }

@@ -3,17 +3,18 @@
 pub module
 
 import ./elements
-import ./graphs
+import ./graphs { Change, Counters, is_numbered_between }
 import ./patterns { Pattern, label_fits }
 import ./rules
 import ./search { Search }
 
-part matches, safety
+part matches, safety, rewriting
 
 pub type Graph = graphs.Graph
 pub type NodeId = elements.NodeId
 pub type EdgeId = elements.EdgeId
 pub type Edge = elements.Edge
+pub type Piece = elements.Piece
 pub type Refusal = elements.Refusal
 pub type Sighting = elements.Sighting
 

@@ -1,7 +1,9 @@
 // The graph itself. Only this module can change one, so its claims cover every change.
 
 import ./catalog { Catalog }
-import ./elements { Edge, EdgeId, NodeId, Refusal }
+import ./elements { Edge, EdgeId, NodeId, Piece, Refusal }
+
+part changes
 
 // The numbers that the next node and the next edge will get.
 internal data Counters { next_node: Int = 0, next_edge: Int = 0 }
@@ -57,7 +59,9 @@ pub fn Graph.edge(self, id: EdgeId) -> read Edge? { @catalog.edges.get(id) }
 pub fn Graph.edges_at(self, node: NodeId) -> List<EdgeId>? {
   claim (result is none) == (@label(node) is none)
   claim if result is some(ids) {
-    every id: EdgeId { ids.has(id) == (@edge(id) is some(edge) and edge.touches(node)) }
+    every id: EdgeId {
+      ids.has(id) == (@edge(id) is some(edge) and edge.touches(node))
+    }
   }
 
   (try @touching.get(node)).keys().sorted()

@@ -1,0 +1,267 @@
+// Exchanging one piece of a graph for another. An undo is the same exchange the other way around.
+
+part of graphs
+
+// An exchange that was made, with the graph's counters before and after it.
+internal type Change {
+  internal readonly removed: Piece,
+  internal readonly added: Piece,
+  internal readonly before: Counters,
+  internal readonly after: Counters,
+}
+  claim is_numbered_between(@added, @before, @after)
+  claim every id, _ in @removed.nodes { id.number < @before.next_node }
+  claim every id, _ in @removed.edges { id.number < @before.next_edge }
+
+// The piece has all the identifiers that are given out between the two counts, and no others.
+internal spec fn is_numbered_between(piece: Piece, before: Counters, after: Counters) -> Bool {
+  before.next_node <= after.next_node
+    and before.next_edge <= after.next_edge
+    and (every id: NodeId {
+      piece.nodes.has(id) == (before.next_node <= id.number < after.next_node)
+    })
+    and every id: EdgeId {
+      piece.edges.has(id) == (before.next_edge <= id.number < after.next_edge)
+    }
+}
+
+// Copies some nodes and edges, which have to be in the graph.
+internal fn Graph.piece(self, nodes: [NodeId], edges: [EdgeId]) -> Piece {
+  claim every id: NodeId {
+    result.nodes.get(id) == if nodes.has(id) { @label(id) } else { none }
+  }
+
+  claim every id: EdgeId {
+    result.edges.get(id) == if edges.has(id) { @edge(id) } else { none }
+  }
+
+  var piece = Piece {}
+  for id in nodes { piece.nodes[id] = @catalog.nodes[id] }
+  for id in edges { piece.edges[id] = @catalog.edges[id] }
+  piece
+}
+
+// Exchanges a piece for one with fresh identifiers, which bring the counters to `after`.
+internal fn Graph.rewrite(
+  edit self,
+  take removed: Piece,
+  take added: Piece,
+  after: Counters,
+) -> Change {
+  proved require is_numbered_between(added, @counters, after)
+  claim identical(result.removed, old removed) and identical(result.added, old added)
+  claim result.before == old @counters and result.after == after and @counters == after
+  claim (old self).holds(result.removed) and @is_exchange_of(old self, result.removed, result.added)
+  claim @can_exchange(result.added, result.removed)
+
+  before = @counters
+  @counters = after
+  if @exchange_refusal(removed, added) is some(refusal) {
+    panic("a match that passed its check didn't fit: {refusal}")
+  }
+
+  @exchange(removed, added)
+  Change { removed, added, before, after }
+}
+
+internal fn Graph.reverse(edit self, change: Change) fails Refusal {
+  claim succeeds == (old self).can_exchange(change.added, change.removed)
+  claim if fails { identical(self, old self) }
+  claim if succeeds { @is_exchange_of(old self, change.added, change.removed) }
+  claim if succeeds and old @counters == change.after { @counters == change.before }
+
+  if @exchange_refusal(change.added, change.removed) is some(refusal) { fail refusal }
+  @exchange(change.added, change.removed)
+
+  // If a later change has taken identifiers, its record may mention this one's, so those mustn't be
+  // given out again.
+  if @counters == change.after { @counters = change.before }
+}
+
+// The graph has everything in the piece, with the same labels and ends.
+internal spec fn Graph.holds(self, piece: Piece) -> Bool {
+  (every id, label in piece.nodes { @catalog.nodes.get(id) == label })
+    and every id, edge in piece.edges { @catalog.edges.get(id) == edge }
+}
+
+// The outgoing piece is there, the incoming one's identifiers are free, and no edge would dangle.
+internal spec fn Graph.can_exchange(self, outgoing: Piece, incoming: Piece) -> Bool {
+  @holds(outgoing)
+    and (every id, edge in @catalog.edges {
+      if outgoing.nodes.has(edge.from) or outgoing.nodes.has(edge.to) { outgoing.edges.has(id) }
+    })
+    and (every id, _ in incoming.nodes { @is_node_id_free(id) })
+    and every id, edge in incoming.edges {
+      @is_edge_id_free(id)
+        and @has_node_after(outgoing, incoming, edge.from)
+        and @has_node_after(outgoing, incoming, edge.to)
+    }
+}
+
+// This graph is the earlier one, without the outgoing piece and with the incoming one.
+internal spec fn Graph.is_exchange_of(
+  self,
+  earlier: Graph,
+  outgoing: Piece,
+  incoming: Piece,
+) -> Bool {
+  (every id: NodeId {
+    @label(id)
+      == if incoming.nodes.has(id) {
+        incoming.nodes.get(id)
+      } else if outgoing.nodes.has(id) {
+        none
+      } else {
+        earlier.label(id)
+      }
+  })
+    and every id: EdgeId {
+      @edge(id)
+        == if incoming.edges.has(id) {
+          incoming.edges.get(id)
+        } else if outgoing.edges.has(id) {
+          none
+        } else {
+          earlier.edge(id)
+        }
+    }
+}
+
+fn Graph.exchange_refusal(self, outgoing: Piece, incoming: Piece) -> Refusal? {
+  claim (result is none) == @can_exchange(outgoing, incoming)
+
+  for id, label in outgoing.nodes {
+    invariant every other, text in outgoing.nodes {
+      _rest.has(other) or @catalog.nodes.get(other) == text
+    }
+
+    if @catalog.nodes.get(id) != label { return :missing_node(id) }
+  }
+
+  for id, edge in outgoing.edges {
+    invariant every other, ends in outgoing.edges {
+      _rest.has(other) or @catalog.edges.get(other) == ends
+    }
+
+    if @catalog.edges.get(id) != edge { return :missing_edge(id) }
+  }
+
+  for id, _ in incoming.nodes {
+    invariant every other, _ in incoming.nodes { _rest.has(other) or @is_node_id_free(other) }
+
+    if not @is_node_id_free(id) { return :unavailable_node(id) }
+  }
+
+  for id, edge in incoming.edges {
+    if not @is_edge_id_free(id) { return :unavailable_edge(id) }
+    if not @has_node_after(outgoing, incoming, edge.from) { return :missing_node(edge.from) }
+    if not @has_node_after(outgoing, incoming, edge.to) { return :missing_node(edge.to) }
+  }
+
+  @dangling(outgoing.nodes.keys(), outgoing.edges.keys())
+}
+
+fn Graph.is_node_id_free(self, id: NodeId) -> Bool {
+  id.number < @counters.next_node and not @catalog.nodes.has(id)
+}
+
+fn Graph.is_edge_id_free(self, id: EdgeId) -> Bool {
+  id.number < @counters.next_edge and not @catalog.edges.has(id)
+}
+
+fn Graph.has_node_after(self, outgoing: Piece, incoming: Piece, id: NodeId) -> Bool {
+  incoming.nodes.has(id) or (@catalog.nodes.has(id) and not outgoing.nodes.has(id))
+}
+
+fn Graph.exchange(edit self, outgoing: Piece, incoming: Piece) {
+  proved require @can_exchange(outgoing, incoming)
+  claim @is_exchange_of(old self, outgoing, incoming) and @counters == old @counters
+
+  @drop_edges(outgoing.edges)
+  @drop_nodes(outgoing.nodes)
+  @put_nodes(incoming.nodes)
+  @put_edges(incoming.edges)
+}
+
+fn Graph.drop_edges(edit self, edges: Map<EdgeId, Edge>) {
+  proved require every id, _ in edges { @catalog.edges.has(id) }
+  claim identical(@catalog.nodes, old @catalog.nodes) and @counters == old @counters
+  claim every id: EdgeId {
+    @edge(id) == if edges.has(id) { none } else { (old self).edge(id) }
+  }
+
+  for id, _ in edges {
+    invariant identical(@catalog.nodes, old @catalog.nodes) and @counters == old @counters
+    invariant every other: EdgeId {
+      @edge(other)
+        == if edges.has(other) and not _rest.has(other) { none } else { (old self).edge(other) }
+    }
+
+    @drop_edge(id)
+  }
+}
+
+fn Graph.drop_nodes(edit self, nodes: Map<NodeId, Text>) {
+  proved require every id, _ in nodes { @catalog.nodes.has(id) }
+  proved require every _, edge in @catalog.edges {
+    not nodes.has(edge.from) and not nodes.has(edge.to)
+  }
+
+  claim identical(@catalog.edges, old @catalog.edges) and @counters == old @counters
+  claim every id: NodeId {
+    @label(id) == if nodes.has(id) { none } else { (old self).label(id) }
+  }
+
+  for id, _ in nodes {
+    invariant identical(@catalog.edges, old @catalog.edges) and @counters == old @counters
+    invariant every other: NodeId {
+      @label(other)
+        == if nodes.has(other) and not _rest.has(other) { none } else { (old self).label(other) }
+    }
+
+    @drop_node(id)
+  }
+}
+
+fn Graph.put_nodes(edit self, nodes: Map<NodeId, Text>) {
+  proved require every id, _ in nodes { @is_node_id_free(id) }
+  claim identical(@catalog.edges, old @catalog.edges) and @counters == old @counters
+  claim every id: NodeId { @label(id) == (nodes.get(id) else (old self).label(id)) }
+
+  for id, label in nodes {
+    invariant identical(@catalog.edges, old @catalog.edges) and @counters == old @counters
+    invariant every other: NodeId {
+      @label(other)
+        == if nodes.has(other) and not _rest.has(other) {
+          nodes.get(other)
+        } else {
+          (old self).label(other)
+        }
+    }
+
+    @put_node(id, label)
+  }
+}
+
+fn Graph.put_edges(edit self, edges: Map<EdgeId, Edge>) {
+  proved require every id, edge in edges {
+    @is_edge_id_free(id) and @catalog.nodes.has(edge.from) and @catalog.nodes.has(edge.to)
+  }
+
+  claim identical(@catalog.nodes, old @catalog.nodes) and @counters == old @counters
+  claim every id: EdgeId { @edge(id) == (edges.get(id) else (old self).edge(id)) }
+
+  for id, edge in edges {
+    invariant identical(@catalog.nodes, old @catalog.nodes) and @counters == old @counters
+    invariant every other: EdgeId {
+      @edge(other)
+        == if edges.has(other) and not _rest.has(other) {
+          edges.get(other)
+        } else {
+          (old self).edge(other)
+        }
+    }
+
+    @put_edge(id, edge)
+  }
+}

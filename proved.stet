@@ -1,0 +1,20 @@
+// Laws about several calls. This file is only here for its proofs, and users can't import it.
+
+import ./graph_rewrite { EdgeId, Graph, Match, NodeId, apply, undo }
+
+// However many matches are applied, undoing them from last to first is never refused. It gives back
+// the same nodes and edges, and the same identifiers to come.
+pub fn apply_then_undo(edit graph: Graph, matches: [Match]) {
+  claim succeeds
+  claim every id: NodeId { graph.label(id) == (old graph).label(id) }
+  claim every id: EdgeId { graph.edge(id) == (old graph).edge(id) }
+  claim graph == old graph
+  claim graph.counters == (old graph).counters
+
+  first = matches.first() else return
+  record = apply(edit graph, first) catch _ { return }
+
+  // allow(may-not-terminate): each call has one match fewer.
+  apply_then_undo(edit graph, matches[1..])
+  undo(edit graph, record)
+}

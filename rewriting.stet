@@ -1,0 +1,104 @@
+// Applying a match, and reversing that.
+
+part of graph_rewrite
+
+// What one application did, which is enough to reverse it.
+pub type Record { pub readonly found: Match, change: Change }
+
+// Returns the nodes and the edges that were deleted, as they were.
+pub fn Record.deleted(self) -> read Piece { @change.removed }
+
+// Returns the nodes and the edges that were added, in the order of the rule's `add`.
+pub fn Record.added(self) -> read Piece { @change.added }
+
+// Returns the node that a name in the rule's `keep`, `delete` or `add` stood for.
+pub fn Record.node(self, name: Str) -> NodeId? {
+  at = try @found.rule.names.find_where(other => other == name)
+  @found.node_at(at, @change.before)
+}
+
+// Rewrites the graph at one match, unless `check` refuses it.
+pub fn apply(edit graph: Graph, found: Match) -> Record fails Refusal {
+  claim fails == (check(old graph, found) is not none)
+  claim if fails { identical(graph, old graph) }
+  claim if succeeds { leaves_no_edge_dangling(old graph, found) }
+
+  // What the match deletes is gone, and everything else that was there is as it was.
+  claim if succeeds {
+    every id, label in (old graph).catalog.nodes {
+      graph.label(id) == if found.deleted_nodes().has(id) { none } else { some(label) }
+    }
+  }
+
+  claim if succeeds {
+    every id, edge in (old graph).catalog.edges {
+      graph.edge(id) == if found.deleted_edges().has(id) { none } else { some(edge) }
+    }
+  }
+
+  // The record has all that changed, and can be reversed.
+  claim if succeeds {
+    (old graph).holds(result.deleted())
+      and graph.is_exchange_of(old graph, result.deleted(), result.added())
+      and graph.can_exchange(result.added(), result.deleted())
+      and result.change.before == (old graph).counters
+      and result.change.after == graph.counters
+  }
+
+  if check(graph, found) is some(refusal) { fail refusal }
+  removed = graph.piece(found.deleted_nodes(), found.deleted_edges())
+  (added, after) = found.additions(graph.counters)
+  Record { found, change: graph.rewrite(removed, added, after) }
+}
+
+// Reverses an application. Later changes may stay, as long as they aren't in the way: what it added
+// has to be there with no other edges attached, and so do the ends of the edges that it deleted.
+pub fn undo(edit graph: Graph, record: Record) fails Refusal {
+  claim succeeds == (old graph).can_exchange(record.added(), record.deleted())
+  claim if fails { identical(graph, old graph) }
+  claim if succeeds {
+    graph.is_exchange_of(old graph, record.added(), record.deleted())
+  }
+
+  claim if succeeds and (old graph).counters == record.change.after {
+    graph.counters == record.change.before
+  }
+
+  graph.reverse(record.change)
+}
+
+// Returns what the rule adds here, numbered from `first`, and the counters that follow it.
+fn Match.additions(self, first: Counters) -> (Piece, Counters) {
+  claim is_numbered_between(result.0, first, result.1)
+
+  var piece = Piece {}, next = first
+  for label in @rule.added_labels {
+    invariant is_numbered_between(piece, first, next)
+
+    piece.nodes[NodeId { number: next.next_node }] = label
+    next.next_node += 1
+  }
+
+  for edge in @rule.added_edges {
+    invariant is_numbered_between(piece, first, next)
+
+    piece.edges[EdgeId { number: next.next_edge }] = Edge {
+      from: @node_at(edge.from, first),
+      label: edge.label,
+      to: @node_at(edge.to, first),
+    }
+
+    next.next_edge += 1
+  }
+
+  (piece, next)
+}
+
+// Returns the node for a position in the rule's names, if the added ones are numbered from `first`.
+fn Match.node_at(self, at: Size, first: Counters) -> NodeId {
+  if at < @nodes.size {
+    @nodes[at]
+  } else {
+    NodeId { number: first.next_node + (at - @nodes.size) }
+  }
+}

@@ -1,0 +1,100 @@
+import graph_rewrite { Edge, Graph, Piece, Rule, apply, find, undo }
+
+import ./helpers { bypass, circuit, e, graph_of, n, only_candidate }
+
+// Puts a relay in the middle of a wire.
+fn split() -> Rule {
+  Rule.new(
+    "split",
+    keep: [:any_node("a"), :any_node("b")],
+    delete: [:edge("a", "wire", "b")],
+    add: [:node("r", "relay"), :edge("a", "wire", "r"), :edge("r", "wire", "b")],
+  )
+}
+
+fn one_wire() -> Graph { graph_of(["plug", "lamp"], [(0, "wire", 1)]) }
+
+test "a rewrite leaves its surroundings attached, and records what it did" {
+  var graph = circuit()
+  graph.add_edge(graph.add_node("room"), "has", n(2))
+  record = apply(edit graph, only_candidate(graph, bypass()))
+  expect "{graph}" == "n0: plug\nn2: lamp\nn3: room\ne2: n3 -has-> n2\ne3: n0 -wire-> n2"
+  expect record.deleted().nodes == Map.of_pairs([(n(1), "relay")])
+  expect record.deleted().edges.keys() == [e(0), e(1)]
+  expect record.added()
+    == Piece { edges: Map.of_pairs([(e(3), Edge { from: n(0), label: "wire", to: n(2) })]) }
+}
+
+test "a record knows the nodes by the rule's names" {
+  var graph = one_wire()
+  record = apply(edit graph, only_candidate(graph, split()))
+  expect record.node("b") == n(1) and record.node("r") == n(2) and record.node("x") is none
+  expect record.found.node("r") is none
+}
+
+test "a refused rewrite changes nothing" {
+  var graph = circuit()
+  found = only_candidate(graph, bypass())
+  note = graph.add_edge(n(0), "note", n(1))
+  before = graph
+  expect apply(edit graph, found) fails :dangling(n(1), note)
+  expect graph == before
+}
+
+test "an undo restores the graph, so that a redo gives the same identifiers" {
+  var graph = one_wire()
+  found = only_candidate(graph, split())
+  record = apply(edit graph, found)
+  after = graph
+  expect apply(edit graph, found) fails :missing_edge(e(0))
+  undo(edit graph, record)
+  expect graph == one_wire() and find(graph, split()) == [found]
+  _ = apply(edit graph, found)
+  expect graph == after
+}
+
+test "an undo puts back the label that a wildcard matched" {
+  var graph = graph_of(["odd"], [(0, "odder", 0)])
+  before = graph
+  rule = Rule.new("drop", delete: [:any_node("a"), :any_edge("a", "a")])
+  record = apply(edit graph, only_candidate(graph, rule))
+  expect graph == Graph.new()
+  undo(edit graph, record)
+  expect graph == before
+}
+
+test "an undo leaves later changes alone, and then doesn't give its identifiers out again" {
+  var graph = one_wire()
+  record = apply(edit graph, only_candidate(graph, split()))
+  graph.add_edge(n(1), "note", n(0))
+  undo(edit graph, record)
+  expect "{graph}" == "n0: plug\nn1: lamp\ne0: n0 -wire-> n1\ne3: n1 -note-> n0"
+  expect graph.add_node("fuse") == n(3)
+}
+
+test "an undo is refused while a later change is in its way" {
+  var graph = one_wire()
+  record = apply(edit graph, only_candidate(graph, split()))
+  note = graph.add_edge(n(2), "note", n(0))
+  expect undo(edit graph, record) fails :dangling(n(2), note)
+  graph.remove_edge(note)
+  graph.remove_edge(e(1))
+  expect undo(edit graph, record) fails :missing_edge(e(1))
+}
+
+test "an undo can't put back an edge whose end has gone" {
+  var graph = one_wire()
+  cut = Rule.new("cut", keep: [:any_node("a"), :any_node("b")], delete: [:any_edge("a", "b")])
+  record = apply(edit graph, only_candidate(graph, cut))
+  gone = n(each(0, 1))
+  graph.remove_node(gone)
+  expect undo(edit graph, record) fails :missing_node(gone)
+}
+
+test "a record can't be undone twice, or on a graph that never had its nodes" {
+  var graph = graph_of(["lone"]), other = Graph.new()
+  record = apply(edit graph, only_candidate(graph, Rule.new("drop", delete: [:any_node("a")])))
+  undo(edit graph, record)
+  expect undo(edit graph, record) fails :unavailable_node(n(0))
+  expect undo(edit other, record) fails :unavailable_node(n(0))
+}
