@@ -63,3 +63,23 @@ fn unshelve(edit shelves: Map<Shelf, SortedSet<Int>>, shelf: Shelf, number: Int)
   _ = shelves[shelf].remove(number)
   if shelves[shelf].is_empty() { shelves.swap_remove(shelf) }
 }
+
+// A catalog, seen together with additions that haven't been made to it. Their numbers have to be
+// greater than any of its own.
+internal data View { base: read Catalog, additions: read Catalog? = none }
+
+internal fn View.label(self, id: NodeId) -> read Text? {
+  @base.nodes.get(id) else (try @additions).nodes.get(id)
+}
+
+internal fn View.edge(self, id: EdgeId) -> read Edge? {
+  @base.edges.get(id) else (try @additions).edges.get(id)
+}
+
+internal fn View.shelf_size(self, shelf: Shelf) -> Int {
+  @base.shelf_size(shelf) + (@additions?.shelf_size(shelf) else 0)
+}
+
+internal fn View.next_on(self, shelf: Shelf, last: Int?) -> Int? {
+  @base.next_on(shelf, last) else (try @additions).next_on(shelf, last)
+}

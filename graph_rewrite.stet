@@ -2,13 +2,14 @@
 
 pub module
 
+import ./catalog { Catalog, View }
 import ./elements
 import ./graphs { Change, Counters, is_numbered_between }
 import ./patterns { Pattern, label_fits }
 import ./rules
 import ./search { Search }
 
-part matches, safety, rewriting
+part matches, safety, rewriting, conflicts
 
 pub type Graph = graphs.Graph
 pub type NodeId = elements.NodeId

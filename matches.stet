@@ -67,7 +67,9 @@ fn Finder.pin(edit self, graph: Graph, pins: [(Str, NodeId)]) -> Bool {
   for (name, id) in pins {
     at = @rule.names[..@rule.present.nodes.size].find_where(other => other == name)
       else fail UnknownName { rule: @rule.name, name }
-    if not @search.fill_node(graph.catalog, @rule.present, at, id) { all_fit = false }
+    if not @search.fill_node(View { base: graph.catalog }, @rule.present, at, id) {
+      all_fit = false
+    }
   }
 
   all_fit
@@ -79,6 +81,9 @@ fn Finder.next(
   allows_node: fn(Size, NodeId) -> Bool,
   allows_edge: fn(Size, EdgeId) -> Bool,
 ) -> Match? {
-  if not @search.next(graph.catalog, @rule.present, allows_node, allows_edge) { return none }
+  if not @search.next(View { base: graph.catalog }, @rule.present, allows_node, allows_edge) {
+    return none
+  }
+
   Match { rule: @rule, nodes: @search.found_nodes(), edges: @search.found_edges() }
 }

@@ -64,7 +64,7 @@ fn missing_part(graph: Graph, found: Match) -> Refusal? {
 fn forbidden_part(graph: Graph, found: Match) -> Refusal? {
   for absent, pattern in found.rule.absent {
     var search = found.search_around(pattern)
-    if search.next(graph.catalog, pattern, (_, _) => true, (_, _) => true) {
+    if search.next(View { base: graph.catalog }, pattern, (_, _) => true, (_, _) => true) {
       return :forbidden(Sighting {
         absent,
         nodes: search.found_nodes()[found.nodes.size..],

@@ -1,7 +1,7 @@
 // A backtracking search for the places where a pattern occurs. It finds one place at a time, and
 // holds no borrow of the graph, so the graph may be rewritten between two of them.
 
-import ./catalog { Catalog, Shelf }
+import ./catalog { Shelf, View }
 import ./elements { EdgeId, NodeId }
 import ./patterns { Pattern, label_fits }
 
@@ -32,16 +32,16 @@ internal fn Search.new(pattern: Pattern, nodes: [NodeId?] = [], edges: [EdgeId?]
 // node or an edge that isn't allowed, and what's allowed may change from one call to the next.
 internal fn Search.next(
   edit self,
-  catalog: Catalog,
+  view: View,
   pattern: Pattern,
   allows_node: fn(Size, NodeId) -> Bool,
   allows_edge: fn(Size, EdgeId) -> Bool,
 ) -> Bool {
   if not @has_started {
     @has_started = true
-    @choices.push(@best_choice(catalog, pattern) else return true)
+    @choices.push(@best_choice(view, pattern) else return true)
   } else if @choices.find_where(choice => {
-    not @holds(catalog, choice.fills, allows_node, allows_edge)
+    not @holds(view, choice.fills, allows_node, allows_edge)
   }) is some(level) {
     while @choices.size > level + 1 { @drop_choice() }
   }
@@ -49,15 +49,15 @@ internal fn Search.next(
   while not @choices.is_empty() {
     level = @choices.size - 1
     @clear(level)
-    number = catalog.next_on(@choices[level].shelf, @choices[level].last_tried) else {
+    number = view.next_on(@choices[level].shelf, @choices[level].last_tried) else {
       @drop_choice()
       continue
     }
 
     @choices[level].last_tried = number
-    if not @fill(catalog, pattern, @choices[level].slot, number) { continue }
-    if not @holds(catalog, @choices[level].fills, allows_node, allows_edge) { continue }
-    @choices.push(@best_choice(catalog, pattern) else return true)
+    if not @fill(view, pattern, @choices[level].slot, number) { continue }
+    if not @holds(view, @choices[level].fills, allows_node, allows_edge) { continue }
+    @choices.push(@best_choice(view, pattern) else return true)
   }
 
   false
@@ -76,42 +76,42 @@ internal fn Search.found_edges(self) -> List<EdgeId> {
 // Whether these slots hold nodes and edges that still exist and are allowed.
 fn Search.holds(
   self,
-  catalog: Catalog,
+  view: View,
   slots: [Slot],
   allows_node: fn(Size, NodeId) -> Bool,
   allows_edge: fn(Size, EdgeId) -> Bool,
 ) -> Bool {
   slots.all(slot => match slot {
-    :node(at) => @nodes[at] is some(id) and catalog.nodes.has(id) and allows_node(at, id)
-    :edge(at) => @edges[at] is some(id) and catalog.edges.has(id) and allows_edge(at, id)
+    :node(at) => @nodes[at] is some(id) and view.label(id) is not none and allows_node(at, id)
+    :edge(at) => @edges[at] is some(id) and view.edge(id) is not none and allows_edge(at, id)
   })
 }
 
 // Puts a node or an edge in a slot if it fits. A false result may leave the choice partly filled.
-fn Search.fill(edit self, catalog: Catalog, pattern: Pattern, slot: Slot, number: Int) -> Bool {
+fn Search.fill(edit self, view: View, pattern: Pattern, slot: Slot, number: Int) -> Bool {
   match slot {
-    :node(at) => @fill_node(catalog, pattern, at, NodeId { number })
+    :node(at) => @fill_node(view, pattern, at, NodeId { number })
     :edge(at) => {
       id = EdgeId { number }
-      edge = catalog.edges[id]
+      edge = view.edge(id) else panic("a shelf only lists edges that exist")
       wanted = pattern.edges[at]
       if @edges.has(id) or not label_fits(wanted.label, edge.label) { return false }
       @edges[at] = id
-      @fill_node(catalog, pattern, wanted.from, edge.from)
-        and @fill_node(catalog, pattern, wanted.to, edge.to)
+      @fill_node(view, pattern, wanted.from, edge.from)
+        and @fill_node(view, pattern, wanted.to, edge.to)
     }
   }
 }
 
 internal fn Search.fill_node(
   edit self,
-  catalog: Catalog,
+  view: View,
   pattern: Pattern,
   at: Size,
   id: NodeId,
 ) -> Bool {
   if @nodes[at] is some(earlier) { return earlier == id }
-  label = catalog.nodes.get(id) else return false
+  label = view.label(id) else return false
   if @nodes.has(id) or not label_fits(pattern.nodes[at], label) { return false }
   @nodes[at] = id
   true
@@ -140,10 +140,10 @@ type Option { slot: Slot, shelf: Shelf, tie: Tie }
 // Chooses what to fill next, or returns none if the pattern is complete. It stays next to what has
 // been filled, and takes the shortest shelf there, so it starts at a rare label and avoids hubs. An
 // empty shelf comes before all others, since it ends this branch at once.
-fn Search.best_choice(self, catalog: Catalog, pattern: Pattern) -> Choice? {
+fn Search.best_choice(self, view: View, pattern: Pattern) -> Choice? {
   options = @options(pattern)
   best = try options.min_by(option => {
-    size = catalog.shelf_size(option.shelf)
+    size = view.shelf_size(option.shelf)
     (size > 0, Int(option.tie), size)
   })
 

@@ -1,4 +1,4 @@
-import graph_rewrite { EdgeId, Graph, Match, NodeId, Rule, find_candidates }
+import graph_rewrite { EdgeId, Graph, Item, Match, NodeId, Rule, find_candidates }
 
 pub fn n(number: Int) -> NodeId { NodeId { number } }
 
@@ -31,4 +31,11 @@ pub fn bypass() -> Rule {
 // A plug n0 that's wired to a lamp n2 through a relay n1.
 pub fn circuit() -> Graph {
   graph_of(["plug", "relay", "lamp"], [(0, "wire", 1), (1, "wire", 2)])
+}
+
+// Puts a loop with this label on a task, unless the task has all of the loops in `unless`.
+pub fn mark(label: Text, unless: [Text] = []) -> Rule {
+  var absent = List<List<Item>>()
+  if not unless.is_empty() { absent.push(unless.map(other => Item.edge("t", other, "t"))) }
+  Rule.new(label, keep: [:node("t", "task")], add: [:edge("t", label, "t")], absent: absent)
 }

@@ -1,0 +1,164 @@
+// Finding the matches that get in each other's way.
+
+part of graph_rewrite
+
+// The match at position `blocked` can't be applied after those at the positions `by`. There's
+// only more than one of those when each adds a part of something that its rule forbids.
+pub data Conflict { blocked: Size, by: List<Size>, cause: Cause }
+
+pub type Cause =
+  // The other match deletes a node or an edge that the blocked one needs.
+  | deletes_node(NodeId)
+  | deletes_edge(EdgeId)
+  // The other match adds an edge at a node that the blocked one deletes.
+  | attaches_edge(NodeId)
+  // The others complete the arrangement at this position in the blocked rule's `absent`.
+  | adds_forbidden(Size)
+
+pub Conflict is Shown {
+  fn text(self) -> Text {
+    reason = match @cause {
+      :deletes_node(node) => "node {node} would be deleted"
+      :deletes_edge(edge) => "edge {edge} would be deleted"
+      :attaches_edge(node) => "node {node} would gain an edge"
+      :adds_forbidden(_) => "something that it forbids would be added"
+    }
+
+    "match {@blocked} can't follow {@by}: {reason}"
+  }
+}
+
+// The match or the record at this position in a list was refused.
+pub data RefusedAt { position: Size, refusal: Refusal }
+
+pub RefusedAt is Shown {
+  fn text(self) -> Text { "at position {@position}: {@refusal}" }
+}
+
+// Says how the matches get in each other's way. If the result is empty they're independent, and
+// can be applied in any order. Each match has to be safe by itself.
+pub fn conflicts(graph: Graph, matches: [Match]) -> List<Conflict> fails RefusedAt {
+  require_each_safe(graph, matches)
+  var all = Set<Conflict>()
+  each_conflict(graph, matches, conflict => { all.add(conflict) })
+  all.into_list().sorted_by(conflict => conflict.blocked)
+}
+
+fn require_each_safe(graph: Graph, matches: [Match]) {
+  for position, found in matches {
+    if check(graph, found) is some(refusal) { fail RefusedAt { position, refusal } }
+  }
+}
+
+// Calls `visit` with each conflict, perhaps more than once.
+fn each_conflict<E>(graph: Graph, matches: [Match], visit: fn(Conflict) fails E) fails E {
+  var node_deleters = Map<NodeId, List<Size>>(), edge_deleters = Map<EdgeId, List<Size>>()
+  for position, found in matches {
+    for id in found.deleted_nodes() { node_deleters.get_or_insert(id, []).push(position) }
+    for id in found.deleted_edges() { edge_deleters.get_or_insert(id, []).push(position) }
+  }
+
+  for position, found in matches {
+    for id in found.nodes {
+      for deleter in node_deleters.get(id) else continue {
+        if deleter == position { continue }
+        visit(Conflict { blocked: position, by: [deleter], cause: :deletes_node(id) })
+        if found.adds_edge_at(id) {
+          visit(Conflict { blocked: deleter, by: [position], cause: :attaches_edge(id) })
+        }
+      }
+    }
+
+    for id in found.edges {
+      for deleter in edge_deleters.get(id) else continue {
+        if deleter == position { continue }
+        visit(Conflict { blocked: position, by: [deleter], cause: :deletes_edge(id) })
+      }
+    }
+  }
+
+  preview = Preview.of(graph, matches) else return
+  for blocked, found in matches {
+    for absent, pattern in found.rule.absent {
+      var search = found.search_around(pattern)
+      while preview.next_blockers(edit search, pattern, other => other != blocked) is some(by) {
+        visit(Conflict { blocked, by, cause: :adds_forbidden(absent) })
+      }
+    }
+  }
+}
+
+fn Match.adds_edge_at(self, id: NodeId) -> Bool {
+  @rule.added_edges.any(edge => @nodes.get(edge.from) == id or @nodes.get(edge.to) == id)
+}
+
+// A graph with all that some matches would add, and with nothing deleted.
+//
+// Comparing matches in pairs isn't enough, since two of them may each add half of what a third
+// forbids. But whatever can be seen partway through a batch, in any order, can also be seen here.
+type Preview {
+  graph: read Graph,
+  matches: [Match],
+  additions: Catalog,
+  // The position of the match that adds each node and each edge.
+  node_adders: Map<NodeId, Size>,
+  edge_adders: Map<EdgeId, Size>,
+}
+
+// Returns none if no rule forbids anything, since there's then nothing to look for.
+fn Preview.of(graph: Graph, matches: [Match]) -> Preview? {
+  if matches.all(found => found.rule.absent.is_empty()) { return none }
+
+  var additions = Catalog.new(), next = graph.counters
+  var node_adders = Map<NodeId, Size>(), edge_adders = Map<EdgeId, Size>()
+  for position, found in matches {
+    (piece, after) = found.additions(next)
+    next = after
+    for id, label in piece.nodes {
+      additions.put_node(id, label)
+      node_adders[id] = position
+    }
+
+    for id, edge in piece.edges {
+      additions.put_edge(id, edge)
+      edge_adders[id] = position
+    }
+  }
+
+  Preview { graph, matches, additions, node_adders, edge_adders }
+}
+
+// Moves a search to the next place where the matches that count would complete a forbidden pattern,
+// and returns the positions of the matches that add to it, in order. The search is around a safe
+// match, so there's at least one.
+fn Preview.next_blockers(
+  self,
+  edit search: Search,
+  pattern: Pattern,
+  counts: readonly fn(Size) -> Bool,
+) -> List<Size>? {
+  view = View { base: @graph.catalog, additions: @additions }
+  while search.next(
+    view,
+    pattern,
+    (_, id) => if @node_adders.get(id) is some(adder) { counts(adder) } else { true },
+    (_, id) => if @edge_adders.get(id) is some(adder) { counts(adder) } else { true },
+  ) {
+    nodes = search.found_nodes()
+    edges = search.found_edges()
+    var adders =
+      nodes.filter_map(id => @node_adders.get(id)) + edges.filter_map(id => @edge_adders.get(id))
+
+    // If one of them deletes a part as it adds another, the whole is never there at once.
+    if adders.any(adder => @matches[adder].deletes_any(nodes, edges)) { continue }
+    adders.sort()
+    adders.dedup()
+    return adders
+  }
+
+  none
+}
+
+fn Match.deletes_any(self, nodes: [NodeId], edges: [EdgeId]) -> Bool {
+  @deleted_nodes().any(id => nodes.has(id)) or @deleted_edges().any(id => edges.has(id))
+}

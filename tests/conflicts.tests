@@ -1,0 +1,71 @@
+import graph_rewrite { Conflict, Graph, RefusedAt, Rule, conflicts, find }
+
+import ./helpers { bypass, e, graph_of, mark, n, only_candidate }
+
+fn conflicts_among(graph: Graph, rules: [Rule]) -> List<Conflict> {
+  conflicts(graph, rules.map(rule => only_candidate(graph, rule)))
+}
+
+test "matches may share what they both keep" {
+  expect conflicts_among(graph_of(["task"]), [mark("a"), mark("b"), mark("a")]).is_empty()
+  expect conflicts(Graph.new(), []).is_empty()
+}
+
+test "deleting a node blocks a match that keeps it, and attaching an edge blocks the deletion" {
+  drop = Rule.new("drop", delete: [:any_node("t")])
+  look = Rule.new("look", keep: [:any_node("t")])
+  expect conflicts_among(graph_of(["task"]), [drop, look, mark("a")]) == [
+    Conflict { blocked: 0, by: [2], cause: :attaches_edge(n(0)) },
+    Conflict { blocked: 1, by: [0], cause: :deletes_node(n(0)) },
+    Conflict { blocked: 2, by: [0], cause: :deletes_node(n(0)) },
+  ]
+}
+
+test "two matches that delete one edge block each other" {
+  cut = Rule.new("cut", keep: [:any_node("t")], delete: [:any_edge("t", "t")])
+  expect conflicts_among(graph_of(["task"], [(0, "a", 0)]), [cut, cut]) == [
+    Conflict { blocked: 0, by: [1], cause: :deletes_edge(e(0)) },
+    Conflict { blocked: 1, by: [0], cause: :deletes_edge(e(0)) },
+  ]
+}
+
+test "a match is blocked by one that adds what it forbids, but not by itself" {
+  wires = [(0, "wire", 1), (1, "wire", 3), (0, "wire", 2), (2, "wire", 3)]
+  graph = graph_of(["plug", "relay", "relay", "lamp"], wires)
+  matches = find(graph, bypass())
+  expect conflicts(graph, matches[..1]).is_empty()
+  expect conflicts(graph, matches).map(conflict => "{conflict}") == [
+    "match 0 can't follow [1]: something that it forbids would be added",
+    "match 1 can't follow [0]: something that it forbids would be added",
+  ]
+}
+
+test "three matches can conflict although no two of them do" {
+  graph = graph_of(["task"])
+  wary = mark("c", unless: ["a", "b"])
+  expect conflicts_among(graph, [mark("a"), mark("b")]).is_empty()
+  expect conflicts_among(graph, [mark("a"), wary]).is_empty()
+  expect conflicts_among(graph, [mark("b"), wary]).is_empty()
+  expect conflicts_among(graph, [mark("a"), wary, mark("b")])
+    == [Conflict { blocked: 1, by: [0, 2], cause: :adds_forbidden(0) }]
+}
+
+test "swapping one half of a forbidden arrangement for the other isn't a conflict" {
+  graph = graph_of(["task"], [(0, "a", 0)])
+  wary = mark("c", unless: ["a", "b"])
+  swap = Rule.new("swap", [:any_node("t")], [:edge("t", "a", "t")], [:edge("t", "b", "t")])
+  expect conflicts_among(graph, [swap, wary]).is_empty()
+
+  // If a third match does the deleting, it may come too late.
+  cut = Rule.new("cut", keep: [:any_node("t")], delete: [:edge("t", "a", "t")])
+  expect conflicts_among(graph, [cut, mark("b"), wary])
+    == [Conflict { blocked: 2, by: [1], cause: :adds_forbidden(0) }]
+}
+
+test "a match that's unsafe by itself is refused" {
+  graph = graph_of(["task"], [(0, "a", 0)])
+  expect conflicts_among(graph, [
+    mark("b"),
+    Rule.new("drop", delete: [:any_node("t")]),
+  ]) fails RefusedAt { position: 1, refusal: :dangling(n(0), e(0)) }
+}
