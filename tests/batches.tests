@@ -1,0 +1,139 @@
+import graph_rewrite { Conflict, Graph, Match, NodeId, Record, RefusedAt, Rule }
+import graph_rewrite { apply, apply_batch, check, conflicts, find, undo, undo_all }
+import random { Rng }
+
+import ./helpers { e, graph_of, mark, n, only_candidate }
+import ./worlds { random_graph, random_rule }
+
+test "a batch with a conflict or an unsafe match changes nothing" {
+  var graph = graph_of(["task"])
+  matches =
+    [mark("a"), mark("b"), mark("c", unless: ["a", "b"])].map(rule => only_candidate(graph, rule))
+  expect apply_batch(edit graph, matches) fails Conflict {
+    blocked: 2,
+    by: [0, 1],
+    cause: :adds_forbidden(0),
+  }
+
+  expect graph == graph_of(["task"])
+
+  expect apply_batch(edit graph, matches[..2]).size == 2
+  expect apply_batch(edit graph, matches) fails RefusedAt { position: 2, .. }
+  expect graph == graph_of(["task"], [(0, "a", 0), (0, "b", 0)])
+}
+
+test "a batch is undone as a whole or not at all" {
+  var graph = Graph.new()
+  sprout = only_candidate(graph, Rule.new("sprout", add: [:node("a", "leaf")]))
+  records = apply_batch(edit graph, [sprout, sprout])
+  graph.add_edge(n(0), "note", n(0))
+  before = graph
+  expect undo_all(edit graph, records) fails RefusedAt {
+    position: 0,
+    refusal: :dangling(n(0), e(0)),
+  }
+
+  expect graph == before
+  graph.remove_edge(e(0))
+  undo_all(edit graph, records)
+  expect graph == Graph.new()
+}
+
+fn orders(count: Int) -> List<List<Int>> {
+  if count == 0 { return [[]] }
+  orders(count - 1)
+    .flat_map(order => List.filled_by(count, at => order[..at] + [count - 1] + order[at..]))
+}
+
+// Describes a graph, with each fresh node named by the match that added it and not by its number.
+fn shape(graph: Graph, order: [Int], records: [Record]) -> List<Text> {
+  var names = Map<NodeId, Text>(), fresh_edges = Set<Text>(), lines = List<Text>()
+  for id in graph.node_ids() { names[id] = "{id}" }
+  for step, record in records {
+    for at, id in record.added().nodes.keys() { names[id] = "node {at} of match {order[step]}" }
+    for id, _ in record.added().edges { fresh_edges.add("{id}") }
+  }
+
+  for id in graph.node_ids() {
+    lines.push("{names[id]}: {graph.label(id) else panic("it's listed")}")
+  }
+
+  for id in graph.edge_ids() {
+    edge = graph.edge(id) else panic("it's listed")
+    name: Text = if fresh_edges.has("{id}") { "fresh" } else { "{id}" }
+    lines.push("{name}: {names[edge.from]} -{edge.label}-> {names[edge.to]}")
+  }
+
+  lines.sorted()
+}
+
+// Applies the matches one at a time, and returns none if one of them is refused.
+fn shape_after(take graph: Graph, matches: [Match], order: [Int]) -> List<Text>? {
+  var records = List<Record>()
+  for at in order {
+    records.push(apply(edit graph, matches[at]) catch _ { return none })
+  }
+
+  shape(graph, order, records)
+}
+
+fn random_matches(edit rng: Rng, graph: Graph) -> List<Match> {
+  var matches = List<Match>()
+  for at in 0..6 {
+    safe = find(graph, random_rule(edit rng, "rule {at}").rule())
+    if rng.choice(safe) is some(found) { matches.push(found) }
+  }
+
+  matches.truncate(4)
+  matches
+}
+
+test "there are no conflicts exactly when every order works, and then all give one graph" {
+  var independent = 0, joint = 0
+  for seed in 0..4000 {
+    var rng = random.new(u64(seed))
+    graph = random_graph(edit rng)
+    matches = random_matches(edit rng, graph)
+    reported = conflicts(graph, matches)
+    shapes = orders(matches.size).map(order => shape_after(copy graph, matches, order))
+    expect reported.is_empty() == not shapes.has(none)
+
+    var changed = copy graph
+    if not reported.is_empty() {
+      expect apply_batch(edit changed, matches) fails Conflict { .. }
+      expect changed == graph
+      if reported.any(conflict => conflict.by.size > 1) { joint += 1 }
+      continue
+    }
+
+    if matches.size > 2 { independent += 1 }
+    var records = apply_batch(edit changed, matches)
+    together = shape(changed, List.filled_by(matches.size, at => at), records)
+    expect shapes.all(other => other == together)
+
+    // Independent applications can be undone in any order too.
+    rng.shuffle(edit records)
+    for record in records { undo(edit changed, record) }
+    expect changed == graph
+  }
+
+  expect independent > 200 and joint > 20
+}
+
+test "one match is said to block another exactly when it does" {
+  for seed in 0..4000 {
+    var rng = random.new(u64(seed))
+    graph = random_graph(edit rng)
+    matches = random_matches(edit rng, graph)
+    reported = conflicts(graph, matches)
+    for first, found in matches {
+      var changed = copy graph
+      _ = apply(edit changed, found)
+      for second, other in matches {
+        is_blocked = first != second and check(changed, other) is not none
+        expect is_blocked
+          == reported.any(conflict => conflict.blocked == second and conflict.by == [first])
+      }
+    }
+  }
+}
