@@ -1,6 +1,75 @@
-// Applying several independent matches together.
+// Choosing independent matches, and applying them together.
 
 part of graph_rewrite
+
+// Returns up to `limit` safe matches that have no conflicts. Where two conflict, it prefers the
+// earlier rule. It isn't always the largest such batch, but it has a match if any rule does.
+pub fn find_batch(graph: Graph, rules: [Rule], limit: Size? = none) -> List<Match> {
+  claim if limit is some(most) { result.size <= most }
+
+  without_forbidding(graph, sharing_only_what_is_kept(graph, rules, limit))
+}
+
+// Returns safe matches, none of which deletes anything that another one needs.
+fn sharing_only_what_is_kept(graph: Graph, rules: [Rule], limit: Size?) -> List<Match> {
+  var matches = List<Match>(), nodes = Map<NodeId, Use>(), edges = Map<EdgeId, Use>()
+  for rule in rules {
+    var finder = Finder.new(Frozen.of(rule))
+    while matches.size != limit {
+      found = finder.next_safe(
+        graph,
+        (at, id) => can_share(nodes.get(id), use_of(at, rule.kept_node_count)),
+        (at, id) => can_share(edges.get(id), use_of(at, rule.kept_edge_count)),
+      ) else break
+
+      for at, id in found.nodes { nodes[id] = use_of(at, rule.kept_node_count) }
+      for at, id in found.edges { edges[id] = use_of(at, rule.kept_edge_count) }
+      matches.push(found)
+    }
+  }
+
+  matches
+}
+
+// What a match does with one of its nodes or edges.
+type Use = kept | deleted
+
+fn use_of(position: Size, kept_count: Size) -> Use {
+  if position < kept_count { :kept } else { :deleted }
+}
+
+table can_share(earlier: Use?, wanted: Use) -> Bool {
+  none        | _     => true
+  some(:kept) | :kept => true
+  _           | _     => false
+}
+
+// Wherever some matches would add what another forbids, leaves out the last of those involved.
+// Leaving one out never makes a new conflict, so one pass is enough.
+fn without_forbidding(graph: Graph, matches: [Match]) -> List<Match> {
+  claim result.size <= matches.size
+
+  preview = Preview.of(graph, matches) else return matches
+  var stays = List.filled(matches.size, true), batch = List<Match>()
+  for blocked, found in matches {
+    for pattern in found.rule.absent {
+      var search = found.search_around(pattern)
+      while stays[blocked] {
+        by = preview.next_blockers(edit search, pattern, other => other != blocked and stays[other])
+          else break
+        stays[max(blocked, by[by.size - 1])] = false
+      }
+    }
+  }
+
+  for at, found in matches {
+    invariant batch.size <= at
+
+    if stays[at] { batch.push(found) }
+  }
+
+  batch
+}
 
 // Applies all of the matches, or none of them if one is unsafe or there's a conflict among them.
 // The records are in the order of the matches.

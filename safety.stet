@@ -25,14 +25,27 @@ pub fn find(graph: Graph, rule: Rule, at: [(Str, NodeId)] = [], limit: Size? = n
     fails UnknownName {
   var finder = Finder.new(Frozen.of(rule)), matches = List<Match>()
   if not finder.pin(graph, at) { return [] }
-  while matches.size != limit and finder.next_safe(graph) is some(found) { matches.push(found) }
+  while matches.size != limit
+      and finder.next_safe(graph, (_, _) => true, (_, _) => true) is some(found) {
+    matches.push(found)
+  }
+
   matches
 }
 
-fn Finder.next_safe(edit self, graph: Graph) -> Match? {
+fn Finder.next_safe(
+  edit self,
+  graph: Graph,
+  allows_node: fn(Size, NodeId) -> Bool,
+  allows_edge: fn(Size, EdgeId) -> Bool,
+) -> Match? {
   rule = copy @rule
   loop {
-    found = try @next(graph, (at, id) => has_right_degree(graph, rule, at, id), (_, _) => true)
+    found = try @next(
+      graph,
+      (at, id) => allows_node(at, id) and has_right_degree(graph, rule, at, id),
+      allows_edge,
+    )
     if check(graph, found) is none { return found }
   }
 }

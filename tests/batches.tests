@@ -1,5 +1,5 @@
 import graph_rewrite { Conflict, Graph, Match, NodeId, Record, RefusedAt, Rule }
-import graph_rewrite { apply, apply_batch, check, conflicts, find, undo, undo_all }
+import graph_rewrite { apply, apply_batch, check, conflicts, find, find_batch, undo, undo_all }
 import random { Rng }
 
 import ./helpers { e, graph_of, mark, n, only_candidate }
@@ -136,4 +136,47 @@ test "one match is said to block another exactly when it does" {
       }
     }
   }
+}
+
+test "a batch prefers the earlier rules, and leaves out no more than one of a trio" {
+  graph = graph_of(["task"])
+  wary = mark("c", unless: ["a", "b"])
+  drop = Rule.new("drop", delete: [:any_node("t")])
+  expect chosen(graph, [mark("a"), mark("b"), wary]) == ["a", "b"]
+  expect chosen(graph, [wary, mark("a"), mark("b")]) == ["c", "a"]
+  expect chosen(graph, [mark("a"), drop, mark("b")]) == ["a", "b"]
+  expect chosen(graph, [drop, mark("a")]) == ["drop"]
+}
+
+fn chosen(graph: Graph, rules: [Rule]) -> List<Text> {
+  find_batch(graph, rules).map(found => found.rule.name)
+}
+
+test "a batch has every match when they don't conflict, up to its limit" {
+  graph = graph_of(List.filled(50, "task"))
+  rules = [mark("a", unless: ["a"])]
+  expect find_batch(graph, rules).size == 50
+  limit = each(0, 1, 49)
+  expect find_batch(graph, rules, limit).size == limit
+}
+
+test "a batch that's found works in every order, and is only empty if no rule applies" {
+  var trimmed = 0
+  for seed in 0..3000 {
+    var rng = random.new(u64(seed))
+    graph = random_graph(edit rng)
+    rules = List.filled_by(3, at => random_rule(edit rng, "rule {at}").rule())
+    safe = rules.flat_map(rule => find(graph, rule))
+    whole = find_batch(graph, rules)
+    expect whole.first() == safe.first() and whole.all(found => safe.has(found))
+    expect conflicts(graph, whole).is_empty()
+    if conflicts(graph, safe).is_empty() { expect whole == safe } else { trimmed += 1 }
+
+    batch = find_batch(graph, rules, limit: 4)
+    shapes = orders(batch.size).map(order => shape_after(copy graph, batch, order))
+    expect batch.first() == safe.first()
+    expect shapes.all(other => other is not none and other == shapes[0])
+  }
+
+  expect trimmed > 200
 }
