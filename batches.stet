@@ -79,6 +79,12 @@ pub fn apply_batch(edit graph: Graph, matches: [Match]) -> List<Record> fails Re
 
   require_each_safe(graph, matches)
   each_conflict(graph, matches, conflict => fail conflict)
+  apply_independent(edit graph, matches)
+}
+
+// The matches have to be safe, and have no conflicts.
+fn apply_independent(edit graph: Graph, matches: [Match]) -> List<Record> {
+  claim result.size == matches.size and lost_only_what_is_deleted(graph, old graph, matches)
 
   var records = List<Record>()
   for at, found in matches {
