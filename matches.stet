@@ -67,9 +67,7 @@ fn Finder.pin(edit self, graph: Graph, pins: [(Str, NodeId)]) -> Bool {
   for (name, id) in pins {
     at = @rule.names[..@rule.present.nodes.size].find_where(other => other == name)
       else fail UnknownName { rule: @rule.name, name }
-    if not @search.fill_node(View { base: graph.catalog }, @rule.present, at, id) {
-      all_fit = false
-    }
+    if not @search.pin(View { base: graph.catalog }, @rule.present, at, id) { all_fit = false }
   }
 
   all_fit

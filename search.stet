@@ -10,7 +10,7 @@ internal type Slot = node(Size) | edge(Size)
 
 // One level of the search, which tries each identifier on a shelf for a slot. `fills` has that
 // slot, and for an edge, those of its ends that were still empty.
-type Choice { slot: Slot, shelf: Shelf, fills: List<Slot>, last_tried: Int? = none }
+type Choice { slot: Slot, shelf: Shelf, fills: List<Slot>, last_tried: Int? }
 
 // What stands for each of the pattern's nodes and edges so far. Nothing stands for two of them.
 internal type Search {
@@ -18,6 +18,9 @@ internal type Search {
   edges: List<EdgeId?>,
   choices: List<Choice> = [],
   has_started: Bool = false,
+  // How much of the start of a shelf is known not to suit a slot. Without this, a batch would pass
+  // over all that its earlier matches have taken each time that it looked for another.
+  unsuited_up_to: Map<(Slot, Shelf), Int> = Map(),
 }
 
 // Starts a search in which the first nodes and edges are given. The caller answers for those.
@@ -28,8 +31,14 @@ internal fn Search.new(pattern: Pattern, nodes: [NodeId?] = [], edges: [EdgeId?]
   search
 }
 
+// Settles a node before the search starts. Returns false if it can't stand there.
+internal fn Search.pin(edit self, view: View, pattern: Pattern, at: Size, id: NodeId) -> Bool {
+  node_suits(view, pattern, at, id, (_, _) => true) and @fill_node(at, id)
+}
+
 // Moves to the next place, and returns false if there's none left. It passes over any place with a
-// node or an edge that isn't allowed, and what's allowed may change from one call to the next.
+// node or an edge that isn't allowed. Less may be allowed from one call to the next. If more is, or
+// the graph has changed, the places that it finds are still right but it may miss some.
 internal fn Search.next(
   edit self,
   view: View,
@@ -37,27 +46,35 @@ internal fn Search.next(
   allows_node: fn(Size, NodeId) -> Bool,
   allows_edge: fn(Size, EdgeId) -> Bool,
 ) -> Bool {
-  if not @has_started {
+  if @has_started {
+    spoiled = @choices.find_where(choice => {
+      choice.last_tried is some(number)
+        and not suits(view, pattern, choice.slot, number, allows_node, allows_edge)
+    })
+
+    while spoiled is some(level) and @choices.size > level + 1 { @drop_choice() }
+  } else {
     @has_started = true
     @choices.push(@best_choice(view, pattern) else return true)
-  } else if @choices.find_where(choice => {
-    not @holds(view, choice.fills, allows_node, allows_edge)
-  }) is some(level) {
-    while @choices.size > level + 1 { @drop_choice() }
   }
 
   while not @choices.is_empty() {
     level = @choices.size - 1
     @clear(level)
-    number = view.next_on(@choices[level].shelf, @choices[level].last_tried) else {
+    slot = @choices[level].slot
+    previous = @choices[level].last_tried
+    number = view.next_on(@choices[level].shelf, previous) else {
       @drop_choice()
       continue
     }
 
     @choices[level].last_tried = number
-    if not @fill(view, pattern, @choices[level].slot, number) { continue }
-    if not @holds(view, @choices[level].fills, allows_node, allows_edge) { continue }
-    @choices.push(@best_choice(view, pattern) else return true)
+    if not suits(view, pattern, slot, number, allows_node, allows_edge) {
+      key = (slot, @choices[level].shelf)
+      if @unsuited_up_to.get(key) == previous { @unsuited_up_to[key] = number }
+    } else if @fill(view, pattern, slot, number) {
+      @choices.push(@best_choice(view, pattern) else return true)
+    }
   }
 
   false
@@ -73,46 +90,56 @@ internal fn Search.found_edges(self) -> List<EdgeId> {
   @edges.map(edge => edge else panic("the search is at a place that it found"))
 }
 
-// Whether these slots hold nodes and edges that still exist and are allowed.
-fn Search.holds(
-  self,
+// Whether a node or an edge could go in a slot, whatever is in the other slots.
+fn suits(
   view: View,
-  slots: [Slot],
+  pattern: Pattern,
+  slot: Slot,
+  number: Int,
   allows_node: fn(Size, NodeId) -> Bool,
   allows_edge: fn(Size, EdgeId) -> Bool,
 ) -> Bool {
-  slots.all(slot => match slot {
-    :node(at) => @nodes[at] is some(id) and view.label(id) is not none and allows_node(at, id)
-    :edge(at) => @edges[at] is some(id) and view.edge(id) is not none and allows_edge(at, id)
-  })
-}
-
-// Puts a node or an edge in a slot if it fits. A false result may leave the choice partly filled.
-fn Search.fill(edit self, view: View, pattern: Pattern, slot: Slot, number: Int) -> Bool {
   match slot {
-    :node(at) => @fill_node(view, pattern, at, NodeId { number })
+    :node(at) => node_suits(view, pattern, at, NodeId { number }, allows_node)
     :edge(at) => {
-      id = EdgeId { number }
-      edge = view.edge(id) else panic("a shelf only lists edges that exist")
+      edge = view.edge(EdgeId { number }) else return false
       wanted = pattern.edges[at]
-      if @edges.has(id) or not label_fits(wanted.label, edge.label) { return false }
-      @edges[at] = id
-      @fill_node(view, pattern, wanted.from, edge.from)
-        and @fill_node(view, pattern, wanted.to, edge.to)
+      label_fits(wanted.label, edge.label)
+        and allows_edge(at, EdgeId { number })
+        and node_suits(view, pattern, wanted.from, edge.from, allows_node)
+        and node_suits(view, pattern, wanted.to, edge.to, allows_node)
     }
   }
 }
 
-internal fn Search.fill_node(
-  edit self,
+fn node_suits(
   view: View,
   pattern: Pattern,
   at: Size,
   id: NodeId,
+  allows: fn(Size, NodeId) -> Bool,
 ) -> Bool {
+  view.label(id) is some(label) and label_fits(pattern.nodes[at], label) and allows(at, id)
+}
+
+// Puts a node or an edge in a slot that it suits, if it agrees with the other slots. A false result
+// may leave the choice partly filled.
+fn Search.fill(edit self, view: View, pattern: Pattern, slot: Slot, number: Int) -> Bool {
+  match slot {
+    :node(at) => @fill_node(at, NodeId { number })
+    :edge(at) => {
+      id = EdgeId { number }
+      edge = view.edge(id) else panic("an edge that suits a slot exists")
+      if @edges.has(id) { return false }
+      @edges[at] = id
+      @fill_node(pattern.edges[at].from, edge.from) and @fill_node(pattern.edges[at].to, edge.to)
+    }
+  }
+}
+
+fn Search.fill_node(edit self, at: Size, id: NodeId) -> Bool {
   if @nodes[at] is some(earlier) { return earlier == id }
-  label = view.label(id) else return false
-  if @nodes.has(id) or not label_fits(pattern.nodes[at], label) { return false }
+  if @nodes.has(id) { return false }
   @nodes[at] = id
   true
 }
@@ -154,7 +181,8 @@ fn Search.best_choice(self, view: View, pattern: Pattern) -> Choice? {
     }
   }
 
-  Choice { slot: best.slot, shelf: best.shelf, fills }
+  last_tried = @unsuited_up_to.get((best.slot, best.shelf))
+  Choice { slot: best.slot, shelf: best.shelf, fills, last_tried }
 }
 
 fn Search.options(self, pattern: Pattern) -> List<Option> {

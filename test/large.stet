@@ -2,7 +2,7 @@
 
 import graph_rewrite { Graph, NodeId, Rule, run, run_in_batches, undo_all }
 
-data Case { name: Text, graph: Graph, rules: List<Rule> }
+data Case { name: Text, graph: Graph, rules: List<Rule>, suits_batches: Bool = true }
 
 fn path(size: Int, label: Text) -> (Graph, List<NodeId>) {
   var graph = Graph.new()
@@ -55,7 +55,8 @@ fn token(size: Int) -> Case {
   Case { name: "token", graph, rules: [step] }
 }
 
-// Like `token`, but a mark stays on each node that has been reached.
+// Like `token`, but a mark stays on each node that has been reached. Each batch would look at
+// all of those to find its one match.
 fn flood(size: Int) -> Case {
   (start, nodes) = path(size, "place")
   var graph = start
@@ -67,7 +68,7 @@ fn flood(size: Int) -> Case {
     absent: [[:edge("a", "wet", "a")]],
   )
 
-  Case { name: "flood", graph, rules: [spread] }
+  Case { name: "flood", graph, rules: [spread], suits_batches: false }
 }
 
 // The rule's nodes aren't connected, so any two nodes are a match.
@@ -108,7 +109,7 @@ fn main() -> u8 {
 
   for case in [chain(size), hub(size), token(size), flood(size), pairs(size)] {
     measure(case, in_batches: false)
-    measure(case, in_batches: true)
+    if case.suits_batches { measure(case, in_batches: true) }
   }
 
   0
