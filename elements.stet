@@ -47,7 +47,10 @@ pub Refusal is Shown {
       :missing_node(node) => "node {node} is missing or has changed"
       :missing_edge(edge) => "edge {edge} is missing or has changed"
       :dangling(node, edge) => "deleting node {node} would leave edge {edge} dangling"
-      :forbidden(seen) => "the rule forbids nodes {seen.nodes} with edges {seen.edges}"
+      :forbidden(seen) => {
+        parts = seen.nodes.map(id => "node {id}") + seen.edges.map(id => "edge {id}")
+        "the rule forbids {parts.join(" with ")}"
+      }
       :unavailable_node(node) =>
         "node {node} wasn't deleted from this graph, so it can't be put back"
       :unavailable_edge(edge) =>

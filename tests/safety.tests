@@ -40,6 +40,7 @@ test "it takes all of one absent list to refuse a match, and none of the match i
   expect check(graph, found) is none
   rival = graph.add_edge(n(2), "owns", n(1))
   expect check(graph, found) == :forbidden(Sighting { absent: 1, nodes: [n(2)], edges: [rival] })
+  expect check(graph, found).map(refusal => "{refusal}") == "the rule forbids node n2 with edge e1"
 }
 
 test "a match is checked against the graph as it is now" {
