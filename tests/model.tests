@@ -4,7 +4,7 @@ import graph_rewrite { Edge, EdgeId, Graph, Item, Match, NodeId, Piece }
 import graph_rewrite { apply, check, find, find_candidates, undo }
 import random
 
-import ./worlds { Written, random_graph, random_rule }
+import ./worlds { Written, random_graph, random_large_pattern, random_rule }
 
 pub data Place { names: List<Text> = [], nodes: List<NodeId> = [], edges: List<EdgeId> = [] }
 
@@ -172,4 +172,18 @@ test "holding a name to a node gives just the matches that have it there" (seed:
       expect same_places(pinned, expected.filter(place => place.node(name) == id))
     }
   }
+}
+
+test "larger patterns in denser graphs are found just where the model finds them" {
+  var with_matches = 0
+  for seed in 0..1500 {
+    var rng = random.new(u64(seed))
+    graph = random_graph(edit rng, max_edges: 16)
+    written = random_large_pattern(edit rng)
+    expected = places(graph, written.keep, Place {})
+    expect same_places(find(graph, written.rule()), expected)
+    if expected.any(place => place.edges.size > 2) { with_matches += 1 }
+  }
+
+  expect with_matches > 50
 }

@@ -1,6 +1,8 @@
-import graph_rewrite { Edge, Graph, Piece, Rule, apply, find, undo }
+import graph_rewrite { Edge, Graph, Piece, Record, RefusedAt, Rule, apply, find, undo, undo_all }
+import random
 
 import ./helpers { bypass, circuit, e, graph_of, n, only_candidate }
+import ./worlds { random_graph, random_rule }
 
 // Puts a relay in the middle of a wire.
 fn split() -> Rule {
@@ -97,4 +99,46 @@ test "a record can't be undone twice, or on a graph that never had its nodes" {
   undo(edit graph, record)
   expect undo(edit graph, record) fails :unavailable_node(n(0))
   expect undo(edit other, record) fails :unavailable_node(n(0))
+}
+
+test "an edge can't be put back twice" {
+  var graph = one_wire()
+  cut = Rule.new("cut", keep: [:any_node("a"), :any_node("b")], delete: [:any_edge("a", "b")])
+  record = apply(edit graph, only_candidate(graph, cut))
+  undo(edit graph, record)
+  expect undo(edit graph, record) fails :unavailable_edge(e(0))
+}
+
+// This is the harm that giving identifiers out again could do.
+test "whatever is undone out of order, no record comes to mean a newer node or edge" {
+  var out_of_order = 0
+  for seed in 0..1500 {
+    var rng = random.new(u64(seed))
+    start = random_graph(edit rng)
+    var graph = copy start, records = List<Record>()
+    for _ in 0..12 {
+      if not records.is_empty() and rng.below(3) == 0 {
+        at = rng.below(records.size)
+        undo(edit graph, records[at]) catch _ { continue }
+        records.remove(at)
+        if at < records.size { out_of_order += 1 }
+      } else if find(graph, random_rule(edit rng, "rule").rule(), limit: 1) is [found] {
+        record = apply(edit graph, found)
+        for other in records {
+          expect not other.found.deleted_nodes().any(id => record.added().nodes.has(id))
+          expect not other.found.deleted_edges().any(id => record.added().edges.has(id))
+          expect not other.deleted().edges
+            .any((_, edge) => record.added().nodes.any((id, _) => edge.touches(id)))
+        }
+
+        records.push(record)
+      }
+    }
+
+    // This is refused if a record needs a node whose adding has already been undone.
+    undo_all(edit graph, records) catch RefusedAt { refusal: :missing_node(_), .. } { continue }
+    expect graph == start
+  }
+
+  expect out_of_order > 200
 }

@@ -16,11 +16,11 @@ pub data Written {
 
 pub fn Written.rule(self) -> Rule { Rule.new(@name, @keep, @delete, @add, @absent) }
 
-pub fn random_graph(edit rng: Rng) -> Graph {
+pub fn random_graph(edit rng: Rng, max_edges: Int = 6) -> Graph {
   var graph = Graph.new()
   size = 1 + rng.below(5)
   for _ in 0..size { graph.add_node(random_label(edit rng)) }
-  for _ in 0..rng.below(7) {
+  for _ in 0..rng.below(max_edges + 1) {
     graph.add_edge(n(rng.below(size)), random_label(edit rng), n(rng.below(size)))
   }
 
@@ -79,4 +79,11 @@ fn random_items(
 
   rng.shuffle(edit items)
   items
+}
+
+// A rule that only looks, but for more than `random_rule` does.
+pub fn random_large_pattern(edit rng: Rng) -> Written {
+  nodes = names("k", 2 + rng.below(3))
+  keep = random_items(edit rng, nodes, nodes, max_edges: 5, has_wildcards: true)
+  Written { name: "large", keep, delete: [], add: [], absent: [] }
 }
