@@ -22,3 +22,20 @@
    else.
 6. A run never takes more steps than its limit, and never says that it finished while a rule still
    applies.
+
+## Other rules
+- A rule that fits one place in two ways, such as with two names swapped, has two matches there.
+- A rule with nothing to keep or delete has exactly one match, in any graph.
+- `Rule.new` refuses a name that's repeated or unknown, an addition with no label, an empty list in
+  `absent`, and a kept or added edge at a deleted node.
+- A rule can't change a kept node's label.
+- The order of matches depends only on the graph's nodes and edges and on the rule, so it's the same
+  after an undo.
+- Two graphs are `==` if they have the same nodes and edges under the same identifiers.
+- Removing a node by hand is refused while an edge touches it, and doesn't free its identifier. An
+  undo only frees its identifiers if none have been given out after them.
+- A match or a record isn't tied to one graph. It works on any graph that it fits, such as a copy.
+- The same match may be in a batch twice, if applying it doesn't block it.
+- `find_batch` prefers earlier rules. Its batch isn't always the largest, but is only empty when no
+  rule has a safe match or the limit is 0.
+- A run that uses exactly its limit, and leaves no safe match, has finished.
