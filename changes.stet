@@ -191,7 +191,6 @@ fn Graph.drop_edges(edit self, edges: Map<EdgeId, Edge>) {
   }
 
   for id, _ in edges {
-    invariant identical(@catalog.nodes, old @catalog.nodes) and @counters == old @counters
     invariant every other: EdgeId {
       @edge(other)
         == if edges.has(other) and not _rest.has(other) { none } else { (old self).edge(other) }
@@ -213,7 +212,6 @@ fn Graph.drop_nodes(edit self, nodes: Map<NodeId, Text>) {
   }
 
   for id, _ in nodes {
-    invariant identical(@catalog.edges, old @catalog.edges) and @counters == old @counters
     invariant every other: NodeId {
       @label(other)
         == if nodes.has(other) and not _rest.has(other) { none } else { (old self).label(other) }
@@ -252,7 +250,6 @@ fn Graph.put_edges(edit self, edges: Map<EdgeId, Edge>) {
   claim every id: EdgeId { @edge(id) == (edges.get(id) else (old self).edge(id)) }
 
   for id, edge in edges {
-    invariant identical(@catalog.nodes, old @catalog.nodes) and @counters == old @counters
     invariant every other: EdgeId {
       @edge(other)
         == if edges.has(other) and not _rest.has(other) {

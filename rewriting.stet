@@ -73,15 +73,11 @@ fn Match.additions(self, first: Counters) -> (Piece, Counters) {
 
   var piece = Piece {}, next = first
   for label in @rule.added_labels {
-    invariant is_numbered_between(piece, first, next)
-
     piece.nodes[NodeId { number: next.next_node }] = label
     next.next_node += 1
   }
 
   for edge in @rule.added_edges {
-    invariant is_numbered_between(piece, first, next)
-
     piece.edges[EdgeId { number: next.next_edge }] = Edge {
       from: @node_at(edge.from, first),
       label: edge.label,

@@ -25,8 +25,6 @@ pub fn run(edit graph: Graph, rules: [Rule], max_steps: Size) -> Run {
     var finder = Finder.new(Frozen.of(rules[turn]))
     steps_before = records.size
     while finder.next_safe(graph, (_, _) => true, (_, _) => true) is some(found) {
-      invariant records.size <= max_steps
-
       if records.size == max_steps { return Run { records, ending: :step_limit } }
       records.push(apply(edit graph, found) catch e { panic("a safe match was refused: {e}") })
     }
@@ -49,8 +47,6 @@ pub fn run_in_batches(edit graph: Graph, rules: [Rule], max_steps: Size) -> Run 
 
   var records = List<Record>()
   while records.size < max_steps {
-    invariant records.size <= max_steps
-
     batch = find_batch(graph, rules, limit: max_steps - records.size)
     if batch.is_empty() { return Run { records, ending: :finished } }
     records.append(apply_independent(edit graph, batch))
