@@ -4,6 +4,8 @@ part of graphs
 
 // An exchange that was made, with the graph's counters before and after it.
 internal type Change {
+  // Its position in the graph's `undone`. Unlike an identifier, this is never given out again.
+  internal readonly number: Size,
   internal readonly removed: Piece,
   internal readonly added: Piece,
   internal readonly before: Counters,
@@ -53,6 +55,7 @@ internal fn Graph.rewrite(
   claim result.before == old @counters and result.after == after and @counters == after
   claim (old self).holds(result.removed) and @is_exchange_of(old self, result.removed, result.added)
   claim @can_exchange(result.added, result.removed)
+  claim result.number == old @undone.size and @undone == old @undone + [false]
 
   before = @counters
   @counters = after
@@ -61,21 +64,45 @@ internal fn Graph.rewrite(
   }
 
   @exchange(removed, added)
-  Change { removed, added, before, after }
+  number = @undone.size
+  @undone.push(false)
+  Change { number, removed, added, before, after }
 }
 
 internal fn Graph.reverse(edit self, change: Change) fails Refusal {
-  claim succeeds == (old self).can_exchange(change.added, change.removed)
+  claim succeeds
+    == ((old self).can_exchange(change.added, change.removed)
+      and not (old self).has_undone(change.number))
   claim if fails { identical(self, old self) }
   claim if succeeds { @is_exchange_of(old self, change.added, change.removed) }
   claim if succeeds and old @counters == change.after { @counters == change.before }
+  claim if succeeds {
+    every number: Size {
+      @has_undone(number) == (number == change.number or (old self).has_undone(number))
+    }
+  }
 
   if @exchange_refusal(change.added, change.removed) is some(refusal) { fail refusal }
+  if @has_undone(change.number) { fail :already_undone }
   @exchange(change.added, change.removed)
+
+  // The change may come from another graph, which has had more of them.
+  if change.number >= @undone.size { @undone.grow_to(change.number + 1, false) }
+  @undone[change.number] = true
 
   // If a later change has taken identifiers, its record may mention this one's, so those mustn't be
   // given out again.
   if @counters == change.after { @counters = change.before }
+}
+
+internal fn Graph.has_undone(self, number: Size) -> Bool {
+  number < @undone.size and @undone[number]
+}
+
+internal spec fn Graph.remembers_undos_of(self, earlier: Graph) -> Bool {
+  every number: Size {
+    if earlier.has_undone(number) { @has_undone(number) }
+  }
 }
 
 // The graph has everything in the piece, with the same labels and ends.
@@ -176,6 +203,7 @@ fn Graph.has_node_after(self, outgoing: Piece, incoming: Piece, id: NodeId) -> B
 fn Graph.exchange(edit self, outgoing: Piece, incoming: Piece) {
   proved require @can_exchange(outgoing, incoming)
   claim @is_exchange_of(old self, outgoing, incoming) and @counters == old @counters
+  claim @undone == old @undone
 
   @drop_edges(outgoing.edges)
   @drop_nodes(outgoing.nodes)

@@ -36,6 +36,8 @@ pub type Refusal =
   // An undo can't put this back, as its identifier is in use or isn't one that the graph gave out.
   | unavailable_node(NodeId)
   | unavailable_edge(EdgeId)
+  // The record has been undone on this graph before, and only fits because of later changes.
+  | already_undone
 
 // An arrangement that a rule forbids. `absent` is its position in the rule's list of those, and the
 // nodes and the edges are in the order that it lists them.
@@ -55,6 +57,7 @@ pub Refusal is Shown {
         "node {node} wasn't deleted from this graph, so it can't be put back"
       :unavailable_edge(edge) =>
         "edge {edge} wasn't deleted from this graph, so it can't be put back"
+      :already_undone => "the application has already been undone"
     }
   }
 }

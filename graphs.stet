@@ -13,6 +13,9 @@ pub type Graph {
   internal readonly catalog: Catalog,
   touching: Map<NodeId, Set<EdgeId>>,
   internal readonly counters: Counters,
+  // For each application so far, whether it has been undone. The nodes and edges can't tell, since
+  // later changes may make them just as it left them, with the same identifiers.
+  internal readonly undone: List<Bool>,
 }
   // No edge dangles.
   claim every _, edge in @catalog.edges {
@@ -28,6 +31,8 @@ pub type Graph {
   // A fresh identifier is never one that's in use.
   claim every id, _ in @catalog.nodes { id.number < @counters.next_node }
   claim every id, _ in @catalog.edges { id.number < @counters.next_edge }
+  // An undo is never forgotten.
+  claim every method { @remembers_undos_of(old self) }
 
 // Two graphs are equal if they have the same nodes and edges, under the same identifiers.
 Graph is Equal {
@@ -37,7 +42,7 @@ Graph is Equal {
 }
 
 pub fn Graph.new() -> Graph {
-  Graph { catalog: Catalog.new(), touching: Map(), counters: Counters {} }
+  Graph { catalog: Catalog.new(), touching: Map(), counters: Counters {}, undone: [] }
 }
 
 pub fn Graph.node_count(self) -> Size { @catalog.nodes.size }

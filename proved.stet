@@ -10,6 +10,9 @@ pub fn apply_then_undo(edit graph: Graph, matches: [Match]) {
   claim every id: EdgeId { graph.edge(id) == (old graph).edge(id) }
   claim graph == old graph
   claim graph.counters == (old graph).counters
+  claim every number in 0..(old graph).undone.size {
+    graph.has_undone(number) == (old graph).has_undone(number)
+  }
 
   first = matches.first() else return
   record = apply(edit graph, first) catch _ { return }

@@ -43,6 +43,8 @@ pub fn apply(edit graph: Graph, found: Match) -> Record fails Refusal {
       and graph.can_exchange(result.added(), result.deleted())
       and result.change.before == (old graph).counters
       and result.change.after == graph.counters
+      and result.change.number == (old graph).undone.size
+      and graph.undone == (old graph).undone + [false]
   }
 
   if check(graph, found) is some(refusal) { fail refusal }
@@ -53,8 +55,11 @@ pub fn apply(edit graph: Graph, found: Match) -> Record fails Refusal {
 
 // Reverses an application. Later changes may stay, as long as they aren't in the way: what it added
 // has to be there with no other edges attached, and so do the ends of the edges that it deleted.
+// A graph never accepts the same record twice.
 pub fn undo(edit graph: Graph, record: Record) fails Refusal {
-  claim succeeds == (old graph).can_exchange(record.added(), record.deleted())
+  claim succeeds
+    == ((old graph).can_exchange(record.added(), record.deleted())
+      and not (old graph).has_undone(record.change.number))
   claim if fails { identical(graph, old graph) }
   claim if succeeds {
     graph.is_exchange_of(old graph, record.added(), record.deleted())
@@ -62,6 +67,12 @@ pub fn undo(edit graph: Graph, record: Record) fails Refusal {
 
   claim if succeeds and (old graph).counters == record.change.after {
     graph.counters == record.change.before
+  }
+
+  claim if succeeds {
+    every number: Size {
+      graph.has_undone(number) == (number == record.change.number or (old graph).has_undone(number))
+    }
   }
 
   graph.reverse(record.change)

@@ -109,6 +109,56 @@ test "an edge can't be put back twice" {
   expect undo(edit graph, record) fails :unavailable_edge(e(0))
 }
 
+fn annotate() -> Rule {
+  Rule.new("annotate", keep: [:node("t", "task")], add: [:node("n", "note"), :edge("n", "on", "t")])
+}
+
+test "a second undo doesn't delete a like note that was added by hand" {
+  var graph = graph_of(["task"])
+  record = apply(edit graph, only_candidate(graph, annotate()))
+  annotated = graph
+  undo(edit graph, record)
+  graph.add_edge(graph.add_node("note"), "on", n(0))
+  expect graph == annotated
+  expect undo(edit graph, record) fails :already_undone
+  expect undo_all(edit graph, [record]) fails RefusedAt { position: 0, refusal: :already_undone }
+  expect graph == annotated
+}
+
+test "a second undo doesn't bring back a node that was removed by hand" {
+  var graph = graph_of(["lone"])
+  record = apply(edit graph, only_candidate(graph, Rule.new("drop", delete: [:any_node("a")])))
+  undo_all(edit graph, [record])
+  graph.remove_node(n(0))
+  expect undo(edit graph, record) fails :already_undone
+  expect graph == Graph.new()
+}
+
+test "a redo is undone by its own record, and not by the first one" {
+  var graph = graph_of(["task"])
+  first = apply(edit graph, only_candidate(graph, annotate()))
+  undo(edit graph, first)
+  second = apply(edit graph, first.found)
+  expect undo(edit graph, first) fails :already_undone
+  undo(edit graph, second)
+  expect graph == graph_of(["task"])
+}
+
+test "a record is undone once on each graph that it fits" {
+  var graph = graph_of(["task"])
+  record = apply(edit graph, only_candidate(graph, annotate()))
+  var other = each(copy graph, graph_of(["task", "note"], [(1, "on", 0)]))
+  undo(edit graph, record)
+  undo(edit other, record)
+  expect other == graph_of(["task"])
+  other.add_edge(other.add_node("note"), "on", n(0))
+  expect undo(edit other, record) fails :already_undone
+
+  // That graph's next application isn't taken for the one that it has undone.
+  own = apply(edit other, record.found)
+  expect undo(edit other, own) succeeds
+}
+
 // This is the harm that giving identifiers out again could do.
 test "whatever is undone out of order, no record comes to mean a newer node or edge" {
   var out_of_order = 0
