@@ -3,7 +3,7 @@ import graph_rewrite { apply, apply_batch, check, conflicts, find, find_batch, u
 import random { Rng }
 
 import ./helpers { e, graph_of, mark, n, only_candidate }
-import ./worlds { random_graph, random_rule }
+import ./worlds { random_graph, random_rule, traced_rule }
 
 test "a batch with a conflict or an unsafe match changes nothing" {
   var graph = graph_of(["task"])
@@ -179,4 +179,119 @@ test "a batch that's found works in every order, and is only empty if no rule ap
   }
 
   expect trimmed > 200
+}
+
+// Up to `count` safe matches of traced rules. A rule may forbid what several earlier ones add
+// between them. None deletes what another needs, unless `may_overlap`.
+fn traced_matches(edit rng: Rng, graph: Graph, count: Size, may_overlap: Bool) -> List<Match> {
+  var matches = List<Match>(), later = copy graph
+  for _ in 0..4 * count {
+    if matches.size == count { break }
+    safe = find(graph, traced_rule(edit rng, graph, later).rule(), limit: 8)
+    found = rng.choice(safe) else continue
+    overlaps = matches.any(other => takes_from(found, other) or takes_from(other, found))
+    if overlaps and not may_overlap { continue }
+    matches.push(found)
+    if check(later, found) is none { _ = apply(edit later, found) }
+  }
+
+  rng.shuffle(edit matches)
+  matches
+}
+
+fn takes_from(taker: Match, other: Match) -> Bool {
+  taker.deleted_nodes().any(id => other.nodes.has(id))
+    or taker.deleted_edges().any(id => other.edges.has(id))
+}
+
+// What one order of some of the matches led to.
+data Stage { graph: Graph, order: List<Int>, records: List<Record>, shape: List<Text> }
+
+// Returns the shape that every order gives, or none if some order is refused. It expects each
+// subset to give one shape whichever of its matches comes last, which by induction covers all the
+// orders. So 1,024 applications stand for the 40,320 orders of eight matches.
+fn shape_of_every_order(graph: Graph, matches: [Match]) -> List<Text>? {
+  // A stage's position has a bit set for each match that has been applied.
+  var stages: List<Stage> = [Stage { graph, order: [], records: [], shape: shape(graph, [], []) }]
+  for subset in 1..(1 << matches.size) {
+    for last, found in matches {
+      if (subset & (1 << last)) == 0 { continue }
+      var stage = copy stages[subset ^ (1 << last)]
+      stage.records.push(apply(edit stage.graph, found) catch _ { return none })
+      stage.order.push(last)
+      stage.shape = shape(stage.graph, stage.order, stage.records)
+      if stages.size == subset {
+        stages.push(stage)
+      } else {
+        expect stage.shape == stages[subset].shape
+      }
+    }
+  }
+
+  stages[stages.size - 1].shape
+}
+
+test "up to eight large matches have no conflicts exactly when all orders give one graph" {
+  set_time_limit(120s)
+  var independent = 0, wide = 0, joint = 0
+  for seed in 0..800 {
+    var rng = random.new(u64(seed))
+    graph = random_graph(edit rng, max_edges: 8, max_nodes: 10)
+    matches = traced_matches(edit rng, graph, 5 + seed % 4, may_overlap: seed % 5 == 0)
+    reported = conflicts(graph, matches)
+    var changed = copy graph
+    expected = shape_of_every_order(graph, matches) else {
+      expect not reported.is_empty()
+      expect apply_batch(edit changed, matches) fails Conflict { .. }
+      expect changed == graph
+      if reported.any(conflict => conflict.by.size > 2) { joint += 1 }
+
+      // Each report is true by itself, if the matches that it blames can all be applied.
+      for conflict in reported {
+        if shape_after(copy graph, matches, conflict.by.map(at => Int(at))) is none { continue }
+        expect shape_after(
+          copy graph,
+          matches,
+          (conflict.by + [conflict.blocked]).map(at => Int(at)),
+        ) is none
+      }
+
+      continue
+    }
+
+    expect reported.is_empty()
+    var records = apply_batch(edit changed, matches)
+    expect shape(changed, List.filled_by(matches.size, at => at), records) == expected
+    rng.shuffle(edit records)
+    undo_all(edit changed, records)
+    expect changed == graph
+    if matches.size == 8 { independent += 1 }
+    if matches.any(found => found.deleted_nodes().size > 1) { wide += 1 }
+  }
+
+  expect independent > 20 and wide > 50 and joint > 50
+}
+
+test "a batch of dozens of matches gives one graph in many shuffled orders" {
+  set_time_limit(120s)
+  var large = 0
+  for seed in 0..100 {
+    var rng = random.new(u64(seed))
+    graph = random_graph(edit rng, max_edges: 30, max_nodes: 40)
+    rules =
+      traced_matches(edit rng, graph, 6, may_overlap: true).map(found => copy found.rule.value)
+    batch = find_batch(graph, rules, limit: 60)
+    expect conflicts(graph, batch).is_empty()
+    var order = List.filled_by(batch.size, at => Int(at)), changed = copy graph
+    records = apply_batch(edit changed, batch)
+    together = shape(changed, order, records)
+    for _ in 0..10 {
+      rng.shuffle(edit order)
+      expect shape_after(copy graph, batch, order) == together
+    }
+
+    if batch.size >= 24 { large += 1 }
+  }
+
+  expect large > 20
 }

@@ -4,7 +4,7 @@ import graph_rewrite { Edge, EdgeId, Graph, Item, Match, NodeId, Piece }
 import graph_rewrite { apply, check, find, find_candidates, undo }
 import random
 
-import ./worlds { Written, random_graph, random_large_pattern, random_rule }
+import ./worlds { RuleKind, Written, random_graph, random_large_pattern, random_rule, rule_for }
 
 pub data Place { names: List<Text> = [], nodes: List<NodeId> = [], edges: List<EdgeId> = [] }
 
@@ -125,11 +125,12 @@ fn same_places(matches: [Match], expected: [Place]) -> Bool {
 }
 
 test "matching, checking, applying and undoing agree with the model" {
-  var seen = Map<Verdict, Int>()
+  kind = each(RuleKind.all)
+  var seen = Map<Verdict, Int>(), wide_deletions = 0, long_sightings = 0
   for seed in 0..3000 {
     var rng = random.new(u64(seed))
     graph = random_graph(edit rng)
-    written = random_rule(edit rng, "rule")
+    written = rule_for(edit rng, kind, graph, "rule")
     rule = written.rule()
     expected = places(graph, written.keep + written.delete, Place {})
     candidates = find_candidates(graph, rule)
@@ -150,7 +151,18 @@ test "matching, checking, applying and undoing agree with the model" {
           record = apply(edit changed, found)
           expect contents(changed) == rewritten(graph, written, place)
           undo(edit changed, record)
+          if found.deleted_nodes().size > 2 and found.deleted_edges().size > 2 {
+            wide_deletions += 1
+          }
         }
+      }
+
+      if check(graph, found) is some(:forbidden(sighting)) {
+        expect places(graph, written.absent[sighting.absent], place).any(
+          other => other.nodes == place.nodes + sighting.nodes
+            and other.edges == place.edges + sighting.edges
+        )
+        if sighting.edges.size > 3 { long_sightings += 1 }
       }
 
       expect (check(graph, found) is none) == (outcome == :safe)
@@ -159,6 +171,7 @@ test "matching, checking, applying and undoing agree with the model" {
   }
 
   expect Verdict.all.all(outcome => seen[outcome] > 200)
+  if kind == :traced { expect wide_deletions > 200 and long_sightings > 100 }
 }
 
 test "holding a name to a node gives just the matches that have it there" (seed: u64) {

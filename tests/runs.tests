@@ -3,7 +3,7 @@ import random
 
 import ./helpers { bypass, graph_of, mark }
 import ./model { safe_places }
-import ./worlds { random_graph, random_rule }
+import ./worlds { RuleKind, random_graph, rule_for }
 
 type Mode = singly | in_batches
 
@@ -58,11 +58,12 @@ test "singly, a rule keeps its turn until it has no match, and then gets another
 
 test "a run takes only safe steps, says truly whether it finished, and can be undone" {
   mode = each(Mode.all)
+  kind = each(RuleKind.all)
   var finished = 0, stopped = 0
   for seed in 0..3000 {
     var rng = random.new(u64(seed))
     start = random_graph(edit rng)
-    written = List.filled_by(2, at => random_rule(edit rng, "rule {at}"))
+    written = List.filled_by(2, at => rule_for(edit rng, kind, start, "rule {at}"))
     rules = written.map(rule => rule.rule())
     max_steps = rng.below(8)
     var graph = copy start, replayed = copy start

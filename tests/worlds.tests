@@ -1,6 +1,6 @@
 // Small random graphs and rules. They use few labels, so that matches are common and overlap.
 
-import graph_rewrite { Graph, Item, Rule }
+import graph_rewrite { EdgeId, Graph, Item, NodeId, Rule }
 import random { Rng }
 
 import ./helpers { n }
@@ -16,9 +16,9 @@ pub data Written {
 
 pub fn Written.rule(self) -> Rule { Rule.new(@name, @keep, @delete, @add, @absent) }
 
-pub fn random_graph(edit rng: Rng, max_edges: Int = 6) -> Graph {
+pub fn random_graph(edit rng: Rng, max_edges: Int = 6, max_nodes: Int = 5) -> Graph {
   var graph = Graph.new()
-  size = 1 + rng.below(5)
+  size = 1 + rng.below(max_nodes)
   for _ in 0..size { graph.add_node(random_label(edit rng)) }
   for _ in 0..rng.below(max_edges + 1) {
     graph.add_edge(n(rng.below(size)), random_label(edit rng), n(rng.below(size)))
@@ -86,4 +86,113 @@ pub fn random_large_pattern(edit rng: Rng) -> Written {
   nodes = names("k", 2 + rng.below(3))
   keep = random_items(edit rng, nodes, nodes, max_edges: 5, has_wildcards: true)
   Written { name: "large", keep, delete: [], add: [], absent: [] }
+}
+
+// A large rule that's drawn blindly almost never matches, so this one is traced from a part of the
+// graph, and names its nodes by their identifiers. It deletes up to four nodes. Its absent lists
+// have up to six edges, and are traced from `later`, which is what the graph might become.
+pub fn traced_rule(edit rng: Rng, graph: Graph, later: Graph) -> Written {
+  var ids = graph.node_ids()
+  rng.shuffle(edit ids)
+  deleted = ids.first_items(if rng.below(2) == 0 { 1 + rng.below(4) } else { 0 })
+  var kept = copy ids[deleted.size..].first_items(1 + rng.below(2))
+  var keep = List<Item>(), delete = List<Item>(), edges = List<EdgeId>()
+  for id in graph.edge_ids() {
+    ends = ends_of(graph, id)
+    must_go = ends.any(end => deleted.has(end))
+
+    // Now and then it overlooks an edge that would dangle.
+    is_traced = if must_go {
+      rng.below(12) > 0
+    } else {
+      ends.all(end => kept.has(end)) and rng.below(3) == 0
+    }
+
+    if not is_traced { continue }
+    for end in ends {
+      if not deleted.has(end) { kept.push_unique(end) }
+    }
+
+    edges.push(id)
+    item = traced_edge(edit rng, graph, id)
+    if must_go or rng.below(2) == 0 { delete.push(item) } else { keep.push(item) }
+  }
+
+  for id in kept { keep.push(traced_node(edit rng, graph, id)) }
+  for id in deleted { delete.push(traced_node(edit rng, graph, id)) }
+  rng.shuffle(edit keep)
+  rng.shuffle(edit delete)
+  added = names("a", rng.below(3))
+  add = random_items(
+    edit rng,
+    added,
+    kept.map(id => "{id}") + added,
+    max_edges: 3,
+    has_wildcards: false,
+  )
+  absent = List.filled_by(rng.below(3), _ => traced_around(edit rng, later, kept + deleted, edges))
+  Written {
+    name: "traced",
+    keep,
+    delete,
+    add,
+    absent: absent.filter(items => not items.is_empty()),
+  }
+}
+
+// Traces some more edges, which are connected to these nodes, and the nodes that they lead to.
+fn traced_around(
+  edit rng: Rng,
+  graph: Graph,
+  take nodes: List<NodeId>,
+  take edges: List<EdgeId>,
+) -> List<Item> {
+  var items = List<Item>()
+  for _ in 0..2 + rng.below(5) {
+    near = graph.edge_ids()
+      .filter(id => not edges.has(id) and ends_of(graph, id).any(end => nodes.has(end)))
+    id = rng.choice(near) else break
+    edges.push(id)
+    items.push(traced_edge(edit rng, graph, id))
+    for end in ends_of(graph, id) {
+      if nodes.has(end) { continue }
+      nodes.push(end)
+      items.push(traced_node(edit rng, graph, end))
+    }
+  }
+
+  items
+}
+
+fn ends_of(graph: Graph, id: EdgeId) -> [NodeId; 2] {
+  edge = graph.edge(id) else panic("it's listed")
+  [edge.from, edge.to]
+}
+
+fn traced_node(edit rng: Rng, graph: Graph, id: NodeId) -> Item {
+  label = graph.label(id) else panic("it's listed")
+  if rng.below(4) == 0 { :any_node("{id}") } else { :node("{id}", label) }
+}
+
+fn traced_edge(edit rng: Rng, graph: Graph, id: EdgeId) -> Item {
+  edge = graph.edge(id) else panic("it's listed")
+  if rng.below(4) == 0 {
+    :any_edge("{edge.from}", "{edge.to}")
+  } else {
+    :edge("{edge.from}", edge.label, "{edge.to}")
+  }
+}
+
+pub type RuleKind = blind | traced
+
+// A rule of either kind. What a traced one forbids may be in the graph, or lack an edge or two.
+pub fn rule_for(edit rng: Rng, kind: RuleKind, graph: Graph, name: Text) -> Written {
+  if kind == :blind { return random_rule(edit rng, name) }
+  var later = copy graph
+  ids = graph.node_ids()
+  for _ in 0..rng.below(3) {
+    later.add_edge(ids[rng.below(ids.size)], random_label(edit rng), ids[rng.below(ids.size)])
+  }
+
+  Written { ..traced_rule(edit rng, graph, later), name }
 }
