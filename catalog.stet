@@ -1,8 +1,7 @@
 // Nodes and edges, with the indexes that a search needs.
 
-import sorted { SortedSet }
-
 import ./elements { Edge, EdgeId, NodeId }
+import ./numbers { Numbers, follows }
 
 // A list of the nodes or the edges that have something in common. A label of none means any label.
 internal type Shelf = nodes(Text?) | edges(Text?) | leaving(NodeId) | entering(NodeId)
@@ -13,39 +12,76 @@ internal type Shelf = nodes(Text?) | edges(Text?) | leaving(NodeId) | entering(N
 internal type Catalog {
   internal readonly nodes: Map<NodeId, Text>,
   internal readonly edges: Map<EdgeId, Edge>,
-  shelves: Map<Shelf, SortedSet<Int>>,
+  shelves: Map<Shelf, Numbers>,
+}
+  // Each shelf lists all that belongs on it, and nothing else.
+  claim every shelf: Shelf {
+    every number: Int {
+      is_listed(@shelves, shelf, number)
+        == belongs_on(shelf, @nodes.get(NodeId { number }), @edges.get(EdgeId { number }))
+    }
+  }
+
+spec fn is_listed(shelves: Map<Shelf, Numbers>, shelf: Shelf, number: Int) -> Bool {
+  shelves.get(shelf) is some(listed) and listed.has(number)
+}
+
+// Whether a number belongs on a shelf, given the label of its node and given its edge, if it has
+// those.
+spec fn belongs_on(shelf: Shelf, its_label: Text?, its_edge: Edge?) -> Bool {
+  match shelf {
+    :nodes(wanted) => its_label is some(label) and (wanted is none or wanted == label)
+    :edges(wanted) => its_edge is some(edge) and (wanted is none or wanted == edge.label)
+    :leaving(node) => its_edge is some(edge) and edge.from == node
+    :entering(node) => its_edge is some(edge) and edge.to == node
+  }
 }
 
 internal fn Catalog.new() -> Catalog { Catalog { nodes: Map(), edges: Map(), shelves: Map() } }
 
 internal fn Catalog.shelf_size(self, shelf: Shelf) -> Size {
-  if @shelves.get(shelf) is some(numbers) { numbers.size() } else { 0 }
+  if @shelves.get(shelf) is some(listed) { listed.size() } else { 0 }
 }
 
 // Returns the least number on a shelf that's greater than `last`.
 internal fn Catalog.next_on(self, shelf: Shelf, last: Int?) -> Int? {
-  numbers = try @shelves.get(shelf)
-  previous = last else return numbers.first()
-  numbers.iter().greater_than(previous).first()
+  claim if result is some(number) {
+    follows(number, last)
+      and belongs_on(shelf, @nodes.get(NodeId { number }), @edges.get(EdgeId { number }))
+  }
+
+  // It passes over nothing that belongs there.
+  claim every number: Int {
+    if follows(number, last)
+        and belongs_on(shelf, @nodes.get(NodeId { number }), @edges.get(EdgeId { number })) {
+      result is some(next) and next <= number
+    }
+  }
+
+  (try @shelves.get(shelf)).next(last)
 }
 
 internal fn Catalog.put_node(edit self, id: NodeId, take label: Text) {
-  for shelf in node_shelves(label) { shelve(edit @shelves, shelf, id.number) }
+  require not @nodes.has(id)
+
+  shelve(edit @shelves, node_shelves(label), id.number)
   @nodes[id] = label
 }
 
 internal fn Catalog.put_edge(edit self, id: EdgeId, take edge: Edge) {
-  for shelf in edge_shelves(edge) { shelve(edit @shelves, shelf, id.number) }
+  require not @edges.has(id)
+
+  shelve(edit @shelves, edge_shelves(edge), id.number)
   @edges[id] = edge
 }
 
 internal fn Catalog.drop_node(edit self, id: NodeId) {
-  for shelf in node_shelves(@nodes[id]) { unshelve(edit @shelves, shelf, id.number) }
+  unshelve(edit @shelves, node_shelves(@nodes[id]), id.number)
   @nodes.swap_remove(id)
 }
 
 internal fn Catalog.drop_edge(edit self, id: EdgeId) {
-  for shelf in edge_shelves(@edges[id]) { unshelve(edit @shelves, shelf, id.number) }
+  unshelve(edit @shelves, edge_shelves(@edges[id]), id.number)
   @edges.swap_remove(id)
 }
 
@@ -55,13 +91,45 @@ fn edge_shelves(edge: Edge) -> [Shelf; 4] {
   [:edges(none), :edges(edge.label), :leaving(edge.from), :entering(edge.to)]
 }
 
-fn shelve(edit shelves: Map<Shelf, SortedSet<Int>>, shelf: Shelf, number: Int) {
-  _ = shelves.get_or_insert_by(shelf, () => SortedSet.new()).add(number)
+fn shelve(edit shelves: Map<Shelf, Numbers>, chosen: [Shelf], number: Int) {
+  claim differs_by(shelves, old shelves, chosen, number, true)
+
+  for at, shelf in chosen {
+    invariant differs_by(shelves, old shelves, chosen[..at], number, true)
+
+    shelves.get_or_insert_by(shelf, () => Numbers.new()).add(number)
+  }
 }
 
-fn unshelve(edit shelves: Map<Shelf, SortedSet<Int>>, shelf: Shelf, number: Int) {
-  _ = shelves[shelf].remove(number)
-  if shelves[shelf].is_empty() { shelves.swap_remove(shelf) }
+fn unshelve(edit shelves: Map<Shelf, Numbers>, chosen: [Shelf], number: Int) {
+  claim differs_by(shelves, old shelves, chosen, number, false)
+
+  for at, shelf in chosen {
+    invariant differs_by(shelves, old shelves, chosen[..at], number, false)
+
+    shelves[shelf].remove(number)
+    if shelves[shelf].is_empty() { shelves.swap_remove(shelf) }
+  }
+}
+
+// The number has been put on the chosen shelves, or taken off them, and nothing else has changed.
+spec fn differs_by(
+  shelves: Map<Shelf, Numbers>,
+  earlier: Map<Shelf, Numbers>,
+  chosen: [Shelf],
+  number: Int,
+  is_on: Bool,
+) -> Bool {
+  every shelf: Shelf {
+    every other: Int {
+      is_listed(shelves, shelf, other)
+        == if other == number and chosen.has(shelf) {
+          is_on
+        } else {
+          is_listed(earlier, shelf, other)
+        }
+    }
+  }
 }
 
 // A catalog, seen together with additions that haven't been made to it. Their numbers have to be
