@@ -36,6 +36,18 @@ pub fn apply(edit graph: Graph, found: Match) -> Record fails Refusal {
     }
   }
 
+  // What it adds is what the rule says, and a node outside the match neither gains nor loses an
+  // edge.
+  claim if succeeds {
+    found.adds(result.added(), (old graph).counters, graph.counters)
+  }
+
+  claim if succeeds {
+    every node, _ in (old graph).catalog.nodes {
+      found.nodes.has(node) or has_same_edges_at(graph, old graph, node)
+    }
+  }
+
   // The record has all that changed, and can be reversed.
   claim if succeeds {
     (old graph).holds(result.deleted())
@@ -51,6 +63,41 @@ pub fn apply(edit graph: Graph, found: Match) -> Record fails Refusal {
   removed = graph.piece(found.deleted_nodes(), found.deleted_edges())
   (added, after) = found.additions(graph.counters)
   Record { found, change: graph.rewrite(removed, added, after) }
+}
+
+// The piece is just what the rule adds at this match, numbered in order between the two counts.
+spec fn Match.adds(self, piece: Piece, before: Counters, after: Counters) -> Bool {
+  is_numbered_between(piece, before, after)
+    and after.next_node == before.next_node + @rule.added_labels.size
+    and after.next_edge == before.next_edge + @rule.added_edges.size
+    and (every id, label in piece.nodes {
+      label == @rule.added_labels[id.number - before.next_node]
+    })
+    and every id, edge in piece.edges {
+      wanted = @rule.added_edges[id.number - before.next_edge]
+      edge.label == wanted.label
+        and @names_node(wanted.from, edge.from, before)
+        and @names_node(wanted.to, edge.to, before)
+    }
+}
+
+// The name at this position in the rule stands for the node, which is a matched or an added one.
+spec fn Match.names_node(self, at: Int, node: NodeId, before: Counters) -> Bool {
+  if @nodes.get(at) is some(matched) {
+    node == matched
+  } else {
+    node.number - before.next_node == at - @nodes.size
+  }
+}
+
+// Any edge that touches the node in one of the graphs is the same in the other.
+spec fn has_same_edges_at(graph: Graph, earlier: Graph, node: NodeId) -> Bool {
+  (every id, edge in graph.catalog.edges {
+    if edge.touches(node) { earlier.edge(id) == edge }
+  })
+    and every id, edge in earlier.catalog.edges {
+      if edge.touches(node) { graph.edge(id) == edge }
+    }
 }
 
 // Reverses an application. Later changes may stay, as long as they aren't in the way: what it added
@@ -80,7 +127,7 @@ pub fn undo(edit graph: Graph, record: Record) fails Refusal {
 
 // Returns what the rule adds here, numbered from `first`, and the counters that follow it.
 fn Match.additions(self, first: Counters) -> (Piece, Counters) {
-  claim is_numbered_between(result.0, first, result.1)
+  claim @adds(result.0, first, result.1)
 
   var piece = Piece {}, next = first
   for label in @rule.added_labels {

@@ -50,6 +50,13 @@ pub type Rule {
   // What mustn't be there. Each of these starts with all the nodes and edges of `present`.
   internal readonly absent: List<Pattern>,
 } where kept_node_count <= present.nodes.size and kept_edge_count <= present.edges.size
+  claim @names.size == @present.nodes.size + @added_labels.size
+  // An added edge only ends at a node that the rule keeps or adds.
+  claim every edge in @added_edges {
+    every end in [edge.from, edge.to] {
+      end < @kept_node_count or @present.nodes.size <= end < @names.size
+    }
+  }
 
 Rule is Equal
 
@@ -104,6 +111,8 @@ fn required(label: Text?) -> Text { label else fail Mistake.added_without_label 
 
 // A pattern, with the name of each of its nodes.
 type Draft { names: List<Text> = [], pattern: Pattern = Pattern {} }
+  claim @names.size == @pattern.nodes.size
+  claim every edge in @pattern.edges { edge.from < @names.size and edge.to < @names.size }
 
 // The nodes go in first, so that an edge may be listed before its ends.
 fn Draft.extended(take self, items: [Item]) -> Draft {

@@ -4,11 +4,33 @@ part of graph_rewrite
 
 // Says why a match can't be applied to the graph as it is now, or returns none if it can be.
 pub fn check(graph: Graph, found: Match) -> Refusal? {
-  claim if result is none { leaves_no_edge_dangling(graph, found) }
+  claim if result is none {
+    is_present(graph, found) and leaves_no_edge_dangling(graph, found)
+  }
+
+  // Any other match is only refused for something in its rule's `absent`.
+  claim if is_present(graph, found)
+      and leaves_no_edge_dangling(graph, found)
+      and result is some(refusal) {
+    refusal is :forbidden(seen) and seen.absent < found.rule.absent.size
+  }
 
   missing_part(graph, found)
     else graph.dangling(found.deleted_nodes(), found.deleted_edges())
     else forbidden_part(graph, found)
+}
+
+// The graph has each of the match's nodes and edges, with the labels and ends that its rule gives.
+spec fn is_present(graph: Graph, found: Match) -> Bool {
+  (every at, wanted in found.rule.present.nodes {
+    graph.label(found.nodes[at]) is some(label) and (wanted is none or wanted == label)
+  })
+    and every at, wanted in found.rule.present.edges {
+      graph.edge(found.edges[at]) is some(edge)
+        and found.nodes.get(wanted.from) == edge.from
+        and found.nodes.get(wanted.to) == edge.to
+        and (wanted.label is none or wanted.label == edge.label)
+    }
 }
 
 // The match deletes every edge that touches a node which it deletes.
@@ -58,6 +80,8 @@ fn has_right_degree(graph: Graph, rule: Rule, at: Size, id: NodeId) -> Bool {
 }
 
 fn missing_part(graph: Graph, found: Match) -> Refusal? {
+  claim (result is none) == is_present(graph, found)
+
   present = found.rule.present
   for at, id in found.nodes {
     label = graph.label(id) else return :missing_node(id)
@@ -75,6 +99,10 @@ fn missing_part(graph: Graph, found: Match) -> Refusal? {
 }
 
 fn forbidden_part(graph: Graph, found: Match) -> Refusal? {
+  claim if result is some(refusal) {
+    refusal is :forbidden(seen) and seen.absent < found.rule.absent.size
+  }
+
   for absent, pattern in found.rule.absent {
     var search = found.search_around(pattern)
     if search.next(View { base: graph.catalog }, pattern, (_, _) => true, (_, _) => true) {
