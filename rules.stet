@@ -2,6 +2,8 @@
 
 import ./patterns { Pattern, PatternEdge }
 
+part written
+
 // A node or an edge in a rule. A node has a name, which edges use to refer to it.
 pub type Item =
   | node(Text, Text)  // The name and the label.
@@ -70,11 +72,16 @@ pub fn Rule.new(
   add: [Item] = [],
   absent: [List<Item>] = [],
 ) -> Rule fails InvalidRule {
+  claim if succeeds { result.is_written_as(keep, delete, add, absent) }
+
   build(name, keep, delete, add, absent) catch mistake { fail InvalidRule { rule: name, mistake } }
 }
 
 fn build(name: Str, keep: [Item], delete: [Item], add: [Item], absent: [List<Item>]) -> Rule {
+  claim if succeeds { result.is_written_as(keep, delete, add, absent) }
+
   present = Draft {}.extended(keep + delete)
+  prove present.describes(keep + delete)
   present_nodes = present.pattern.nodes.size
   kept_node_count = keep.count(item => item is :node(_, _) | :any_node(_))
   kept_edge_count = keep.size - kept_node_count
@@ -89,7 +96,29 @@ fn build(name: Str, keep: [Item], delete: [Item], add: [Item], absent: [List<Ite
     }
   }
 
+  prove every edge in added_edges {
+    not kept_node_count <= edge.from < present_nodes
+      and not kept_node_count <= edge.to < present_nodes
+  }
+
+  prove every edge in added_edges { edge.from < whole.names.size and edge.to < whole.names.size }
+
   if absent.any(items => items.is_empty()) { fail Mistake.empty_absent_list }
+
+  added_labels = whole.pattern.nodes[present_nodes..].map(label => required(label))
+  labeled_edges = with_labels(added_edges)
+  prove every edge in labeled_edges {
+    every end in [edge.from, edge.to] {
+      end < kept_node_count or present_nodes <= end < whole.names.size
+    }
+  }
+
+  absent_patterns = present.patterns_with(absent, proof_only(keep + delete))
+  prove whole.names == nodes_in(keep + delete + add).map(name_of)
+  prove kept_node_count == nodes_in(keep).size and kept_edge_count == edges_in(keep).size
+  prove added_labels.size == nodes_in(add).size
+  prove every at, item in nodes_in(add) { label_of(item) == added_labels[at] }
+  prove are_edges_of(added_edges, whole.names, add)
 
   Rule {
     name,
@@ -97,14 +126,20 @@ fn build(name: Str, keep: [Item], delete: [Item], add: [Item], absent: [List<Ite
     present: present.pattern,
     kept_node_count,
     kept_edge_count,
-    added_labels: whole.pattern.nodes[present_nodes..].map(label => required(label)),
-    added_edges: added_edges.map(edge => AddedEdge {
-      from: edge.from,
-      label: required(edge.label),
-      to: edge.to,
-    }),
-    absent: absent.map(items => (copy present).extended(items).pattern),
+    added_labels,
+    added_edges: labeled_edges,
+    absent: absent_patterns,
   }
+}
+
+fn with_labels(edges: [PatternEdge]) -> List<AddedEdge> {
+  claim if succeeds {
+    result.size == edges.size and every at, edge in result {
+      edges[at].from == edge.from and edges[at].label == edge.label and edges[at].to == edge.to
+    }
+  }
+
+  edges.map(edge => AddedEdge { from: edge.from, label: required(edge.label), to: edge.to })
 }
 
 fn required(label: Text?) -> Text { label else fail Mistake.added_without_label }
@@ -116,7 +151,13 @@ type Draft { names: List<Text> = [], pattern: Pattern = Pattern {} }
 
 // The nodes go in first, so that an edge may be listed before its ends.
 fn Draft.extended(take self, items: [Item]) -> Draft {
-  for item in items {
+  claim if succeeds { result.extends(old self, items) }
+
+  for at, item in items {
+    invariant @names == old @names + nodes_in(items[..at]).map(name_of)
+    invariant @pattern.nodes == old @pattern.nodes + nodes_in(items[..at]).map(label_of)
+    invariant @pattern.edges == old @pattern.edges
+
     match item {
       :node(name, label) => @add_node(name, label)
       :any_node(name) => @add_node(name, none)
@@ -124,7 +165,13 @@ fn Draft.extended(take self, items: [Item]) -> Draft {
     }
   }
 
-  for item in items {
+  spec names = @names
+  spec labels = @pattern.nodes
+  for at, item in items {
+    invariant @names == names and @pattern.nodes == labels
+    invariant (old @pattern.edges).is_prefix_of(@pattern.edges)
+      and are_edges_of(@pattern.edges[old @pattern.edges.size..], @names, items[..at])
+
     match item {
       :edge(from, label, to) => @add_edge(from, label, to)
       :any_edge(from, to) => @add_edge(from, none, to)
@@ -133,6 +180,21 @@ fn Draft.extended(take self, items: [Item]) -> Draft {
   }
 
   self
+}
+
+// Extends the draft, which was made from `written`, by each of the lists separately.
+fn Draft.patterns_with(self, lists: [List<Item>], written: ProofOnly<List<Item>>) -> List<Pattern> {
+  proved require @describes(written)
+  claim if succeeds {
+    result.size == lists.size
+      and every at, items in lists { is_pattern_of(result[at], written + items) }
+  }
+
+  lists.map(items => {
+    longer = (copy self).extended(items)
+    proof extending_appends(self, written, longer, items)
+    longer.pattern
+  })
 }
 
 fn Draft.add_node(edit self, name: Text, take label: Text?) {
