@@ -120,8 +120,51 @@ spec fn lost_only_what_is_deleted(graph: Graph, earlier: Graph, matches: [Match]
 pub fn undo_all(edit graph: Graph, records: [Record]) fails RefusedAt {
   claim if fails { identical(graph, old graph) }
 
+  // What the records changed is as it was before them, and any other change stays.
+  claim if succeeds {
+    every id: NodeId { graph.label(id) == label_before(records, old graph, id) }
+  }
+
+  claim if succeeds {
+    every id: EdgeId { graph.edge(id) == edge_before(records, old graph, id) }
+  }
+
+  // The latest applications are never refused, and even their identifiers are given back.
+  claim if are_latest(records, old graph) { succeeds and is_just_like(graph, records[0].before) }
+  claim if records.is_empty() { succeeds and identical(graph, old graph) }
+
+  // No record is undone twice.
+  claim graph.remembers_undos_of(old graph)
+  claim if succeeds {
+    every record in records {
+      graph.has_undone(record.change.number) and not (old graph).has_undone(record.change.number)
+    }
+  }
+
   var trial = copy graph
   for position, record in reverse records {
+    invariant every id: NodeId {
+      trial.label(id) == label_before(records[position..], graph, id)
+    }
+
+    invariant every id: EdgeId {
+      trial.edge(id) == edge_before(records[position..], graph, id)
+    }
+
+    invariant if position == records.size { identical(trial, graph) }
+    invariant if are_latest(records, graph) and position < records.size {
+      is_just_like(trial, records[position].before)
+    }
+
+    invariant if are_latest(records, graph) {
+      every at in 0..position { not trial.has_undone(records[at].change.number) }
+    }
+
+    invariant trial.remembers_undos_of(graph)
+    invariant every done in records[position..] {
+      trial.has_undone(done.change.number) and not graph.has_undone(done.change.number)
+    }
+
     undo(edit trial, record) catch refusal { fail RefusedAt { position, refusal } }
   }
 

@@ -9,7 +9,7 @@ import ./patterns { Pattern, label_fits }
 import ./rules
 import ./search { Search }
 
-part matches, safety, rewriting, conflicts, batches, runs
+part matches, safety, rewriting, histories, conflicts, batches, runs
 
 pub type Graph = graphs.Graph
 pub type NodeId = elements.NodeId

@@ -3,7 +3,24 @@
 part of graph_rewrite
 
 // What one application did, which is enough to reverse it.
-pub type Record { pub readonly found: Match, change: Change }
+pub type Record {
+  pub readonly found: Match,
+  change: Change,
+  // The graph just before and just after. Only proofs have these, so they cost nothing.
+  before: ProofOnly<Graph>,
+  after: ProofOnly<Graph>,
+}
+  // The match was safe, and what was deleted and added is what its rule says.
+  claim if check(@before, @found) returns refusal { refusal is none }
+  claim is_present(@before, @found) and leaves_no_edge_dangling(@before, @found)
+  claim @found.deletes(@change.removed)
+    and @found.adds(@change.added, @change.before, @change.after)
+  // The record has all that changed, and can be reversed.
+  claim @before.holds(@change.removed)
+    and @after.is_exchange_of(@before, @change.removed, @change.added)
+  claim @after.can_exchange(@change.added, @change.removed)
+  claim @change.before == @before.counters and @change.after == @after.counters
+  claim @change.number == @before.undone.size and @after.undone == @before.undone + [false]
 
 // Returns the nodes and the edges that were deleted, as they were.
 pub fn Record.deleted(self) -> read Piece { @change.removed }
@@ -59,10 +76,23 @@ pub fn apply(edit graph: Graph, found: Match) -> Record fails Refusal {
       and graph.undone == (old graph).undone + [false]
   }
 
+  claim if succeeds {
+    identical(result.found, found)
+      and identical(result.before, old graph)
+      and identical(result.after, graph)
+  }
+
+  spec earlier = graph
   if check(graph, found) is some(refusal) { fail refusal }
   removed = graph.piece(found.deleted_nodes(), found.deleted_edges())
   (added, after) = found.additions(graph.counters)
-  Record { found, change: graph.rewrite(removed, added, after) }
+  change = graph.rewrite(removed, added, after)
+  Record { found, change, before: proof_only(earlier), after: proof_only(graph) }
+}
+
+spec fn Match.deletes(self, piece: Piece) -> Bool {
+  (every id: NodeId { piece.nodes.has(id) == @deleted_nodes().has(id) })
+    and every id: EdgeId { piece.edges.has(id) == @deleted_edges().has(id) }
 }
 
 // The piece is just what the rule adds at this match, numbered in order between the two counts.
