@@ -6,12 +6,16 @@ part of graph_rewrite
 // earlier rule. It isn't always the largest such batch, but it has a match if any rule does.
 pub fn find_batch(graph: Graph, rules: [Rule], limit: Size? = none) -> List<Match> {
   claim if limit is some(most) { result.size <= most }
+  claim every found in result { found.is_of_one_of(rules) and check(graph, found) is none }
 
   without_forbidding(graph, sharing_only_what_is_kept(graph, rules, limit))
 }
 
 // Returns safe matches, none of which deletes anything that another one needs.
 fn sharing_only_what_is_kept(graph: Graph, rules: [Rule], limit: Size?) -> List<Match> {
+  claim every found in result { found.is_of_one_of(rules) and check(graph, found) is none }
+  claim if limit is some(most) { result.size <= most }
+
   var matches = List<Match>(), nodes = Map<NodeId, Use>(), edges = Map<EdgeId, Use>()
   for rule in rules {
     var finder = Finder.new(Frozen.of(rule))
@@ -48,6 +52,9 @@ table can_share(earlier: Use?, wanted: Use) -> Bool {
 // Leaving one out never makes a new conflict, so one pass is enough.
 fn without_forbidding(graph: Graph, matches: [Match]) -> List<Match> {
   claim result.size <= matches.size
+  claim every found in result {
+    any other in matches { identical(found, other) }
+  }
 
   preview = Preview.of(graph, matches) else return matches
   var stays = List.filled(matches.size, true), batch = List<Match>()
@@ -76,6 +83,9 @@ fn without_forbidding(graph: Graph, matches: [Match]) -> List<Match> {
 pub fn apply_batch(edit graph: Graph, matches: [Match]) -> List<Record> fails RefusedAt | Conflict {
   claim if fails { identical(graph, old graph) } else { result.size == matches.size }
   claim if succeeds { lost_only_what_is_deleted(graph, old graph, matches) }
+  claim if succeeds {
+    is_history(result, old graph, graph) and are_records_of(result, matches)
+  }
 
   require_each_safe(graph, matches)
   each_conflict(graph, matches, conflict => fail conflict)
@@ -85,21 +95,29 @@ pub fn apply_batch(edit graph: Graph, matches: [Match]) -> List<Record> fails Re
 // The matches have to be safe, and have no conflicts.
 fn apply_independent(edit graph: Graph, matches: [Match]) -> List<Record> {
   claim result.size == matches.size and lost_only_what_is_deleted(graph, old graph, matches)
+  claim is_history(result, old graph, graph) and are_records_of(result, matches)
 
   var records = List<Record>()
   for at, found in matches {
     invariant records.size == at and lost_only_what_is_deleted(graph, old graph, matches[..at])
     invariant graph.counters.next_node >= (old graph).counters.next_node
     invariant graph.counters.next_edge >= (old graph).counters.next_edge
+    invariant is_history(records, old graph, graph) and are_records_of(records, matches[..at])
 
     record = apply(edit graph, found) catch refusal {
       panic("a match in a batch with no conflicts was refused: {refusal}")
     }
 
+    proof history_grows(records, old graph, record)
     records.push(record)
   }
 
   records
+}
+
+spec fn are_records_of(records: [Record], matches: [Match]) -> Bool {
+  records.size == matches.size
+    and every at, record in records { identical(record.found, matches[at]) }
 }
 
 // Each of the earlier graph's nodes and edges is gone if a match deletes it, and is otherwise as it

@@ -10,6 +10,38 @@ spec fn is_unbroken(records: [Record]) -> Bool {
   }
 }
 
+// These applications, and nothing else, turned the earlier graph into this one.
+spec fn is_history(records: [Record], earlier: Graph, graph: Graph) -> Bool {
+  last = records.last() else return identical(graph, earlier)
+  identical(records[0].before, earlier)
+    and is_unbroken(records)
+    and identical(last.after, graph)
+    and every number in earlier.undone.size..graph.undone.size { not graph.undone[number] }
+}
+
+proof fn history_grows(records: [Record], earlier: Graph, next: Record) {
+  require is_history(records, earlier, next.before)
+  claim is_history(records + [next], earlier, next.after)
+}
+
+proof fn histories_join(
+  first: [Record],
+  second: [Record],
+  start: Graph,
+  middle: Graph,
+  end: Graph,
+) {
+  require is_history(first, start, middle), is_history(second, middle, end)
+  claim is_history(first + second, start, end)
+
+  if second.last() is some(last) {
+    rest = second[..second.size - 1]
+    histories_join(first, rest, start, middle, last.before)
+    history_grows(first + rest, start, last)
+    prove identical(first + rest + [last], first + second)
+  }
+}
+
 // The graphs have the same nodes and edges, and the same identifiers to come.
 spec fn is_just_like(graph: Graph, other: Graph) -> Bool {
   graph.counters == other.counters

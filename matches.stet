@@ -28,6 +28,10 @@ pub fn Match.deleted_nodes(self) -> [NodeId] { @nodes[@rule.kept_node_count..] }
 
 pub fn Match.deleted_edges(self) -> [EdgeId] { @edges[@rule.kept_edge_count..] }
 
+spec fn Match.is_of_one_of(self, rules: [Rule]) -> Bool {
+  any rule in rules { identical(@rule.value, rule) }
+}
+
 // A name was given in `at` that isn't in the rule's `keep` or `delete`.
 pub data UnknownName { rule: Text, name: Text }
 

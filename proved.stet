@@ -1,6 +1,7 @@
 // Laws about several calls. This file is only here for its proofs, and users can't import it.
 
-import ./graph_rewrite { EdgeId, Graph, Match, NodeId, apply, undo }
+import ./graph_rewrite { EdgeId, Graph, Match, NodeId, Rule }
+import ./graph_rewrite { apply, apply_batch, run, run_in_batches, undo, undo_all }
 
 // However many matches are applied, undoing them from last to first is never refused. It gives back
 // the same nodes and edges, and the same identifiers to come.
@@ -20,4 +21,25 @@ pub fn apply_then_undo(edit graph: Graph, matches: [Match]) {
   // allow(may-not-terminate): each call has one match fewer.
   apply_then_undo(edit graph, matches[1..])
   undo(edit graph, record)
+}
+
+// Undoing a batch straight away is never refused, and gives back the same graph.
+pub fn batch_then_undo_all(edit graph: Graph, matches: [Match]) {
+  claim succeeds and graph == old graph and graph.counters == (old graph).counters
+
+  records = apply_batch(edit graph, matches) catch _ { return }
+  undo_all(edit graph, records)
+}
+
+// The same goes for either kind of run.
+pub fn run_then_undo_all(edit graph: Graph, rules: [Rule], max_steps: Size, in_batches: Bool) {
+  claim succeeds and graph == old graph and graph.counters == (old graph).counters
+
+  done = if in_batches {
+    run_in_batches(edit graph, rules, max_steps)
+  } else {
+    run(edit graph, rules, max_steps)
+  }
+
+  undo_all(edit graph, done.records)
 }

@@ -14,19 +14,29 @@ pub type Ending =
 pub fn run(edit graph: Graph, rules: [Rule], max_steps: Size) -> Run {
   claim result.records.size <= max_steps
   claim if result.ending == :step_limit { result.records.size == max_steps }
+  claim is_history(result.records, old graph, graph)
+  claim every record in result.records { record.found.is_of_one_of(rules) }
 
   // `exhausted` counts the rules that have been found to have no match since the last step.
   var records = List<Record>(), turn = 0, exhausted = 0
   while exhausted < rules.size {
     invariant records.size <= max_steps
+    invariant is_history(records, old graph, graph)
+    invariant every record in records { record.found.is_of_one_of(rules) }
 
     // After a step the search carries on, as starting again would pass over the same places each
     // time. It may then miss a new match, so a rule's turn only ends with a pass that finds none.
     var finder = Finder.new(Frozen.of(rules[turn]))
     steps_before = records.size
     while finder.next_safe(graph, (_, _) => true, (_, _) => true) is some(found) {
+      invariant is_history(records, old graph, graph)
+      invariant every record in records { record.found.is_of_one_of(rules) }
+      invariant identical(finder.rule.value, rules[turn])
+
       if records.size == max_steps { return Run { records, ending: :step_limit } }
-      records.push(apply(edit graph, found) catch e { panic("a safe match was refused: {e}") })
+      record = apply(edit graph, found) catch e { panic("a safe match was refused: {e}") }
+      proof history_grows(records, old graph, record)
+      records.push(record)
     }
 
     if records.size > steps_before {
@@ -44,12 +54,20 @@ pub fn run(edit graph: Graph, rules: [Rule], max_steps: Size) -> Run {
 pub fn run_in_batches(edit graph: Graph, rules: [Rule], max_steps: Size) -> Run {
   claim result.records.size <= max_steps
   claim if result.ending == :step_limit { result.records.size == max_steps }
+  claim is_history(result.records, old graph, graph)
+  claim every record in result.records { record.found.is_of_one_of(rules) }
 
   var records = List<Record>()
   while records.size < max_steps {
+    invariant is_history(records, old graph, graph)
+    invariant every record in records { record.found.is_of_one_of(rules) }
+
     batch = find_batch(graph, rules, limit: max_steps - records.size)
     if batch.is_empty() { return Run { records, ending: :finished } }
-    records.append(apply_independent(edit graph, batch))
+    spec middle = graph
+    more = apply_independent(edit graph, batch)
+    proof histories_join(records, more, old graph, middle, graph)
+    records.append(more)
   }
 
   is_finished = find_batch(graph, rules, limit: 1).is_empty()

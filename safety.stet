@@ -45,6 +45,12 @@ spec fn leaves_no_edge_dangling(graph: Graph, found: Match) -> Bool {
 // Like `find_candidates`, but returns only the matches that are safe to apply.
 pub fn find(graph: Graph, rule: Rule, at: [(Str, NodeId)] = [], limit: Size? = none) -> List<Match>
     fails UnknownName {
+  claim if succeeds {
+    every found in result {
+      identical(found.rule.value, rule) and check(graph, found) is none
+    }
+  }
+
   var finder = Finder.new(Frozen.of(rule)), matches = List<Match>()
   if not finder.pin(graph, at) { return [] }
   while matches.size != limit
