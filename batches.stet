@@ -6,14 +6,16 @@ part of graph_rewrite
 // earlier rule. It isn't always the largest such batch, but it has a match if any rule does.
 pub fn find_batch(graph: Graph, rules: [Rule], limit: Size? = none) -> List<Match> {
   claim if limit is some(most) { result.size <= most }
-  claim every found in result { found.is_of_one_of(rules) and check(graph, found) is none }
+  claim every found in result { found.is_of_one_of(rules) and is_present(graph, found) }
+  claim every found in result { check(graph, found) is none }
 
   without_forbidding(graph, sharing_only_what_is_kept(graph, rules, limit))
 }
 
 // Returns safe matches, none of which deletes anything that another one needs.
 fn sharing_only_what_is_kept(graph: Graph, rules: [Rule], limit: Size?) -> List<Match> {
-  claim every found in result { found.is_of_one_of(rules) and check(graph, found) is none }
+  claim every found in result { found.is_of_one_of(rules) and is_present(graph, found) }
+  claim every found in result { check(graph, found) is none }
   claim if limit is some(most) { result.size <= most }
 
   var matches = List<Match>(), nodes = Map<NodeId, Use>(), edges = Map<EdgeId, Use>()
@@ -87,6 +89,11 @@ pub fn apply_batch(edit graph: Graph, matches: [Match]) -> List<Record> fails Re
     is_history(result, old graph, graph) and are_records_of(result, matches)
   }
 
+  claim if succeeds { gained_only_what_is_added(graph, old graph, result) }
+  claim if succeeds { leaves_the_rest_alone(result, old graph, graph) } by {
+    history_leaves_the_rest_alone(result, old graph, graph)
+  }
+
   require_each_safe(graph, matches)
   each_conflict(graph, matches, conflict => fail conflict)
   apply_independent(edit graph, matches)
@@ -94,6 +101,8 @@ pub fn apply_batch(edit graph: Graph, matches: [Match]) -> List<Record> fails Re
 
 // The matches have to be safe, and have no conflicts.
 fn apply_independent(edit graph: Graph, matches: [Match]) -> List<Record> {
+  proved require every found in matches { is_present(graph, found) }
+  claim gained_only_what_is_added(graph, old graph, result)
   claim result.size == matches.size and lost_only_what_is_deleted(graph, old graph, matches)
   claim is_history(result, old graph, graph) and are_records_of(result, matches)
 
@@ -103,12 +112,14 @@ fn apply_independent(edit graph: Graph, matches: [Match]) -> List<Record> {
     invariant graph.counters.next_node >= (old graph).counters.next_node
     invariant graph.counters.next_edge >= (old graph).counters.next_edge
     invariant is_history(records, old graph, graph) and are_records_of(records, matches[..at])
+    invariant gained_only_what_is_added(graph, old graph, records)
 
     record = apply(edit graph, found) catch refusal {
       panic("a match in a batch with no conflicts was refused: {refusal}")
     }
 
     proof history_grows(records, old graph, record)
+    proof additions_stay(records, old graph, record)
     records.push(record)
   }
 
@@ -131,6 +142,35 @@ spec fn lost_only_what_is_deleted(graph: Graph, earlier: Graph, matches: [Match]
       graph.edge(id)
         == if any found in matches { found.deleted_edges().has(id) } { none } else { some(edge) }
     }
+}
+
+// All that the records added is in the graph under fresh identifiers, and nothing else is new. What
+// a record adds depends only on its match, apart from those identifiers, so neither does this
+// depend on the order of the matches.
+spec fn gained_only_what_is_added(graph: Graph, earlier: Graph, records: [Record]) -> Bool {
+  (every record in records {
+    graph.holds(record.added())
+      and record.change.before.next_node >= earlier.counters.next_node
+      and record.change.before.next_edge >= earlier.counters.next_edge
+  })
+    and (every id, _ in graph.catalog.nodes {
+      earlier.catalog.nodes.has(id) or any record in records { record.added().nodes.has(id) }
+    })
+    and every id, _ in graph.catalog.edges {
+      earlier.catalog.edges.has(id) or any record in records { record.added().edges.has(id) }
+    }
+}
+
+// A match that was present before the batch can't delete anything that the batch has added.
+proof fn additions_stay(records: [Record], earlier: Graph, next: Record) {
+  require gained_only_what_is_added(next.before, earlier, records), is_present(earlier, next.found)
+  require next.change.before.next_node >= earlier.counters.next_node
+  require next.change.before.next_edge >= earlier.counters.next_edge
+  claim gained_only_what_is_added(next.after, earlier, records + [next])
+
+  prove every id, _ in next.deleted().nodes { id.number < earlier.counters.next_node }
+  prove every id, _ in next.deleted().edges { id.number < earlier.counters.next_edge }
+  prove every record in records { next.after.holds(record.added()) }
 }
 
 // Reverses the records of a batch or a run, from last to first, or changes nothing if one of them

@@ -45,6 +45,10 @@ pub fn conflicts(graph: Graph, matches: [Match]) -> List<Conflict> fails Refused
 }
 
 fn require_each_safe(graph: Graph, matches: [Match]) {
+  claim if succeeds {
+    every found in matches { is_present(graph, found) }
+  }
+
   for position, found in matches {
     if check(graph, found) is some(refusal) { fail RefusedAt { position, refusal } }
   }

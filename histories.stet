@@ -42,6 +42,23 @@ proof fn histories_join(
   }
 }
 
+// A node that's in none of the matches still has its label, and has just the edges that it had.
+spec fn leaves_the_rest_alone(records: [Record], earlier: Graph, graph: Graph) -> Bool {
+  every node, label in earlier.catalog.nodes {
+    (any record in records { record.found.nodes.has(node) })
+      or (graph.label(node) == label and has_same_edges_at(graph, earlier, node))
+  }
+}
+
+proof fn history_leaves_the_rest_alone(records: [Record], earlier: Graph, graph: Graph) {
+  require is_history(records, earlier, graph)
+  claim leaves_the_rest_alone(records, earlier, graph)
+
+  if records.last() is some(last) {
+    history_leaves_the_rest_alone(records[..records.size - 1], earlier, last.before)
+  }
+}
+
 // The graphs have the same nodes and edges, and the same identifiers to come.
 spec fn is_just_like(graph: Graph, other: Graph) -> Bool {
   graph.counters == other.counters

@@ -15,6 +15,10 @@ pub type Record {
   claim is_present(@before, @found) and leaves_no_edge_dangling(@before, @found)
   claim @found.deletes(@change.removed)
     and @found.adds(@change.added, @change.before, @change.after)
+  claim every node, label in @before.catalog.nodes {
+    @found.nodes.has(node)
+      or (@after.label(node) == label and has_same_edges_at(@after, @before, node))
+  }
   // The record has all that changed, and can be reversed.
   claim @before.holds(@change.removed)
     and @after.is_exchange_of(@before, @change.removed, @change.added)

@@ -16,6 +16,9 @@ pub fn run(edit graph: Graph, rules: [Rule], max_steps: Size) -> Run {
   claim if result.ending == :step_limit { result.records.size == max_steps }
   claim is_history(result.records, old graph, graph)
   claim every record in result.records { record.found.is_of_one_of(rules) }
+  claim leaves_the_rest_alone(result.records, old graph, graph) by {
+    history_leaves_the_rest_alone(result.records, old graph, graph)
+  }
 
   // `exhausted` counts the rules that have been found to have no match since the last step.
   var records = List<Record>(), turn = 0, exhausted = 0
@@ -56,6 +59,9 @@ pub fn run_in_batches(edit graph: Graph, rules: [Rule], max_steps: Size) -> Run 
   claim if result.ending == :step_limit { result.records.size == max_steps }
   claim is_history(result.records, old graph, graph)
   claim every record in result.records { record.found.is_of_one_of(rules) }
+  claim leaves_the_rest_alone(result.records, old graph, graph) by {
+    history_leaves_the_rest_alone(result.records, old graph, graph)
+  }
 
   var records = List<Record>()
   while records.size < max_steps {
