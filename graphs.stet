@@ -37,6 +37,8 @@ pub type Graph {
 // Two graphs are equal if they have the same nodes and edges, under the same identifiers.
 Graph is Equal {
   fn equals(self, other: Graph) -> Bool {
+    claim result == @differs_only_at(other, none, none)
+
     @catalog.nodes == other.catalog.nodes and @catalog.edges == other.catalog.edges
   }
 }
@@ -103,6 +105,7 @@ internal fn Graph.dangling(self, nodes: [NodeId], edges: [EdgeId]) -> Refusal? {
 
 pub fn Graph.add_node(edit self, take label: Text) -> ignorable NodeId {
   claim (old self).label(result) is none and @label(result) == old label
+  claim @differs_only_at(old self, result, none)
 
   id = NodeId { number: @counters.next_node }
   @counters.next_node += 1
@@ -115,7 +118,9 @@ pub fn Graph.add_edge(edit self, from: NodeId, take label: Text, to: NodeId) -> 
   claim fails == ((old self).label(from) is none or (old self).label(to) is none)
   claim if fails { identical(self, old self) }
   claim if succeeds {
-    (old self).edge(result) is none and @edge(result) is not none
+    (old self).edge(result) is none
+      and @edge(result) == Edge { from, label: old label, to }
+      and @differs_only_at(old self, none, result)
   }
 
   if not @catalog.nodes.has(from) { fail :missing_node(from) }
@@ -129,6 +134,9 @@ pub fn Graph.add_edge(edit self, from: NodeId, take label: Text, to: NodeId) -> 
 // Removes a node, which is refused while any edge touches it.
 pub fn Graph.remove_node(edit self, node: NodeId) fails Refusal {
   claim if fails { identical(self, old self) } else { @label(node) is none }
+  claim fails
+    == ((old self).label(node) is none or any _, edge in old @catalog.edges { edge.touches(node) })
+  claim @differs_only_at(old self, node, none)
 
   edges = @edges_at(node) else fail :missing_node(node)
   if edges.first() is some(edge) { fail :dangling(node, edge) }
@@ -138,9 +146,16 @@ pub fn Graph.remove_node(edit self, node: NodeId) fails Refusal {
 pub fn Graph.remove_edge(edit self, id: EdgeId) fails Refusal {
   claim fails == ((old self).edge(id) is none)
   claim if fails { identical(self, old self) } else { @edge(id) is none }
+  claim @differs_only_at(old self, none, id)
 
   if not @catalog.edges.has(id) { fail :missing_edge(id) }
   @drop_edge(id)
+}
+
+// Every other node and edge is as it was.
+spec fn Graph.differs_only_at(self, earlier: Graph, node: NodeId?, edge: EdgeId?) -> Bool {
+  (every id: NodeId { id == node or @label(id) == earlier.label(id) })
+    and every id: EdgeId { id == edge or @edge(id) == earlier.edge(id) }
 }
 
 // Prints a line for each node and then for each edge.

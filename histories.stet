@@ -16,6 +16,7 @@ spec fn is_history(records: [Record], earlier: Graph, graph: Graph) -> Bool {
   identical(records[0].before, earlier)
     and is_unbroken(records)
     and identical(last.after, graph)
+    and graph.remembers_undos_of(earlier)
     and every number in earlier.undone.size..graph.undone.size { not graph.undone[number] }
 }
 

@@ -1,6 +1,6 @@
 // Laws about several calls. This file is only here for its proofs, and users can't import it.
 
-import ./graph_rewrite { EdgeId, Graph, Match, NodeId, Rule }
+import ./graph_rewrite { EdgeId, Graph, Match, NodeId, Record, Rule }
 import ./graph_rewrite { apply, apply_batch, run, run_in_batches, undo, undo_all }
 
 // However many matches are applied, undoing them from last to first is never refused. It gives back
@@ -42,4 +42,50 @@ pub fn run_then_undo_all(edit graph: Graph, rules: [Rule], max_steps: Size, in_b
   }
 
   undo_all(edit graph, done.records)
+}
+
+// Each way that a user can change a graph.
+pub type Call =
+  | add_node(Text)
+  | add_edge(NodeId, Text, NodeId)
+  | remove_node(NodeId)
+  | remove_edge(EdgeId)
+  | apply(Match)
+  | apply_batch(List<Match>)
+  | run(List<Rule>, Size)
+  | run_in_batches(List<Rule>, Size)
+  | undo(Record)
+  | undo_all(List<Record>)
+
+// Once a record has been undone, no calls can make the graph accept it again.
+pub fn second_undo_is_refused(edit graph: Graph, record: Record, between: [Call]) -> Bool {
+  claim result
+
+  undo(edit graph, record) catch _ { return true }
+  spec undone = graph
+  for call in between {
+    invariant graph.remembers_undos_of(undone)
+
+    make(edit graph, call) catch _ {}
+  }
+
+  undo(edit graph, record) catch _ { return true }
+  false
+}
+
+fn make(edit graph: Graph, call: Call) {
+  claim graph.remembers_undos_of(old graph)
+
+  match call {
+    :add_node(label) => _ = graph.add_node(label)
+    :add_edge(from, label, to) => _ = graph.add_edge(from, label, to)
+    :remove_node(node) => graph.remove_node(node)
+    :remove_edge(edge) => graph.remove_edge(edge)
+    :apply(found) => _ = apply(edit graph, found)
+    :apply_batch(matches) => _ = apply_batch(edit graph, matches)
+    :run(rules, max_steps) => _ = run(edit graph, rules, max_steps)
+    :run_in_batches(rules, max_steps) => _ = run_in_batches(edit graph, rules, max_steps)
+    :undo(record) => undo(edit graph, record)
+    :undo_all(records) => undo_all(edit graph, records)
+  }
 }
