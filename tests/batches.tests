@@ -3,7 +3,7 @@ import graph_rewrite { apply, apply_batch, check, conflicts, find, find_batch, u
 import random { Rng }
 
 import ./helpers { e, graph_of, mark, n, only_candidate }
-import ./worlds { random_graph, random_rule, traced_rule }
+import ./worlds { RuleKind, random_graph, random_rule, traced_rule }
 
 test "a batch with a conflict or an unsafe match changes nothing" {
   var graph = graph_of(["task"])
@@ -121,10 +121,16 @@ test "there are no conflicts exactly when every order works, and then all give o
 }
 
 test "one match is said to block another exactly when it does" {
+  set_time_limit(120s)
+  kind = each(RuleKind.all)
   for seed in 0..4000 {
     var rng = random.new(u64(seed))
     graph = random_graph(edit rng)
-    matches = random_matches(edit rng, graph)
+    matches = match kind {
+      :blind => random_matches(edit rng, graph)
+      :traced => traced_matches(edit rng, graph, 4, may_overlap: true)
+    }
+
     reported = conflicts(graph, matches)
     for first, found in matches {
       var changed = copy graph
@@ -146,6 +152,11 @@ test "a batch prefers the earlier rules, and leaves out no more than one of a tr
   expect chosen(graph, [wary, mark("a"), mark("b")]) == ["c", "a"]
   expect chosen(graph, [mark("a"), drop, mark("b")]) == ["a", "b"]
   expect chosen(graph, [drop, mark("a")]) == ["drop"]
+}
+
+test "a match that's left out of a batch doesn't keep another out" {
+  rules = [mark("a", unless: ["b"]), mark("b"), mark("c", unless: ["b"])]
+  expect chosen(graph_of(["task"]), rules) == ["a", "c"]
 }
 
 fn chosen(graph: Graph, rules: [Rule]) -> List<Text> {

@@ -50,6 +50,24 @@ test "three matches can conflict although no two of them do" {
     == [Conflict { blocked: 1, by: [0, 2], cause: :adds_forbidden(0) }]
 }
 
+test "any number of matches may each add a part of what another forbids" {
+  count = each(2..=9)
+  labels = List.filled_by(count, at => "part {at}")
+  rules = labels.map(label => mark(label)) + [mark("wary", unless: labels)]
+  expect conflicts_among(graph_of(["task"]), rules[1..]).is_empty()
+  expect conflicts_among(graph_of(["task"]), rules)
+    == [Conflict { blocked: count, by: List.filled_by(count, at => at), cause: :adds_forbidden(0) }]
+}
+
+test "a conflict says which of the absent lists would be completed" {
+  wary = Rule.new("wary", keep: [:any_node("t")], absent: [
+    [:edge("t", "a", "t")],
+    [:edge("t", "b", "t")],
+  ])
+  expect conflicts_among(graph_of(["task"]), [mark("b"), wary])
+    == [Conflict { blocked: 1, by: [0], cause: :adds_forbidden(1) }]
+}
+
 test "swapping one half of a forbidden arrangement for the other isn't a conflict" {
   graph = graph_of(["task"], [(0, "a", 0)])
   wary = mark("c", unless: ["a", "b"])
@@ -60,6 +78,16 @@ test "swapping one half of a forbidden arrangement for the other isn't a conflic
   cut = Rule.new("cut", keep: [:any_node("t")], delete: [:edge("t", "a", "t")])
   expect conflicts_among(graph, [cut, mark("b"), wary])
     == [Conflict { blocked: 2, by: [1], cause: :adds_forbidden(0) }]
+}
+
+test "a swap isn't a conflict, whichever of its deleted nodes is the forbidden one" {
+  graph = graph_of(["task", "draft", "memo"])
+  half = each("draft", "memo")
+  wary =
+    Rule.new("wary", keep: [:node("t", "task")], absent: [[:node("x", half), :node("y", "final")]])
+  swap =
+    Rule.new("swap", delete: [:node("d", "draft"), :node("m", "memo")], add: [:node("f", "final")])
+  expect conflicts_among(graph, [swap, wary]).is_empty()
 }
 
 test "a match that's unsafe by itself is refused" {

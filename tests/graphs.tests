@@ -48,3 +48,11 @@ test "graphs are equal when their nodes and edges are" {
   graph.remove_edge(edge)
   expect graph == before
 }
+
+test "a node's edges are listed oldest first, also after one is removed" {
+  var graph = Graph.new()
+  a = graph.add_node("a")
+  edges = List.filled_by(3, _ => graph.add_edge(a, "x", a))
+  graph.remove_edge(edges[0])
+  expect graph.edges_at(a) == edges[1..]
+}

@@ -1,4 +1,4 @@
-import graph_rewrite { Graph, Rule, UnknownName, find_candidates }
+import graph_rewrite { Graph, Rule, UnknownName, find, find_candidates }
 
 import ./helpers { graph_of, n }
 
@@ -53,9 +53,15 @@ test "a search can be held to chosen nodes" {
   }
 }
 
+test "a name that the rule adds can't be held to a node" {
+  sprout = Rule.new("sprout", add: [:node("a", "leaf")])
+  expect find(graph_of(["leaf"]), sprout, at: [("a", n(0))]) fails UnknownName { name: "a", .. }
+}
+
 test "a limit ends a search that has a billion matches" {
   graph = graph_of(List.filled(1000, "task"))
   three = Rule.new("three", keep: [:any_node("a"), :any_node("b"), :any_node("c")])
   limit = each(0, 1, 5)
   expect find_candidates(graph, three, limit: limit).size == limit
+  expect find(graph, three, limit: limit) == find_candidates(graph, three, limit: limit)
 }

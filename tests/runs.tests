@@ -57,13 +57,15 @@ test "singly, a rule keeps its turn until it has no match, and then gets another
 }
 
 test "a run takes only safe steps, says truly whether it finished, and can be undone" {
+  set_time_limit(120s)
   mode = each(Mode.all)
+  rule_count = each(2, 4)
   kind = each(RuleKind.all)
   var finished = 0, stopped = 0
   for seed in 0..3000 {
     var rng = random.new(u64(seed))
     start = random_graph(edit rng)
-    written = List.filled_by(2, at => rule_for(edit rng, kind, start, "rule {at}"))
+    written = List.filled_by(rule_count, at => rule_for(edit rng, kind, start, "rule {at}"))
     rules = written.map(rule => rule.rule())
     max_steps = rng.below(8)
     var graph = copy start, replayed = copy start
@@ -71,7 +73,13 @@ test "a run takes only safe steps, says truly whether it finished, and can be un
     expect (done.ending == :finished) == written.all(rule => safe_places(graph, rule).is_empty())
     if done.ending == :step_limit { stopped += 1 } else if done.records.size > 1 { finished += 1 }
 
-    for record in done.records { _ = apply(edit replayed, record.found) }
+    for found in done.records.map(record => record.found) {
+      rule = written.first_where(other => other.name == found.rule.name) else panic("it was given")
+      expect safe_places(replayed, rule)
+        .any(place => place.nodes == found.nodes and place.edges == found.edges)
+      _ = apply(edit replayed, found)
+    }
+
     expect replayed == graph
 
     // What follows an undo is just what would have followed if nothing had happened.
