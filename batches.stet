@@ -72,8 +72,6 @@ fn without_forbidding(graph: Graph, matches: [Match]) -> List<Match> {
   }
 
   for at, found in matches {
-    invariant batch.size <= at
-
     if stays[at] { batch.push(found) }
   }
 

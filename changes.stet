@@ -255,7 +255,6 @@ fn Graph.put_nodes(edit self, nodes: Map<NodeId, Text>) {
   claim every id: NodeId { @label(id) == (nodes.get(id) else (old self).label(id)) }
 
   for id, label in nodes {
-    invariant identical(@catalog.edges, old @catalog.edges) and @counters == old @counters
     invariant every other: NodeId {
       @label(other)
         == if nodes.has(other) and not _rest.has(other) {

@@ -39,7 +39,6 @@ proof fn histories_join(
     rest = second[..second.size - 1]
     histories_join(first, rest, start, middle, last.before)
     history_grows(first + rest, start, last)
-    prove identical(first + rest + [last], first + second)
   }
 }
 

@@ -81,7 +81,6 @@ fn build(name: Str, keep: [Item], delete: [Item], add: [Item], absent: [List<Ite
   claim if succeeds { result.is_written_as(keep, delete, add, absent) }
 
   present = Draft {}.extended(keep + delete)
-  prove present.describes(keep + delete)
   present_nodes = present.pattern.nodes.size
   kept_node_count = keep.count(item => item is :node(_, _) | :any_node(_))
   kept_edge_count = keep.size - kept_node_count
@@ -101,24 +100,12 @@ fn build(name: Str, keep: [Item], delete: [Item], add: [Item], absent: [List<Ite
       and not kept_node_count <= edge.to < present_nodes
   }
 
-  prove every edge in added_edges { edge.from < whole.names.size and edge.to < whole.names.size }
-
   if absent.any(items => items.is_empty()) { fail Mistake.empty_absent_list }
 
   added_labels = whole.pattern.nodes[present_nodes..].map(label => required(label))
   labeled_edges = with_labels(added_edges)
-  prove every edge in labeled_edges {
-    every end in [edge.from, edge.to] {
-      end < kept_node_count or present_nodes <= end < whole.names.size
-    }
-  }
-
   absent_patterns = present.patterns_with(absent, proof_only(keep + delete))
-  prove whole.names == nodes_in(keep + delete + add).map(name_of)
   prove kept_node_count == nodes_in(keep).size and kept_edge_count == edges_in(keep).size
-  prove added_labels.size == nodes_in(add).size
-  prove every at, item in nodes_in(add) { label_of(item) == added_labels[at] }
-  prove are_edges_of(added_edges, whole.names, add)
 
   Rule {
     name,
@@ -156,7 +143,6 @@ fn Draft.extended(take self, items: [Item]) -> Draft {
   for at, item in items {
     invariant @names == old @names + nodes_in(items[..at]).map(name_of)
     invariant @pattern.nodes == old @pattern.nodes + nodes_in(items[..at]).map(label_of)
-    invariant @pattern.edges == old @pattern.edges
 
     match item {
       :node(name, label) => @add_node(name, label)
@@ -165,10 +151,7 @@ fn Draft.extended(take self, items: [Item]) -> Draft {
     }
   }
 
-  spec names = @names
-  spec labels = @pattern.nodes
   for at, item in items {
-    invariant @names == names and @pattern.nodes == labels
     invariant (old @pattern.edges).is_prefix_of(@pattern.edges)
       and are_edges_of(@pattern.edges[old @pattern.edges.size..], @names, items[..at])
 

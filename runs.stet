@@ -23,18 +23,14 @@ pub fn run(edit graph: Graph, rules: [Rule], max_steps: Size) -> Run {
   // `exhausted` counts the rules that have been found to have no match since the last step.
   var records = List<Record>(), turn = 0, exhausted = 0
   while exhausted < rules.size {
-    invariant records.size <= max_steps
-    invariant is_history(records, old graph, graph)
-    invariant every record in records { record.found.is_of_one_of(rules) }
-
     // After a step the search carries on, as starting again would pass over the same places each
     // time. It may then miss a new match, so a rule's turn only ends with a pass that finds none.
     var finder = Finder.new(Frozen.of(rules[turn]))
     steps_before = records.size
     while finder.next_safe(graph, (_, _) => true, (_, _) => true) is some(found) {
+      // The records so far account for all that has happened to the graph.
       invariant is_history(records, old graph, graph)
       invariant every record in records { record.found.is_of_one_of(rules) }
-      invariant identical(finder.rule.value, rules[turn])
 
       if records.size == max_steps { return Run { records, ending: :step_limit } }
       record = apply(edit graph, found) catch e { panic("a safe match was refused: {e}") }
@@ -65,7 +61,6 @@ pub fn run_in_batches(edit graph: Graph, rules: [Rule], max_steps: Size) -> Run 
 
   var records = List<Record>()
   while records.size < max_steps {
-    invariant is_history(records, old graph, graph)
     invariant every record in records { record.found.is_of_one_of(rules) }
 
     batch = find_batch(graph, rules, limit: max_steps - records.size)

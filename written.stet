@@ -39,12 +39,6 @@ spec fn Draft.extends(self, earlier: Draft, items: [Item]) -> Bool {
 proof fn extending_appends(earlier: Draft, written: [Item], later: Draft, items: [Item]) {
   require earlier.describes(written), later.extends(earlier, items)
   claim later.describes(written + items)
-
-  prove nodes_in(written + items) == nodes_in(written) + nodes_in(items)
-  prove edges_in(written + items) == edges_in(written) + edges_in(items)
-  prove later.names == nodes_in(written + items).map(name_of)
-  prove later.pattern.nodes == nodes_in(written + items).map(label_of)
-  prove are_edges_of(later.pattern.edges, later.names, written + items)
 }
 
 spec fn is_pattern_of(pattern: Pattern, items: [Item]) -> Bool {
