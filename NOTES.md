@@ -16,7 +16,8 @@
 ## What must always hold
 1. No edge is ever left dangling: a node is deleted only when the rule also deletes every edge that
    touches it.
-2. Nothing outside the match changes, and a rewrite that is refused changes nothing at all.
+2. Nothing outside the match changes: a rewrite deletes and adds just what its rule says. One that
+   is refused changes nothing at all.
 3. Reversing an application restores the graph exactly, and no graph reverses the same one twice.
 4. Matches that are batched as independent give the same graph in any order, apart from fresh
    identifiers.
@@ -37,8 +38,8 @@
 - Removing a node by hand is refused while an edge touches it, and doesn't free its identifier. An
   undo only frees its identifiers if none have been given out after them.
 - A match or a record isn't tied to one graph. It works on any graph that it fits, such as a copy.
-  But a graph knows a record only as its first application, its second and so on. So if two graphs
-  each made a third one, either graph will only undo one of those two records.
+  But a graph knows a record only by its place: first application, second and so on. So if two
+  graphs each made a third application, either will undo only one of those two records.
 - A second undo is refused with `:already_undone` only if nothing else is in its way.
 - The same match may be in a batch twice, if applying it doesn't block it.
 - `find_batch` prefers earlier rules. Its batch isn't always the largest, but is only empty when no
