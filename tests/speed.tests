@@ -1,0 +1,41 @@
+// Each of these takes a moment if its work grows in step with the graph, and runs into a test's
+// limit if it grows with the square.
+
+import graph_rewrite { Graph, Rule, run }
+
+import ./helpers { bypass }
+
+const size = 30_000
+
+test "many relays between one plug and one lamp are checked quickly" {
+  var graph = Graph.new()
+  plug = graph.add_node("plug")
+  lamp = graph.add_node("lamp")
+  for _ in 0..size {
+    relay = graph.add_node("relay")
+    graph.add_edge(plug, "wire", relay)
+    graph.add_edge(relay, "wire", lamp)
+  }
+
+  done = run(edit graph, [bypass()], size)
+  expect done.ending == :finished and done.records.size == 1
+}
+
+test "a large folder is emptied quickly, while many others are locked" {
+  var graph = Graph.new()
+  folder = graph.add_node("folder")
+  for _ in 0..size {
+    graph.add_edge(folder, "has", graph.add_node("file"))
+    graph.add_edge(graph.add_node("folder"), "locked by", graph.add_node("user"))
+  }
+
+  purge = Rule.new(
+    "purge",
+    keep: [:node("f", "folder")],
+    delete: [:node("x", "file"), :edge("f", "has", "x")],
+    absent: [[:any_node("u"), :edge("f", "locked by", "u")]],
+  )
+
+  done = run(edit graph, [purge], size)
+  expect done.ending == :finished and done.records.size == size
+}
