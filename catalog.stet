@@ -28,7 +28,7 @@ spec fn is_listed(shelves: Map<Shelf, Numbers>, shelf: Shelf, number: Int) -> Bo
 
 // Whether a number belongs on a shelf, given the label of its node and given its edge, if it has
 // those.
-spec fn belongs_on(shelf: Shelf, its_label: Text?, its_edge: Edge?) -> Bool {
+internal spec fn belongs_on(shelf: Shelf, its_label: Text?, its_edge: Edge?) -> Bool {
   match shelf {
     :nodes(wanted) => its_label is some(label) and (wanted is none or wanted == label)
     :edges(wanted) => its_edge is some(edge) and (wanted is none or wanted == edge.label)

@@ -1,9 +1,9 @@
 // A backtracking search for the places where a pattern occurs. It finds one place at a time, and
 // holds no borrow of the graph, so the graph may be rewritten between two of them.
 
-import ./catalog { Shelf, View }
-import ./elements { EdgeId, NodeId }
-import ./patterns { Pattern, label_fits }
+import ./catalog { Shelf, View, belongs_on }
+import ./elements { Edge, EdgeId, NodeId }
+import ./patterns { Pattern, PatternEdge, label_fits }
 
 // A position in a pattern's nodes or edges.
 internal type Slot = node(Size) | edge(Size)
@@ -168,6 +168,10 @@ type Option { slot: Slot, shelf: Shelf, tie: Tie }
 // been filled, and takes the shortest shelf there, so it starts at a rare label and avoids hubs. An
 // empty shelf comes before all others, since it ends this branch at once.
 fn Search.best_choice(self, view: View, pattern: Pattern) -> Choice? {
+  claim if result is some(choice) and choice.slot is :edge(at) {
+    @is_shelf_for(pattern.edges[at], choice.shelf)
+  }
+
   options = @options(pattern)
   best = try options.min_by(option => {
     size = view.shelf_size(option.shelf)
@@ -183,6 +187,17 @@ fn Search.best_choice(self, view: View, pattern: Pattern) -> Choice? {
 
   last_tried = @unsuited_up_to.get((best.slot, best.shelf))
   Choice { slot: best.slot, shelf: best.shelf, fills, last_tried }
+}
+
+// The shelf has every edge with the wanted label and the ends that are settled, so none is missed.
+// It has no other, so a node's unrelated edges cost nothing, however many there are.
+spec fn Search.is_shelf_for(self, wanted: PatternEdge, shelf: Shelf) -> Bool {
+  every edge: Edge {
+    belongs_on(shelf, none, edge)
+      == (label_fits(wanted.label, edge.label)
+        and (@nodes[wanted.from] is none or @nodes[wanted.from] == edge.from)
+        and (@nodes[wanted.to] is none or @nodes[wanted.to] == edge.to))
+  }
 }
 
 fn Search.options(self, pattern: Pattern) -> List<Option> {
