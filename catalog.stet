@@ -3,8 +3,10 @@
 import ./elements { Edge, EdgeId, NodeId }
 import ./numbers { Numbers, follows }
 
-// A list of the nodes or the edges that have something in common. A label of none means any label.
-internal type Shelf = nodes(Text?) | edges(Text?) | leaving(NodeId) | entering(NodeId)
+// A list of the nodes or the edges that have something in common, where none stands for anything.
+internal type Shelf =
+  | nodes(Text?)                    // The label.
+  | edges(NodeId?, Text?, NodeId?)  // The node that they leave, the label and the one they enter.
 
 // A shelf holds its identifiers' numbers in order, so a search doesn't depend on the order of past
 // edits, and can carry on from where it was after an edit. An edge's ends needn't be in the
@@ -31,9 +33,10 @@ spec fn is_listed(shelves: Map<Shelf, Numbers>, shelf: Shelf, number: Int) -> Bo
 internal spec fn belongs_on(shelf: Shelf, its_label: Text?, its_edge: Edge?) -> Bool {
   match shelf {
     :nodes(wanted) => its_label is some(label) and (wanted is none or wanted == label)
-    :edges(wanted) => its_edge is some(edge) and (wanted is none or wanted == edge.label)
-    :leaving(node) => its_edge is some(edge) and edge.from == node
-    :entering(node) => its_edge is some(edge) and edge.to == node
+    :edges(from, wanted, to) => its_edge is some(edge)
+      and (from is none or from == edge.from)
+      and (wanted is none or wanted == edge.label)
+      and (to is none or to == edge.to)
   }
 }
 
@@ -87,8 +90,17 @@ internal fn Catalog.drop_edge(edit self, id: EdgeId) {
 
 fn node_shelves(label: Text) -> [Shelf; 2] { [:nodes(none), :nodes(label)] }
 
-fn edge_shelves(edge: Edge) -> [Shelf; 4] {
-  [:edges(none), :edges(edge.label), :leaving(edge.from), :entering(edge.to)]
+fn edge_shelves(edge: Edge) -> [Shelf; 8] {
+  [
+    :edges(none, none, none),
+    :edges(none, none, edge.to),
+    :edges(none, edge.label, none),
+    :edges(none, edge.label, edge.to),
+    :edges(edge.from, none, none),
+    :edges(edge.from, none, edge.to),
+    :edges(edge.from, edge.label, none),
+    :edges(edge.from, edge.label, edge.to),
+  ]
 }
 
 fn shelve(edit shelves: Map<Shelf, Numbers>, chosen: [Shelf], number: Int) {

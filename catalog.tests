@@ -30,18 +30,23 @@ test "each shelf lists just what belongs on it, in order" (steps: List<Step>) {
   }
 
   expect catalog.numbers_on(:nodes(none)) == catalog.nodes.map((id, _) => id.number).sorted()
-  expect catalog.numbers_on(:edges(none)) == catalog.edges_where(_ => true)
   for label in Label.all {
     nodes = catalog.nodes.filter((_, text) => text == label.name).map((id, _) => id.number)
-    edges = catalog.edges_where(edge => edge.label == label.name)
     expect catalog.numbers_on(:nodes(label.name)) == nodes.sorted()
-    expect catalog.numbers_on(:edges(label.name)) == edges
   }
 
-  for number in 0..=3 {
-    node = NodeId { number }
-    expect catalog.numbers_on(:leaving(node)) == catalog.edges_where(edge => edge.from == node)
-    expect catalog.numbers_on(:entering(node)) == catalog.edges_where(edge => edge.to == node)
+  ends: List<NodeId?> = List.filled_by(4, number => some(NodeId { number })) + [none]
+  labels: List<Text?> = ["a", "b", none]
+  for from in ends {
+    for label in labels {
+      for to in ends {
+        expect catalog.numbers_on(:edges(from, label, to)) == catalog.edges_where(edge => {
+          (from is none or from == edge.from)
+            and (label is none or label == edge.label)
+            and (to is none or to == edge.to)
+        })
+      }
+    }
   }
 
   expect catalog.shelves.all((_, numbers) => not numbers.is_empty())

@@ -3,7 +3,7 @@
 
 import ./catalog { Shelf, View, belongs_on }
 import ./elements { Edge, EdgeId, NodeId }
-import ./patterns { Pattern, PatternEdge, label_fits }
+import ./patterns { Pattern, label_fits }
 
 // A position in a pattern's nodes or edges.
 internal type Slot = node(Size) | edge(Size)
@@ -168,9 +168,7 @@ type Option { slot: Slot, shelf: Shelf, tie: Tie }
 // been filled, and takes the shortest shelf there, so it starts at a rare label and avoids hubs. An
 // empty shelf comes before all others, since it ends this branch at once.
 fn Search.best_choice(self, view: View, pattern: Pattern) -> Choice? {
-  claim if result is some(choice) and choice.slot is :edge(at) {
-    @is_shelf_for(pattern.edges[at], choice.shelf)
-  }
+  claim if result is some(choice) { @is_shelf_for(pattern, choice.slot, choice.shelf) }
 
   options = @options(pattern)
   best = try options.min_by(option => {
@@ -189,9 +187,11 @@ fn Search.best_choice(self, view: View, pattern: Pattern) -> Choice? {
   Choice { slot: best.slot, shelf: best.shelf, fills, last_tried }
 }
 
-// The shelf has every edge with the wanted label and the ends that are settled, so none is missed.
-// It has no other, so a node's unrelated edges cost nothing, however many there are.
-spec fn Search.is_shelf_for(self, wanted: PatternEdge, shelf: Shelf) -> Bool {
+// An edge's shelf has all that have the wanted label and the ends that are settled, so none is
+// missed. It has no others, so a node's unrelated edges cost nothing, however many there are.
+spec fn Search.is_shelf_for(self, pattern: Pattern, slot: Slot, shelf: Shelf) -> Bool {
+  :edge(at) = slot else return true
+  wanted = pattern.edges.get(at) else return false
   every edge: Edge {
     belongs_on(shelf, none, edge)
       == (label_fits(wanted.label, edge.label)
@@ -201,8 +201,12 @@ spec fn Search.is_shelf_for(self, wanted: PatternEdge, shelf: Shelf) -> Bool {
 }
 
 fn Search.options(self, pattern: Pattern) -> List<Option> {
+  claim every option in result { @is_shelf_for(pattern, option.slot, option.shelf) }
+
   var options = List<Option>(), node_ties = List.filled(@nodes.size, Tie.apart)
   for at, edge in pattern.edges {
+    invariant every option in options { @is_shelf_for(pattern, option.slot, option.shelf) }
+
     if @edges[at] is not none { continue }
     tie: Tie = match (@nodes[edge.from], @nodes[edge.to]) {
       (some(_), some(_)) => :closes_gap
@@ -215,13 +219,13 @@ fn Search.options(self, pattern: Pattern) -> List<Option> {
       node_ties[edge.to] = tie
     }
 
-    slot = Slot.edge(at)
-    if @nodes[edge.from] is some(id) { options.push(Option { slot, shelf: :leaving(id), tie }) }
-    if @nodes[edge.to] is some(id) { options.push(Option { slot, shelf: :entering(id), tie }) }
-    options.push(Option { slot, shelf: :edges(edge.label), tie })
+    shelf = Shelf.edges(@nodes[edge.from], edge.label, @nodes[edge.to])
+    options.push(Option { slot: :edge(at), shelf, tie })
   }
 
   for at, label in pattern.nodes {
+    invariant every option in options { @is_shelf_for(pattern, option.slot, option.shelf) }
+
     if @nodes[at] is none {
       options.push(Option { slot: :node(at), shelf: :nodes(label), tie: node_ties[at] })
     }
