@@ -1,9 +1,9 @@
 // Each of these takes a moment if its work grows in step with the graph, and runs into a test's
 // limit if it grows with the square.
 
-import graph_rewrite { Graph, Rule, run }
+import graph_rewrite { Graph, Rule, check, find_candidates, run }
 
-import ./helpers { bypass }
+import ./helpers { bypass, circuit, n }
 
 const size = 30_000
 
@@ -38,4 +38,12 @@ test "a large folder is emptied quickly, while many others are locked" {
 
   done = run(edit graph, [purge], size)
   expect done.ending == :finished and done.records.size == size
+}
+
+test "each refusal at a relay with many lamps is explained quickly" {
+  var graph = circuit()
+  for _ in 0..4 * size { graph.add_edge(n(1), "wire", graph.add_node("lamp")) }
+  candidates = find_candidates(graph, bypass())
+  expect candidates.size == 4 * size + 1
+  expect candidates.all(found => check(graph, found) is some(:dangling(_, _)))
 }
