@@ -1,9 +1,9 @@
 // Each of these takes a moment if its work grows in step with the graph, and runs into a test's
 // limit if it grows with the square.
 
-import graph_rewrite { Graph, Rule, check, find_candidates, run }
+import graph_rewrite { Graph, Rule, apply, check, find_candidates, run, undo }
 
-import ./helpers { bypass, circuit, n }
+import ./helpers { bypass, circuit, graph_of, n, only_candidate }
 
 const size = 30_000
 
@@ -46,4 +46,28 @@ test "each refusal at a relay with many lamps is explained quickly" {
   candidates = find_candidates(graph, bypass())
   expect candidates.size == 4 * size + 1
   expect candidates.all(found => check(graph, found) is some(:dangling(_, _)))
+}
+
+type Deletion = by_hand | by_rule | by_undo
+
+test "however a busy node is deleted, each refusal quickly names its oldest edge" {
+  deletion = each(Deletion.all)
+  var graph = graph_of(["other"])
+  record = apply(edit graph, only_candidate(graph, Rule.new("make", add: [:node("h", "hub")])))
+  found = only_candidate(graph, Rule.new("drop", delete: [:node("h", "hub")]))
+  hub = n(1)
+  edges = List.filled_by(4 * size, at => {
+    (from, to) = [(hub, n(0)), (n(0), hub), (hub, hub)][at % 3]
+    graph.add_edge(from, "wire", to)
+  })
+
+  for edge in edges {
+    match deletion {
+      :by_hand => expect graph.remove_node(hub) fails :dangling(hub, edge)
+      :by_rule => expect apply(edit graph, found) fails :dangling(hub, edge)
+      :by_undo => expect undo(edit graph, record) fails :dangling(hub, edge)
+    }
+
+    graph.remove_edge(edge)
+  }
 }
