@@ -2,6 +2,7 @@
 
 import ./catalog { Catalog }
 import ./elements { Edge, EdgeId, NodeId, Piece, Refusal }
+import ./numbers { follows }
 
 part changes
 
@@ -96,11 +97,40 @@ internal fn Graph.dangling(self, nodes: [NodeId], edges: [EdgeId]) -> Refusal? {
       if nodes[..at].has(edge.from) or nodes[..at].has(edge.to) { edges.has(id) }
     }
 
-    at_node = @edges_at(node) else continue
-    if at_node.first_where(id => not edges.has(id)) is some(id) { return :dangling(node, id) }
+    if @oldest_edge_at(node, except: edges) is some(id) { return :dangling(node, id) }
   }
 
   none
+}
+
+// Returns the oldest edge that touches a node, apart from some, without reading the newer ones.
+fn Graph.oldest_edge_at(self, node: NodeId, except: [EdgeId] = []) -> EdgeId? {
+  claim if result is some(id) {
+    not except.has(id) and @edge(id) is some(edge) and edge.touches(node)
+  }
+
+  claim every id, edge in @catalog.edges {
+    if edge.touches(node) and not except.has(id) {
+      result is some(oldest) and oldest.number <= id.number
+    }
+  }
+
+  var last: Int? = none
+  loop {
+    invariant every id, edge in @catalog.edges {
+      if edge.touches(node) { except.has(id) or follows(id.number, last) }
+    }
+
+    leaving = @catalog.next_on(:edges(node, none, none), last)
+    entering = @catalog.next_on(:edges(none, none, node), last)
+    number = match (leaving, entering) {
+      (some(one), some(other)) => min(one, other)
+      else => try (leaving else entering)
+    }
+
+    if not except.has(EdgeId { number }) { return EdgeId { number } }
+    last = number
+  }
 }
 
 pub fn Graph.add_node(edit self, take label: Text) -> ignorable NodeId {
@@ -138,8 +168,8 @@ pub fn Graph.remove_node(edit self, node: NodeId) fails Refusal {
     == ((old self).label(node) is none or any _, edge in old @catalog.edges { edge.touches(node) })
   claim @differs_only_at(old self, node, none)
 
-  edges = @edges_at(node) else fail :missing_node(node)
-  if edges.first() is some(edge) { fail :dangling(node, edge) }
+  if not @catalog.nodes.has(node) { fail :missing_node(node) }
+  if @oldest_edge_at(node) is some(edge) { fail :dangling(node, edge) }
   @drop_node(node)
 }
 
