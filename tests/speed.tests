@@ -71,3 +71,12 @@ test "however a busy node is deleted, each refusal quickly names its oldest edge
     graph.remove_edge(edge)
   }
 }
+
+test "a long dead end is pruned quickly, from its newest step back to its oldest" {
+  var graph =
+    graph_of(List.filled(size + 1, "step"), List.filled_by(size, at => (at, "next", at + 1)))
+  prune =
+    Rule.new("prune", keep: [:any_node("a")], delete: [:any_node("b"), :edge("a", "next", "b")])
+  done = run(edit graph, [prune], size)
+  expect done.ending == :finished and graph.node_ids() == [n(0)]
+}
