@@ -1,7 +1,8 @@
 // Each of these takes a moment if its work grows in step with the graph, and runs into a test's
 // limit if it grows with the square.
 
-import graph_rewrite { Graph, Rule, apply, check, find_candidates, run, undo }
+import graph_rewrite { Graph, Item, Rule, apply, check, find_candidates, run, undo }
+import random
 
 import ./helpers { bypass, circuit, graph_of, n, only_candidate }
 
@@ -79,4 +80,49 @@ test "a long dead end is pruned quickly, from its newest step back to its oldest
     Rule.new("prune", keep: [:any_node("a")], delete: [:any_node("b"), :edge("a", "next", "b")])
   done = run(edit graph, [prune], size)
   expect done.ending == :finished and graph.node_ids() == [n(0)]
+}
+
+// How a step at task `b` makes one possible at the task `a` before it.
+type Cascade = frees_a_node | lifts_a_ban | adds_a_mark
+
+fn rule_for(cascade: Cascade, has_hub: Bool) -> Rule {
+  var a: List<Item> = [:node("a", "task")]
+  var b: List<Item> = [:node("b", "task"), :edge("a", "next", "b")]
+  if has_hub {
+    a.extend([:node("p", "project"), :edge("p", "has", "a")])
+    b.push(:edge("p", "has", "b"))
+  }
+
+  (mark_a, mark_b) = (Item.edge("a", "mark", "a"), Item.edge("b", "mark", "b"))
+  match cascade {
+    :frees_a_node => Rule.new("prune", keep: a, delete: b)
+    :lifts_a_ban => Rule.new("unmark", keep: a + b, delete: [mark_a], absent: [[mark_b]])
+    :adds_a_mark => Rule.new("mark", keep: a + b + [mark_b], add: [mark_a], absent: [[mark_a]])
+  }
+}
+
+test "a run follows any cascade quickly, in whatever order its path was drawn" {
+  cascade = each(Cascade.all)
+  has_hub = each(false, true)
+  var graph = Graph.new(), rng = random.new(1)
+  project = graph.add_node("project")
+  var tasks = List.filled_by(size + 1, _ => graph.add_node("task"))
+  var links = List.filled_by(size, at => at)
+  rng.shuffle(edit tasks)
+  rng.shuffle(edit links)
+  for at in links { graph.add_edge(tasks[at], "next", tasks[at + 1]) }
+  for at, task in tasks {
+    if has_hub { graph.add_edge(project, "has", task) }
+    is_marked = if at == size { cascade == :adds_a_mark } else { cascade == :lifts_a_ban }
+    if is_marked { graph.add_edge(task, "mark", task) }
+
+    // These keep a search from finding the next step by a rare label.
+    other = graph.add_node("other")
+    graph.add_edge(other, "mark", other)
+  }
+
+  done = run(edit graph, [rule_for(cascade, has_hub)], size)
+  expect done.ending == :finished
+  expect done.records.map(record => record.node("a"))
+    == tasks[..size].reversed().map(task => some(task))
 }
