@@ -25,15 +25,24 @@ pub fn run(edit graph: Graph, rules: [Rule], max_steps: Size) -> Run {
   while exhausted < rules.size {
     // After a step the search carries on, as starting again would pass over the same places each
     // time. It may then miss a new match, so a rule's turn only ends with a pass that finds none.
-    var finder = Finder.new(Frozen.of(rules[turn]))
+    var finder = Finder.new(Frozen.of(rules[turn])), leads = List<NodeId>()
     steps_before = records.size
-    while finder.next_safe(graph, (_, _) => true, (_, _) => true) is some(found) {
+    is_repeat = exhausted == 0 and steps_before > 0
+    while finder.next_or_near(graph, edit leads) is some(found) {
       // The records so far account for all that has happened to the graph.
       invariant is_history(records, old graph, graph)
       invariant every record in records { record.found.is_of_one_of(rules) }
 
       if records.size == max_steps { return Run { records, ending: :step_limit } }
       record = apply(edit graph, found) catch e { panic("a safe match was refused: {e}") }
+
+      // What a repeated pass finds was made by earlier steps, and may be the start of a cascade.
+      // Following that from here saves a whole pass for each of its steps.
+      if is_repeat {
+        leads.extend(found.nodes[..found.rule.kept_node_count])
+        leads.append(record.added().nodes.keys())
+      }
+
       proof history_grows(records, old graph, record)
       records.push(record)
     }
@@ -47,6 +56,31 @@ pub fn run(edit graph: Graph, rules: [Rule], max_steps: Size) -> Run {
   }
 
   Run { records, ending: :finished }
+}
+
+// A look around one node stops after this many tries, so that one at a hub costs little. It only
+// decides how soon a match is found, since the next pass finds any that it misses.
+const tries_near_a_lead = 32
+
+// Returns the pass's next safe match. When it has no more, looks for one at each of the leads, and
+// drops those that come to nothing.
+fn Finder.next_or_near(edit self, graph: Graph, edit leads: List<NodeId>) -> Match? {
+  claim identical(@rule, old @rule)
+  claim if result is some(found) { identical(found.rule, @rule) }
+
+  if @next_safe(graph, (_, _) => true, (_, _) => true) is some(found) { return found }
+  while leads.last() is some(lead) {
+    for at in 0..@rule.present.nodes.size {
+      var near = Finder.new(copy @rule)
+      near.search.give_up_after(tries_near_a_lead)
+      if not near.search.pin(View { base: graph.catalog }, @rule.present, at, lead) { continue }
+      if near.next_safe(graph, (_, _) => true, (_, _) => true) is some(found) { return found }
+    }
+
+    _ = leads.pop()
+  }
+
+  none
 }
 
 // Finds a batch of independent matches of all the rules and applies it, again and again.

@@ -21,6 +21,8 @@ internal type Search {
   // How much of the start of a shelf is known not to suit a slot. Without this, a batch would pass
   // over all that its earlier matches have taken each time that it looked for another.
   unsuited_up_to: Map<(Slot, Shelf), Int> = Map(),
+  // How many more nodes and edges it may try, if it's to give up early.
+  tries_left: Size? = none,
 }
 
 // Starts a search in which the first nodes and edges are given. The caller answers for those.
@@ -35,6 +37,9 @@ internal fn Search.new(pattern: Pattern, nodes: [NodeId?] = [], edges: [EdgeId?]
 internal fn Search.pin(edit self, view: View, pattern: Pattern, at: Size, id: NodeId) -> Bool {
   node_suits(view, pattern, at, id, (_, _) => true) and @fill_node(at, id)
 }
+
+// Makes the search end after trying this many nodes and edges, even if there are places left.
+internal fn Search.give_up_after(edit self, tries: Size) { @tries_left = tries }
 
 // Moves to the next place, and returns false if there's none left. It passes over any place with a
 // node or an edge that isn't allowed. Less may be allowed from one call to the next. If more is, or
@@ -58,7 +63,8 @@ internal fn Search.next(
     @choices.push(@best_choice(view, pattern) else return true)
   }
 
-  while not @choices.is_empty() {
+  while not @choices.is_empty() and @tries_left != 0 {
+    @tries_left = @tries_left.map(tries => tries - 1)
     level = @choices.size - 1
     @clear(level)
     slot = @choices[level].slot
