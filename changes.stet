@@ -75,7 +75,8 @@ internal fn Graph.reverse(edit self, change: Change) fails Refusal {
       and not (old self).has_undone(change.number))
   claim if fails { identical(self, old self) }
   claim if succeeds { @is_exchange_of(old self, change.added, change.removed) }
-  claim if succeeds and old @counters == change.after { @counters == change.before }
+  claim @counters
+    == if succeeds and old @counters == change.after { change.before } else { old @counters }
   claim if succeeds {
     every number: Size {
       @has_undone(number) == (number == change.number or (old self).has_undone(number))

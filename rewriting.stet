@@ -150,6 +150,19 @@ pub fn undo(edit graph: Graph, record: Record) fails Refusal {
     graph.counters == record.change.before
   }
 
+  // It frees no identifier but those that the record added.
+  claim every id: NodeId {
+    if graph.counters.next_node <= id.number < (old graph).counters.next_node {
+      record.added().nodes.has(id)
+    }
+  }
+
+  claim every id: EdgeId {
+    if graph.counters.next_edge <= id.number < (old graph).counters.next_edge {
+      record.added().edges.has(id)
+    }
+  }
+
   claim if succeeds {
     every number: Size {
       graph.has_undone(number) == (number == record.change.number or (old graph).has_undone(number))
