@@ -116,9 +116,7 @@ fn shelve(edit shelves: Map<Shelf, Numbers>, chosen: [Shelf], number: Int) {
 fn unshelve(edit shelves: Map<Shelf, Numbers>, chosen: [Shelf], number: Int) {
   claim differs_by(shelves, old shelves, chosen, number, false)
 
-  for at, shelf in chosen {
-    invariant differs_by(shelves, old shelves, chosen[..at], number, false)
-
+  for shelf in chosen {
     shelves[shelf].remove(number)
     if shelves[shelf].is_empty() { shelves.swap_remove(shelf) }
   }

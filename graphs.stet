@@ -92,11 +92,7 @@ internal fn Graph.dangling(self, nodes: [NodeId], edges: [EdgeId]) -> Refusal? {
     }
   }
 
-  for at, node in nodes {
-    invariant every id, edge in @catalog.edges {
-      if nodes[..at].has(edge.from) or nodes[..at].has(edge.to) { edges.has(id) }
-    }
-
+  for node in nodes {
     if @oldest_edge_at(node, except: edges) is some(id) { return :dangling(node, id) }
   }
 

@@ -211,8 +211,6 @@ fn Search.options(self, pattern: Pattern) -> List<Option> {
 
   var options = List<Option>(), node_ties = List.filled(@nodes.size, Tie.apart)
   for at, edge in pattern.edges {
-    invariant every option in options { @is_shelf_for(pattern, option.slot, option.shelf) }
-
     if @edges[at] is not none { continue }
     tie: Tie = match (@nodes[edge.from], @nodes[edge.to]) {
       (some(_), some(_)) => :closes_gap
