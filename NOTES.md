@@ -1,6 +1,13 @@
 # Notes
 
 ## Open questions about the spec
+- **Should a graph refuse another copy's records?** It accepts any that fits, and takes it for its
+  own application at the same place in its history. Its own record is then refused for good as
+  `:already_undone`, so what that deleted can't be put back. Refusing them needs an identity for
+  each graph, and telling them apart needs a graph to keep the contents of all that it has undone.
+- **How fast does a search have to be?** The spec sets no size, and its step limit doesn't bound a
+  search. README.md lists the shapes that are slow. A limit on a search's work would make a call
+  give up on them, and only keeping track of matches from step to step would make most of them fast.
 - **What kind of graph?** The spec only says "labeled". Graphs are directed, each node and edge has
   one text label, and loops and parallel edges are allowed.
 - **May two parts of a rule match the same thing?** No. Different names stand for different nodes,
@@ -8,7 +15,8 @@
 - **How does a rule say what is present and what is kept?** It has a list to keep and a list to
   delete, and both must be present. So nothing is deleted because it was left off a list.
 - **Does "exactly" cover the identifiers that come next?** Yes, when the latest change is the one
-  that is reversed. So an identifier that a reversed application made is given out again.
+  that is reversed. So an identifier that a reversed application made is given out again, and a
+  match that was kept from before the undo can then delete a newer node with the same label.
 - **May a record be undone twice?** No, even if later changes make it fit again, since it would then
   reverse those. So a graph remembers which of its applications were undone, which `==` ignores.
 - **What is a step?** One application of one match, also in a batch.
@@ -38,8 +46,12 @@
 - Removing a node by hand is refused while an edge touches it, and doesn't free its identifier. An
   undo only frees its identifiers if none have been given out after them.
 - A match or a record isn't tied to one graph. It works on any graph that it fits, such as a copy.
-  But a graph knows a record only by its place: first application, second and so on. So if two
-  graphs each made a third application, either will undo only one of those two records.
+  The first open question has the catch.
+- An undo out of order can strand a later record. Once a node's adding is undone, a record that
+  deleted an edge at that node is refused.
+- A `:dangling` refusal names the oldest edge that's in the way at its node.
+- Where a rule has several matches, `run` may take any of them first, but always the same one for
+  the same graph and rules.
 - A second undo is refused with `:already_undone` only if nothing else is in its way.
 - The same match may be in a batch twice, if applying it doesn't block it.
 - `find_batch` prefers earlier rules. Its batch isn't always the largest, but is only empty when no
