@@ -38,6 +38,8 @@ pub type Refusal =
   | unavailable_edge(EdgeId)
   // The record has been undone on this graph before, and only fits because of later changes.
   | already_undone
+  // The record isn't of an application in this graph's history, whether or not it fits.
+  | foreign_record
 
 // An arrangement that a rule forbids. `absent` is its position in the rule's list of those, and the
 // nodes and the edges are in the order that it lists them.
@@ -58,6 +60,7 @@ pub Refusal is Shown {
       :unavailable_edge(edge) =>
         "edge {edge} wasn't deleted from this graph, so it can't be put back"
       :already_undone => "the application has already been undone"
+      :foreign_record => "the application isn't in this graph's history"
     }
   }
 }
