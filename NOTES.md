@@ -1,10 +1,9 @@
 # Notes
 
 ## Open questions about the spec
-- **Should a graph refuse another copy's records?** It accepts any that fits, and takes it for its
-  own application at the same place in its history. Its own record is then refused for good as
-  `:already_undone`, so what that deleted can't be put back. Refusing them needs an identity for
-  each graph, and telling them apart needs a graph to keep the contents of all that it has undone.
+- **Does `:foreign_record` come first across a whole list?** It's taken to come first for each
+  record. `undo_all` goes from last to first, and names the first record that's refused, as the
+  graph would be by then. So a list that has one application twice is refused as a second undo.
 - **How fast does a search have to be?** The spec sets no size, and its step limit doesn't bound a
   search. README.md lists the shapes that are slow. A limit on a search's work would make a call
   give up on them, and only keeping track of matches from step to step would make most of them fast.
@@ -33,6 +32,8 @@
    else.
 6. A run never takes more steps than its limit, and never says that it finished while a rule still
    applies.
+7. A graph only undoes the applications of its own history. Whatever records it has been offered, it
+   never calls one of its own foreign, and never says "already undone" of one that it hasn't undone.
 
 ## Other rules
 - A rule that fits one place in two ways, such as with two names swapped, has two matches there.
@@ -45,8 +46,9 @@
 - Two graphs are `==` if they have the same nodes and edges under the same identifiers.
 - Removing a node by hand is refused while an edge touches it, and doesn't free its identifier. An
   undo only frees its identifiers if none have been given out after them.
-- A match or a record isn't tied to one graph. It works on any graph that it fits, such as a copy.
-  The first open question has the catch.
+- An application keeps its place in the history when it's undone, so a redo takes a new one. Edits
+  by hand take none.
+- A record that stands for one of the graph's own frees just the identifiers that its own would.
 - An undo out of order can strand a later record. Once a node's adding is undone, a record that
   deleted an edge at that node is refused.
 - A `:dangling` refusal names the oldest edge that's in the way at its node.

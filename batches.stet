@@ -189,8 +189,12 @@ pub fn undo_all(edit graph: Graph, records: [Record]) fails RefusedAt {
   claim if are_latest(records, old graph) { succeeds and is_just_like(graph, records[0].before) }
   claim if records.is_empty() { succeeds and identical(graph, old graph) }
 
-  // No record is undone twice.
-  claim graph.remembers_undos_of(old graph)
+  // No record is foreign, and none is undone twice.
+  claim if succeeds {
+    every record in records { (old graph).has_made(record.change) }
+  }
+
+  claim graph.remembers_history_of(old graph)
   claim if succeeds {
     every record in records {
       graph.has_undone(record.change.number) and not (old graph).has_undone(record.change.number)
@@ -213,10 +217,11 @@ pub fn undo_all(edit graph: Graph, records: [Record]) fails RefusedAt {
     }
 
     invariant if are_latest(records, graph) {
-      every at in 0..position { not trial.has_undone(records[at].change.number) }
+      every at in 0..position { is_in_force(records[at], trial) }
     }
 
-    invariant trial.remembers_undos_of(graph)
+    invariant trial.remembers_history_of(graph) and trial.history.size == graph.history.size
+    invariant every done in records[position..] { graph.has_made(done.change) }
     invariant every done in records[position..] {
       trial.has_undone(done.change.number) and not graph.has_undone(done.change.number)
     }

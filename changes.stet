@@ -2,18 +2,26 @@
 
 part of graphs
 
+// What a graph remembers of an application, which is the same size however much that did.
+internal data Application { fingerprint: Fingerprint, after: Counters, is_undone: Bool = false }
+
 // An exchange that was made, with the graph's counters before and after it.
 internal type Change {
-  // Its position in the graph's `undone`. Unlike an identifier, this is never given out again.
+  // Its position in the graph's `history`. Unlike an identifier, this is never given out again.
   internal readonly number: Size,
   internal readonly removed: Piece,
   internal readonly added: Piece,
   internal readonly before: Counters,
   internal readonly after: Counters,
+  internal readonly fingerprint: Fingerprint,
 }
   claim is_numbered_between(@added, @before, @after)
   claim every id, _ in @removed.nodes { id.number < @before.next_node }
   claim every id, _ in @removed.edges { id.number < @before.next_edge }
+
+internal fn Change.application(self) -> Application {
+  Application { fingerprint: @fingerprint, after: @after }
+}
 
 // The piece has all the identifiers that are given out between the two counts, and no others.
 internal spec fn is_numbered_between(piece: Piece, before: Counters, after: Counters) -> Bool {
@@ -55,7 +63,7 @@ internal fn Graph.rewrite(
   claim result.before == old @counters and result.after == after and @counters == after
   claim (old self).holds(result.removed) and @is_exchange_of(old self, result.removed, result.added)
   claim @can_exchange(result.added, result.removed)
-  claim result.number == old @undone.size and @undone == old @undone + [false]
+  claim result.number == old @history.size and @history == old @history + [result.application()]
 
   before = @counters
   @counters = after
@@ -64,45 +72,68 @@ internal fn Graph.rewrite(
   }
 
   @exchange(removed, added)
-  number = @undone.size
-  @undone.push(false)
-  Change { number, removed, added, before, after }
+  fingerprint = fingerprint_of(removed, added)
+  change = Change { number: @history.size, removed, added, before, after, fingerprint }
+  @history.push(change.application())
+  change
 }
 
 internal fn Graph.reverse(edit self, change: Change) fails Refusal {
   claim succeeds
-    == ((old self).can_exchange(change.added, change.removed)
+    == ((old self).has_made(change)
+      and (old self).can_exchange(change.added, change.removed)
       and not (old self).has_undone(change.number))
+  claim (fails :foreign_record) == not (old self).has_made(change)
+  claim if fails :already_undone { (old self).has_undone(change.number) }
   claim if fails { identical(self, old self) }
   claim if succeeds { @is_exchange_of(old self, change.added, change.removed) }
   claim @counters
-    == if succeeds and old @counters == change.after { change.before } else { old @counters }
+    == if succeeds and old @counters == (old self).history[change.number].after {
+      (old @counters).without(change)
+    } else {
+      old @counters
+    }
+
   claim if succeeds {
     every number: Size {
       @has_undone(number) == (number == change.number or (old self).has_undone(number))
     }
   }
 
+  if not @has_made(change) { fail :foreign_record }
   if @exchange_refusal(change.added, change.removed) is some(refusal) { fail refusal }
   if @has_undone(change.number) { fail :already_undone }
   @exchange(change.added, change.removed)
-
-  // The change may come from another graph, which has had more of them.
-  if change.number >= @undone.size { @undone.grow_to(change.number + 1, false) }
-  @undone[change.number] = true
+  @history[change.number].is_undone = true
 
   // If a later change has taken identifiers, its record may mention this one's, so those mustn't be
   // given out again.
-  if @counters == change.after { @counters = change.before }
+  if @counters == @history[change.number].after { @counters = @counters.without(change) }
+}
+
+// Takes back the identifiers that a change added. If it comes from a copy and added no nodes, say,
+// its count of those may not be this graph's, so the two counts are taken back separately.
+fn Counters.without(take self, change: Change) -> Counters {
+  if @next_node == change.after.next_node { @next_node = change.before.next_node }
+  if @next_edge == change.after.next_edge { @next_edge = change.before.next_edge }
+  self
+}
+
+// Whether the application at the change's place in this graph's history did just what it did.
+internal fn Graph.has_made(self, change: Change) -> Bool {
+  change.number < @history.size and @history[change.number].fingerprint == change.fingerprint
 }
 
 internal fn Graph.has_undone(self, number: Size) -> Bool {
-  number < @undone.size and @undone[number]
+  number < @history.size and @history[number].is_undone
 }
 
-internal spec fn Graph.remembers_undos_of(self, earlier: Graph) -> Bool {
-  every number: Size {
-    if earlier.has_undone(number) { @has_undone(number) }
+internal spec fn Graph.remembers_history_of(self, earlier: Graph) -> Bool {
+  earlier.history.size <= @history.size and every number, was in earlier.history {
+    now = @history[number]
+    now.fingerprint == was.fingerprint
+      and now.after == was.after
+      and (now.is_undone or not was.is_undone)
   }
 }
 
@@ -157,6 +188,7 @@ internal spec fn Graph.is_exchange_of(
 
 fn Graph.exchange_refusal(self, outgoing: Piece, incoming: Piece) -> Refusal? {
   claim (result is none) == @can_exchange(outgoing, incoming)
+  claim result is not some(:foreign_record | :already_undone)
 
   for id, label in outgoing.nodes {
     invariant every other, text in outgoing.nodes {
@@ -204,7 +236,7 @@ fn Graph.has_node_after(self, outgoing: Piece, incoming: Piece, id: NodeId) -> B
 fn Graph.exchange(edit self, outgoing: Piece, incoming: Piece) {
   proved require @can_exchange(outgoing, incoming)
   claim @is_exchange_of(old self, outgoing, incoming) and @counters == old @counters
-  claim @undone == old @undone
+  claim @history == old @history
 
   @drop_edges(outgoing.edges)
   @drop_nodes(outgoing.nodes)

@@ -2,6 +2,7 @@
 
 import ./catalog { Catalog }
 import ./elements { Edge, EdgeId, NodeId, Piece, Refusal }
+import ./fingerprints { Fingerprint, fingerprint_of }
 import ./numbers { follows }
 
 part changes
@@ -14,9 +15,9 @@ pub type Graph {
   internal readonly catalog: Catalog,
   touching: Map<NodeId, Set<EdgeId>>,
   internal readonly counters: Counters,
-  // For each application so far, whether it has been undone. The nodes and edges can't tell, since
-  // later changes may make them just as it left them, with the same identifiers.
-  internal readonly undone: List<Bool>,
+  // Each application so far, even those that have been undone. The nodes and edges can't tell which
+  // records may be undone, since other changes may make them just as an application left them.
+  internal readonly history: List<Application>,
 }
   // No edge dangles.
   claim every _, edge in @catalog.edges {
@@ -32,8 +33,8 @@ pub type Graph {
   // A fresh identifier is never one that's in use.
   claim every id, _ in @catalog.nodes { id.number < @counters.next_node }
   claim every id, _ in @catalog.edges { id.number < @counters.next_edge }
-  // An undo is never forgotten.
-  claim every method { @remembers_undos_of(old self) }
+  // Neither an application nor its undoing is ever forgotten.
+  claim every method { @remembers_history_of(old self) }
 
 // Two graphs are equal if they have the same nodes and edges, under the same identifiers.
 Graph is Equal {
@@ -45,7 +46,7 @@ Graph is Equal {
 }
 
 pub fn Graph.new() -> Graph {
-  Graph { catalog: Catalog.new(), touching: Map(), counters: Counters {}, undone: [] }
+  Graph { catalog: Catalog.new(), touching: Map(), counters: Counters {}, history: [] }
 }
 
 pub fn Graph.node_count(self) -> Size { @catalog.nodes.size }

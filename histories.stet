@@ -16,8 +16,14 @@ spec fn is_history(records: [Record], earlier: Graph, graph: Graph) -> Bool {
   identical(records[0].before, earlier)
     and is_unbroken(records)
     and identical(last.after, graph)
-    and graph.remembers_undos_of(earlier)
-    and every number in earlier.undone.size..graph.undone.size { not graph.undone[number] }
+    and graph.remembers_history_of(earlier)
+    and (every number: Size { graph.has_undone(number) == earlier.has_undone(number) })
+    and every record in records { is_in_force(record, graph) }
+}
+
+// The graph remembers the application just as it was made, so it hasn't undone it.
+spec fn is_in_force(record: Record, graph: Graph) -> Bool {
+  graph.history.get(record.change.number) == record.change.application()
 }
 
 proof fn history_grows(records: [Record], earlier: Graph, next: Record) {
@@ -71,7 +77,7 @@ spec fn are_latest(records: [Record], graph: Graph) -> Bool {
   records.last() is some(last)
     and is_unbroken(records)
     and is_just_like(graph, last.after)
-    and every record in records { not graph.has_undone(record.change.number) }
+    and every record in records { is_in_force(record, graph) }
 }
 
 // A node's label before the first of the records that deleted or added it, or else in the graph.

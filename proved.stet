@@ -11,9 +11,7 @@ pub fn apply_then_undo(edit graph: Graph, matches: [Match]) {
   claim every id: EdgeId { graph.edge(id) == (old graph).edge(id) }
   claim graph == old graph
   claim graph.counters == (old graph).counters
-  claim every number in 0..(old graph).undone.size {
-    graph.has_undone(number) == (old graph).has_undone(number)
-  }
+  claim (old graph).history.is_prefix_of(graph.history)
 
   first = matches.first() else return
   record = apply(edit graph, first) catch _ { return }
@@ -64,7 +62,7 @@ pub fn second_undo_is_refused(edit graph: Graph, record: Record, between: [Call]
   undo(edit graph, record) catch _ { return true }
   spec undone = graph
   for call in between {
-    invariant graph.remembers_undos_of(undone)
+    invariant graph.remembers_history_of(undone)
 
     make(edit graph, call) catch _ {}
   }
@@ -74,7 +72,7 @@ pub fn second_undo_is_refused(edit graph: Graph, record: Record, between: [Call]
 }
 
 fn make(edit graph: Graph, call: Call) {
-  claim graph.remembers_undos_of(old graph)
+  claim graph.remembers_history_of(old graph)
 
   match call {
     :add_node(label) => _ = graph.add_node(label)

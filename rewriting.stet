@@ -24,7 +24,8 @@ pub type Record {
     and @after.is_exchange_of(@before, @change.removed, @change.added)
   claim @after.can_exchange(@change.added, @change.removed)
   claim @change.before == @before.counters and @change.after == @after.counters
-  claim @change.number == @before.undone.size and @after.undone == @before.undone + [false]
+  claim @change.number == @before.history.size
+    and @after.history == @before.history + [@change.application()]
 
 // Returns the nodes and the edges that were deleted, as they were.
 pub fn Record.deleted(self) -> read Piece { @change.removed }
@@ -76,8 +77,8 @@ pub fn apply(edit graph: Graph, found: Match) -> Record fails Refusal {
       and graph.can_exchange(result.added(), result.deleted())
       and result.change.before == (old graph).counters
       and result.change.after == graph.counters
-      and result.change.number == (old graph).undone.size
-      and graph.undone == (old graph).undone + [false]
+      and result.change.number == (old graph).history.size
+      and graph.history == (old graph).history + [result.change.application()]
   }
 
   claim if succeeds {
@@ -136,17 +137,22 @@ spec fn has_same_edges_at(graph: Graph, earlier: Graph, node: NodeId) -> Bool {
 
 // Reverses an application. Later changes may stay, as long as they aren't in the way: what it added
 // has to be there with no other edges attached, and so do the ends of the edges that it deleted.
-// A graph never accepts the same record twice.
+// A graph only accepts the records of its own history, and undoes each application once.
 pub fn undo(edit graph: Graph, record: Record) fails Refusal {
   claim succeeds
-    == ((old graph).can_exchange(record.added(), record.deleted())
+    == ((old graph).has_made(record.change)
+      and (old graph).can_exchange(record.added(), record.deleted())
       and not (old graph).has_undone(record.change.number))
+  claim (fails :foreign_record) == not (old graph).has_made(record.change)
+  claim if fails :already_undone { (old graph).has_undone(record.change.number) }
   claim if fails { identical(graph, old graph) }
   claim if succeeds {
     graph.is_exchange_of(old graph, record.added(), record.deleted())
   }
 
-  claim if succeeds and (old graph).counters == record.change.after {
+  claim if succeeds
+      and is_in_force(record, old graph)
+      and (old graph).counters == record.change.after {
     graph.counters == record.change.before
   }
 

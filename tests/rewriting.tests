@@ -98,7 +98,7 @@ test "a record can't be undone twice, or on a graph that never had its nodes" {
   record = apply(edit graph, only_candidate(graph, Rule.new("drop", delete: [:any_node("a")])))
   undo(edit graph, record)
   expect undo(edit graph, record) fails :unavailable_node(n(0))
-  expect undo(edit other, record) fails :unavailable_node(n(0))
+  expect undo(edit other, record) fails :foreign_record
 }
 
 test "an edge can't be put back twice" {
@@ -144,10 +144,12 @@ test "a redo is undone by its own record, and not by the first one" {
   expect graph == graph_of(["task"])
 }
 
-test "a record is undone once on each graph that it fits" {
+test "a record is undone once on each graph that has it in its history, and on no other" {
   var graph = graph_of(["task"])
   record = apply(edit graph, only_candidate(graph, annotate()))
-  var other = each(copy graph, graph_of(["task", "note"], [(1, "on", 0)]))
+  var other = copy graph, drawn = graph_of(["task", "note"], [(1, "on", 0)])
+  expect undo(edit drawn, record) fails :foreign_record
+  expect drawn == graph
   undo(edit graph, record)
   undo(edit other, record)
   expect other == graph_of(["task"])

@@ -1,0 +1,36 @@
+// A few bytes that stand for all that an application deleted and added.
+
+import sha256
+
+import ./elements { Piece }
+
+internal type Fingerprint = [u8; 32]
+
+internal fn fingerprint_of(removed: Piece, added: Piece) -> Fingerprint {
+  var bytes = List<u8>()
+  put_piece(edit bytes, removed)
+  put_piece(edit bytes, added)
+  sha256.sha256(bytes)
+}
+
+// Pieces that are equal give the same bytes, in whatever order they were filled. No others do,
+// since each list and each label comes after its size.
+fn put_piece(edit bytes: List<u8>, piece: Piece) {
+  bytes.put_le_i64(piece.nodes.size)
+  for id in piece.nodes.keys().sorted() {
+    bytes.put_le_i64(id.number)
+    put_label(edit bytes, piece.nodes[id])
+  }
+
+  bytes.put_le_i64(piece.edges.size)
+  for id in piece.edges.keys().sorted() {
+    edge = piece.edges[id]
+    for number in [id.number, edge.from.number, edge.to.number] { bytes.put_le_i64(number) }
+    put_label(edit bytes, edge.label)
+  }
+}
+
+fn put_label(edit bytes: List<u8>, label: Str) {
+  bytes.put_le_i64(label.size)
+  bytes.extend(label)
+}
