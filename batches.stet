@@ -201,6 +201,13 @@ pub fn undo_all(edit graph: Graph, records: [Record]) fails RefusedAt {
     }
   }
 
+  // Nothing else comes to count as undone.
+  claim every number: Size {
+    if graph.has_undone(number) and not (old graph).has_undone(number) {
+      any record in records { record.change.number == number }
+    }
+  }
+
   var trial = copy graph
   for position, record in reverse records {
     invariant every id: NodeId {
@@ -224,6 +231,12 @@ pub fn undo_all(edit graph: Graph, records: [Record]) fails RefusedAt {
     invariant every done in records[position..] { graph.has_made(done.change) }
     invariant every done in records[position..] {
       trial.has_undone(done.change.number) and not graph.has_undone(done.change.number)
+    }
+
+    invariant every number: Size {
+      if trial.has_undone(number) and not graph.has_undone(number) {
+        any done in records[position..] { done.change.number == number }
+      }
     }
 
     undo(edit trial, record) catch refusal { fail RefusedAt { position, refusal } }

@@ -26,6 +26,11 @@ spec fn is_in_force(record: Record, graph: Graph) -> Bool {
   graph.history.get(record.change.number) == record.change.application()
 }
 
+// The two records stand for one application.
+internal spec fn Record.is_like(self, other: Record) -> Bool {
+  @change.number == other.change.number and @change.fingerprint == other.change.fingerprint
+}
+
 proof fn history_grows(records: [Record], earlier: Graph, next: Record) {
   require is_history(records, earlier, next.before)
   claim is_history(records + [next], earlier, next.after)

@@ -1,6 +1,6 @@
 // Laws about several calls. This file is only here for its proofs, and users can't import it.
 
-import ./graph_rewrite { EdgeId, Graph, Match, NodeId, Record, Rule }
+import ./graph_rewrite { EdgeId, Graph, Match, NodeId, Record, Refusal, Rule }
 import ./graph_rewrite { apply, apply_batch, run, run_in_batches, undo, undo_all }
 
 // However many matches are applied, undoing them from last to first is never refused. It gives back
@@ -71,8 +71,45 @@ pub fn second_undo_is_refused(edit graph: Graph, record: Record, between: [Call]
   false
 }
 
+// Whatever calls follow an application, its record is never foreign, and it's only said to be
+// undone already if one of them offered a record that stands for it.
+pub fn own_record_is_known(edit graph: Graph, found: Match, between: [Call]) -> (Record, Refusal)? {
+  claim if result is some((record, refusal)) {
+    refusal != :foreign_record
+      and (refusal != :already_undone or any call in between { call.offers(record) })
+  }
+
+  record = apply(edit graph, found) catch _ { return none }
+  for at, call in between {
+    invariant graph.has_made(record.change)
+    invariant if graph.has_undone(record.change.number) {
+      any earlier in between[..at] { earlier.offers(record) }
+    }
+
+    make(edit graph, call) catch _ {}
+  }
+
+  undo(edit graph, record) catch refusal { return (record, refusal) }
+  none
+}
+
+spec fn Call.offers(self, record: Record) -> Bool {
+  match self {
+    :undo(offered) => offered.is_like(record)
+    :undo_all(records) => any offered in records { offered.is_like(record) }
+    else => false
+  }
+}
+
 fn make(edit graph: Graph, call: Call) {
   claim graph.remembers_history_of(old graph)
+  claim every record: Record {
+    if (old graph).has_made(record.change)
+        and graph.has_undone(record.change.number)
+        and not (old graph).has_undone(record.change.number) {
+      succeeds and call.offers(record)
+    }
+  }
 
   match call {
     :add_node(label) => _ = graph.add_node(label)

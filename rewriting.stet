@@ -5,7 +5,7 @@ part of graph_rewrite
 // What one application did, which is enough to reverse it.
 pub type Record {
   pub readonly found: Match,
-  change: Change,
+  internal readonly change: Change,
   // The graph just before and just after. Only proofs have these, so they cost nothing.
   before: ProofOnly<Graph>,
   after: ProofOnly<Graph>,
