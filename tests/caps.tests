@@ -1,10 +1,12 @@
 // Lists in `absent` that repeat one part. Each test takes a moment if the parts are counted, and
 // runs into a test's limit if they're tried in every order or every combination.
 
-import graph_rewrite { Conflict, Graph, Item, Rule }
-import graph_rewrite { apply_batch, check, conflicts, find, run, run_in_batches, undo_all }
+import graph_rewrite { Conflict, Graph, Item, Match, NodeId, Rule }
+import graph_rewrite { apply_batch, check, conflicts, find, find_batch }
+import graph_rewrite { run, run_in_batches, undo_all }
 
 import ./helpers { graph_of, n, only_candidate }
+import ./worlds { CapShape, Repeat }
 
 fn ports(count: Size) -> List<Item> {
   var items = List<Item>()
@@ -84,4 +86,156 @@ test "a cap on parallel wires only counts those that go its way" {
     graph_of(["plug", "lamp"], List.filled(3, (0, "wire", 1)) + List.filled(30, (1, "wire", 0)))
   done = run(edit graph, [rule], 1000)
   expect done.ending == :finished and done.records.size == 21
+}
+
+// Attaches a node to the hub n0.
+fn attach(edit graph: Graph, other: NodeId, is_outward: Bool, label: Text) {
+  (from, to) = if is_outward { (n(0), other) } else { (other, n(0)) }
+  graph.add_edge(from, label, to)
+}
+
+// A hub n0 and a node n1, with this many of what the shape repeats, among much that doesn't count.
+fn crowded_hub(shape: CapShape, count: Int) -> Graph {
+  var graph = graph_of(["hub", "twin"])
+  for _ in 0..70 {
+    graph.add_edge(n(1), "p", graph.add_node("p"))
+    attach(edit graph, graph.add_node("p"), not shape.is_outward, "p")
+    attach(edit graph, n(1), shape.is_outward == (shape.repeat != :parallel), "p")
+    if shape.node_label is not none {
+      attach(edit graph, graph.add_node("q"), shape.is_outward, "p")
+    }
+  }
+
+  for _ in 0..count {
+    other = match shape.repeat {
+      :parallel => n(1)
+      :looped => n(0)
+      :spoke => graph.add_node("p")
+    }
+
+    attach(edit graph, other, shape.is_outward, "p")
+    if shape.repeat == :spoke { attach(edit graph, other, shape.is_outward, "p") }
+    if shape.edge_label is not none { attach(edit graph, other, shape.is_outward, "q") }
+  }
+
+  graph
+}
+
+test "every call counts a cap of any shape, below, at or over it, whatever else is attached" {
+  shape = CapShape {
+    repeat: each(Repeat.all),
+    is_outward: each(false, true),
+    edge_label: each(none, some("p")),
+    node_label: each(none, some("p")),
+  }
+
+  rule = Rule.new(
+    "grow",
+    keep: [:node("s", "hub"), :node("t", "twin")],
+    add: CapShape { ..shape, edge_label: "p", node_label: "p" }.items(1),
+    absent: [shape.items(64)],
+  )
+
+  for count in [0, 32, 63, 64, 70] {
+    var graph = crowded_hub(shape, count)
+    room = max(64 - count, 0)
+    found = only_candidate(graph, rule)
+    expect (check(graph, found) is some(:forbidden(_))) == (room == 0)
+    expect find_batch(graph, List.filled(100, rule)).size == room
+    if room > 0 {
+      expect conflicts(graph, List.filled(room, found)).is_empty()
+      expect conflicts(graph, List.filled(room + 1, found)).map(conflict => conflict.by.size)
+        == List.filled(room + 1, room)
+      expect apply_batch(edit graph, List.filled(200, found)) fails Conflict { .. }
+    }
+
+    var other = copy graph
+    expect run(edit graph, [rule], 1000).records.size == room
+    expect run_in_batches(edit other, List.filled(5, rule), 1000).records.size == room
+  }
+}
+
+// A rule at a switch, under a cap of 64 ports.
+fn capped(keep: [Item] = [], delete: [Item] = [], add: [Item] = []) -> Rule {
+  Rule.new("capped", [Item.node("s", "switch")] + keep, delete, add, [ports(64)])
+}
+
+fn plug_in() -> Rule {
+  Rule.new(
+    "plug in",
+    keep: [:node("s", "switch"), :node("p", "port")],
+    add: [:edge("s", "has", "p")],
+    absent: [[:edge("s", "has", "p")], ports(64)],
+  )
+}
+
+test "of hundreds of spare ports, a batch plugs in just the first that fit" {
+  var graph = switch_with(10)
+  spares = List.filled_by(300, _ => graph.add_node("port"))
+  done = run_in_batches(edit graph, [plug_in()], 1000)
+  expect done.ending == :finished
+  expect done.records.filter_map(record => record.node("p")) == spares[..54]
+}
+
+test "matches that each add many ports are blamed once, and not for each choice of ports" {
+  graph = switch_with(10)
+  found = only_candidate(graph, capped(add: ports(40)))
+  expect conflicts(graph, [found, found, found]).map(conflict => conflict.by)
+    == [[1, 2], [0, 2], [0, 1]]
+}
+
+test "matches that all plug in the same port only add one" {
+  var graph = switch_with(each(62, 63))
+  is_last = graph.add_node("port") == n(64)
+  matches = [only_candidate(graph, grow(64))] + List.filled(60, find(graph, plug_in())[0])
+  expect conflicts(graph, matches) == List.filled_by(if is_last { 60 } else { 0 }, at => {
+    Conflict { blocked: 0, by: [at + 1], cause: :adds_forbidden(0) }
+  })
+}
+
+// Ways for dozens of matches to take a port away as they add one.
+type Churn =
+  | swaps          // Each replaces a port by a new one.
+  | rival_swaps    // Two would replace each port, and between them add one.
+  | moves          // Two would move each port's edge to the same spare.
+  | chained_moves  // Each moves an edge to the port whose edge the next one moves.
+  | doubled_edges  // Each moves one of a port's two edges to a new port.
+
+// Returns a switch, and matches that could together bring it to 63 ports but no more.
+fn churning(churn: Churn) -> (Graph, List<Match>) {
+  (old_port, old_edge) = (Item.node("old", "port"), Item.edge("s", "has", "old"))
+  (new_port, new_edge) = (Item.node("new", "port"), Item.edge("s", "has", "new"))
+  swap = capped(delete: [old_port, old_edge], add: [new_port, new_edge])
+  move = capped(keep: [old_port, new_port], delete: [old_edge], add: [new_edge])
+  split = capped(keep: [old_port], delete: [old_edge], add: [new_port, new_edge])
+  count = if churn is :rival_swaps | :doubled_edges { 33 } else { 63 }
+  var graph = switch_with(count), matches = List<Match>()
+  for at in 1..=30 {
+    spare = graph.add_node("port")
+    if churn == :doubled_edges { graph.add_edge(n(0), "has", n(at)) }
+    own = match churn {
+      :swaps | :rival_swaps => find(graph, swap, at: [("old", n(at))])
+      :moves => find(graph, move, at: [("old", n(at)), ("new", spare)])
+      :chained_moves => find(graph, move, at: [("old", n(30 + at)), ("new", n(at))])
+        + find(graph, move, at: [("old", n(at)), ("new", spare)])
+      :doubled_edges => find(graph, split, at: [("old", n(at))])
+    }
+
+    expect not own.is_empty()
+    matches.append(if churn is :rival_swaps | :moves { own + own } else { own })
+  }
+
+  (graph, matches)
+}
+
+test "matches that take away ports as they add others are cleared without trying every subset" {
+  (graph, matches) = churning(each(Churn.all))
+  expect not conflicts(graph, matches + [only_candidate(graph, capped())])
+    .any(conflict => conflict.cause is :adds_forbidden(_))
+}
+
+test "a batch of swaps has room for just the last port" {
+  (graph, swaps) = churning(:swaps)
+  batch = find_batch(graph, [swaps[0].rule.value, grow(64), grow(64)])
+  expect batch.size == 64 and batch.count(found => found.rule.name == "grow") == 1
 }

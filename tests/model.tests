@@ -1,10 +1,13 @@
 // A slow, plain version of matching and rewriting, which works from a rule as it was written.
 
-import graph_rewrite { Edge, EdgeId, Graph, Item, Match, NodeId, Piece }
-import graph_rewrite { apply, check, find, find_candidates, undo }
+import graph_rewrite { Conflict, Edge, EdgeId, Graph, Item, Match, NodeId, Piece }
+import graph_rewrite {
+  apply, apply_batch, check, conflicts, find, find_batch, find_candidates, undo,
+}
 import random
 
 import ./worlds { RuleKind, Written, random_graph, random_large_pattern, random_rule, rule_for }
+import ./worlds { random_shape }
 
 pub data Place { names: List<Text> = [], nodes: List<NodeId> = [], edges: List<EdgeId> = [] }
 
@@ -199,4 +202,113 @@ test "larger patterns in denser graphs are found just where the model finds them
   }
 
   expect with_matches > 50
+}
+
+data Step { written: Written, place: Place, found: Match }
+
+// Adds all that the steps add to one graph, and finds each way for one of them to be forbidden
+// there by the others. It doesn't count if a step that adds to it also deletes from it.
+fn forbidding_conflicts(take graph: Graph, steps: [Step]) -> Set<Conflict> {
+  var added = List<Place>()
+  for step in steps {
+    var place = copy step.place, own = Place {}
+    for item in step.written.add {
+      :node(name, label) = item else continue
+      id = graph.add_node(label)
+      place.names.push(name)
+      place.nodes.push(id)
+      own.nodes.push(id)
+    }
+
+    for item in step.written.add {
+      :edge(from, label, to) = item else continue
+      own.edges.push(graph.add_edge(place.node(from), label, place.node(to)))
+    }
+
+    added.push(own)
+  }
+
+  var all = Set<Conflict>()
+  positions: List<Size> = List.filled_by(steps.size, at => at)
+  for blocked, step in steps {
+    for absent, items in step.written.absent {
+      for seen in places(graph, items, step.place) {
+        by = positions.filter(at => seen.has_any(added[at].nodes, added[at].edges))
+        is_broken = by.any(
+          at => seen.has_any(steps[at].found.deleted_nodes(), steps[at].found.deleted_edges())
+        )
+        if not is_broken and not by.has(blocked) {
+          all.add(Conflict { blocked, by, cause: :adds_forbidden(absent) })
+        }
+      }
+    }
+  }
+
+  all
+}
+
+fn Place.has_any(self, nodes: [NodeId], edges: [EdgeId]) -> Bool {
+  nodes.any(id => @nodes.has(id)) or edges.any(id => @edges.has(id))
+}
+
+test "small caps, and lists that are nearly caps, forbid just what the model says" {
+  var forbidden = 0
+  for seed in 0..6000 {
+    var rng = random.new(u64(seed))
+    shape = random_shape(edit rng)
+    graph = shape.random_hub(edit rng)
+    written = shape.random_rule(edit rng)
+    expect same_places(find(graph, written.rule()), safe_places(graph, written))
+    whole = places(graph, written.keep + written.delete + written.absent[0], Place {})
+    for found in find_candidates(graph, written.rule()) {
+      some(:forbidden(seen)) = check(graph, found) else continue
+      expect whole.any(
+        place => place.nodes == found.nodes + seen.nodes and place.edges == found.edges + seen.edges
+      )
+      forbidden += 1
+    }
+  }
+
+  expect forbidden > 500
+}
+
+test "matches that add and delete at small caps have just the conflicts that the model finds" {
+  set_time_limit(120s)
+  var joint = 0, by_deleters = 0
+  for seed in 0..2000 {
+    var rng = random.new(u64(seed)), steps = List<Step>()
+    shape = random_shape(edit rng)
+    graph = shape.random_hub(edit rng)
+    for _ in 0..8 {
+      written = shape.random_rule(edit rng)
+      safe = safe_places(graph, written)
+      place = rng.choice(safe) else continue
+      for found in find(graph, written.rule()) {
+        if same_places([found], [place]) { steps.push(Step { written, place, found }) }
+      }
+    }
+
+    matches = steps.map(step => step.found)
+    reported = conflicts(graph, matches)
+    forbidding = reported.filter(conflict => conflict.cause is :adds_forbidden(_))
+    expect Set.of(forbidding) == forbidding_conflicts(copy graph, steps)
+    if forbidding.any(conflict => conflict.by.size > 2) { joint += 1 }
+    if forbidding.any(
+      conflict => conflict.by.count(at => matches[at].deleted_edges().size > 0) > 1
+    ) {
+      by_deleters += 1
+    }
+
+    batch = find_batch(graph, steps.map(step => step.written.rule()), limit: 12)
+    expect conflicts(graph, batch).is_empty()
+    var changed = copy graph
+    _ = apply_batch(edit changed, matches) catch Conflict(conflict) {
+      expect reported.has(conflict)
+      continue
+    }
+
+    expect reported.is_empty()
+  }
+
+  expect joint > 200 and by_deleters > 100
 }

@@ -1,10 +1,11 @@
 // Each of these takes a moment if its work grows in step with the graph, and runs into a test's
 // limit if it grows with the square.
 
-import graph_rewrite { Graph, Item, Rule, apply, check, find_candidates, run, undo }
+import graph_rewrite { Graph, Item, Rule, apply, check, find_batch, find_candidates, run, undo }
 import random
 
 import ./helpers { bypass, circuit, graph_of, n, only_candidate }
+import ./worlds { CapShape }
 
 const size = 30_000
 
@@ -125,4 +126,14 @@ test "a run follows any cascade quickly, in whatever order its path was drawn" {
   expect done.ending == :finished
   expect done.records.map(record => record.node("a"))
     == tasks[..size].reversed().map(task => some(task))
+}
+
+test "a batch under a small cap is chosen quickly from a great many matches at one hub" {
+  graph = graph_of(["switch"] + List.filled(size, "port"))
+  keep: List<Item> = [:node("s", "switch"), :node("p", "port")]
+  add: List<Item> = [:edge("s", "has", "p")]
+  cap = CapShape { repeat: :spoke, is_outward: true, edge_label: "has", node_label: none }.items(3)
+  wary = Rule.new("wary", keep: keep, add: add, absent: [cap])
+  expect find_batch(graph, [wary]).size == 3
+  expect find_batch(graph, [Rule.new("eager", keep: keep, add: add), wary]).size == size
 }

@@ -196,3 +196,102 @@ pub fn rule_for(edit rng: Rng, kind: RuleKind, graph: Graph, name: Text) -> Writ
 
   Written { ..traced_rule(edit rng, graph, later), name }
 }
+
+// What a cap at the node "s" repeats: an edge to the matched node "t", a loop, or an edge to a
+// further node.
+pub type Repeat = parallel | looped | spoke
+
+pub data CapShape { repeat: Repeat, is_outward: Bool, edge_label: Text?, node_label: Text? }
+
+pub fn CapShape.items(self, count: Size, prefix: Str = "x") -> List<Item> {
+  var items = List<Item>()
+  for name in names(prefix, count) {
+    other: Text = match @repeat {
+      :parallel => "t"
+      :looped => "s"
+      :spoke => name
+    }
+
+    if @repeat == :spoke {
+      items.push(if @node_label is some(label) { :node(name, label) } else { :any_node(name) })
+    }
+
+    items.push(edge_at_hub(other, @is_outward, @edge_label))
+  }
+
+  items
+}
+
+fn edge_at_hub(other: Str, is_outward: Bool, label: Text?) -> Item {
+  (from, to) = if is_outward { ("s", other) } else { (other, "s") }
+  if label is some(text) { :edge(from, text, to) } else { :any_edge(from, to) }
+}
+
+pub fn random_shape(edit rng: Rng) -> CapShape {
+  CapShape {
+    repeat: [Repeat.parallel, :looped, :spoke, :spoke, :spoke][rng.below(5)],
+    is_outward: rng.below(2) == 0,
+    edge_label: if rng.below(3) == 0 { none } else { "p" },
+    node_label: if rng.below(3) == 0 { none } else { "p" },
+  }
+}
+
+fn usual_label(edit rng: Rng) -> Text {
+  if rng.below(8) == 0 { "q" } else { "p" }
+}
+
+fn CapShape.usual_direction(self, edit rng: Rng) -> Bool { @is_outward == (rng.below(8) > 0) }
+
+// A hub n0 with a few edges, most of which would count toward a cap of this shape.
+pub fn CapShape.random_hub(self, edit rng: Rng) -> Graph {
+  var graph = Graph.new()
+  hub = graph.add_node("hub")
+  others = List.filled_by(1 + rng.below(4), _ => graph.add_node(usual_label(edit rng)))
+  for _ in 0..rng.below(6) {
+    is_loop = (@repeat == :looped) == (rng.below(8) > 0)
+    other = if is_loop { hub } else { others[rng.below(others.size)] }
+    (from, to) = if @usual_direction(edit rng) { (hub, other) } else { (other, hub) }
+    graph.add_edge(from, usual_label(edit rng), to)
+  }
+
+  graph
+}
+
+// A rule that keeps, deletes and adds such edges at the hub, under a cap of two or three. Now and
+// then its list has an odd part too, so that it only looks like a cap.
+pub fn CapShape.random_rule(self, edit rng: Rng) -> Written {
+  var keep: List<Item> = [:node("s", "hub")], kept = names("k", rng.below(2))
+  if @repeat == :parallel or rng.below(2) == 0 { kept.push("t") }
+  keep.append(kept.map(name => Item.any_node(name)))
+  keep.append(@random_edges(edit rng, kept, rng.below(6) / 5))
+
+  var delete = @random_edges(edit rng, kept, rng.below(3) / 2)
+  if rng.below(4) == 0 {
+    delete.extend([:any_node("d"), edge_at_hub("d", @is_outward, none)])
+  }
+
+  added = names("a", if @repeat == :spoke { rng.below(3) } else { 0 })
+  add = added.map(name => Item.node(name, usual_label(edit rng)))
+    + @random_edges(edit rng, kept + added, 1 + rng.below(2))
+
+  var items = @items(2 + rng.below(2))
+  match rng.below(12) {
+    0..=1 => if kept.has("t") { items = @items(2) + random_shape(edit rng).items(1, "y") }
+    2 => if @repeat == :spoke {
+      _ = items.pop()
+      items.push(edge_at_hub(["x0", "s"][rng.below(2)], @is_outward, @edge_label))
+    }
+    3 => items = @items(2) + [:node("y", "p")]
+    else => {}
+  }
+
+  rng.shuffle(edit items)
+  Written { name: "capped", keep, delete, add, absent: [items] }
+}
+
+fn CapShape.random_edges(self, edit rng: Rng, others: [Text], count: Int) -> List<Item> {
+  List.filled_by(count, _ => {
+    other: Text = if @repeat == :looped { "s" } else { rng.choice(others) else "s" }
+    edge_at_hub(other, @usual_direction(edit rng), usual_label(edit rng))
+  })
+}
