@@ -2,6 +2,7 @@
 
 pub module
 
+import ./caps { Cap }
 import ./catalog { Catalog, View }
 import ./elements
 import ./graphs { Change, Counters, is_numbered_between }
@@ -9,7 +10,7 @@ import ./patterns { Pattern, label_fits }
 import ./rules
 import ./search { Search }
 
-part matches, safety, rewriting, histories, conflicts, batches, runs
+part matches, safety, counting, rewriting, histories, conflicts, batches, runs
 
 pub type Graph = graphs.Graph
 pub type NodeId = elements.NodeId

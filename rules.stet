@@ -1,5 +1,6 @@
 // Rules, which are written with names and then checked and turned into patterns.
 
+import ./caps { Cap }
 import ./patterns { Pattern, PatternEdge }
 
 part written
@@ -51,6 +52,8 @@ pub type Rule {
   internal readonly added_edges: List<AddedEdge>,
   // What mustn't be there. Each of these starts with all the nodes and edges of `present`.
   internal readonly absent: List<Pattern>,
+  // For each of those, the cap that it is, if it's one.
+  internal readonly caps: List<Cap?>,
 } where kept_node_count <= present.nodes.size and kept_edge_count <= present.edges.size
   claim @names.size == @present.nodes.size + @added_labels.size
   // An added edge only ends at a node that the rule keeps or adds.
@@ -105,6 +108,7 @@ fn build(name: Str, keep: [Item], delete: [Item], add: [Item], absent: [List<Ite
   added_labels = whole.pattern.nodes[present_nodes..].map(label => required(label))
   labeled_edges = with_labels(added_edges)
   absent_patterns = present.patterns_with(absent, proof_only(keep + delete))
+  caps = absent_patterns.map(pattern => Cap.of(pattern, present.pattern))
   prove kept_node_count == nodes_in(keep).size and kept_edge_count == edges_in(keep).size
 
   Rule {
@@ -116,6 +120,7 @@ fn build(name: Str, keep: [Item], delete: [Item], add: [Item], absent: [List<Ite
     added_labels,
     added_edges: labeled_edges,
     absent: absent_patterns,
+    caps,
   }
 }
 

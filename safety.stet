@@ -109,18 +109,33 @@ fn forbidden_part(graph: Graph, found: Match) -> Refusal? {
     refusal is :forbidden(seen) and seen.absent < found.rule.absent.size
   }
 
-  for absent, pattern in found.rule.absent {
-    var search = found.search_around(pattern)
-    if search.next(View { base: graph.catalog }, pattern, (_, _) => true, (_, _) => true) {
-      return :forbidden(Sighting {
-        absent,
-        nodes: search.found_nodes()[found.nodes.size..],
-        edges: search.found_edges()[found.edges.size..],
-      })
+  for absent in 0..found.rule.absent.size {
+    sighting = match found.rule.caps[absent] {
+      some(cap) => counted_sighting(graph, found, absent, cap)
+      none => searched_sighting(graph, found, absent)
     }
+
+    if sighting is some(seen) { return :forbidden(seen) }
   }
 
   none
+}
+
+// Looks around a match for all of the list at this position in its rule's `absent`.
+fn searched_sighting(graph: Graph, found: Match, absent: Size) -> Sighting? {
+  claim if result is some(seen) { seen.absent == absent }
+
+  pattern = found.rule.absent[absent]
+  var search = found.search_around(pattern)
+  if not search.next(View { base: graph.catalog }, pattern, (_, _) => true, (_, _) => true) {
+    return none
+  }
+
+  Sighting {
+    absent,
+    nodes: search.found_nodes()[found.nodes.size..],
+    edges: search.found_edges()[found.edges.size..],
+  }
 }
 
 // Starts a search for one of the rule's absent patterns, around this match.
