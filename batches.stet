@@ -61,11 +61,10 @@ fn without_forbidding(graph: Graph, matches: [Match]) -> List<Match> {
   preview = Preview.of(graph, matches) else return matches
   var stays = List.filled(matches.size, true), batch = List<Match>()
   for blocked, found in matches {
-    for pattern in found.rule.absent {
-      var search = found.search_around(pattern)
+    for absent in 0..found.rule.absent.size {
+      var search = BlockerSearch.new(found, absent)
       while stays[blocked] {
-        by = preview.next_blockers(edit search, pattern, other => other != blocked and stays[other])
-          else break
+        by = search.next(preview, other => other != blocked and stays[other]) else break
         stays[max(blocked, by[by.size - 1])] = false
       }
     }

@@ -56,15 +56,12 @@ fn require_each_safe(graph: Graph, matches: [Match]) {
 
 // Calls `visit` with each conflict, perhaps more than once.
 fn each_conflict<E>(graph: Graph, matches: [Match], visit: fn(Conflict) fails E) fails E {
-  var node_deleters = Map<NodeId, List<Size>>(), edge_deleters = Map<EdgeId, List<Size>>()
-  for position, found in matches {
-    for id in found.deleted_nodes() { node_deleters.get_or_insert(id, []).push(position) }
-    for id in found.deleted_edges() { edge_deleters.get_or_insert(id, []).push(position) }
-  }
+  var deleters = Deleters {}
+  for position, found in matches { deleters.add(position, found) }
 
   for position, found in matches {
     for id in found.nodes {
-      for deleter in node_deleters.get(id) else continue {
+      for deleter in deleters.nodes.get(id) else continue {
         if deleter == position { continue }
         visit(Conflict { blocked: position, by: [deleter], cause: :deletes_node(id) })
         if found.adds_edge_at(id) {
@@ -74,7 +71,7 @@ fn each_conflict<E>(graph: Graph, matches: [Match], visit: fn(Conflict) fails E)
     }
 
     for id in found.edges {
-      for deleter in edge_deleters.get(id) else continue {
+      for deleter in deleters.edges.get(id) else continue {
         if deleter == position { continue }
         visit(Conflict { blocked: position, by: [deleter], cause: :deletes_edge(id) })
       }
@@ -83,13 +80,20 @@ fn each_conflict<E>(graph: Graph, matches: [Match], visit: fn(Conflict) fails E)
 
   preview = Preview.of(graph, matches) else return
   for blocked, found in matches {
-    for absent, pattern in found.rule.absent {
-      var search = found.search_around(pattern)
-      while preview.next_blockers(edit search, pattern, other => other != blocked) is some(by) {
+    for absent in 0..found.rule.absent.size {
+      BlockerSearch.new(found, absent).visit_all(preview, blocked, by => {
         visit(Conflict { blocked, by, cause: :adds_forbidden(absent) })
-      }
+      })
     }
   }
+}
+
+// The positions of the matches that delete each node and each edge.
+type Deleters { nodes: Map<NodeId, List<Size>> = Map(), edges: Map<EdgeId, List<Size>> = Map() }
+
+fn Deleters.add(edit self, position: Size, found: Match) {
+  for id in found.deleted_nodes() { @nodes.get_or_insert(id, []).push(position) }
+  for id in found.deleted_edges() { @edges.get_or_insert(id, []).push(position) }
 }
 
 fn Match.adds_edge_at(self, id: NodeId) -> Bool {
@@ -132,10 +136,9 @@ fn Preview.of(graph: Graph, matches: [Match]) -> Preview? {
   Preview { graph, matches, additions, node_adders, edge_adders }
 }
 
-// Moves a search to the next place where the matches that count would complete a forbidden pattern,
-// and returns the positions of the matches that add to it, in order. The search is around a safe
-// match, so there's at least one.
-fn Preview.next_blockers(
+// Moves a search to the next place where the matches that count would complete a pattern, and
+// returns the positions of the matches that add to it, in order.
+fn Preview.next_adders(
   self,
   edit search: Search,
   pattern: Pattern,

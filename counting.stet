@@ -3,7 +3,12 @@
 part of graph_rewrite
 
 // A part of a cap that was found. Parts with the same further node only count once.
-type Part { node: NodeId?, edge: EdgeId }
+type Part {
+  node: NodeId?,
+  edge: EdgeId,
+  // The position of the match that would add it, if it isn't in the graph yet.
+  adder: Size? = none,
+}
 
 // Returns the part that a search for the cap's `one` has just found.
 fn found_part(search: Search, cap: Cap) -> Part {

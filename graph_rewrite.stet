@@ -9,8 +9,9 @@ import ./graphs { Change, Counters, is_numbered_between }
 import ./patterns { Pattern, label_fits }
 import ./rules
 import ./search { Search }
+import ./tally { Filler, Tally }
 
-part matches, safety, counting, rewriting, histories, conflicts, batches, runs
+part matches, safety, counting, rewriting, histories, conflicts, blockers, batches, runs
 
 pub type Graph = graphs.Graph
 pub type NodeId = elements.NodeId

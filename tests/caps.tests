@@ -76,6 +76,13 @@ test "a batch may fill a switch, but not take it past its cap" {
   expect graph == switch_with(48)
 }
 
+test "each set of matches that would fill a cap is a conflict, even if fewer would do" {
+  graph = switch_with(47)
+  reported = conflicts(graph, List.filled(4, only_candidate(graph, grow(48))))
+  expect reported.filter(conflict => conflict.blocked == 0).map(conflict => conflict.by)
+    == [[1], [2], [3], [1, 2], [1, 3], [2, 3], [1, 2, 3]]
+}
+
 test "a cap on parallel wires only counts those that go its way" {
   wire = Item.edge("a", "wire", "b")
   rule = Rule.new("wire", keep: [:node("a", "plug"), :node("b", "lamp")], add: [wire], absent: [
@@ -186,11 +193,15 @@ test "matches that each add many ports are blamed once, and not for each choice 
 
 test "matches that all plug in the same port only add one" {
   var graph = switch_with(each(62, 63))
-  is_last = graph.add_node("port") == n(64)
-  matches = [only_candidate(graph, grow(64))] + List.filled(60, find(graph, plug_in())[0])
-  expect conflicts(graph, matches) == List.filled_by(if is_last { 60 } else { 0 }, at => {
-    Conflict { blocked: 0, by: [at + 1], cause: :adds_forbidden(0) }
-  })
+  spare = graph.add_node("port")
+  is_last = spare == n(64)
+  rule = capped(keep: [:node("p", "port")], add: [:edge("s", "has", "p")])
+  plug = only_candidate(graph, rule, at: [("p", spare)])
+  matches = [only_candidate(graph, grow(64))] + List.filled(60, plug)
+  rivals: List<Size> = List.filled_by(if is_last { 60 } else { 0 }, at => at + 1)
+  expect conflicts(graph, matches)
+    == rivals.map(at => Conflict { blocked: 0, by: [at], cause: :adds_forbidden(0) })
+      + rivals.map(at => Conflict { blocked: at, by: [0], cause: :adds_forbidden(0) })
 }
 
 // Ways for dozens of matches to take a port away as they add one.

@@ -1,0 +1,136 @@
+// Finding the matches that would, between them, add what another one forbids.
+
+part of graph_rewrite
+
+// A search of a preview for the matches that would complete one list in a safe match's `absent`.
+type BlockerSearch {
+  pattern: read Pattern,
+  cap: read Cap?,
+  search: Search,
+  // For a cap, the parts that have been found so far.
+  parts: List<Part> = [],
+}
+
+fn BlockerSearch.new(found: Match, absent: Size) -> BlockerSearch {
+  if found.rule.caps[absent] is some(cap) {
+    return BlockerSearch { pattern: cap.one, cap, search: found.search_around(cap.one) }
+  }
+
+  pattern = found.rule.absent[absent]
+  BlockerSearch { pattern, cap: none, search: found.search_around(pattern) }
+}
+
+// Returns the positions of some matches that count and would complete the list, in order. One of
+// them has to stop counting before the next call.
+fn BlockerSearch.next(
+  edit self,
+  preview: Preview,
+  counts: readonly fn(Size) -> Bool,
+) -> List<Size>? {
+  cap = @cap else return preview.next_adders(edit @search, @pattern, counts)
+  @parts.retain(part => if part.adder is some(adder) { counts(adder) } else { true })
+
+  // A large batch may add far more parts than it takes, so only read on while they fall short.
+  var wanted: Int = cap.count
+  loop {
+    while @parts.size < wanted and @read_part(preview, cap, counts) {}
+    if preview.first_to_fill(cap, @parts) is some(by) { return by }
+    if @parts.size < wanted { return none }
+    wanted = 2 * @parts.size
+  }
+}
+
+// Calls `visit` with each set of the other matches that would complete the list, perhaps more than
+// once.
+fn BlockerSearch.visit_all<E>(
+  take self,
+  preview: Preview,
+  blocked: Size,
+  visit: fn(List<Size>) fails E,
+) fails E {
+  cap = @cap else {
+    while preview.next_adders(edit @search, @pattern, other => other != blocked) is some(by) {
+      visit(by)
+    }
+
+    return
+  }
+
+  // There may be too many to list, so a caller that stops at the first gets it straight away.
+  visit(@next(preview, other => other != blocked) else return)
+  while @read_part(preview, cap, other => other != blocked) {}
+  for by in preview.all_to_fill(cap, @parts) { visit(by) }
+}
+
+// Returns false if there are no more.
+fn BlockerSearch.read_part(
+  edit self,
+  preview: Preview,
+  cap: Cap,
+  counts: readonly fn(Size) -> Bool,
+) -> Bool {
+  adders = preview.next_adders(edit @search, @pattern, counts) else return false
+
+  // Only the match that adds a node can add an edge at it, so a part has at most one adder.
+  @parts.push(Part { ..found_part(@search, cap), adder: adders.first() })
+  true
+}
+
+// Returns one set of matches that would fill a cap with some of these parts.
+fn Preview.first_to_fill(self, cap: Cap, parts: [Part]) -> List<Size>? {
+  slots = slots_of(parts)
+  if slots.size < cap.count { return none }
+
+  // The earliest parts will do, unless one of their adders deletes one of them.
+  earliest = slots[..cap.count].map(slot => slot[0])
+  (nodes, edges) = (earliest.filter_map(part => part.node), earliest.map(part => part.edge))
+  by = adders_of(earliest)
+  if not by.any(adder => @matches[adder].deletes_any(nodes, edges)) { return by }
+
+  adders = adders_of(parts)
+  (try @tally(cap, slots, adders).next_set([])).map(at => adders[at])
+}
+
+// Returns every set of matches that would fill a cap with some of these parts, the smallest first.
+fn Preview.all_to_fill(self, cap: Cap, parts: [Part]) -> List<List<Size>> {
+  adders = adders_of(parts)
+  tally = @tally(cap, slots_of(parts), adders)
+  var all = List<List<Size>>(), chosen = List<Size>()
+  loop {
+    chosen = tally.next_set(chosen) else break
+    all.push(chosen.map(at => adders[at]))
+  }
+
+  all.sort_by(by => by.size)
+  all
+}
+
+// Groups the parts that only count once between them.
+fn slots_of(parts: [Part]) -> List<List<Part>> {
+  parts.group_by(part => part.node?.number else part.edge.number).values()
+}
+
+fn adders_of(parts: [Part]) -> List<Size> {
+  var adders = parts.filter_map(part => part.adder).sorted()
+  adders.dedup()
+  adders
+}
+
+// The tally numbers the matches by their positions in `adders`.
+fn Preview.tally(self, cap: Cap, slots: [List<Part>], adders: [Size]) -> Tally {
+  var deleters = Deleters {}
+  for at, adder in adders { deleters.add(at, @matches[adder]) }
+  fillers = slots.map(slot => slot.map(part => Filler {
+    adder: part.adder.map(adder => adders.partition_point(other => other < adder)),
+    deleters: deleters.of_part(part),
+  }))
+
+  Tally { cap: cap.count, match_count: adders.size, slots: fillers }
+}
+
+fn Deleters.of_part(self, part: Part) -> List<Size> {
+  var all = List<Size>()
+  if @edges.get(part.edge) is some(positions) { all.extend(positions) }
+  if part.node is some(id) and @nodes.get(id) is some(positions) { all.extend(positions) }
+  all
+}
