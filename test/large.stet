@@ -1,6 +1,6 @@
 // Times the package on large graphs of several shapes. Its argument is the size, 100000 by default.
 
-import graph_rewrite { Graph, NodeId, Rule, run, run_in_batches, undo_all }
+import graph_rewrite { Graph, Item, NodeId, Rule, run, run_in_batches, undo_all }
 
 data Case { name: Text, graph: Graph, rules: List<Rule>, suits_batches: Bool = true }
 
@@ -80,6 +80,28 @@ fn pairs(size: Int) -> Case {
   Case { name: "pairs", graph, rules: [merge] }
 }
 
+// Half-full switches grow until each is at its cap of 64 ports.
+fn switches(size: Int) -> Case {
+  var graph = Graph.new(), cap = List<Item>()
+  for _ in 0..size.ceil_div(33) {
+    switch = graph.add_node("switch")
+    for _ in 0..32 { graph.add_edge(switch, "has", graph.add_node("port")) }
+  }
+
+  for at in 0..64 {
+    cap.extend([:node("p{at}", "port"), :edge("s", "has", "p{at}")])
+  }
+
+  grow = Rule.new(
+    "grow",
+    keep: [:node("s", "switch")],
+    add: [:node("new", "port"), :edge("s", "has", "new")],
+    absent: [cap],
+  )
+
+  Case { name: "switches", graph, rules: [grow] }
+}
+
 fn measure(case: Case, in_batches: Bool) {
   var graph = copy case.graph
   max_steps = graph.node_count()
@@ -107,7 +129,7 @@ fn main() -> u8 {
     return 2
   }
 
-  for case in [chain(size), hub(size), token(size), flood(size), pairs(size)] {
+  for case in [chain(size), hub(size), token(size), flood(size), pairs(size), switches(size)] {
     measure(case, in_batches: false)
     if case.suits_batches { measure(case, in_batches: true) }
   }
