@@ -238,6 +238,10 @@ pub fn undo_all(edit graph: Graph, records: [Record]) fails RefusedAt {
       }
     }
 
+    prove if are_latest(records, graph) {
+      is_in_force(record, trial) and is_just_like(trial, record.after)
+    }
+
     undo(edit trial, record) catch refusal { fail RefusedAt { position, refusal } }
   }
 

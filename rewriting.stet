@@ -156,6 +156,11 @@ pub fn undo(edit graph: Graph, record: Record) fails Refusal {
     graph.counters == record.change.before
   }
 
+  // The latest application is never refused, and even its identifiers are given back.
+  claim if is_in_force(record, old graph) and is_just_like(old graph, record.after) {
+    succeeds and is_just_like(graph, record.before)
+  }
+
   // It frees no identifier but those that the record added.
   claim every id: NodeId {
     if graph.counters.next_node <= id.number < (old graph).counters.next_node {
