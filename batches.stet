@@ -213,6 +213,7 @@ pub fn undo_all(edit graph: Graph, records: [Record]) fails RefusedAt {
       trial.label(id) == label_before(records[position..], graph, id)
     }
 
+    // The same goes for the edges.
     invariant every id: EdgeId {
       trial.edge(id) == edge_before(records[position..], graph, id)
     }
@@ -230,12 +231,6 @@ pub fn undo_all(edit graph: Graph, records: [Record]) fails RefusedAt {
     invariant every done in records[position..] { graph.has_made(done.change) }
     invariant every done in records[position..] {
       trial.has_undone(done.change.number) and not graph.has_undone(done.change.number)
-    }
-
-    invariant every number: Size {
-      if trial.has_undone(number) and not graph.has_undone(number) {
-        any done in records[position..] { done.change.number == number }
-      }
     }
 
     prove if are_latest(records, graph) {
