@@ -1,13 +1,13 @@
 # Notes
 
 ## Open questions about the spec
-- **Does `:foreign_record` come first across a whole list?** It's taken to come first for each
-  record. `undo_all` goes from last to first, and names the first record that's refused, as the
-  graph would be by then. So a list that has one application twice is refused as a second undo.
-- **May one cap mix directions or labels?** It's taken to repeat exactly one part. A mixed list gets
-  the right answer, but is searched and not counted, so it's slow when it's long.
-- **Should `conflicts` only list the smallest sets that fill a cap?** It lists every set in which
-  each match adds a part, as it does for any list, so its answer can be huge.
+- **May an undo free the identifier of a node that a later record relabeled?** No, unless that record
+  has been undone too. Relabel a new node and then relabel it back, and its adding can be undone. If
+  that freed its identifier, the two records could come to change a newer node.
+- **When does a new label "help" to complete a list in `absent`?** When the same nodes and edges
+  wouldn't fit the list without that match. So it doesn't help where any label would do.
+- **Is a list a cap if it repeats a variable of its own?** No, as the ticket only asks that of the
+  match's variables. It gets the right answer, but is searched, so it's slow when it's long.
 - **What kind of graph?** The spec only says "labeled". Graphs are directed, each node and edge has
   one text label, and loops and parallel edges are allowed.
 - **May two parts of a rule match the same thing?** No. Different names stand for different nodes,
@@ -21,11 +21,11 @@
 ## What must always hold
 1. No edge is ever left dangling: a node is deleted only when the rule also deletes every edge that
    touches it.
-2. Nothing outside the match changes: a rewrite deletes and adds just what its rule says. One that
-   is refused changes nothing at all.
+2. Nothing outside the match changes: a rewrite deletes, adds and relabels just what its rule says.
+   One that is refused changes nothing at all.
 3. Reversing an application restores the graph exactly, and no graph reverses the same one twice.
-4. Matches that are batched as independent give the same graph in any order, apart from fresh
-   identifiers.
+4. Matches that are batched as independent give the same graph in any order, labels included, apart
+   from fresh identifiers. There are no conflicts exactly when every order works.
 5. A rule applies where all that it needs is present and nothing that it forbids is, and nowhere
    else. A match is forbidden exactly when all of one `absent` list is there, so no batch or run of
    a rule that adds one port takes a switch past its cap.
@@ -33,9 +33,16 @@
    applies.
 7. A graph only undoes the applications of its own history. Whatever records it has been offered, it
    never calls one of its own foreign, and never says "already undone" of one that it hasn't undone.
+8. A variable means one label throughout an application: what a rule writes is made from exactly the
+   labels that it matched. Plain text is never taken for a variable.
+9. A relabeling changes only that node's label. The node keeps its identifier and all its edges.
 
 ## Other rules
-The owner has settled the first three.
+The owner has settled the first six.
+- `:foreign_record` comes first for each record. `undo_all` goes from last to first, and names the
+  first record that's refused, so a list that has one application twice is refused as a second undo.
+- A cap repeats exactly one part, with one direction and one set of labels.
+- `conflicts` lists every set of matches that fills a cap, and not only the smallest.
 - Undoing the latest change frees its identifiers, since a redo needs them. So a match that was kept
   from before the undo may come to mean newer nodes, as README.md warns.
 - An undo out of order may strand a later record. Once a node's adding is undone, a record that
@@ -48,7 +55,11 @@ The owner has settled the first three.
 - A rule with nothing to keep or delete has exactly one match, in any graph.
 - `Rule.new` refuses a name that's repeated or unknown, an addition with no label, an empty list in
   `absent`, and a kept or added edge at a deleted node.
-- A rule can't change a kept node's label.
+- It also refuses an edge or an `:any_node` in `relabel`, and any `:joined` label in `keep` or
+  `delete`, even one of a single segment.
+- A match that changes a label which another needs blocks it as `:relabels_node`, and isn't also
+  blamed for what it adds to that one's `absent`. The same goes for one that deletes what it needs.
+- An undo looks at the nodes that it relabeled before anything else but `:foreign_record`.
 - The order of matches depends only on the graph's nodes and edges and on the rule, so it's the same
   after an undo.
 - Two graphs are `==` if they have the same nodes and edges under the same identifiers.
