@@ -20,6 +20,9 @@ internal fn Cap.of(absent: Pattern, present: Pattern) -> Cap? {
   part = as_first_part(edges[0], further)
   if edges.any(edge => as_first_part(edge, further) != part) { return none }
 
+  // A variable of the list's own would tie the parts together, so they couldn't be found singly.
+  if absent.variable_names() != present.variable_names() { return none }
+
   has_further_node = not nodes.is_empty()
   if has_further_node {
     if min(part.from, part.to) == further or nodes.any(label => label != nodes[0]) { return none }

@@ -6,7 +6,8 @@ import ./caps { Cap }
 import ./catalog { Catalog, View }
 import ./elements
 import ./graphs { Change, Counters, is_numbered_between }
-import ./patterns { Pattern, label_fits }
+import ./labels { Variables, asks_for, label_is }
+import ./patterns { Pattern }
 import ./rules
 import ./search { Search }
 import ./tally { Filler, Tally }
@@ -23,5 +24,6 @@ pub type Sighting = elements.Sighting
 
 pub type Rule = rules.Rule
 pub type Item = rules.Item
+pub type Label = labels.Label
 pub type InvalidRule = rules.InvalidRule
 pub type Mistake = rules.Mistake

@@ -8,6 +8,8 @@ pub type Match {
   // The nodes and the edges are in the order of the rule's `keep` and then its `delete`.
   pub readonly nodes: List<NodeId>,
   pub readonly edges: List<EdgeId>,
+  // The label of each variable in `keep` and `delete`, by its name.
+  pub readonly variables: Map<Text, Text>,
 } where nodes.size == rule.present.nodes.size and edges.size == rule.present.edges.size
 
 Match is Equal
@@ -15,7 +17,8 @@ Match is Equal
 pub Match is Shown {
   fn text(self) -> Text {
     nodes = List.filled_by(@nodes.size, at => "{@rule.names[at]}={@nodes[at]}")
-    "{@rule.name}({(nodes + @edges.map(edge => "{edge}")).join(", ")})"
+    variables = @variables.keys().sorted().map(name => "${name}={@variables[name]}")
+    "{@rule.name}({(nodes + @edges.map(edge => "{edge}") + variables).join(", ")})"
   }
 }
 
@@ -87,5 +90,10 @@ fn Finder.next(
     return none
   }
 
-  Match { rule: @rule, nodes: @search.found_nodes(), edges: @search.found_edges() }
+  Match {
+    rule: @rule,
+    nodes: @search.found_nodes(),
+    edges: @search.found_edges(),
+    variables: @search.variables,
+  }
 }

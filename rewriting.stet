@@ -106,11 +106,11 @@ spec fn Match.adds(self, piece: Piece, before: Counters, after: Counters) -> Boo
     and after.next_node == before.next_node + @rule.added_labels.size
     and after.next_edge == before.next_edge + @rule.added_edges.size
     and (every id, label in piece.nodes {
-      label == @rule.added_labels[id.number - before.next_node]
+      @rule.added_labels[id.number - before.next_node].means(@variables, label)
     })
     and every id, edge in piece.edges {
       wanted = @rule.added_edges[id.number - before.next_edge]
-      edge.label == wanted.label
+      wanted.label.means(@variables, edge.label)
         and @names_node(wanted.from, edge.from, before)
         and @names_node(wanted.to, edge.to, before)
     }
@@ -189,14 +189,14 @@ fn Match.additions(self, first: Counters) -> (Piece, Counters) {
 
   var piece = Piece {}, next = first
   for label in @rule.added_labels {
-    piece.nodes[NodeId { number: next.next_node }] = label
+    piece.nodes[NodeId { number: next.next_node }] = label.written(@variables)
     next.next_node += 1
   }
 
   for edge in @rule.added_edges {
     piece.edges[EdgeId { number: next.next_edge }] = Edge {
       from: @node_at(edge.from, first),
-      label: edge.label,
+      label: edge.label.written(@variables),
       to: @node_at(edge.to, first),
     }
 

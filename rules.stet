@@ -1,6 +1,7 @@
 // Rules, which are written with names and then checked and turned into patterns.
 
 import ./caps { Cap }
+import ./labels { Label }
 import ./patterns { Pattern, PatternEdge }
 
 part written
@@ -11,6 +12,9 @@ pub type Item =
   | any_node(Text)
   | edge(Text, Text, Text)  // The name that it leaves, the label and the name that it enters.
   | any_edge(Text, Text)
+  // These two are like `node` and `edge`, but the label needn't be plain text.
+  | node_with(Text, Label)
+  | edge_with(Text, Label, Text)
 
 pub type Mistake =
   | duplicate_name(Text)
@@ -20,6 +24,8 @@ pub type Mistake =
   | added_without_label
   // An empty arrangement is found everywhere, so the rule could never be applied.
   | empty_absent_list
+  // The rule needs this variable's label, but no node or edge in `keep` or `delete` gives it one.
+  | unknown_variable(Text)
 
 pub data InvalidRule { rule: Text, mistake: Mistake }
 
@@ -31,6 +37,7 @@ pub InvalidRule is Shown {
       :edge_at_deleted_node(name) => "a kept or added edge ends at \"{name}\", which is deleted"
       :added_without_label => "what is added needs a label"
       :empty_absent_list => "one of the lists in absent is empty"
+      :unknown_variable(name) => "the variable \"{name}\" isn't in keep or delete"
     }
 
     "rule \"{@rule}\": {problem}"
@@ -38,7 +45,7 @@ pub InvalidRule is Shown {
 }
 
 // The ends are positions in the rule's names.
-internal data AddedEdge { from: Size, label: Text, to: Size }
+internal data AddedEdge { from: Size, label: Label, to: Size }
 
 pub type Rule {
   pub readonly name: Text,
@@ -48,7 +55,7 @@ pub type Rule {
   internal readonly present: Pattern,
   internal readonly kept_node_count: Size,
   internal readonly kept_edge_count: Size,
-  internal readonly added_labels: List<Text>,
+  internal readonly added_labels: List<Label>,
   internal readonly added_edges: List<AddedEdge>,
   // What mustn't be there. Each of these starts with all the nodes and edges of `present`.
   internal readonly absent: List<Pattern>,
@@ -85,7 +92,7 @@ fn build(name: Str, keep: [Item], delete: [Item], add: [Item], absent: [List<Ite
 
   present = Draft {}.extended(keep + delete)
   present_nodes = present.pattern.nodes.size
-  kept_node_count = keep.count(item => item is :node(_, _) | :any_node(_))
+  kept_node_count = keep.count(item => item is :node(_, _) | :any_node(_) | :node_with(_, _))
   kept_edge_count = keep.size - kept_node_count
   whole = present.extended(add)
   added_edges = whole.pattern.edges[present.pattern.edges.size..]
@@ -107,6 +114,7 @@ fn build(name: Str, keep: [Item], delete: [Item], add: [Item], absent: [List<Ite
 
   added_labels = whole.pattern.nodes[present_nodes..].map(label => required(label))
   labeled_edges = with_labels(added_edges)
+  require_known(added_labels + labeled_edges.map(edge => edge.label), present.pattern)
   absent_patterns = present.patterns_with(absent, proof_only(keep + delete))
   caps = absent_patterns.map(pattern => Cap.of(pattern, present.pattern))
   prove kept_node_count == nodes_in(keep).size and kept_edge_count == edges_in(keep).size
@@ -134,7 +142,15 @@ fn with_labels(edges: [PatternEdge]) -> List<AddedEdge> {
   edges.map(edge => AddedEdge { from: edge.from, label: required(edge.label), to: edge.to })
 }
 
-fn required(label: Text?) -> Text { label else fail Mistake.added_without_label }
+fn required(label: Label?) -> Label { label else fail Mistake.added_without_label }
+
+// Fails unless each variable in these labels is one of the match's.
+fn require_known(written: [Label], present: Pattern) {
+  known = present.variable_names()
+  for name in written.flat_map(label => label.variable_names()) {
+    if not known.has(name) { fail Mistake.unknown_variable(name) }
+  }
+}
 
 // A pattern, with the name of each of its nodes.
 type Draft { names: List<Text> = [], pattern: Pattern = Pattern {} }
@@ -150,9 +166,10 @@ fn Draft.extended(take self, items: [Item]) -> Draft {
     invariant @pattern.nodes == old @pattern.nodes + nodes_in(items[..at]).map(label_of)
 
     match item {
-      :node(name, label) => @add_node(name, label)
+      :node(name, text) => @add_node(name, Label.text(text))
       :any_node(name) => @add_node(name, none)
-      :edge(_, _, _) | :any_edge(_, _) => {}
+      :node_with(name, label) => @add_node(name, label)
+      :edge(_, _, _) | :any_edge(_, _) | :edge_with(_, _, _) => {}
     }
   }
 
@@ -161,9 +178,10 @@ fn Draft.extended(take self, items: [Item]) -> Draft {
       and are_edges_of(@pattern.edges[old @pattern.edges.size..], @names, items[..at])
 
     match item {
-      :edge(from, label, to) => @add_edge(from, label, to)
+      :edge(from, text, to) => @add_edge(from, Label.text(text), to)
       :any_edge(from, to) => @add_edge(from, none, to)
-      :node(_, _) | :any_node(_) => {}
+      :edge_with(from, label, to) => @add_edge(from, label, to)
+      :node(_, _) | :any_node(_) | :node_with(_, _) => {}
     }
   }
 
@@ -185,13 +203,13 @@ fn Draft.patterns_with(self, lists: [List<Item>], written: ProofOnly<List<Item>>
   })
 }
 
-fn Draft.add_node(edit self, name: Text, take label: Text?) {
+fn Draft.add_node(edit self, name: Text, take label: Label?) {
   if @names.has(name) { fail Mistake.duplicate_name(name) }
   @names.push(name)
   @pattern.nodes.push(label)
 }
 
-fn Draft.add_edge(edit self, from: Text, take label: Text?, to: Text) {
+fn Draft.add_edge(edit self, from: Text, take label: Label?, to: Text) {
   @pattern.edges.push(PatternEdge { from: @position(from), label, to: @position(to) })
 }
 

@@ -21,15 +21,16 @@ pub fn check(graph: Graph, found: Match) -> Refusal? {
 }
 
 // The graph has each of the match's nodes and edges, with the labels and ends that its rule gives.
+// Each variable stands for the one label that the match has for it.
 spec fn is_present(graph: Graph, found: Match) -> Bool {
   (every at, wanted in found.rule.present.nodes {
-    graph.label(found.nodes[at]) is some(label) and (wanted is none or wanted == label)
+    graph.label(found.nodes[at]) is some(label) and asks_for(wanted, found.variables, label)
   })
     and every at, wanted in found.rule.present.edges {
       graph.edge(found.edges[at]) is some(edge)
         and found.nodes.get(wanted.from) == edge.from
         and found.nodes.get(wanted.to) == edge.to
-        and (wanted.label is none or wanted.label == edge.label)
+        and asks_for(wanted.label, found.variables, edge.label)
     }
 }
 
@@ -91,14 +92,16 @@ fn missing_part(graph: Graph, found: Match) -> Refusal? {
   present = found.rule.present
   for at, id in found.nodes {
     label = graph.label(id) else return :missing_node(id)
-    if not label_fits(present.nodes[at], label) { return :missing_node(id) }
+    if not label_is(present.nodes[at], found.variables, label) { return :missing_node(id) }
   }
 
   for at, id in found.edges {
     wanted = present.edges[at]
     edge = graph.edge(id) else return :missing_edge(id)
     has_same_ends = edge.from == found.nodes[wanted.from] and edge.to == found.nodes[wanted.to]
-    if not has_same_ends or not label_fits(wanted.label, edge.label) { return :missing_edge(id) }
+    if not has_same_ends or not label_is(wanted.label, found.variables, edge.label) {
+      return :missing_edge(id)
+    }
   }
 
   none
@@ -140,5 +143,5 @@ fn searched_sighting(graph: Graph, found: Match, absent: Size) -> Sighting? {
 
 // Starts a search for one of the rule's absent patterns, around this match.
 fn Match.search_around(self, pattern: Pattern) -> Search {
-  Search.new(pattern, @nodes.map(id => some(id)), @edges.map(id => some(id)))
+  Search.new(pattern, @nodes.map(id => some(id)), @edges.map(id => some(id)), @variables)
 }

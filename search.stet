@@ -3,19 +3,22 @@
 
 import ./catalog { Shelf, View, belongs_on }
 import ./elements { Edge, EdgeId, NodeId }
-import ./patterns { Pattern, label_fits }
+import ./labels { Label, Variables, bind, label_fits, unknown_variable }
+import ./patterns { Pattern }
 
 // A position in a pattern's nodes or edges.
 internal type Slot = node(Size) | edge(Size)
 
 // One level of the search, which tries each identifier on a shelf for a slot. `fills` has that
-// slot, and for an edge, those of its ends that were still empty.
-type Choice { slot: Slot, shelf: Shelf, fills: List<Slot>, last_tried: Int? }
+// slot, and for an edge, those of its ends that were still empty. `binds` has the variables on
+// those that weren't known yet.
+type Choice { slot: Slot, shelf: Shelf, fills: List<Slot>, binds: List<Text>, last_tried: Int? }
 
 // What stands for each of the pattern's nodes and edges so far. Nothing stands for two of them.
 internal type Search {
   nodes: List<NodeId?>,
   edges: List<EdgeId?>,
+  internal readonly variables: Variables,
   choices: List<Choice> = [],
   has_started: Bool = false,
   // How much of the start of a shelf is known not to suit a slot. Without this, a batch would pass
@@ -25,9 +28,15 @@ internal type Search {
   tries_left: Size? = none,
 }
 
-// Starts a search in which the first nodes and edges are given. The caller answers for those.
-internal fn Search.new(pattern: Pattern, nodes: [NodeId?] = [], edges: [EdgeId?] = []) -> Search {
-  var search = Search { nodes, edges }
+// Starts a search in which the first nodes and edges are given, with their variables. The caller
+// answers for those.
+internal fn Search.new(
+  pattern: Pattern,
+  nodes: [NodeId?] = [],
+  edges: [EdgeId?] = [],
+  variables: Variables = Map(),
+) -> Search {
+  var search = Search { nodes, edges, variables }
   search.nodes.grow_to(pattern.nodes.size, none)
   search.edges.grow_to(pattern.edges.size, none)
   search
@@ -35,7 +44,8 @@ internal fn Search.new(pattern: Pattern, nodes: [NodeId?] = [], edges: [EdgeId?]
 
 // Settles a node before the search starts. Returns false if it can't stand there.
 internal fn Search.pin(edit self, view: View, pattern: Pattern, at: Size, id: NodeId) -> Bool {
-  node_suits(view, pattern, at, id, (_, _) => true) and @fill_node(at, id)
+  node_suits(view, pattern, @variables, at, id, (_, _) => true)
+    and @fill_node(view, pattern, at, id)
 }
 
 // Makes the search end after trying this many nodes and edges, even if there are places left.
@@ -54,7 +64,7 @@ internal fn Search.next(
   if @has_started {
     spoiled = @choices.find_where(choice => {
       choice.last_tried is some(number)
-        and not suits(view, pattern, choice.slot, number, allows_node, allows_edge)
+        and not suits(view, pattern, @variables, choice.slot, number, allows_node, allows_edge)
     })
 
     while spoiled is some(level) and @choices.size > level + 1 { @drop_choice() }
@@ -75,7 +85,9 @@ internal fn Search.next(
     }
 
     @choices[level].last_tried = number
-    if not suits(view, pattern, slot, number, allows_node, allows_edge) {
+
+    // What's found unsuited is remembered, so it mustn't depend on the variables.
+    if not suits(view, pattern, no_variables, slot, number, allows_node, allows_edge) {
       key = (slot, @choices[level].shelf)
       if @unsuited_up_to.get(key) == previous { @unsuited_up_to[key] = number }
     } else if @fill(view, pattern, slot, number) {
@@ -96,24 +108,28 @@ internal fn Search.found_edges(self) -> List<EdgeId> {
   @edges.map(edge => edge else panic("the search is at a place that it found"))
 }
 
-// Whether a node or an edge could go in a slot, whatever is in the other slots.
+const no_variables = Variables()
+
+// Whether a node or an edge could go in a slot with these variables, whatever is in the other
+// slots.
 fn suits(
   view: View,
   pattern: Pattern,
+  variables: Variables,
   slot: Slot,
   number: Int,
   allows_node: fn(Size, NodeId) -> Bool,
   allows_edge: fn(Size, EdgeId) -> Bool,
 ) -> Bool {
   match slot {
-    :node(at) => node_suits(view, pattern, at, NodeId { number }, allows_node)
+    :node(at) => node_suits(view, pattern, variables, at, NodeId { number }, allows_node)
     :edge(at) => {
       edge = view.edge(EdgeId { number }) else return false
       wanted = pattern.edges[at]
-      label_fits(wanted.label, edge.label)
+      label_fits(wanted.label, variables, edge.label)
         and allows_edge(at, EdgeId { number })
-        and node_suits(view, pattern, wanted.from, edge.from, allows_node)
-        and node_suits(view, pattern, wanted.to, edge.to, allows_node)
+        and node_suits(view, pattern, variables, wanted.from, edge.from, allows_node)
+        and node_suits(view, pattern, variables, wanted.to, edge.to, allows_node)
     }
   }
 }
@@ -121,33 +137,41 @@ fn suits(
 fn node_suits(
   view: View,
   pattern: Pattern,
+  variables: Variables,
   at: Size,
   id: NodeId,
   allows: fn(Size, NodeId) -> Bool,
 ) -> Bool {
-  view.label(id) is some(label) and label_fits(pattern.nodes[at], label) and allows(at, id)
+  view.label(id) is some(label)
+    and label_fits(pattern.nodes[at], variables, label)
+    and allows(at, id)
 }
 
 // Puts a node or an edge in a slot that it suits, if it agrees with the other slots. A false result
 // may leave the choice partly filled.
 fn Search.fill(edit self, view: View, pattern: Pattern, slot: Slot, number: Int) -> Bool {
   match slot {
-    :node(at) => @fill_node(at, NodeId { number })
+    :node(at) => @fill_node(view, pattern, at, NodeId { number })
     :edge(at) => {
       id = EdgeId { number }
       edge = view.edge(id) else panic("an edge that suits a slot exists")
       if @edges.has(id) { return false }
       @edges[at] = id
-      @fill_node(pattern.edges[at].from, edge.from) and @fill_node(pattern.edges[at].to, edge.to)
+      wanted = pattern.edges[at]
+      bind(edit @variables, wanted.label, edge.label)
+        and @fill_node(view, pattern, wanted.from, edge.from)
+        and @fill_node(view, pattern, wanted.to, edge.to)
     }
   }
 }
 
-fn Search.fill_node(edit self, at: Size, id: NodeId) -> Bool {
+fn Search.fill_node(edit self, view: View, pattern: Pattern, at: Size, id: NodeId) -> Bool {
   if @nodes[at] is some(earlier) { return earlier == id }
   if @nodes.has(id) { return false }
   @nodes[at] = id
-  true
+  if pattern.nodes[at] is none | some(:text(_)) { return true }
+  label = view.label(id) else panic("a node that suits a slot exists")
+  bind(edit @variables, pattern.nodes[at], label)
 }
 
 fn Search.clear(edit self, level: Int) {
@@ -157,6 +181,8 @@ fn Search.clear(edit self, level: Int) {
       :edge(at) => @edges[at] = none
     }
   }
+
+  for name in @choices[level].binds { @variables.swap_remove(name) }
 }
 
 fn Search.drop_choice(edit self) {
@@ -189,8 +215,13 @@ fn Search.best_choice(self, view: View, pattern: Pattern) -> Choice? {
     }
   }
 
+  binds = fills.filter_map(slot => match slot {
+    :node(at) => unknown_variable(pattern.nodes[at], @variables)
+    :edge(at) => unknown_variable(pattern.edges[at].label, @variables)
+  })
+
   last_tried = @unsuited_up_to.get((best.slot, best.shelf))
-  Choice { slot: best.slot, shelf: best.shelf, fills, last_tried }
+  Choice { slot: best.slot, shelf: best.shelf, fills, binds, last_tried }
 }
 
 // An edge's shelf has all that have the wanted label and the ends that are settled, so none is
@@ -200,7 +231,7 @@ spec fn Search.is_shelf_for(self, pattern: Pattern, slot: Slot, shelf: Shelf) ->
   wanted = pattern.edges.get(at) else return false
   every edge: Edge {
     belongs_on(shelf, none, edge)
-      == (label_fits(wanted.label, edge.label)
+      == (label_fits(wanted.label, @variables, edge.label)
         and (@nodes[wanted.from] is none or @nodes[wanted.from] == edge.from)
         and (@nodes[wanted.to] is none or @nodes[wanted.to] == edge.to))
   }
@@ -223,7 +254,7 @@ fn Search.options(self, pattern: Pattern) -> List<Option> {
       node_ties[edge.to] = tie
     }
 
-    shelf = Shelf.edges(@nodes[edge.from], edge.label, @nodes[edge.to])
+    shelf = Shelf.edges(@nodes[edge.from], edge.label?.spelled(@variables), @nodes[edge.to])
     options.push(Option { slot: :edge(at), shelf, tie })
   }
 
@@ -231,7 +262,8 @@ fn Search.options(self, pattern: Pattern) -> List<Option> {
     invariant every option in options { @is_shelf_for(pattern, option.slot, option.shelf) }
 
     if @nodes[at] is none {
-      options.push(Option { slot: :node(at), shelf: :nodes(label), tie: node_ties[at] })
+      shelf = Shelf.nodes(label?.spelled(@variables))
+      options.push(Option { slot: :node(at), shelf, tie: node_ties[at] })
     }
   }
 

@@ -55,30 +55,31 @@ spec fn are_edges_of(edges: [PatternEdge], names: [Text], items: [Item]) -> Bool
 // The item is an edge between the names at these two positions.
 spec fn joins(item: Item, names: [Text], from: Int, to: Int) -> Bool {
   match item {
-    :edge(source, _, target) | :any_edge(source, target) =>
+    :edge(source, _, target) | :any_edge(source, target) | :edge_with(source, _, target) =>
       names.get(from) == source and names.get(to) == target
-    :node(_, _) | :any_node(_) => false
+    :node(_, _) | :any_node(_) | :node_with(_, _) => false
   }
 }
 
 spec fn nodes_in(items: [Item]) -> [Item] {
-  items.filter(item => item is :node(_, _) | :any_node(_))
+  items.filter(item => item is :node(_, _) | :any_node(_) | :node_with(_, _))
 }
 
 spec fn edges_in(items: [Item]) -> [Item] {
-  items.filter(item => item is :edge(_, _, _) | :any_edge(_, _))
+  items.filter(item => item is :edge(_, _, _) | :any_edge(_, _) | :edge_with(_, _, _))
 }
 
 spec fn name_of(item: Item) -> Text {
   match item {
-    :node(name, _) | :any_node(name) => name
-    :edge(_, _, _) | :any_edge(_, _) => ""
+    :node(name, _) | :any_node(name) | :node_with(name, _) => name
+    :edge(_, _, _) | :any_edge(_, _) | :edge_with(_, _, _) => ""
   }
 }
 
-spec fn label_of(item: Item) -> Text? {
+spec fn label_of(item: Item) -> Label? {
   match item {
-    :node(_, label) | :edge(_, label, _) => label
+    :node(_, text) | :edge(_, text, _) => Label.text(text)
+    :node_with(_, label) | :edge_with(_, label, _) => label
     :any_node(_) | :any_edge(_, _) => none
   }
 }

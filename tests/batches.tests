@@ -3,7 +3,7 @@ import graph_rewrite { apply, apply_batch, check, conflicts, find, find_batch, u
 import random { Rng }
 
 import ./helpers { e, graph_of, mark, n, only_candidate }
-import ./worlds { RuleKind, random_graph, random_rule, traced_rule }
+import ./worlds { RuleKind, random_graph, rule_for, traced_rule }
 
 test "a batch with a conflict or an unsafe match changes nothing" {
   var graph = graph_of(["task"])
@@ -77,10 +77,13 @@ fn shape_after(take graph: Graph, matches: [Match], order: [Int]) -> List<Text>?
   shape(graph, order, records)
 }
 
-fn random_matches(edit rng: Rng, graph: Graph) -> List<Match> {
+const blind_kinds: List<RuleKind> = [:blind, :blind_with_variables]
+const traced_kinds: List<RuleKind> = [:traced, :traced_with_variables]
+
+fn random_matches(edit rng: Rng, kind: RuleKind, graph: Graph) -> List<Match> {
   var matches = List<Match>()
   for at in 0..6 {
-    safe = find(graph, random_rule(edit rng, "rule {at}").rule())
+    safe = find(graph, rule_for(edit rng, kind, graph, "rule {at}").rule())
     if rng.choice(safe) is some(found) { matches.push(found) }
   }
 
@@ -89,11 +92,12 @@ fn random_matches(edit rng: Rng, graph: Graph) -> List<Match> {
 }
 
 test "there are no conflicts exactly when every order works, and then all give one graph" {
+  kind = each(blind_kinds)
   var independent = 0, joint = 0
   for seed in 0..4000 {
     var rng = random.new(u64(seed))
     graph = random_graph(edit rng)
-    matches = random_matches(edit rng, graph)
+    matches = random_matches(edit rng, kind, graph)
     reported = conflicts(graph, matches)
     shapes = orders(matches.size).map(order => shape_after(copy graph, matches, order))
     expect reported.is_empty() == not shapes.has(none)
@@ -127,8 +131,9 @@ test "one match is said to block another exactly when it does" {
     var rng = random.new(u64(seed))
     graph = random_graph(edit rng)
     matches = match kind {
-      :blind => random_matches(edit rng, graph)
-      :traced => traced_matches(edit rng, graph, 4, may_overlap: true)
+      :blind | :blind_with_variables => random_matches(edit rng, kind, graph)
+      :traced | :traced_with_variables =>
+        traced_matches(edit rng, kind, graph, 4, may_overlap: true)
     }
 
     reported = conflicts(graph, matches)
@@ -172,11 +177,12 @@ test "a batch has every match when they don't conflict, up to its limit" {
 }
 
 test "a batch that's found works in every order, and is only empty if no rule applies" {
+  kind = each(blind_kinds)
   var trimmed = 0
   for seed in 0..3000 {
     var rng = random.new(u64(seed))
     graph = random_graph(edit rng)
-    rules = List.filled_by(3, at => random_rule(edit rng, "rule {at}").rule())
+    rules = List.filled_by(3, at => rule_for(edit rng, kind, graph, "rule {at}").rule())
     safe = rules.flat_map(rule => find(graph, rule))
     whole = find_batch(graph, rules)
     expect whole.first() == safe.first() and whole.all(found => safe.has(found))
@@ -194,11 +200,19 @@ test "a batch that's found works in every order, and is only empty if no rule ap
 
 // Up to `count` safe matches of traced rules. A rule may forbid what several earlier ones add
 // between them. None deletes what another needs, unless `may_overlap`.
-fn traced_matches(edit rng: Rng, graph: Graph, count: Size, may_overlap: Bool) -> List<Match> {
+fn traced_matches(
+  edit rng: Rng,
+  kind: RuleKind,
+  graph: Graph,
+  count: Size,
+  may_overlap: Bool,
+) -> List<Match> {
   var matches = List<Match>(), later = copy graph
   for _ in 0..4 * count {
     if matches.size == count { break }
-    safe = find(graph, traced_rule(edit rng, graph, later).rule(), limit: 8)
+    var written = traced_rule(edit rng, graph, later)
+    if kind == :traced_with_variables { written = written.varied(edit rng) }
+    safe = find(graph, written.rule(), limit: 8)
     found = rng.choice(safe) else continue
     overlaps = matches.any(other => takes_from(found, other) or takes_from(other, found))
     if overlaps and not may_overlap { continue }
@@ -244,11 +258,12 @@ fn shape_of_every_order(graph: Graph, matches: [Match]) -> List<Text>? {
 
 test "up to eight large matches have no conflicts exactly when all orders give one graph" {
   set_time_limit(120s)
+  kind = each(traced_kinds)
   var independent = 0, wide = 0, joint = 0
   for seed in 0..800 {
     var rng = random.new(u64(seed))
     graph = random_graph(edit rng, max_edges: 8, max_nodes: 10)
-    matches = traced_matches(edit rng, graph, 5 + seed % 4, may_overlap: seed % 5 == 0)
+    matches = traced_matches(edit rng, kind, graph, 5 + seed % 4, may_overlap: seed % 5 == 0)
     reported = conflicts(graph, matches)
     var changed = copy graph
     expected = shape_of_every_order(graph, matches) else {
@@ -285,12 +300,13 @@ test "up to eight large matches have no conflicts exactly when all orders give o
 
 test "a batch of dozens of matches gives one graph in many shuffled orders" {
   set_time_limit(120s)
+  kind = each(traced_kinds)
   var large = 0
   for seed in 0..100 {
     var rng = random.new(u64(seed))
     graph = random_graph(edit rng, max_edges: 30, max_nodes: 40)
-    rules =
-      traced_matches(edit rng, graph, 6, may_overlap: true).map(found => copy found.rule.value)
+    rules = traced_matches(edit rng, kind, graph, 6, may_overlap: true)
+      .map(found => copy found.rule.value)
     batch = find_batch(graph, rules, limit: 60)
     expect conflicts(graph, batch).is_empty()
     var order = List.filled_by(batch.size, at => Int(at)), changed = copy graph

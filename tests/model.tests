@@ -1,63 +1,96 @@
 // A slow, plain version of matching and rewriting, which works from a rule as it was written.
 
-import graph_rewrite { Conflict, Edge, EdgeId, Graph, Item, Match, NodeId, Piece }
+import graph_rewrite { Conflict, Edge, EdgeId, Graph, Item, Label, Match, NodeId, Piece }
 import graph_rewrite {
   apply, apply_batch, check, conflicts, find, find_batch, find_candidates, undo,
 }
 import random
 
-import ./worlds { RuleKind, Written, random_graph, random_large_pattern, random_rule, rule_for }
-import ./worlds { random_shape }
+import ./worlds { RuleKind, Written, random_graph, random_large_pattern, rule_for }
+import ./worlds { label_of, random_shape }
 
-pub data Place { names: List<Text> = [], nodes: List<NodeId> = [], edges: List<EdgeId> = [] }
+pub data Place {
+  names: List<Text> = [],
+  nodes: List<NodeId> = [],
+  edges: List<EdgeId> = [],
+  variables: Map<Text, Text> = Map(),
+}
 
 fn Place.node(self, name: Text) -> NodeId { @nodes[@names.find(name) else panic("no such name")] }
+
+fn Place.written(self, item: Item) -> Text { @text(label_of(item) else panic("it has a label")) }
+
+fn Place.text(self, label: Label) -> Text {
+  match label {
+    :text(text) => text
+    :variable(name) => @variables[name]
+  }
+}
+
+fn Place.allows(self, wanted: Label?, label: Text) -> Bool {
+  if wanted is some(:variable(name)) and not @variables.has(name) { return true }
+  @text(wanted else return true) == label
+}
+
+// A variable keeps the first label that it meets.
+fn Place.having_read(take self, wanted: Label?, label: Text) -> Place {
+  if wanted is some(:variable(name)) { @variables[name] = label }
+  self
+}
+
+fn name_of(item: Item) -> Text? {
+  if item is :node(name, _) | :any_node(name) | :node_with(name, _) { name } else { none }
+}
+
+fn ends_of(item: Item) -> (Text, Text)? {
+  if item is :edge(from, _, to) | :any_edge(from, to) | :edge_with(from, _, to) {
+    (from, to)
+  } else {
+    none
+  }
+}
+
+fn is_node(item: Item) -> Bool { name_of(item) is not none }
 
 // Tries every node for each of the items' nodes, and then every edge for each of their edges.
 fn places(graph: Graph, items: [Item], start: Place) -> List<Place> {
   var all: List<Place> = [start]
   for item in items {
-    match item {
-      :node(name, label) => all = with_node(graph, all, name, label)
-      :any_node(name) => all = with_node(graph, all, name, none)
-      else => {}
-    }
+    if name_of(item) is some(name) { all = with_node(graph, all, name, label_of(item)) }
   }
 
   for item in items {
-    match item {
-      :edge(from, label, to) => all = with_edge(graph, all, from, label, to)
-      :any_edge(from, to) => all = with_edge(graph, all, from, none, to)
-      else => {}
-    }
+    if ends_of(item) is some((from, to)) { all = with_edge(graph, all, from, label_of(item), to) }
   }
 
   all
 }
 
-fn with_node(graph: Graph, all: [Place], name: Text, label: Text?) -> List<Place> {
-  all.flat_map(
-    place => graph.node_ids()
-      .filter(id => not place.nodes.has(id) and (label is none or graph.label(id) == label))
-      .map(id => Place { ..place, names: place.names + [name], nodes: place.nodes + [id] })
-  )
+fn with_node(graph: Graph, all: [Place], name: Text, wanted: Label?) -> List<Place> {
+  ids = graph.node_ids()
+  all.flat_map(place => ids.filter_map(id => {
+    label = graph.label(id) else panic("it was just listed")
+    if place.nodes.has(id) or not place.allows(wanted, label) { return none }
+    Place { ..place, names: place.names + [name], nodes: place.nodes + [id] }.having_read(
+      wanted, label,
+    )
+  }))
 }
 
-fn with_edge(graph: Graph, all: [Place], from: Text, label: Text?, to: Text) -> List<Place> {
-  all.flat_map(
-    place => graph.edge_ids()
-      .filter(id => {
-        edge = graph.edge(id) else panic("it was just listed")
-        not place.edges.has(id)
-          and edge.from == place.node(from)
-          and edge.to == place.node(to)
-          and (label is none or label == edge.label)
-      })
-      .map(id => Place { ..place, edges: place.edges + [id] })
-  )
-}
+fn with_edge(graph: Graph, all: [Place], from: Text, wanted: Label?, to: Text) -> List<Place> {
+  ids = graph.edge_ids()
+  all.flat_map(place => ids.filter_map(id => {
+    edge = graph.edge(id) else panic("it was just listed")
+    if place.edges.has(id)
+        or edge.from != place.node(from)
+        or edge.to != place.node(to)
+        or not place.allows(wanted, edge.label) {
+      return none
+    }
 
-fn is_node(item: Item) -> Bool { item is :node(_, _) | :any_node(_) }
+    Place { ..place, edges: place.edges + [id] }.having_read(wanted, edge.label)
+  }))
+}
 
 fn contents(graph: Graph) -> Piece {
   Piece {
@@ -101,18 +134,18 @@ fn rewritten(graph: Graph, written: Written, take place: Place) -> Piece {
   var piece = after_deleting(graph, written, place)
   var next_node = graph.node_count(), next_edge = graph.edge_count()
   for item in written.add {
-    :node(name, label) = item else continue
-    piece.nodes[NodeId { number: next_node }] = label
+    name = name_of(item) else continue
+    piece.nodes[NodeId { number: next_node }] = place.written(item)
     place.names.push(name)
     place.nodes.push(NodeId { number: next_node })
     next_node += 1
   }
 
   for item in written.add {
-    :edge(from, label, to) = item else continue
+    (from, to) = ends_of(item) else continue
     piece.edges[EdgeId { number: next_edge }] = Edge {
       from: place.node(from),
-      label,
+      label: place.written(item),
       to: place.node(to),
     }
 
@@ -144,6 +177,7 @@ test "matching, checking, applying and undoing agree with the model" {
       place = expected.first_where(
         other => other.nodes == found.nodes and other.edges == found.edges
       ) else panic("the places were the same")
+      expect found.variables == place.variables
       outcome = verdict(graph, written, place)
       seen.increment(outcome)
       var changed = copy graph
@@ -180,7 +214,7 @@ test "matching, checking, applying and undoing agree with the model" {
 test "holding a name to a node gives just the matches that have it there" (seed: u64) {
   var rng = random.new(seed)
   graph = random_graph(edit rng)
-  written = random_rule(edit rng, "rule")
+  written = rule_for(edit rng, each(RuleKind.all), graph, "rule")
   expected = safe_places(graph, written)
   for name in expected.first_items(1).flat_map(place => place.names) {
     for id in graph.node_ids() {
@@ -191,11 +225,13 @@ test "holding a name to a node gives just the matches that have it there" (seed:
 }
 
 test "larger patterns in denser graphs are found just where the model finds them" {
+  has_variables = each(false, true)
   var with_matches = 0
   for seed in 0..1500 {
     var rng = random.new(u64(seed))
     graph = random_graph(edit rng, max_edges: 16)
-    written = random_large_pattern(edit rng)
+    var written = random_large_pattern(edit rng)
+    if has_variables { written = written.varied(edit rng) }
     expected = places(graph, written.keep, Place {})
     expect same_places(find(graph, written.rule()), expected)
     if expected.any(place => place.edges.size > 2) { with_matches += 1 }
@@ -213,16 +249,16 @@ fn forbidding_conflicts(take graph: Graph, steps: [Step]) -> Set<Conflict> {
   for step in steps {
     var place = copy step.place, own = Place {}
     for item in step.written.add {
-      :node(name, label) = item else continue
-      id = graph.add_node(label)
+      name = name_of(item) else continue
+      id = graph.add_node(place.written(item))
       place.names.push(name)
       place.nodes.push(id)
       own.nodes.push(id)
     }
 
     for item in step.written.add {
-      :edge(from, label, to) = item else continue
-      own.edges.push(graph.add_edge(place.node(from), label, place.node(to)))
+      (from, to) = ends_of(item) else continue
+      own.edges.push(graph.add_edge(place.node(from), place.written(item), place.node(to)))
     }
 
     added.push(own)

@@ -51,6 +51,17 @@ test "what is added has a label, and what is absent isn't empty" {
   expect mistake_in(absent: [[]]) == :empty_absent_list
 }
 
+test "a rule can only write the variables of its match" {
+  keep = [Item.node_with("a", :variable("x"))]
+  item = each(Item.node_with("b", :variable("y")), Item.edge_with("a", :variable("y"), "a"))
+  expect mistake_in(keep, add: [item]) == :unknown_variable("y")
+  expect mistake_in(keep, add: [item], absent: [[item]]) == :unknown_variable("y")
+  expect mistake_in(keep, delete: [:edge_with("a", :variable("y"), "a")], add: [item]) is none
+
+  // A node's name isn't a variable.
+  expect mistake_in(keep, add: [:node_with("b", :variable("a"))]) == :unknown_variable("a")
+}
+
 test "a mistake's message names the rule" {
   invalid = InvalidRule { rule: "merge", mistake: :duplicate_name("a") }
   expect Rule.new("merge", keep: [:any_node("a"), :any_node("a")]) fails invalid

@@ -1,6 +1,6 @@
 // Small random graphs and rules. They use few labels, so that matches are common and overlap.
 
-import graph_rewrite { EdgeId, Graph, Item, NodeId, Rule }
+import graph_rewrite { EdgeId, Graph, Item, Label, NodeId, Rule }
 import random { Rng }
 
 import ./helpers { n }
@@ -183,11 +183,17 @@ fn traced_edge(edit rng: Rng, graph: Graph, id: EdgeId) -> Item {
   }
 }
 
-pub type RuleKind = blind | traced
+pub type RuleKind = blind | traced | blind_with_variables | traced_with_variables
 
-// A rule of either kind. What a traced one forbids may be in the graph, or lack an edge or two.
+// A rule of any kind. What a traced one forbids may be in the graph, or lack an edge or two.
 pub fn rule_for(edit rng: Rng, kind: RuleKind, graph: Graph, name: Text) -> Written {
-  if kind == :blind { return random_rule(edit rng, name) }
+  match kind {
+    :blind => return random_rule(edit rng, name)
+    :blind_with_variables => return random_rule(edit rng, name).varied(edit rng)
+    :traced_with_variables => return rule_for(edit rng, :traced, graph, name).varied(edit rng)
+    :traced => {}
+  }
+
   var later = copy graph
   ids = graph.node_ids()
   for _ in 0..rng.below(3) {
@@ -195,6 +201,53 @@ pub fn rule_for(edit rng: Rng, kind: RuleKind, graph: Graph, name: Text) -> Writ
   }
 
   Written { ..traced_rule(edit rng, graph, later), name }
+}
+
+// Puts variables in place of some of a rule's labels. "p" and "q" are also the labels in the
+// graphs, and "k0" is also a node's name.
+pub fn Written.varied(take self, edit rng: Rng) -> Written {
+  all: List<Text> = ["p", "q", "k0"]
+  for edit item in @keep { vary(edit rng, edit item, all) }
+  for edit item in @delete { vary(edit rng, edit item, all) }
+  known = (@keep + @delete).filter_map(item => {
+    if label_of(item) is some(:variable(name)) { name } else { none }
+  })
+
+  for edit item in @add { vary(edit rng, edit item, known) }
+  for edit items in @absent {
+    for edit item in items { vary(edit rng, edit item, all) }
+  }
+
+  self
+}
+
+fn vary(edit rng: Rng, edit item: Item, variables: [Text]) {
+  if rng.below(2) == 0 { return }
+
+  // A variable that's named after the label which it replaces keeps a traced rule matching.
+  label = if label_of(item) is some(:text(text)) and variables.has(text) and rng.below(4) > 0 {
+    Label.variable(text)
+  } else {
+    Label.variable(rng.choice(variables) else return)
+  }
+
+  item = with_label(item, label)
+}
+
+fn with_label(item: Item, label: Label) -> Item {
+  match item {
+    :node(name, _) | :any_node(name) | :node_with(name, _) => :node_with(name, label)
+    :edge(from, _, to) | :any_edge(from, to) | :edge_with(from, _, to) =>
+      :edge_with(from, label, to)
+  }
+}
+
+pub fn label_of(item: Item) -> Label? {
+  match item {
+    :node(_, text) | :edge(_, text, _) => Label.text(text)
+    :node_with(_, label) | :edge_with(_, label, _) => label
+    :any_node(_) | :any_edge(_, _) => none
+  }
 }
 
 // What a cap at the node "s" repeats: an edge to the matched node "t", a loop, or an edge to a
