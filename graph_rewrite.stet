@@ -25,5 +25,6 @@ pub type Sighting = elements.Sighting
 pub type Rule = rules.Rule
 pub type Item = rules.Item
 pub type Label = labels.Label
+pub type Segment = labels.Segment
 pub type InvalidRule = rules.InvalidRule
 pub type Mistake = rules.Mistake

@@ -4,6 +4,10 @@ pub type Label =
   | text(Text)
   // It fits any label, but the same one wherever it stands.
   | variable(Text)
+  // The segments' texts, one after another.
+  | joined(List<Segment>)
+
+pub type Segment = text(Text) | variable(Text)
 
 // The label of each variable that's known so far, by its name.
 internal type Variables = Map<Text, Text>
@@ -13,6 +17,23 @@ internal spec fn Label.means(self, variables: Variables, text: Text) -> Bool {
   match self {
     :text(plain) => plain == text
     :variable(name) => variables.get(name) == text
+    :joined(segments) =>
+      are_known(segments, variables) and text.bytes == bytes_of(segments, variables)
+  }
+}
+
+spec fn are_known(segments: [Segment], variables: Variables) -> Bool {
+  every segment in segments {
+    if segment is :variable(name) { variables.has(name) }
+  }
+}
+
+spec fn bytes_of(segments: [Segment], variables: Variables) -> [u8] {
+  last = segments.last() else return []
+  start = bytes_of(segments[..segments.size - 1], variables)
+  match last {
+    :text(plain) => start + plain.bytes
+    :variable(name) => if variables.get(name) is some(label) { start + label.bytes } else { start }
   }
 }
 
@@ -27,7 +48,25 @@ internal fn Label.spelled(self, variables: Variables) -> Text? {
   match self {
     :text(plain) => plain
     :variable(name) => try variables.get(name)
+    :joined(segments) => join(segments, variables)
   }
+}
+
+fn join(segments: [Segment], variables: Variables) -> Text? {
+  claim (result is not none) == are_known(segments, variables)
+  claim if result is some(text) { text.bytes == bytes_of(segments, variables) }
+
+  var text = ""
+  for at, segment in segments {
+    invariant text.bytes == bytes_of(segments[..at], variables)
+
+    match segment {
+      :text(plain) => text.add(plain)
+      :variable(name) => text.add(try variables.get(name))
+    }
+  }
+
+  text
 }
 
 // Returns the text that a rule writes for the label, given all of its match's variables.
@@ -43,15 +82,20 @@ internal fn label_is(wanted: Label?, variables: Variables, text: Text) -> Bool {
   match wanted else return true {
     :text(plain) => plain == text
     :variable(name) => variables.get(name) == text
+    :joined(segments) => join(segments, variables) == text
   }
 }
 
-// Like `label_is`, but a variable that isn't known yet fits anything.
+// Like `label_is`, but a label with a variable that isn't known yet fits anything.
 internal fn label_fits(wanted: Label?, variables: Variables, text: Text) -> Bool {
-  label_is(wanted, variables, text) or unknown_variable(wanted, variables) is not none
+  match wanted else return true {
+    :text(plain) => plain == text
+    :variable(name) => (variables.get(name) else return true) == text
+    :joined(segments) => (join(segments, variables) else return true) == text
+  }
 }
 
-// Like `label_fits`, but a variable that isn't known yet is given this text.
+// Like `label_is`, but if the label is a variable that isn't known yet, it's given this text.
 internal fn bind(edit variables: Variables, wanted: Label?, text: Text) -> Bool {
   name = unknown_variable(wanted, variables) else return label_is(wanted, variables, text)
   variables[name] = text
@@ -67,5 +111,7 @@ internal fn Label.variable_names(self) -> List<Text> {
   match self {
     :text(_) => []
     :variable(name) => [name]
+    :joined(segments) =>
+      segments.filter_map(segment => if segment is :variable(name) { name } else { none })
   }
 }

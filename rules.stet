@@ -16,6 +16,14 @@ pub type Item =
   | node_with(Text, Label)
   | edge_with(Text, Label, Text)
 
+fn Item.description(self) -> Text {
+  match self {
+    :node(name, _) | :any_node(name) | :node_with(name, _) => "the node \"{name}\""
+    :edge(from, _, to) | :any_edge(from, to) | :edge_with(from, _, to) =>
+      "the edge from \"{from}\" to \"{to}\""
+  }
+}
+
 pub type Mistake =
   | duplicate_name(Text)
   | unknown_name(Text)
@@ -26,6 +34,8 @@ pub type Mistake =
   | empty_absent_list
   // The rule needs this variable's label, but no node or edge in `keep` or `delete` gives it one.
   | unknown_variable(Text)
+  // This item of `keep` or `delete` has a joined label, which a search can't take apart.
+  | joined_label_in_match(Item)
 
 pub data InvalidRule { rule: Text, mistake: Mistake }
 
@@ -38,6 +48,8 @@ pub InvalidRule is Shown {
       :added_without_label => "what is added needs a label"
       :empty_absent_list => "one of the lists in absent is empty"
       :unknown_variable(name) => "the variable \"{name}\" isn't in keep or delete"
+      :joined_label_in_match(item) =>
+        "{item.description()} is matched, so its label can't be joined"
     }
 
     "rule \"{@rule}\": {problem}"
@@ -90,6 +102,12 @@ pub fn Rule.new(
 fn build(name: Str, keep: [Item], delete: [Item], add: [Item], absent: [List<Item>]) -> Rule {
   claim if succeeds { result.is_written_as(keep, delete, add, absent) }
 
+  for item in keep + delete {
+    if item is :node_with(_, :joined(_)) | :edge_with(_, :joined(_), _) {
+      fail Mistake.joined_label_in_match(item)
+    }
+  }
+
   present = Draft {}.extended(keep + delete)
   present_nodes = present.pattern.nodes.size
   kept_node_count = keep.count(item => item is :node(_, _) | :any_node(_) | :node_with(_, _))
@@ -116,6 +134,10 @@ fn build(name: Str, keep: [Item], delete: [Item], add: [Item], absent: [List<Ite
   labeled_edges = with_labels(added_edges)
   require_known(added_labels + labeled_edges.map(edge => edge.label), present.pattern)
   absent_patterns = present.patterns_with(absent, proof_only(keep + delete))
+  for pattern in absent_patterns {
+    require_known(pattern.labels().filter(label => label is :joined(_)), present.pattern)
+  }
+
   caps = absent_patterns.map(pattern => Cap.of(pattern, present.pattern))
   prove kept_node_count == nodes_in(keep).size and kept_edge_count == edges_in(keep).size
 

@@ -260,7 +260,7 @@ test "up to eight large matches have no conflicts exactly when all orders give o
   set_time_limit(120s)
   kind = each(traced_kinds)
   var independent = 0, wide = 0, joint = 0
-  for seed in 0..800 {
+  for seed in 0..(if kind == :traced { 800 } else { 1200 }) {
     var rng = random.new(u64(seed))
     graph = random_graph(edit rng, max_edges: 8, max_nodes: 10)
     matches = traced_matches(edit rng, kind, graph, 5 + seed % 4, may_overlap: seed % 5 == 0)

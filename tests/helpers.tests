@@ -1,4 +1,5 @@
-import graph_rewrite { EdgeId, Graph, Item, Match, NodeId, Rule, find_candidates }
+import graph_rewrite { EdgeId, Graph, Item, Match, NodeId, Rule, Run, find_candidates }
+import graph_rewrite { run, run_in_batches }
 
 pub fn n(number: Int) -> NodeId { NodeId { number } }
 
@@ -38,4 +39,13 @@ pub fn mark(label: Text, unless: [Text] = []) -> Rule {
   var absent = List<List<Item>>()
   if not unless.is_empty() { absent.push(unless.map(other => Item.edge("t", other, "t"))) }
   Rule.new(label, keep: [:node("t", "task")], add: [:edge("t", label, "t")], absent: absent)
+}
+
+pub type Mode = singly | in_batches
+
+pub fn run_by(mode: Mode, edit graph: Graph, rules: [Rule], max_steps: Size) -> Run {
+  match mode {
+    :singly => run(edit graph, rules, max_steps)
+    :in_batches => run_in_batches(edit graph, rules, max_steps)
+  }
 }

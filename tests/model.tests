@@ -24,6 +24,12 @@ fn Place.text(self, label: Label) -> Text {
   match label {
     :text(text) => text
     :variable(name) => @variables[name]
+    :joined(segments) => segments
+      .map(segment => match segment {
+        :text(text) => text
+        :variable(name) => @variables[name]
+      })
+      .join("")
   }
 }
 

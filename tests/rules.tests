@@ -1,4 +1,4 @@
-import graph_rewrite { InvalidRule, Item, Mistake, Rule }
+import graph_rewrite { InvalidRule, Item, Label, Mistake, Rule }
 
 fn mistake_in(
   keep: [Item] = [],
@@ -60,6 +60,32 @@ test "a rule can only write the variables of its match" {
 
   // A node's name isn't a variable.
   expect mistake_in(keep, add: [:node_with("b", :variable("a"))]) == :unknown_variable("a")
+}
+
+test "a joined label only has the variables of the match, even in absent" {
+  keep = [Item.node_with("a", :variable("x"))]
+  joined = Label.joined([:variable("y"), :text("_id")])
+  item = each(Item.node_with("b", joined), Item.edge_with("a", joined, "a"))
+  expect mistake_in(keep, add: [item]) == :unknown_variable("y")
+  expect mistake_in(keep, absent: [[item]]) == :unknown_variable("y")
+  expect mistake_in(keep, absent: [[:node_with("c", :variable("y")), item]])
+    == :unknown_variable("y")
+}
+
+test "what is kept or deleted can't have a joined label" {
+  a = Item.node_with("a", :variable("x"))
+  joined = Label.joined([:variable("x"), :text("_id")])
+  item = each(Item.node_with("b", joined), Item.edge_with("a", joined, "a"))
+  expect mistake_in(keep: [a, item]) == :joined_label_in_match(item)
+  expect mistake_in(keep: [a], delete: [item]) == :joined_label_in_match(item)
+}
+
+fn message(mistake: Mistake) -> Text { "{InvalidRule { rule: "r", mistake }}" }
+
+test "a mistake's message names the culprit" {
+  expect message(:unknown_variable("y")) == `rule "r": the variable "y" isn't in keep or delete`
+  expect message(:joined_label_in_match(:edge_with("a", :joined([]), "b")))
+    == `rule "r": the edge from "a" to "b" is matched, so its label can't be joined`
 }
 
 test "a mistake's message names the rule" {

@@ -1,18 +1,9 @@
-import graph_rewrite { Graph, Rule, Run, apply, run, run_in_batches, undo_all }
+import graph_rewrite { Graph, Rule, apply, run, undo_all }
 import random
 
-import ./helpers { bypass, graph_of, mark }
+import ./helpers { Mode, bypass, graph_of, mark, run_by }
 import ./model { safe_places }
 import ./worlds { RuleKind, random_graph, rule_for }
-
-type Mode = singly | in_batches
-
-fn run_by(mode: Mode, edit graph: Graph, rules: [Rule], max_steps: Size) -> Run {
-  match mode {
-    :singly => run(edit graph, rules, max_steps)
-    :in_batches => run_in_batches(edit graph, rules, max_steps)
-  }
-}
 
 fn relays(count: Int) -> Graph {
   labels = List.filled_by(count + 2, at => if 1 <= at <= count { "relay" } else { "end" })

@@ -1,6 +1,7 @@
-import graph_rewrite { Graph, Item, Label, Rule, apply, check, find, find_candidates }
+import graph_rewrite { Conflict, Graph, Item, Label, Rule }
+import graph_rewrite { apply, check, conflicts, find, find_candidates }
 
-import ./helpers { e, graph_of, n, only_candidate }
+import ./helpers { Mode, e, graph_of, n, only_candidate, run_by }
 
 const x = Label.variable("x")
 const y = Label.variable("y")
@@ -73,4 +74,44 @@ test "names that are held to nodes have to agree on their variable" {
   same = Rule.new("same", keep: [:node_with("p", x), :node_with("q", x)])
   expect find_candidates(letters(), same, at: [("p", n(0)), ("q", n(1))]).size == 1
   expect find_candidates(letters(), same, at: [("p", n(0)), ("q", n(2))]).is_empty()
+}
+
+test "a joined label has each of its segments, in order" {
+  var graph = graph_of(["é", ""], [(0, "$x", 1)])
+  label = Label.joined([:variable("x"), :text("."), :variable("z"), :variable("y"), :variable("x")])
+  rule = Rule.new(
+    "join",
+    keep: [:node_with("a", x), :node_with("b", y), :edge_with("a", z, "b")],
+    add: [:node_with("c", :joined([])), :edge_with("c", label, "c")],
+  )
+
+  _ = apply(edit graph, only_candidate(graph, rule))
+  expect graph.label(n(2)) == "" and graph.edge(e(1))?.label == "é.$xé"
+}
+
+test "a converter makes one table for each name" {
+  var graph = graph_of(
+    ["class", "class", "class", "Order", "Order", "$x"],
+    [(0, "name", 3), (1, "name", 4), (2, "name", 5)],
+  )
+
+  its_table = Item.node_with("t", :joined([:variable("x"), :text("_table")]))
+  convert = Rule.new(
+    "convert",
+    keep: [:node("c", "class"), :node_with("m", x), :edge("c", "name", "m")],
+    add: [its_table, :edge("t", "of", "c")],
+    absent: [[its_table]],
+  )
+
+  matches = find(graph, convert)
+  expect matches.map(found => found.variables["x"]) == ["Order", "Order", "$x"]
+  expect conflicts(graph, matches) == [
+    Conflict { blocked: 0, by: [1], cause: :adds_forbidden(0) },
+    Conflict { blocked: 1, by: [0], cause: :adds_forbidden(0) },
+  ]
+
+  done = run_by(each(Mode.all), edit graph, [convert], 10)
+  expect done.ending == :finished
+  expect done.records.map(record => record.added().nodes.values())
+    == [["Order_table"], ["$x_table"]]
 }

@@ -1,6 +1,6 @@
 // Small random graphs and rules. They use few labels, so that matches are common and overlap.
 
-import graph_rewrite { EdgeId, Graph, Item, Label, NodeId, Rule }
+import graph_rewrite { EdgeId, Graph, Item, Label, NodeId, Rule, Segment }
 import random { Rng }
 
 import ./helpers { n }
@@ -203,8 +203,8 @@ pub fn rule_for(edit rng: Rng, kind: RuleKind, graph: Graph, name: Text) -> Writ
   Written { ..traced_rule(edit rng, graph, later), name }
 }
 
-// Puts variables in place of some of a rule's labels. "p" and "q" are also the labels in the
-// graphs, and "k0" is also a node's name.
+// Puts variables and joined labels in place of some of a rule's labels. "p" and "q" are also the
+// labels in the graphs, and "k0" is also a node's name.
 pub fn Written.varied(take self, edit rng: Rng) -> Written {
   all: List<Text> = ["p", "q", "k0"]
   for edit item in @keep { vary(edit rng, edit item, all) }
@@ -213,9 +213,16 @@ pub fn Written.varied(take self, edit rng: Rng) -> Written {
     if label_of(item) is some(:variable(name)) { name } else { none }
   })
 
-  for edit item in @add { vary(edit rng, edit item, known) }
+  for edit item in @add {
+    vary(edit rng, edit item, known)
+    join_now_and_then(edit rng, edit item, known)
+  }
+
   for edit items in @absent {
-    for edit item in items { vary(edit rng, edit item, all) }
+    for edit item in items {
+      vary(edit rng, edit item, all)
+      join_now_and_then(edit rng, edit item, known)
+    }
   }
 
   self
@@ -232,6 +239,24 @@ fn vary(edit rng: Rng, edit item: Item, variables: [Text]) {
   }
 
   item = with_label(item, label)
+}
+
+// Most of these spell the label that the item had. A longer one may be added by another rule.
+fn join_now_and_then(edit rng: Rng, edit item: Item, variables: [Text]) {
+  if rng.below(4) > 0 { return }
+  first: Segment = match label_of(item) {
+    some(:text(text)) => :text(text)
+    some(:variable(name)) if variables.has(name) => :variable(name)
+    else => return
+  }
+
+  second = if rng.below(4) == 0 and rng.choice(variables) is some(name) {
+    Segment.variable(name)
+  } else {
+    Segment.text("")
+  }
+
+  item = with_label(item, :joined([first, second]))
 }
 
 fn with_label(item: Item, label: Label) -> Item {
