@@ -81,7 +81,7 @@ fn without_forbidding(graph: Graph, matches: [Match]) -> List<Match> {
 // The records are in the order of the matches.
 pub fn apply_batch(edit graph: Graph, matches: [Match]) -> List<Record> fails RefusedAt | Conflict {
   claim if fails { identical(graph, old graph) } else { result.size == matches.size }
-  claim if succeeds { lost_only_what_is_deleted(graph, old graph, matches) }
+  claim if succeeds { changed_only_as_matches_say(graph, old graph, matches) }
   claim if succeeds {
     is_history(result, old graph, graph) and are_records_of(result, matches)
   }
@@ -100,12 +100,12 @@ pub fn apply_batch(edit graph: Graph, matches: [Match]) -> List<Record> fails Re
 fn apply_independent(edit graph: Graph, matches: [Match]) -> List<Record> {
   proved require every found in matches { is_present(graph, found) }
   claim gained_only_what_is_added(graph, old graph, result)
-  claim result.size == matches.size and lost_only_what_is_deleted(graph, old graph, matches)
+  claim result.size == matches.size and changed_only_as_matches_say(graph, old graph, matches)
   claim is_history(result, old graph, graph) and are_records_of(result, matches)
 
   var records = List<Record>()
   for at, found in matches {
-    invariant records.size == at and lost_only_what_is_deleted(graph, old graph, matches[..at])
+    invariant records.size == at and changed_only_as_matches_say(graph, old graph, matches[..at])
     invariant graph.counters.next_node >= (old graph).counters.next_node
     invariant graph.counters.next_edge >= (old graph).counters.next_edge
     invariant is_history(records, old graph, graph) and are_records_of(records, matches[..at])
@@ -128,12 +128,23 @@ spec fn are_records_of(records: [Record], matches: [Match]) -> Bool {
     and every at, record in records { identical(record.found, matches[at]) }
 }
 
-// Each of the earlier graph's nodes and edges is gone if a match deletes it, and is otherwise as it
-// was. That doesn't depend on the order of the matches.
-spec fn lost_only_what_is_deleted(graph: Graph, earlier: Graph, matches: [Match]) -> Bool {
+// Each of the earlier graph's nodes and edges is gone if a match deletes it, has its new label if a
+// match changes that, and is otherwise as it was. That doesn't depend on the order of the matches.
+spec fn changed_only_as_matches_say(graph: Graph, earlier: Graph, matches: [Match]) -> Bool {
   (every id, label in earlier.catalog.nodes {
-    graph.label(id)
-      == if any found in matches { found.deleted_nodes().has(id) } { none } else { some(label) }
+    if any found in matches { found.deleted_nodes().has(id) } {
+      graph.label(id) is none
+    } else if any found in matches { found.changes_label_of(id) } {
+      every found in matches {
+        every relabeling in found.relabelings {
+          if relabeling.node == id and relabeling.is_change() {
+            graph.label(id) == relabeling.new_label
+          }
+        }
+      }
+    } else {
+      graph.label(id) == label
+    }
   })
     and every id, edge in earlier.catalog.edges {
       graph.edge(id)

@@ -1,4 +1,5 @@
-// Exchanging one piece of a graph for another. An undo is the same exchange the other way around.
+// Exchanging one piece of a graph for another, and relabeling nodes that stay. An undo is the same
+// the other way around.
 
 part of graphs
 
@@ -11,6 +12,7 @@ internal type Change {
   internal readonly number: Size,
   internal readonly removed: Piece,
   internal readonly added: Piece,
+  internal readonly relabeled: List<Relabeling>,
   internal readonly before: Counters,
   internal readonly after: Counters,
   internal readonly fingerprint: Fingerprint,
@@ -18,6 +20,10 @@ internal type Change {
   claim is_numbered_between(@added, @before, @after)
   claim every id, _ in @removed.nodes { id.number < @before.next_node }
   claim every id, _ in @removed.edges { id.number < @before.next_edge }
+  claim are_of_different_nodes(@relabeled)
+  claim every relabeling in @relabeled {
+    relabeling.node.number < @before.next_node and not @removed.nodes.has(relabeling.node)
+  }
 
 internal fn Change.application(self) -> Application {
   Application { fingerprint: @fingerprint, after: @after }
@@ -33,6 +39,26 @@ internal spec fn is_numbered_between(piece: Piece, before: Counters, after: Coun
     and every id: EdgeId {
       piece.edges.has(id) == (before.next_edge <= id.number < after.next_edge)
     }
+}
+
+// One of a relabeling's two labels.
+internal type Side = before | after
+
+fn label_on(side: Side, relabeling: Relabeling) -> read Text {
+  match side {
+    :before => relabeling.old_label
+    :after => relabeling.new_label
+  }
+}
+
+internal spec fn relabels(relabelings: [Relabeling], id: NodeId) -> Bool {
+  any relabeling in relabelings { relabeling.node == id }
+}
+
+fn are_of_different_nodes(relabelings: [Relabeling]) -> Bool {
+  every at, one in relabelings {
+    every earlier in 0..at { relabelings[earlier].node != one.node }
+  }
 }
 
 // Copies some nodes and edges, which have to be in the graph.
@@ -56,12 +82,18 @@ internal fn Graph.rewrite(
   edit self,
   take removed: Piece,
   take added: Piece,
+  take relabeled: List<Relabeling>,
   after: Counters,
 ) -> Change {
   proved require is_numbered_between(added, @counters, after)
+  proved require @has_labels(:before, relabeled)
+  require are_of_different_nodes(relabeled)
+  require relabeled.all(relabeling => not removed.nodes.has(relabeling.node))
   claim identical(result.removed, old removed) and identical(result.added, old added)
+  claim result.relabeled == old relabeled and @has_labels(:after, result.relabeled)
   claim result.before == old @counters and result.after == after and @counters == after
-  claim (old self).holds(result.removed) and @is_exchange_of(old self, result.removed, result.added)
+  claim (old self).holds(result.removed)
+    and @is_exchange_of(old self, result.removed, result.added, result.relabeled)
   claim @can_exchange(result.added, result.removed)
   claim result.number == old @history.size and @history == old @history + [result.application()]
 
@@ -72,8 +104,9 @@ internal fn Graph.rewrite(
   }
 
   @exchange(removed, added)
-  fingerprint = fingerprint_of(removed, added)
-  change = Change { number: @history.size, removed, added, before, after, fingerprint }
+  @set_labels(:after, relabeled)
+  fingerprint = fingerprint_of(removed, added, relabeled)
+  change = Change { number: @history.size, removed, added, relabeled, before, after, fingerprint }
   @history.push(change.application())
   change
 }
@@ -81,12 +114,17 @@ internal fn Graph.rewrite(
 internal fn Graph.reverse(edit self, change: Change) fails Refusal {
   claim succeeds
     == ((old self).has_made(change)
+      and (old self).has_labels(:after, change.relabeled)
       and (old self).can_exchange(change.added, change.removed)
       and not (old self).has_undone(change.number))
   claim (fails :foreign_record) == not (old self).has_made(change)
   claim if fails :already_undone { (old self).has_undone(change.number) }
   claim if fails { identical(self, old self) }
-  claim if succeeds { @is_exchange_of(old self, change.added, change.removed) }
+  claim if succeeds {
+    @is_exchange_of(old self, change.added, change.removed, change.relabeled)
+      and @has_labels(:before, change.relabeled)
+  }
+
   claim @counters
     == if succeeds and old @counters == (old self).history[change.number].after {
       (old @counters).without(change)
@@ -101,9 +139,14 @@ internal fn Graph.reverse(edit self, change: Change) fails Refusal {
   }
 
   if not @has_made(change) { fail :foreign_record }
+  for relabeling in change.relabeled {
+    if @label(relabeling.node) != relabeling.new_label { fail :missing_node(relabeling.node) }
+  }
+
   if @exchange_refusal(change.added, change.removed) is some(refusal) { fail refusal }
   if @has_undone(change.number) { fail :already_undone }
   @exchange(change.added, change.removed)
+  @set_labels(:before, change.relabeled)
   @history[change.number].is_undone = true
 
   // If a later change has taken identifiers, its record may mention this one's, so those mustn't be
@@ -143,6 +186,10 @@ internal spec fn Graph.holds(self, piece: Piece) -> Bool {
     and every id, edge in piece.edges { @catalog.edges.get(id) == edge }
 }
 
+internal spec fn Graph.has_labels(self, side: Side, relabelings: [Relabeling]) -> Bool {
+  every relabeling in relabelings { @label(relabeling.node) == label_on(side, relabeling) }
+}
+
 // The outgoing piece is there, the incoming one's identifiers are free, and no edge would dangle.
 internal spec fn Graph.can_exchange(self, outgoing: Piece, incoming: Piece) -> Bool {
   @holds(outgoing)
@@ -157,22 +204,25 @@ internal spec fn Graph.can_exchange(self, outgoing: Piece, incoming: Piece) -> B
     }
 }
 
-// This graph is the earlier one, without the outgoing piece and with the incoming one.
+// This graph is the earlier one, without the outgoing piece and with the incoming one. It
+// says nothing about the labels of the relabeled nodes.
 internal spec fn Graph.is_exchange_of(
   self,
   earlier: Graph,
   outgoing: Piece,
   incoming: Piece,
+  relabeled: [Relabeling],
 ) -> Bool {
   (every id: NodeId {
-    @label(id)
-      == if incoming.nodes.has(id) {
-        incoming.nodes.get(id)
-      } else if outgoing.nodes.has(id) {
-        none
-      } else {
-        earlier.label(id)
-      }
+    relabels(relabeled, id)
+      or @label(id)
+        == if incoming.nodes.has(id) {
+          incoming.nodes.get(id)
+        } else if outgoing.nodes.has(id) {
+          none
+        } else {
+          earlier.label(id)
+        }
   })
     and every id: EdgeId {
       @edge(id)
@@ -235,13 +285,25 @@ fn Graph.has_node_after(self, outgoing: Piece, incoming: Piece, id: NodeId) -> B
 
 fn Graph.exchange(edit self, outgoing: Piece, incoming: Piece) {
   proved require @can_exchange(outgoing, incoming)
-  claim @is_exchange_of(old self, outgoing, incoming) and @counters == old @counters
+  claim @is_exchange_of(old self, outgoing, incoming, []) and @counters == old @counters
   claim @history == old @history
 
   @drop_edges(outgoing.edges)
   @drop_nodes(outgoing.nodes)
   @put_nodes(incoming.nodes)
   @put_edges(incoming.edges)
+}
+
+fn Graph.set_labels(edit self, side: Side, relabelings: [Relabeling]) {
+  proved require are_of_different_nodes(relabelings)
+  proved require every relabeling in relabelings { @catalog.nodes.has(relabeling.node) }
+  claim identical(@catalog.edges, old @catalog.edges) and @counters == old @counters
+  claim @has_labels(side, relabelings) and @history == old @history
+  claim every id: NodeId {
+    relabels(relabelings, id) or @label(id) == (old self).label(id)
+  }
+
+  for relabeling in relabelings { @set_label(relabeling.node, label_on(side, relabeling)) }
 }
 
 fn Graph.drop_edges(edit self, edges: Map<EdgeId, Edge>) {

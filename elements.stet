@@ -25,6 +25,10 @@ pub fn Edge.touches(self, node: NodeId) -> Bool { @from == node or @to == node }
 // Some of a graph's nodes, with their labels, and some of its edges. An edge's ends may be outside.
 pub data Piece { nodes: Map<NodeId, Text> = Map(), edges: Map<EdgeId, Edge> = Map() }
 
+pub data Relabeling { node: NodeId, old_label: Text, new_label: Text }
+
+internal fn Relabeling.is_change(self) -> Bool { @old_label != @new_label }
+
 // Why a change wasn't made.
 pub type Refusal =
   // The change needs this node or edge, which is gone or is no longer as it was.

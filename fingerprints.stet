@@ -1,15 +1,21 @@
-// A few bytes that stand for all that an application deleted and added.
+// A few bytes that stand for all that an application deleted, added and relabeled.
 
 import sha256
 
-import ./elements { Piece }
+import ./elements { Piece, Relabeling }
 
 internal type Fingerprint = [u8; 32]
 
-internal fn fingerprint_of(removed: Piece, added: Piece) -> Fingerprint {
+internal fn fingerprint_of(removed: Piece, added: Piece, relabeled: [Relabeling]) -> Fingerprint {
   var bytes = List<u8>()
   put_piece(edit bytes, removed)
   put_piece(edit bytes, added)
+  for relabeling in relabeled.sorted_by(relabeling => relabeling.node.number) {
+    bytes.put_le_i64(relabeling.node.number)
+    put_label(edit bytes, relabeling.old_label)
+    put_label(edit bytes, relabeling.new_label)
+  }
+
   sha256.sha256(bytes)
 }
 

@@ -5,7 +5,7 @@ pub module
 import ./caps { Cap }
 import ./catalog { Catalog, View }
 import ./elements
-import ./graphs { Change, Counters, is_numbered_between }
+import ./graphs { Change, Counters, is_numbered_between, relabels }
 import ./labels { Variables, asks_for, label_is }
 import ./patterns { Pattern }
 import ./rules
@@ -19,6 +19,7 @@ pub type NodeId = elements.NodeId
 pub type EdgeId = elements.EdgeId
 pub type Edge = elements.Edge
 pub type Piece = elements.Piece
+pub type Relabeling = elements.Relabeling
 pub type Refusal = elements.Refusal
 pub type Sighting = elements.Sighting
 

@@ -1,7 +1,7 @@
 // The graph itself. Only this module can change one, so its claims cover every change.
 
 import ./catalog { Catalog }
-import ./elements { Edge, EdgeId, NodeId, Piece, Refusal }
+import ./elements { Edge, EdgeId, NodeId, Piece, Refusal, Relabeling }
 import ./fingerprints { Fingerprint, fingerprint_of }
 import ./numbers { follows }
 
@@ -194,7 +194,7 @@ pub Graph is Shown {
   }
 }
 
-// Every change is made of the four steps below.
+// Every change is made of the five steps below.
 
 fn Graph.put_node(edit self, id: NodeId, take label: Text) {
   proved require not @catalog.nodes.has(id) and id.number < @counters.next_node
@@ -210,6 +210,13 @@ fn Graph.put_edge(edit self, id: EdgeId, take edge: Edge) {
   @touching[edge.from].add(id)
   @touching[edge.to].add(id)
   @catalog.put_edge(id, edge)
+}
+
+fn Graph.set_label(edit self, id: NodeId, take label: Text) {
+  proved require @catalog.nodes.has(id)
+
+  @catalog.drop_node(id)
+  @catalog.put_node(id, label)
 }
 
 fn Graph.drop_node(edit self, id: NodeId) {

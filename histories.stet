@@ -85,9 +85,14 @@ spec fn are_latest(records: [Record], graph: Graph) -> Bool {
     and every record in records { is_in_force(record, graph) }
 }
 
-// A node's label before the first of the records that deleted or added it, or else in the graph.
+// A node's label before the first of the records that deleted, added or relabeled it, or else in
+// the graph.
 spec fn label_before(records: [Record], graph: Graph, id: NodeId) -> Text? {
   first = records.first() else return graph.label(id)
+  if first.relabeled().first_where(relabeling => relabeling.node == id) is some(relabeling) {
+    return relabeling.old_label
+  }
+
   if first.deleted().nodes.has(id) or first.added().nodes.has(id) {
     return first.deleted().nodes.get(id)
   }

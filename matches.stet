@@ -10,7 +10,14 @@ pub type Match {
   pub readonly edges: List<EdgeId>,
   // The label of each variable in `keep` and `delete`, by its name.
   pub readonly variables: Map<Text, Text>,
+  // One for each item of the rule's `relabel`, even if it isn't a change.
+  relabelings: List<Relabeling>,
 } where nodes.size == rule.present.nodes.size and edges.size == rule.present.edges.size
+  // Each new label is the one that the rule gives that node, made from the match's variables.
+  claim @relabelings.size == @rule.new_labels.size and every at, relabeling in @relabelings {
+    new = @rule.new_labels[at]
+    @nodes.get(new.node) == relabeling.node and new.label.means(@variables, relabeling.new_label)
+  }
 
 Match is Equal
 
@@ -30,6 +37,14 @@ pub fn Match.node(self, name: Str) -> NodeId? {
 pub fn Match.deleted_nodes(self) -> [NodeId] { @nodes[@rule.kept_node_count..] }
 
 pub fn Match.deleted_edges(self) -> [EdgeId] { @edges[@rule.kept_edge_count..] }
+
+fn Match.label_changes(self) -> List<Relabeling> {
+  @relabelings.filter(relabeling => relabeling.is_change())
+}
+
+fn Match.changes_label_of(self, id: NodeId) -> Bool {
+  @relabelings.any(relabeling => relabeling.node == id and relabeling.is_change())
+}
 
 spec fn Match.is_of_one_of(self, rules: [Rule]) -> Bool {
   any rule in rules { identical(@rule.value, rule) }
@@ -90,10 +105,18 @@ fn Finder.next(
     return none
   }
 
+  nodes = @search.found_nodes()
+  relabelings = @rule.new_labels.map(new => Relabeling {
+    node: nodes[new.node],
+    old_label: graph.catalog.nodes[nodes[new.node]],
+    new_label: new.label.written(@search.variables),
+  })
+
   Match {
     rule: @rule,
-    nodes: @search.found_nodes(),
+    nodes,
     edges: @search.found_edges(),
     variables: @search.variables,
+    relabelings,
   }
 }

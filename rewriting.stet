@@ -10,18 +10,21 @@ pub type Record {
   before: ProofOnly<Graph>,
   after: ProofOnly<Graph>,
 }
-  // The match was safe, and what was deleted and added is what its rule says.
+  // The match was safe, and what was deleted, added and relabeled is what its rule says.
   claim if check(@before, @found) returns refusal { refusal is none }
   claim is_present(@before, @found) and leaves_no_edge_dangling(@before, @found)
   claim @found.deletes(@change.removed)
     and @found.adds(@change.added, @change.before, @change.after)
+  claim @change.relabeled == @found.label_changes()
   claim every node, label in @before.catalog.nodes {
     @found.nodes.has(node)
       or (@after.label(node) == label and has_same_edges_at(@after, @before, node))
   }
   // The record has all that changed, and can be reversed.
   claim @before.holds(@change.removed)
-    and @after.is_exchange_of(@before, @change.removed, @change.added)
+    and @after.is_exchange_of(@before, @change.removed, @change.added, @change.relabeled)
+  claim @before.has_labels(:before, @change.relabeled)
+    and @after.has_labels(:after, @change.relabeled)
   claim @after.can_exchange(@change.added, @change.removed)
   claim @change.before == @before.counters and @change.after == @after.counters
   claim @change.number == @before.history.size
@@ -32,6 +35,9 @@ pub fn Record.deleted(self) -> read Piece { @change.removed }
 
 // Returns the nodes and the edges that were added, in the order of the rule's `add`.
 pub fn Record.added(self) -> read Piece { @change.added }
+
+// Returns the nodes whose labels changed, in the order of the rule's `relabel`.
+pub fn Record.relabeled(self) -> [Relabeling] { @change.relabeled }
 
 // Returns the node that a name in the rule's `keep`, `delete` or `add` stood for.
 pub fn Record.node(self, name: Str) -> NodeId? {
@@ -45,10 +51,16 @@ pub fn apply(edit graph: Graph, found: Match) -> Record fails Refusal {
   claim if fails { identical(graph, old graph) }
   claim if succeeds { leaves_no_edge_dangling(old graph, found) }
 
-  // What the match deletes is gone, and everything else that was there is as it was.
+  // What the match relabels has its new label, and the record lists those that changed.
+  claim if succeeds {
+    graph.has_labels(:after, result.relabeled()) and result.relabeled() == found.label_changes()
+  }
+
+  // What it deletes is gone, and everything else that was there is as it was.
   claim if succeeds {
     every id, label in (old graph).catalog.nodes {
-      graph.label(id) == if found.deleted_nodes().has(id) { none } else { some(label) }
+      relabels(result.relabeled(), id)
+        or graph.label(id) == if found.deleted_nodes().has(id) { none } else { some(label) }
     }
   }
 
@@ -73,7 +85,8 @@ pub fn apply(edit graph: Graph, found: Match) -> Record fails Refusal {
   // The record has all that changed, and can be reversed.
   claim if succeeds {
     (old graph).holds(result.deleted())
-      and graph.is_exchange_of(old graph, result.deleted(), result.added())
+      and graph.is_exchange_of(old graph, result.deleted(), result.added(), result.relabeled())
+      and (old graph).has_labels(:before, result.relabeled())
       and graph.can_exchange(result.added(), result.deleted())
       and result.change.before == (old graph).counters
       and result.change.after == graph.counters
@@ -91,7 +104,7 @@ pub fn apply(edit graph: Graph, found: Match) -> Record fails Refusal {
   if check(graph, found) is some(refusal) { fail refusal }
   removed = graph.piece(found.deleted_nodes(), found.deleted_edges())
   (added, after) = found.additions(graph.counters)
-  change = graph.rewrite(removed, added, after)
+  change = graph.rewrite(removed, added, found.label_changes(), after)
   Record { found, change, before: proof_only(earlier), after: proof_only(graph) }
 }
 
@@ -137,17 +150,20 @@ spec fn has_same_edges_at(graph: Graph, earlier: Graph, node: NodeId) -> Bool {
 
 // Reverses an application. Later changes may stay, as long as they aren't in the way: what it added
 // has to be there with no other edges attached, and so do the ends of the edges that it deleted.
+// What it relabeled has to have the new label, but may have any edges.
 // A graph only accepts the records of its own history, and undoes each application once.
 pub fn undo(edit graph: Graph, record: Record) fails Refusal {
   claim succeeds
     == ((old graph).has_made(record.change)
+      and (old graph).has_labels(:after, record.relabeled())
       and (old graph).can_exchange(record.added(), record.deleted())
       and not (old graph).has_undone(record.change.number))
   claim (fails :foreign_record) == not (old graph).has_made(record.change)
   claim if fails :already_undone { (old graph).has_undone(record.change.number) }
   claim if fails { identical(graph, old graph) }
   claim if succeeds {
-    graph.is_exchange_of(old graph, record.added(), record.deleted())
+    graph.is_exchange_of(old graph, record.added(), record.deleted(), record.relabeled())
+      and graph.has_labels(:before, record.relabeled())
   }
 
   claim if succeeds

@@ -36,6 +36,11 @@ pub type Mistake =
   | unknown_variable(Text)
   // This item of `keep` or `delete` has a joined label, which a search can't take apart.
   | joined_label_in_match(Item)
+  // This name is in `relabel`, but isn't that of a node in `keep`.
+  | relabeled_but_not_kept(Text)
+  | relabeled_twice(Text)
+  // This item of `relabel` is an edge, or has no label.
+  | not_a_relabeling(Item)
 
 pub data InvalidRule { rule: Text, mistake: Mistake }
 
@@ -50,6 +55,10 @@ pub InvalidRule is Shown {
       :unknown_variable(name) => "the variable \"{name}\" isn't in keep or delete"
       :joined_label_in_match(item) =>
         "{item.description()} is matched, so its label can't be joined"
+      :relabeled_but_not_kept(name) => "\"{name}\" is relabeled, but isn't a node that is kept"
+      :relabeled_twice(name) => "\"{name}\" is relabeled twice"
+      :not_a_relabeling(item) =>
+        "{item.description()} is in relabel, which only takes nodes with labels"
     }
 
     "rule \"{@rule}\": {problem}"
@@ -58,6 +67,9 @@ pub InvalidRule is Shown {
 
 // The ends are positions in the rule's names.
 internal data AddedEdge { from: Size, label: Label, to: Size }
+
+// The node is a position in the rule's names.
+internal data NewLabel { node: Size, label: Label }
 
 pub type Rule {
   pub readonly name: Text,
@@ -69,12 +81,14 @@ pub type Rule {
   internal readonly kept_edge_count: Size,
   internal readonly added_labels: List<Label>,
   internal readonly added_edges: List<AddedEdge>,
+  internal readonly new_labels: List<NewLabel>,
   // What mustn't be there. Each of these starts with all the nodes and edges of `present`.
   internal readonly absent: List<Pattern>,
   // For each of those, the cap that it is, if it's one.
   internal readonly caps: List<Cap?>,
 } where kept_node_count <= present.nodes.size and kept_edge_count <= present.edges.size
   claim @names.size == @present.nodes.size + @added_labels.size
+  claim every new in @new_labels { new.node < @kept_node_count }
   // An added edge only ends at a node that the rule keeps or adds.
   claim every edge in @added_edges {
     every end in [edge.from, edge.to] {
@@ -86,21 +100,31 @@ Rule is Equal
 
 // Makes a rule that matches wherever all of `keep` and `delete` is present, and is refused wherever
 // all of any one list in `absent` is there too. Edges in `add` and `absent` may end at the matched
-// nodes and at the nodes of their own list.
+// nodes and at the nodes of their own list. `relabel` has kept nodes, each with its new label.
 pub fn Rule.new(
   name: Str,
   keep: [Item] = [],
   delete: [Item] = [],
   add: [Item] = [],
   absent: [List<Item>] = [],
+  relabel: [Item] = [],
 ) -> Rule fails InvalidRule {
-  claim if succeeds { result.is_written_as(keep, delete, add, absent) }
+  claim if succeeds { result.is_written_as(keep, delete, add, absent, relabel) }
 
-  build(name, keep, delete, add, absent) catch mistake { fail InvalidRule { rule: name, mistake } }
+  build(name, keep, delete, add, absent, relabel) catch mistake {
+    fail InvalidRule { rule: name, mistake }
+  }
 }
 
-fn build(name: Str, keep: [Item], delete: [Item], add: [Item], absent: [List<Item>]) -> Rule {
-  claim if succeeds { result.is_written_as(keep, delete, add, absent) }
+fn build(
+  name: Str,
+  keep: [Item],
+  delete: [Item],
+  add: [Item],
+  absent: [List<Item>],
+  relabel: [Item],
+) -> Rule {
+  claim if succeeds { result.is_written_as(keep, delete, add, absent, relabel) }
 
   for item in keep + delete {
     if item is :node_with(_, :joined(_)) | :edge_with(_, :joined(_), _) {
@@ -133,6 +157,8 @@ fn build(name: Str, keep: [Item], delete: [Item], add: [Item], absent: [List<Ite
   added_labels = whole.pattern.nodes[present_nodes..].map(label => required(label))
   labeled_edges = with_labels(added_edges)
   require_known(added_labels + labeled_edges.map(edge => edge.label), present.pattern)
+  new_labels = new_labels_of(relabel, whole.names[..kept_node_count])
+  require_known(new_labels.map(new => new.label), present.pattern)
   absent_patterns = present.patterns_with(absent, proof_only(keep + delete))
   for pattern in absent_patterns {
     require_known(pattern.labels().filter(label => label is :joined(_)), present.pattern)
@@ -149,6 +175,7 @@ fn build(name: Str, keep: [Item], delete: [Item], add: [Item], absent: [List<Ite
     kept_edge_count,
     added_labels,
     added_edges: labeled_edges,
+    new_labels,
     absent: absent_patterns,
     caps,
   }
@@ -162,6 +189,25 @@ fn with_labels(edges: [PatternEdge]) -> List<AddedEdge> {
   }
 
   edges.map(edge => AddedEdge { from: edge.from, label: required(edge.label), to: edge.to })
+}
+
+fn new_labels_of(items: [Item], kept: [Text]) -> List<NewLabel> {
+  claim if succeeds { are_new_labels_of(result, kept, items) }
+
+  var all = List<NewLabel>()
+  for item in items {
+    (name, label) = match item {
+      :node(name, text) => (name, Label.text(text))
+      :node_with(name, label) => (name, label)
+      else => fail Mistake.not_a_relabeling(item)
+    }
+
+    node = kept.find(name) else fail Mistake.relabeled_but_not_kept(name)
+    if all.any(earlier => earlier.node == node) { fail Mistake.relabeled_twice(name) }
+    all.push(NewLabel { node, label })
+  }
+
+  all
 }
 
 fn required(label: Label?) -> Label { label else fail Mistake.added_without_label }

@@ -21,11 +21,13 @@ pub fn check(graph: Graph, found: Match) -> Refusal? {
 }
 
 // The graph has each of the match's nodes and edges, with the labels and ends that its rule gives.
-// Each variable stands for the one label that the match has for it.
+// Each variable stands for the one label that the match has for it, and each node that it relabels
+// has the label that it was found with.
 spec fn is_present(graph: Graph, found: Match) -> Bool {
   (every at, wanted in found.rule.present.nodes {
     graph.label(found.nodes[at]) is some(label) and asks_for(wanted, found.variables, label)
   })
+    and graph.has_labels(:before, found.relabelings)
     and every at, wanted in found.rule.present.edges {
       graph.edge(found.edges[at]) is some(edge)
         and found.nodes.get(wanted.from) == edge.from
@@ -93,6 +95,12 @@ fn missing_part(graph: Graph, found: Match) -> Refusal? {
   for at, id in found.nodes {
     label = graph.label(id) else return :missing_node(id)
     if not label_is(present.nodes[at], found.variables, label) { return :missing_node(id) }
+  }
+
+  for relabeling in found.relabelings {
+    if graph.label(relabeling.node) != relabeling.old_label {
+      return :missing_node(relabeling.node)
+    }
   }
 
   for at, id in found.edges {

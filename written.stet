@@ -8,6 +8,7 @@ spec fn Rule.is_written_as(
   delete: [Item],
   add: [Item],
   absent: [List<Item>],
+  relabel: [Item],
 ) -> Bool {
   is_pattern_of(@present, keep + delete)
     and @kept_node_count == nodes_in(keep).size
@@ -20,6 +21,7 @@ spec fn Rule.is_written_as(
       label_of(edges_in(add)[at]) == edge.label
         and joins(edges_in(add)[at], @names, edge.from, edge.to)
     })
+    and are_new_labels_of(@new_labels, @names, relabel)
     and @absent.size == absent.size
     and every at, items in absent { is_pattern_of(@absent[at], keep + delete + items) }
 }
@@ -49,6 +51,12 @@ spec fn is_pattern_of(pattern: Pattern, items: [Item]) -> Bool {
 spec fn are_edges_of(edges: [PatternEdge], names: [Text], items: [Item]) -> Bool {
   edges.size == edges_in(items).size and every at, item in edges_in(items) {
     label_of(item) == edges[at].label and joins(item, names, edges[at].from, edges[at].to)
+  }
+}
+
+spec fn are_new_labels_of(new_labels: [NewLabel], names: [Text], items: [Item]) -> Bool {
+  new_labels.size == items.size and every at, new in new_labels {
+    names.get(new.node) == name_of(items[at]) and label_of(items[at]) == new.label
   }
 }
 

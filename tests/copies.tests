@@ -4,7 +4,7 @@ import graph_rewrite { EdgeId, Graph, Item, NodeId, Record, Refusal, RefusedAt, 
 import graph_rewrite { apply, find, undo, undo_all }
 import random
 
-import ./helpers { graph_of, n, only_candidate }
+import ./helpers { graph_of, n, only_candidate, rename }
 
 fn draft_and_note() -> Graph { graph_of(["draft", "note"]) }
 
@@ -62,6 +62,19 @@ test "a copy's record is refused whether or not it fits" {
   expect "{graph}" == "n1: note"
 }
 
+test "a copy's record is foreign if it only relabeled differently" {
+  var graph = graph_of(["task"])
+  var other = copy graph
+  dropped = apply_only(edit other, rename("dropped"))
+  done = apply_only(edit graph, rename("done"))
+  filed = apply_only(edit graph, rename("filed"))
+  expect undo(edit graph, dropped) fails :foreign_record
+  expect undo(edit graph, done) fails :missing_node(n(0))
+  undo(edit graph, filed)
+  undo(edit graph, done)
+  expect graph == graph_of(["task"])
+}
+
 // A graph, with a plain account of its history that keeps each record whole.
 data Tracked { graph: Graph, records: List<Record> = [], undone: Set<Size> = Set() }
 
@@ -75,7 +88,9 @@ fn Tracked.track(edit self, record: Record) -> Placed {
 
 fn Tracked.own_record_for(self, offered: Placed) -> Record? {
   own = try @records.get(offered.place)
-  if own.deleted() != offered.record.deleted() or own.added() != offered.record.added() {
+  if own.deleted() != offered.record.deleted()
+      or own.added() != offered.record.added()
+      or Set.of(own.relabeled()) != Set.of(offered.record.relabeled()) {
     return none
   }
 
@@ -120,6 +135,8 @@ fn small_rules() -> List<Rule> {
     Rule.new("sprout", add: [:node("a", "note")]),
     Rule.new("tie", keep: [:any_node("a")], add: [:edge("a", "loop", "a")]),
     Rule.new("untie", keep: [:any_node("a")], delete: [:any_edge("a", "a")]),
+    rename("note"),
+    rename("draft"),
   ]
 }
 
@@ -155,11 +172,12 @@ test "however copies are made, changed and mixed up, each accepts just its own h
 }
 
 // First applications, of which each differs from some other in just one label, end or identifier,
-// in whether it deleted or added, or only in the order of its rule.
+// in whether it deleted, added or relabeled, or only in the order of its rule.
 fn near_misses() -> List<Tracked> {
   var all = List<Tracked>()
   for (first, second, label) in [("p", "q", ""), ("pq", "", ""), ("p", "", "q"), ("p", "q", "q")] {
     nodes: List<Item> = [:node("0", first), :node("1", second)]
+    swapped: List<Item> = [:node("0", second), :node("1", first)]
     for (from, to) in [(0, 1), (1, 1), (0, 0)] {
       edge = Item.edge("{from}", label, "{to}")
       back = Item.edge("1", "back", "0")
@@ -171,6 +189,9 @@ fn near_misses() -> List<Tracked> {
         (bare, Rule.new("add", keep: nodes, add: [edge, back])),
         (bare, Rule.new("delete", delete: nodes)),
         (bare, Rule.new("delete", delete: nodes.reversed())),
+        (bare, Rule.new("relabel", keep: nodes, relabel: [:node("{to}", label)])),
+        (bare, Rule.new("relabel", keep: nodes, relabel: swapped)),
+        (bare, Rule.new("relabel", keep: nodes, relabel: swapped.reversed())),
         (joined, Rule.new("delete", keep: nodes, delete: [edge, back])),
         (joined, Rule.new("delete", keep: nodes, delete: [back, edge])),
       ] {

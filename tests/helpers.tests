@@ -49,3 +49,8 @@ pub fn run_by(mode: Mode, edit graph: Graph, rules: [Rule], max_steps: Size) -> 
     :in_batches => run_in_batches(edit graph, rules, max_steps)
   }
 }
+
+// Gives any node this label.
+pub fn rename(label: Text) -> Rule {
+  Rule.new(label, keep: [:any_node("a")], relabel: [:node("a", label)])
+}

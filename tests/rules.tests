@@ -5,8 +5,9 @@ fn mistake_in(
   delete: [Item] = [],
   add: [Item] = [],
   absent: [List<Item>] = [],
+  relabel: [Item] = [],
 ) -> Mistake? {
-  _ = Rule.new("test", keep, delete, add, absent) catch e { return e.mistake }
+  _ = Rule.new("test", keep, delete, add, absent, relabel) catch e { return e.mistake }
   none
 }
 
@@ -80,12 +81,38 @@ test "what is kept or deleted can't have a joined label" {
   expect mistake_in(keep: [a], delete: [item]) == :joined_label_in_match(item)
 }
 
+test "a rule relabels only nodes that it keeps, once each, and with its match's variables" {
+  keep = [Item.node_with("a", :variable("x"))]
+  (a, d, n) = (Item.node("a", "new"), Item.node("d", "new"), Item.node("n", "new"))
+  expect mistake_in(keep, delete: [d], add: [n], relabel: [a]) is none
+  expect mistake_in(keep, delete: [d], relabel: [d]) == :relabeled_but_not_kept("d")
+  expect mistake_in(keep, add: [n], relabel: [n]) == :relabeled_but_not_kept("n")
+  expect mistake_in(keep, absent: [[n]], relabel: [n]) == :relabeled_but_not_kept("n")
+  expect mistake_in(keep, relabel: [a, a]) == :relabeled_twice("a")
+
+  label = each(Label.variable("y"), Label.joined([:variable("y")]))
+  expect mistake_in(keep, absent: [[:node_with("b", :variable("y"))]], relabel: [
+    :node_with("a", label),
+  ]) == :unknown_variable("y")
+}
+
+test "an edge isn't relabeled, and nor is a node without a label" {
+  edge = Item.edge("a", "x", "a")
+  item = each(edge, Item.any_node("a"))
+  expect mistake_in(keep: [:any_node("a"), edge], relabel: [item]) == :not_a_relabeling(item)
+}
+
 fn message(mistake: Mistake) -> Text { "{InvalidRule { rule: "r", mistake }}" }
 
 test "a mistake's message names the culprit" {
   expect message(:unknown_variable("y")) == `rule "r": the variable "y" isn't in keep or delete`
   expect message(:joined_label_in_match(:edge_with("a", :joined([]), "b")))
     == `rule "r": the edge from "a" to "b" is matched, so its label can't be joined`
+  expect message(:relabeled_but_not_kept("d"))
+    == `rule "r": "d" is relabeled, but isn't a node that is kept`
+  expect message(:relabeled_twice("a")) == `rule "r": "a" is relabeled twice`
+  expect message(:not_a_relabeling(:any_node("a")))
+    == `rule "r": the node "a" is in relabel, which only takes nodes with labels`
 }
 
 test "a mistake's message names the rule" {
