@@ -41,8 +41,11 @@ internal spec fn is_numbered_between(piece: Piece, before: Counters, after: Coun
     }
 }
 
-// One of a relabeling's two labels.
-internal type Side = before | after
+// One of a relabeling's two labels, and what going to it adds to the count of a node's relabelings.
+internal table Side | step: Int {
+  before            | -1
+  after             | 1
+}
 
 fn label_on(side: Side, relabeling: Relabeling) -> read Text {
   match side {
@@ -90,7 +93,7 @@ internal fn Graph.rewrite(
   require are_of_different_nodes(relabeled)
   require relabeled.all(relabeling => not removed.nodes.has(relabeling.node))
   claim identical(result.removed, old removed) and identical(result.added, old added)
-  claim result.relabeled == old relabeled and @has_labels(:after, result.relabeled)
+  claim result.relabeled == old relabeled and @went_to(:after, result.relabeled, old self)
   claim result.before == old @counters and result.after == after and @counters == after
   claim (old self).holds(result.removed)
     and @is_exchange_of(old self, result.removed, result.added, result.relabeled)
@@ -122,15 +125,17 @@ internal fn Graph.reverse(edit self, change: Change) fails Refusal {
   claim if fails { identical(self, old self) }
   claim if succeeds {
     @is_exchange_of(old self, change.added, change.removed, change.relabeled)
-      and @has_labels(:before, change.relabeled)
+      and @went_to(:before, change.relabeled, old self)
   }
 
   claim @counters
-    == if succeeds and old @counters == (old self).history[change.number].after {
-      (old @counters).without(change)
-    } else {
-      old @counters
-    }
+    == if succeeds
+        and old @counters == (old self).history[change.number].after
+        and not @has_relabeled_any_of(change.added) {
+          (old @counters).without(change)
+        } else {
+          old @counters
+        }
 
   claim if succeeds {
     every number: Size {
@@ -149,9 +154,15 @@ internal fn Graph.reverse(edit self, change: Change) fails Refusal {
   @set_labels(:before, change.relabeled)
   @history[change.number].is_undone = true
 
-  // If a later change has taken identifiers, its record may mention this one's, so those mustn't be
-  // given out again.
-  if @counters == @history[change.number].after { @counters = @counters.without(change) }
+  // If a later change has taken identifiers, or has relabeled a node that this one added, its
+  // record may mention this one's identifiers, so those mustn't be given out again.
+  if @counters == @history[change.number].after and not @has_relabeled_any_of(change.added) {
+    @counters = @counters.without(change)
+  }
+}
+
+internal fn Graph.has_relabeled_any_of(self, piece: Piece) -> Bool {
+  piece.nodes.any((id, _) => @times_relabeled(id) != 0)
 }
 
 // Takes back the identifiers that a change added. If it comes from a copy and added no nodes, say,
@@ -188,6 +199,19 @@ internal spec fn Graph.holds(self, piece: Piece) -> Bool {
 
 internal spec fn Graph.has_labels(self, side: Side, relabelings: [Relabeling]) -> Bool {
   every relabeling in relabelings { @label(relabeling.node) == label_on(side, relabeling) }
+}
+
+// The nodes have their labels from this side, and the graph has counted that since the earlier one.
+internal spec fn Graph.went_to(
+  self,
+  side: Side,
+  relabelings: [Relabeling],
+  earlier: Graph,
+) -> Bool {
+  @has_labels(side, relabelings) and every id: NodeId {
+    @times_relabeled(id)
+      == earlier.times_relabeled(id) + if relabels(relabelings, id) { side.step } else { 0 }
+  }
 }
 
 // The outgoing piece is there, the incoming one's identifiers are free, and no edge would dangle.
@@ -298,12 +322,12 @@ fn Graph.set_labels(edit self, side: Side, relabelings: [Relabeling]) {
   proved require are_of_different_nodes(relabelings)
   proved require every relabeling in relabelings { @catalog.nodes.has(relabeling.node) }
   claim identical(@catalog.edges, old @catalog.edges) and @counters == old @counters
-  claim @has_labels(side, relabelings) and @history == old @history
+  claim @went_to(side, relabelings, old self) and @history == old @history
   claim every id: NodeId {
     relabels(relabelings, id) or @label(id) == (old self).label(id)
   }
 
-  for relabeling in relabelings { @set_label(relabeling.node, label_on(side, relabeling)) }
+  for relabeling in relabelings { @set_label(side, relabeling) }
 }
 
 fn Graph.drop_edges(edit self, edges: Map<EdgeId, Edge>) {

@@ -18,6 +18,8 @@ pub type Graph {
   // Each application so far, even those that have been undone. The nodes and edges can't tell which
   // records may be undone, since other changes may make them just as an application left them.
   internal readonly history: List<Application>,
+  // For each node that has any, how many changes to its label haven't been undone.
+  relabel_counts: Map<NodeId, Int>,
 }
   // No edge dangles.
   claim every _, edge in @catalog.edges {
@@ -33,6 +35,8 @@ pub type Graph {
   // A fresh identifier is never one that's in use.
   claim every id, _ in @catalog.nodes { id.number < @counters.next_node }
   claim every id, _ in @catalog.edges { id.number < @counters.next_edge }
+  // Nor is it one that a record could still relabel.
+  claim every id: NodeId { @times_relabeled(id) == 0 or id.number < @counters.next_node }
   // Neither an application nor its undoing is ever forgotten.
   claim every method { @remembers_history_of(old self) }
 
@@ -46,7 +50,13 @@ Graph is Equal {
 }
 
 pub fn Graph.new() -> Graph {
-  Graph { catalog: Catalog.new(), touching: Map(), counters: Counters {}, history: [] }
+  Graph {
+    catalog: Catalog.new(),
+    touching: Map(),
+    counters: Counters {},
+    history: [],
+    relabel_counts: Map(),
+  }
 }
 
 pub fn Graph.node_count(self) -> Size { @catalog.nodes.size }
@@ -78,6 +88,8 @@ pub fn Graph.edges_at(self, node: NodeId) -> List<EdgeId>? {
 
 // Counts the edges that touch a node of this graph. A loop counts once.
 internal fn Graph.degree(self, node: NodeId) -> Size { @touching[node].size }
+
+internal fn Graph.times_relabeled(self, node: NodeId) -> Int { @relabel_counts.get(node) else 0 }
 
 // Says which edge would be left dangling if these nodes and edges were deleted.
 internal fn Graph.dangling(self, nodes: [NodeId], edges: [EdgeId]) -> Refusal? {
@@ -212,11 +224,15 @@ fn Graph.put_edge(edit self, id: EdgeId, take edge: Edge) {
   @catalog.put_edge(id, edge)
 }
 
-fn Graph.set_label(edit self, id: NodeId, take label: Text) {
-  proved require @catalog.nodes.has(id)
+// Makes a change of label if the side is `:after`, and takes it back if it's `:before`.
+fn Graph.set_label(edit self, side: Side, relabeling: Relabeling) {
+  proved require @catalog.nodes.has(relabeling.node)
 
+  id = relabeling.node
   @catalog.drop_node(id)
-  @catalog.put_node(id, label)
+  @catalog.put_node(id, label_on(side, relabeling))
+  count = @times_relabeled(id) + side.step
+  if count == 0 { @relabel_counts.swap_remove(id) } else { @relabel_counts[id] = count }
 }
 
 fn Graph.drop_node(edit self, id: NodeId) {

@@ -70,10 +70,12 @@ proof fn history_leaves_the_rest_alone(records: [Record], earlier: Graph, graph:
   }
 }
 
-// The graphs have the same nodes and edges, and the same identifiers to come.
+// The graphs have the same nodes and edges, the same identifiers to come, and as many relabelings
+// still to undo.
 spec fn is_just_like(graph: Graph, other: Graph) -> Bool {
   graph.counters == other.counters
     and (every id: NodeId { graph.label(id) == other.label(id) })
+    and (every id: NodeId { graph.times_relabeled(id) == other.times_relabeled(id) })
     and every id: EdgeId { graph.edge(id) == other.edge(id) }
 }
 

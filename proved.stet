@@ -11,6 +11,7 @@ pub fn apply_then_undo(edit graph: Graph, matches: [Match]) {
   claim every id: EdgeId { graph.edge(id) == (old graph).edge(id) }
   claim graph == old graph
   claim graph.counters == (old graph).counters
+  claim every id: NodeId { graph.times_relabeled(id) == (old graph).times_relabeled(id) }
   claim (old graph).history.is_prefix_of(graph.history)
 
   first = matches.first() else return

@@ -24,7 +24,7 @@ pub type Record {
   claim @before.holds(@change.removed)
     and @after.is_exchange_of(@before, @change.removed, @change.added, @change.relabeled)
   claim @before.has_labels(:before, @change.relabeled)
-    and @after.has_labels(:after, @change.relabeled)
+    and @after.went_to(:after, @change.relabeled, @before)
   claim @after.can_exchange(@change.added, @change.removed)
   claim @change.before == @before.counters and @change.after == @after.counters
   claim @change.number == @before.history.size
@@ -53,7 +53,8 @@ pub fn apply(edit graph: Graph, found: Match) -> Record fails Refusal {
 
   // What the match relabels has its new label, and the record lists those that changed.
   claim if succeeds {
-    graph.has_labels(:after, result.relabeled()) and result.relabeled() == found.label_changes()
+    graph.went_to(:after, result.relabeled(), old graph)
+      and result.relabeled() == found.label_changes()
   }
 
   // What it deletes is gone, and everything else that was there is as it was.
@@ -163,18 +164,24 @@ pub fn undo(edit graph: Graph, record: Record) fails Refusal {
   claim if fails { identical(graph, old graph) }
   claim if succeeds {
     graph.is_exchange_of(old graph, record.added(), record.deleted(), record.relabeled())
-      and graph.has_labels(:before, record.relabeled())
+      and graph.went_to(:before, record.relabeled(), old graph)
   }
 
   claim if succeeds
       and is_in_force(record, old graph)
-      and (old graph).counters == record.change.after {
+      and (old graph).counters == record.change.after
+      and not graph.has_relabeled_any_of(record.added()) {
     graph.counters == record.change.before
   }
 
   // The latest application is never refused, and even its identifiers are given back.
   claim if is_in_force(record, old graph) and is_just_like(old graph, record.after) {
     succeeds and is_just_like(graph, record.before)
+  }
+
+  // It frees no identifier that another record could still relabel.
+  claim every id: NodeId {
+    graph.times_relabeled(id) == 0 or id.number < graph.counters.next_node
   }
 
   // It frees no identifier but those that the record added.

@@ -1,4 +1,4 @@
-import graph_rewrite { Graph, Piece, Relabeling, Rule, apply, check, find, undo }
+import graph_rewrite { Graph, NodeId, Piece, Record, Relabeling, Rule, apply, check, find, undo }
 
 import ./helpers { e, graph_of, n, only_candidate, rename }
 
@@ -82,4 +82,33 @@ test "a relabeling is undone once, even if the node gets the new label again" {
   expect undo(edit graph, first) fails :missing_node(n(0))
   _ = apply(edit graph, first.found)
   expect undo(edit graph, first) fails :already_undone
+}
+
+// Adds a "draft" n1 to a graph with a "task" n0, and relabels one of them there and back.
+fn there_and_back(edit graph: Graph, node: NodeId) -> [Record; 3] {
+  made = apply(edit graph, only_candidate(graph, Rule.new("make", add: [:node("a", "draft")])))
+  label = copy graph.label(node) else panic("it's one of the two")
+  there = apply(edit graph, only_candidate(graph, rename("final"), at: [("a", node)]))
+  back = apply(edit graph, only_candidate(graph, rename(label), at: [("a", node)]))
+  [made, there, back]
+}
+
+test "a record never comes to relabel a newer node that has the same identifier" {
+  var graph = graph_of(["task"])
+  [made, _, back] = there_and_back(edit graph, n(1))
+  undo(edit graph, made)
+  expect graph.add_node("draft") == n(2)
+  expect undo(edit graph, back) fails :missing_node(n(1))
+}
+
+test "an undo still frees a node's identifier if only other nodes were relabeled" {
+  var graph = graph_of(["task"])
+  undo(edit graph, there_and_back(edit graph, n(0))[0])
+  expect graph.add_node("draft") == n(1)
+}
+
+test "an undo frees a node's identifier once its relabelings have been undone" {
+  var graph = graph_of(["task"])
+  for record in reverse there_and_back(edit graph, n(1)) { undo(edit graph, record) }
+  expect graph.add_node("draft") == n(1)
 }
