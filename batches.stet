@@ -12,7 +12,7 @@ pub fn find_batch(graph: Graph, rules: [Rule], limit: Size? = none) -> List<Matc
   without_forbidding(graph, sharing_only_what_is_kept(graph, rules, limit))
 }
 
-// Returns safe matches, none of which deletes anything that another one needs.
+// Returns safe matches, none of which deletes or relabels anything that another one needs.
 fn sharing_only_what_is_kept(graph: Graph, rules: [Rule], limit: Size?) -> List<Match> {
   claim every found in result { found.is_of_one_of(rules) and is_present(graph, found) }
   claim every found in result { check(graph, found) is none }
@@ -24,12 +24,12 @@ fn sharing_only_what_is_kept(graph: Graph, rules: [Rule], limit: Size?) -> List<
     while matches.size != limit {
       found = finder.next_safe(
         graph,
-        (at, id) => can_share(nodes.get(id), use_of(at, rule.kept_node_count)),
-        (at, id) => can_share(edges.get(id), use_of(at, rule.kept_edge_count)),
+        (at, id) => can_share(nodes.get(id), use_of_node(graph, rule, no_variables, at, id)),
+        (at, id) => can_share(edges.get(id), use_of_edge(rule, at)),
       ) else break
 
-      for at, id in found.nodes { nodes[id] = use_of(at, rule.kept_node_count) }
-      for at, id in found.edges { edges[id] = use_of(at, rule.kept_edge_count) }
+      if not add_uses(edit nodes, graph, found) { continue }
+      for at, id in found.edges { edges[id] = use_of_edge(rule, at) }
       matches.push(found)
     }
   }
@@ -38,16 +38,54 @@ fn sharing_only_what_is_kept(graph: Graph, rules: [Rule], limit: Size?) -> List<
 }
 
 // What a match does with one of its nodes or edges.
-type Use = kept | deleted
+type Use =
+  | kept  // Any label will do, or it's an edge.
+  | label_needed
+  | relabeled
+  | deleted
 
-fn use_of(position: Size, kept_count: Size) -> Use {
-  if position < kept_count { :kept } else { :deleted }
+fn use_of_edge(rule: Rule, at: Size) -> Use {
+  if at < rule.kept_edge_count { :kept } else { :deleted }
+}
+
+// A new label isn't taken for a change until its variables are known.
+fn use_of_node(graph: Graph, rule: Rule, variables: Variables, at: Size, id: NodeId) -> Use {
+  if at >= rule.kept_node_count { return :deleted }
+  if rule.new_labels.first_where(new => new.node == at) is some(new) {
+    return if label_fits(new.label, variables, graph.catalog.nodes[id]) {
+      :label_needed
+    } else {
+      :relabeled
+    }
+  }
+
+  if rule.present.nodes[at] is none { :kept } else { :label_needed }
+}
+
+// Notes what a match does with its nodes, or returns false if it can't share one of them.
+fn add_uses(edit nodes: Map<NodeId, Use>, graph: Graph, found: Match) -> Bool {
+  for change in found.label_changes() {
+    if not can_share(nodes.get(change.node), :relabeled) { return false }
+  }
+
+  for at, id in found.nodes {
+    edit noted = nodes.get_or_insert(id, :kept)
+    if noted == :kept {
+      noted = use_of_node(graph, found.rule, found.variables, at, id)
+    }
+  }
+
+  true
 }
 
 table can_share(earlier: Use?, wanted: Use) -> Bool {
-  none        | _     => true
-  some(:kept) | :kept => true
-  _           | _     => false
+  none                | _             => true
+  some(:deleted)      | _             => false
+  _                   | :deleted      => false
+  some(:kept)         | _             => true
+  _                   | :kept         => true
+  some(:label_needed) | :label_needed => true
+  _                   | _             => false
 }
 
 // Wherever some matches would add what another forbids, leaves out the last of those involved.

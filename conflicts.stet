@@ -10,6 +10,8 @@ pub type Cause =
   // The other match deletes a node or an edge that the blocked one needs.
   | deletes_node(NodeId)
   | deletes_edge(EdgeId)
+  // The other match changes a label that the blocked one needs.
+  | relabels_node(NodeId)
   // The other match adds an edge at a node that the blocked one deletes.
   | attaches_edge(NodeId)
   // The others complete the arrangement at this position in the blocked rule's `absent`.
@@ -20,6 +22,7 @@ pub Conflict is Shown {
     reason = match @cause {
       :deletes_node(node) => "node {node} would be deleted"
       :deletes_edge(edge) => "edge {edge} would be deleted"
+      :relabels_node(node) => "node {node} would be relabeled"
       :attaches_edge(node) => "node {node} would gain an edge"
       :adds_forbidden(_) => "something that it forbids would be added"
     }
@@ -70,6 +73,13 @@ fn each_conflict<E>(graph: Graph, matches: [Match], visit: fn(Conflict) fails E)
       }
     }
 
+    for at, id in found.nodes {
+      for relabeler in deleters.labels.get(id) else continue {
+        if relabeler == position or not found.needs_label_at(at) { continue }
+        visit(Conflict { blocked: position, by: [relabeler], cause: :relabels_node(id) })
+      }
+    }
+
     for id in found.edges {
       for deleter in deleters.edges.get(id) else continue {
         if deleter == position { continue }
@@ -88,12 +98,17 @@ fn each_conflict<E>(graph: Graph, matches: [Match], visit: fn(Conflict) fails E)
   }
 }
 
-// The positions of the matches that delete each node and each edge.
-type Deleters { nodes: Map<NodeId, List<Size>> = Map(), edges: Map<EdgeId, List<Size>> = Map() }
+// The positions of the matches that delete each node and each edge, and that replace each label.
+type Deleters {
+  nodes: Map<NodeId, List<Size>> = Map(),
+  edges: Map<EdgeId, List<Size>> = Map(),
+  labels: Map<NodeId, List<Size>> = Map(),
+}
 
 fn Deleters.add(edit self, position: Size, found: Match) {
   for id in found.deleted_nodes() { @nodes.get_or_insert(id, []).push(position) }
   for id in found.deleted_edges() { @edges.get_or_insert(id, []).push(position) }
+  for change in found.label_changes() { @labels.get_or_insert(change.node, []).push(position) }
 }
 
 fn Match.adds_edge_at(self, id: NodeId) -> Bool {

@@ -6,7 +6,7 @@ import ./caps { Cap }
 import ./catalog { Catalog, View }
 import ./elements
 import ./graphs { Change, Counters, is_numbered_between, relabels }
-import ./labels { Variables, asks_for, label_is }
+import ./labels { Variables, asks_for, label_fits, label_is, no_variables }
 import ./patterns { Pattern }
 import ./rules
 import ./search { Search }

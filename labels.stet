@@ -12,6 +12,8 @@ pub type Segment = text(Text) | variable(Text)
 // The label of each variable that's known so far, by its name.
 internal type Variables = Map<Text, Text>
 
+internal const no_variables = Variables()
+
 // With these variables, the label means just this text.
 internal spec fn Label.means(self, variables: Variables, text: Text) -> Bool {
   match self {

@@ -46,6 +46,11 @@ fn Match.changes_label_of(self, id: NodeId) -> Bool {
   @relabelings.any(relabeling => relabeling.node == id and relabeling.is_change())
 }
 
+// Whether the node at this position has to have the label that it was found with.
+fn Match.needs_label_at(self, at: Size) -> Bool {
+  @rule.present.nodes[at] is not none or @rule.new_labels.any(new => new.node == at)
+}
+
 spec fn Match.is_of_one_of(self, rules: [Rule]) -> Bool {
   any rule in rules { identical(@rule.value, rule) }
 }

@@ -3,7 +3,7 @@
 
 import ./catalog { Shelf, View, belongs_on }
 import ./elements { Edge, EdgeId, NodeId }
-import ./labels { Label, Variables, bind, label_fits, unknown_variable }
+import ./labels { Label, Variables, bind, label_fits, no_variables, unknown_variable }
 import ./patterns { Pattern }
 
 // A position in a pattern's nodes or edges.
@@ -107,8 +107,6 @@ internal fn Search.found_nodes(self) -> List<NodeId> {
 internal fn Search.found_edges(self) -> List<EdgeId> {
   @edges.map(edge => edge else panic("the search is at a place that it found"))
 }
-
-const no_variables = Variables()
 
 // Whether a node or an edge could go in a slot with these variables, whatever is in the other
 // slots.

@@ -1,6 +1,8 @@
-import graph_rewrite { Conflict, Graph, RefusedAt, Rule, conflicts, find }
+import graph_rewrite {
+  Conflict, Graph, Item, RefusedAt, Rule, apply_batch, conflicts, find, find_batch,
+}
 
-import ./helpers { bypass, e, graph_of, mark, n, only_candidate }
+import ./helpers { bypass, e, graph_of, mark, n, only_candidate, rename }
 
 fn conflicts_among(graph: Graph, rules: [Rule]) -> List<Conflict> {
   conflicts(graph, rules.map(rule => only_candidate(graph, rule)))
@@ -96,4 +98,57 @@ test "a match that's unsafe by itself is refused" {
     mark("b"),
     Rule.new("drop", delete: [:any_node("t")]),
   ]) fails RefusedAt { position: 1, refusal: :dangling(n(0), e(0)) }
+}
+
+fn annotate(task: Item) -> Rule {
+  Rule.new("annotate", keep: [task], add: [:node("n", "note"), :edge("n", "on", "t")])
+}
+
+fn relabeled(blocked: Size, by: Size) -> Conflict {
+  Conflict { blocked, by: [by], cause: :relabels_node(n(0)) }
+}
+
+test "changing a label blocks a match that needs it" {
+  graph = graph_of(["task"])
+  needy =
+    each(annotate(:node("t", "task")), annotate(:node_with("t", :variable("x"))), rename("task"))
+  expect conflicts_among(graph, [rename("done"), needy]) == [relabeled(1, by: 0)]
+  expect find_batch(graph, [rename("done"), needy]).size == 1
+  expect find_batch(graph, [needy, rename("done")]).size == 1
+  expect "{relabeled(1, by: 0)}" == "match 1 can't follow [0]: node n0 would be relabeled"
+}
+
+test "two matches that change one label block each other, even if they agree" {
+  rules = [rename("done"), rename(each("done", "filed"))]
+  expect conflicts_among(graph_of(["task"]), rules) == [relabeled(0, by: 1), relabeled(1, by: 0)]
+  expect find_batch(graph_of(["task"]), rules).size == 1
+}
+
+test "a node may be relabeled in a batch with a match that takes any label there" {
+  var graph = graph_of(["task"]), rules = [rename("done"), annotate(:any_node("t"))]
+  if each(false, true) { rules.reverse() }
+  expect conflicts_among(graph, rules).is_empty()
+  _ = apply_batch(edit graph, find_batch(graph, rules))
+  expect graph == graph_of(["done", "note"], [(1, "on", 0)])
+}
+
+test "giving a node the label that it has blocks nothing" {
+  same = Rule.new("same", keep: [:node_with("a", :variable("x"))], relabel: [
+    :node_with("a", :variable("x")),
+  ])
+  rules = [annotate(:node("t", "task")), rename("task"), same, rename("task")]
+  expect conflicts_among(graph_of(["task"]), rules).is_empty()
+  expect find_batch(graph_of(["task"]), rules).size == 4
+}
+
+test "a batch leaves out a match whose variables turn out to change a label that's needed" {
+  copy_label = Rule.new(
+    "copy",
+    keep: [:any_node("a"), :node_with("b", :variable("x")), :edge("a", "from", "b")],
+    relabel: [:node_with("a", :variable("x"))],
+  )
+
+  graph = graph_of(["task", "done", "task"], [(0, "from", 1), (0, "from", 2)])
+  batch = find_batch(graph, [annotate(:node("t", "task")), copy_label])
+  expect batch.filter_map(found => found.node("b")) == [n(2)]
 }
