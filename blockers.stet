@@ -4,6 +4,7 @@ part of graph_rewrite
 
 // A search of a preview for the matches that would complete one list in a safe match's `absent`.
 type BlockerSearch {
+  found: read Match,
   pattern: read Pattern,
   cap: read Cap?,
   search: Search,
@@ -13,11 +14,11 @@ type BlockerSearch {
 
 fn BlockerSearch.new(found: Match, absent: Size) -> BlockerSearch {
   if found.rule.caps[absent] is some(cap) {
-    return BlockerSearch { pattern: cap.one, cap, search: found.search_around(cap.one) }
+    return BlockerSearch { found, pattern: cap.one, cap, search: found.search_around(cap.one) }
   }
 
   pattern = found.rule.absent[absent]
-  BlockerSearch { pattern, cap: none, search: found.search_around(pattern) }
+  BlockerSearch { found, pattern, cap: none, search: found.search_around(pattern) }
 }
 
 // Returns the positions of some matches that count and would complete the list, in order. One of
@@ -27,8 +28,8 @@ fn BlockerSearch.next(
   preview: Preview,
   counts: readonly fn(Size) -> Bool,
 ) -> List<Size>? {
-  cap = @cap else return preview.next_adders(edit @search, @pattern, counts)
-  @parts.retain(part => if part.adder is some(adder) { counts(adder) } else { true })
+  cap = @cap else return preview.next_adders(edit @search, @found, @pattern, counts)
+  @parts.retain(part => [part.adder, part.relabeler].all(other => counts(other else return true)))
 
   // A large batch may add far more parts than it takes, so only read on while they fall short.
   var wanted: Int = cap.count
@@ -49,7 +50,8 @@ fn BlockerSearch.visit_all<E>(
   visit: fn(List<Size>) fails E,
 ) fails E {
   cap = @cap else {
-    while preview.next_adders(edit @search, @pattern, other => other != blocked) is some(by) {
+    while preview.next_adders(edit @search, @found, @pattern, other => other != blocked)
+        is some(by) {
       visit(by)
     }
 
@@ -69,10 +71,20 @@ fn BlockerSearch.read_part(
   cap: Cap,
   counts: readonly fn(Size) -> Bool,
 ) -> Bool {
-  adders = preview.next_adders(edit @search, @pattern, counts) else return false
+  if preview.next_adders(edit @search, @found, @pattern, counts) is none { return false }
 
   // Only the match that adds a node can add an edge at it, so a part has at most one adder.
-  @parts.push(Part { ..found_part(@search, cap), adder: adders.first() })
+  var part = found_part(@search, cap)
+  part.adder = preview.edge_adders.get(part.edge)
+  if part.node is some(id)
+      and preview.stand_ins.by_node.has(id)
+      and cap.one.nodes.last() is some(some(_)) {
+    version = @search.found_versions()[@found.nodes.size]
+    part.needs_old_label = version == id
+    part.relabeler = preview.node_adders.get(version)
+  }
+
+  @parts.push(part)
   true
 }
 
@@ -81,11 +93,18 @@ fn Preview.first_to_fill(self, cap: Cap, parts: [Part]) -> List<Size>? {
   slots = slots_of(parts)
   if slots.size < cap.count { return none }
 
-  // The earliest parts will do, unless one of their adders deletes one of them.
+  // The earliest parts will do, unless one of their adders deletes or relabels one of them.
   earliest = slots[..cap.count].map(slot => slot[0])
   (nodes, edges) = (earliest.filter_map(part => part.node), earliest.map(part => part.edge))
   by = adders_of(earliest)
-  if not by.any(adder => @matches[adder].deletes_any(nodes, edges)) { return by }
+  if not by.any(
+    adder => @matches[adder].deletes_any(nodes, edges)
+      or @matches[adder].changes_any_label(
+        id => earliest.any(part => part.node == id and part.needs_old_label)
+      )
+  ) {
+    return by
+  }
 
   adders = adders_of(parts)
   (try @tally(cap, slots, adders).next_set([])).map(at => adders[at])
@@ -111,7 +130,8 @@ fn slots_of(parts: [Part]) -> List<List<Part>> {
 }
 
 fn adders_of(parts: [Part]) -> List<Size> {
-  var adders = parts.filter_map(part => part.adder).sorted()
+  var adders =
+    (parts.filter_map(part => part.adder) + parts.filter_map(part => part.relabeler)).sorted()
   adders.dedup()
   adders
 }
@@ -122,6 +142,7 @@ fn Preview.tally(self, cap: Cap, slots: [List<Part>], adders: [Size]) -> Tally {
   for at, adder in adders { deleters.add(at, @matches[adder]) }
   fillers = slots.map(slot => slot.map(part => Filler {
     adder: part.adder.map(adder => adders.partition_point(other => other < adder)),
+    relabeler: part.relabeler.map(adder => adders.partition_point(other => other < adder)),
     deleters: deleters.of_part(part),
   }))
 
@@ -132,5 +153,9 @@ fn Deleters.of_part(self, part: Part) -> List<Size> {
   var all = List<Size>()
   if @edges.get(part.edge) is some(positions) { all.extend(positions) }
   if part.node is some(id) and @nodes.get(id) is some(positions) { all.extend(positions) }
+  if part.needs_old_label and part.node is some(id) and @labels.get(id) is some(positions) {
+    all.extend(positions)
+  }
+
   all
 }

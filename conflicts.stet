@@ -115,7 +115,8 @@ fn Match.adds_edge_at(self, id: NodeId) -> Bool {
   @rule.added_edges.any(edge => @nodes.get(edge.from) == id or @nodes.get(edge.to) == id)
 }
 
-// A graph with all that some matches would add, and with nothing deleted.
+// A graph with all that some matches would add, and with nothing deleted. A node that they would
+// relabel keeps its label, and has a stand-in for each new one.
 //
 // Comparing matches in pairs isn't enough, since two of them may each add half of what a third
 // forbids. But whatever can be seen partway through a batch, in any order, can also be seen here.
@@ -123,7 +124,8 @@ type Preview {
   graph: read Graph,
   matches: [Match],
   additions: Catalog,
-  // The position of the match that adds each node and each edge.
+  stand_ins: StandIns,
+  // The position of the match that adds each node or stand-in, and each edge.
   node_adders: Map<NodeId, Size>,
   edge_adders: Map<EdgeId, Size>,
 }
@@ -132,11 +134,11 @@ type Preview {
 fn Preview.of(graph: Graph, matches: [Match]) -> Preview? {
   if matches.all(found => found.rule.absent.is_empty()) { return none }
 
-  var additions = Catalog.new(), next = graph.counters
+  var additions = Catalog.new(), stand_ins = StandIns {}, next = graph.counters
   var node_adders = Map<NodeId, Size>(), edge_adders = Map<EdgeId, Size>()
   for position, found in matches {
     (piece, after) = found.additions(next)
-    next = after
+    next = copy after
     for id, label in piece.nodes {
       additions.put_node(id, label)
       node_adders[id] = position
@@ -146,33 +148,67 @@ fn Preview.of(graph: Graph, matches: [Match]) -> Preview? {
       additions.put_edge(id, edge)
       edge_adders[id] = position
     }
+
+    for change in found.label_changes() {
+      id = NodeId { number: next.next_node }
+      next.next_node += 1
+      additions.put_node(id, change.new_label)
+      node_adders[id] = position
+      stand_ins.by_node.get_or_insert(change.node, []).push(id)
+      stand_ins.originals[id] = change.node
+    }
   }
 
-  Preview { graph, matches, additions, node_adders, edge_adders }
+  Preview { graph, matches, additions, stand_ins, node_adders, edge_adders }
 }
 
-// Moves a search to the next place where the matches that count would complete a pattern, and
-// returns the positions of the matches that add to it, in order.
+fn Preview.view(self) -> View {
+  if @stand_ins.originals.is_empty() { return View { base: @graph.catalog, additions: @additions } }
+  View { base: @graph.catalog, additions: @additions, stand_ins: @stand_ins }
+}
+
+// Moves a search around a match to the next place where the matches that count would complete a
+// pattern, and returns the positions of the matches that add to it, in order.
 fn Preview.next_adders(
   self,
   edit search: Search,
+  around: Match,
   pattern: Pattern,
   counts: readonly fn(Size) -> Bool,
 ) -> List<Size>? {
-  view = View { base: @graph.catalog, additions: @additions }
   while search.next(
-    view,
+    @view(),
     pattern,
     (_, id) => if @node_adders.get(id) is some(adder) { counts(adder) } else { true },
     (_, id) => if @edge_adders.get(id) is some(adder) { counts(adder) } else { true },
   ) {
     nodes = search.found_nodes()
     edges = search.found_edges()
+    versions = search.found_versions()
     var adders =
-      nodes.filter_map(id => @node_adders.get(id)) + edges.filter_map(id => @edge_adders.get(id))
+      versions.filter_map(id => @node_adders.get(id)) + edges.filter_map(id => @edge_adders.get(id))
 
-    // If one of them deletes a part as it adds another, the whole is never there at once.
-    if adders.any(adder => @matches[adder].deletes_any(nodes, edges)) { continue }
+    // If one of them deletes or relabels a part as it adds another, the whole is never there at
+    // once.
+    if adders.any(
+      adder => @matches[adder].deletes_any(nodes, edges)
+        or @matches[adder].changes_any_label(id => {
+          at = versions.find(id) else return false
+          if at < around.nodes.size {
+            around.needs_label_at(at)
+          } else {
+            pattern.nodes[at] is not none
+          }
+        })
+    ) {
+      continue
+    }
+
+    if versions != nodes
+        and adders.any(adder => @fits_without(adder, around, pattern, versions, edges)) {
+      continue
+    }
+
     adders.sort()
     adders.dedup()
     return adders
@@ -181,6 +217,44 @@ fn Preview.next_adders(
   none
 }
 
+// Whether a place would fit just as well without this match. Its new labels don't help if it gives
+// one to both of two nodes that only have to agree, say. The place is then found without it too.
+fn Preview.fits_without(
+  self,
+  adder: Size,
+  around: Match,
+  pattern: Pattern,
+  versions: [NodeId],
+  edges: [EdgeId],
+) -> Bool {
+  view = @view()
+  var variables = copy around.variables
+  for at, version in versions {
+    id = if @node_adders.get(version) == adder {
+      @stand_ins.originals.get(version) else return false
+    } else {
+      version
+    }
+
+    label = view.label(id) else panic("the search found it")
+    if not bind(edit variables, pattern.nodes[at], label) { return false }
+  }
+
+  for at, id in edges {
+    edge = view.edge(id) else panic("the search found it")
+    if @edge_adders.get(id) == adder
+        or not bind(edit variables, pattern.edges[at].label, edge.label) {
+      return false
+    }
+  }
+
+  true
+}
+
 fn Match.deletes_any(self, nodes: [NodeId], edges: [EdgeId]) -> Bool {
   @deleted_nodes().any(id => nodes.has(id)) or @deleted_edges().any(id => edges.has(id))
+}
+
+fn Match.changes_any_label(self, is_needed: fn(NodeId) -> Bool) -> Bool {
+  @relabelings.any(relabeling => relabeling.is_change() and is_needed(relabeling.node))
 }

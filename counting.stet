@@ -8,6 +8,10 @@ type Part {
   edge: EdgeId,
   // The position of the match that would add it, if it isn't in the graph yet.
   adder: Size? = none,
+  // Whether it relies on a label that a match would change.
+  needs_old_label: Bool = false,
+  // The position of the match that would give its node the label, if the node has another now.
+  relabeler: Size? = none,
 }
 
 // Returns the part that a search for the cap's `one` has just found.

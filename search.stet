@@ -45,7 +45,7 @@ internal fn Search.new(
 // Settles a node before the search starts. Returns false if it can't stand there.
 internal fn Search.pin(edit self, view: View, pattern: Pattern, at: Size, id: NodeId) -> Bool {
   node_suits(view, pattern, @variables, at, id, (_, _) => true)
-    and @fill_node(view, pattern, at, id)
+    and @fill(view, pattern, :node(at), id.number)
 }
 
 // Makes the search end after trying this many nodes and edges, even if there are places left.
@@ -103,6 +103,18 @@ internal fn Search.found_nodes(self) -> List<NodeId> {
   @nodes.map(node => node else panic("the search is at a place that it found"))
 }
 
+// Like `found_nodes`, but where the place relies on a stand-in's label, it has the stand-in.
+internal fn Search.found_versions(self) -> List<NodeId> {
+  var versions = @found_nodes()
+  for choice in @choices {
+    if choice.slot is :node(at) and choice.last_tried is some(number) {
+      versions[at] = NodeId { number }
+    }
+  }
+
+  versions
+}
+
 // Returns the edges of the place that `next` has just found.
 internal fn Search.found_edges(self) -> List<EdgeId> {
   @edges.map(edge => edge else panic("the search is at a place that it found"))
@@ -126,8 +138,8 @@ fn suits(
       wanted = pattern.edges[at]
       label_fits(wanted.label, variables, edge.label)
         and allows_edge(at, EdgeId { number })
-        and node_suits(view, pattern, variables, wanted.from, edge.from, allows_node)
-        and node_suits(view, pattern, variables, wanted.to, edge.to, allows_node)
+        and end_suits(view, pattern, variables, wanted.from, edge.from, allows_node)
+        and end_suits(view, pattern, variables, wanted.to, edge.to, allows_node)
     }
   }
 }
@@ -140,16 +152,34 @@ fn node_suits(
   id: NodeId,
   allows: fn(Size, NodeId) -> Bool,
 ) -> Bool {
+  // Where any label will do, a stand-in would only repeat its original.
   view.label(id) is some(label)
     and label_fits(pattern.nodes[at], variables, label)
     and allows(at, id)
+    and (pattern.nodes[at] is not none or view.original(id) == id)
+}
+
+// An edge's end may suit by its own label or by a stand-in's.
+fn end_suits(
+  view: View,
+  pattern: Pattern,
+  variables: Variables,
+  at: Size,
+  id: NodeId,
+  allows: fn(Size, NodeId) -> Bool,
+) -> Bool {
+  node_suits(view, pattern, variables, at, id, allows)
+    or view.stand_ins_for(id).any(other => node_suits(view, pattern, variables, at, other, allows))
 }
 
 // Puts a node or an edge in a slot that it suits, if it agrees with the other slots. A false result
 // may leave the choice partly filled.
 fn Search.fill(edit self, view: View, pattern: Pattern, slot: Slot, number: Int) -> Bool {
   match slot {
-    :node(at) => @fill_node(view, pattern, at, NodeId { number })
+    :node(at) => {
+      id = NodeId { number }
+      @fill_node(at, view.original(id)) and @read_label(view, pattern, at, id)
+    }
     :edge(at) => {
       id = EdgeId { number }
       edge = view.edge(id) else panic("an edge that suits a slot exists")
@@ -157,16 +187,28 @@ fn Search.fill(edit self, view: View, pattern: Pattern, slot: Slot, number: Int)
       @edges[at] = id
       wanted = pattern.edges[at]
       bind(edit @variables, wanted.label, edge.label)
-        and @fill_node(view, pattern, wanted.from, edge.from)
-        and @fill_node(view, pattern, wanted.to, edge.to)
+        and @fill_end(view, pattern, wanted.from, edge.from)
+        and @fill_end(view, pattern, wanted.to, edge.to)
     }
   }
 }
 
-fn Search.fill_node(edit self, view: View, pattern: Pattern, at: Size, id: NodeId) -> Bool {
+fn Search.fill_node(edit self, at: Size, id: NodeId) -> Bool {
   if @nodes[at] is some(earlier) { return earlier == id }
   if @nodes.has(id) { return false }
   @nodes[at] = id
+  true
+}
+
+// If the end has stand-ins, its label is left for the next choice.
+fn Search.fill_end(edit self, view: View, pattern: Pattern, at: Size, id: NodeId) -> Bool {
+  if @nodes[at] is some(earlier) { return earlier == id }
+  @fill_node(at, id)
+    and (not view.stand_ins_for(id).is_empty() or @read_label(view, pattern, at, id))
+}
+
+// Holds a node that suits its slot to the variables that are known, or learns one from it.
+fn Search.read_label(edit self, view: View, pattern: Pattern, at: Size, id: NodeId) -> Bool {
   if pattern.nodes[at] is none | some(:text(_)) { return true }
   label = view.label(id) else panic("a node that suits a slot exists")
   bind(edit @variables, pattern.nodes[at], label)
@@ -200,6 +242,10 @@ type Option { slot: Slot, shelf: Shelf, tie: Tie }
 fn Search.best_choice(self, view: View, pattern: Pattern) -> Choice? {
   claim if result is some(choice) { @is_shelf_for(pattern, choice.slot, choice.shelf) }
 
+  if view.stand_ins is not none and @choice_of_label(view, pattern) is some(choice) {
+    return choice
+  }
+
   options = @options(pattern)
   best = try options.min_by(option => {
     size = view.shelf_size(option.shelf)
@@ -220,6 +266,28 @@ fn Search.best_choice(self, view: View, pattern: Pattern) -> Choice? {
 
   last_tried = @unsuited_up_to.get((best.slot, best.shelf))
   Choice { slot: best.slot, shelf: best.shelf, fills, binds, last_tried }
+}
+
+// Chooses between a node and its stand-ins, if an edge has led to one whose label is still open.
+fn Search.choice_of_label(self, view: View, pattern: Pattern) -> Choice? {
+  claim if result is some(choice) { choice.slot is :node(_) }
+
+  last_edge = try @choices.last_where(choice => choice.slot is :edge(_))
+  for slot in last_edge.fills {
+    :node(at) = slot else continue
+    id = @nodes[at] else panic("an edge's ends are filled with it")
+    if pattern.nodes[at] is none
+        or view.stand_ins_for(id).is_empty()
+        or @choices.any(choice => choice.slot == slot) {
+      continue
+    }
+
+    var binds = List<Text>()
+    if unknown_variable(pattern.nodes[at], @variables) is some(name) { binds.push(name) }
+    return Choice { slot, shelf: :versions(id), fills: [], binds, last_tried: none }
+  }
+
+  none
 }
 
 // An edge's shelf has all that have the wanted label and the ends that are settled, so none is

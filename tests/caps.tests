@@ -5,7 +5,7 @@ import graph_rewrite { Conflict, Graph, Item, Match, NodeId, Rule }
 import graph_rewrite { apply_batch, check, conflicts, find, find_batch }
 import graph_rewrite { run, run_in_batches, undo_all }
 
-import ./helpers { graph_of, n, only_candidate }
+import ./helpers { Mode, graph_of, n, only_candidate, run_by }
 import ./worlds { CapShape, Repeat }
 
 fn ports(count: Size) -> List<Item> {
@@ -163,8 +163,8 @@ test "every call counts a cap of any shape, below, at or over it, whatever else 
 }
 
 // A rule at a switch, under a cap of 64 ports.
-fn capped(keep: [Item] = [], delete: [Item] = [], add: [Item] = []) -> Rule {
-  Rule.new("capped", [Item.node("s", "switch")] + keep, delete, add, [ports(64)])
+fn capped(keep: [Item] = [], delete: [Item] = [], add: [Item] = [], relabel: [Item] = []) -> Rule {
+  Rule.new("capped", [Item.node("s", "switch")] + keep, delete, add, [ports(64)], relabel)
 }
 
 fn plug_in() -> Rule {
@@ -249,4 +249,50 @@ test "a batch of swaps has room for just the last port" {
   (graph, swaps) = churning(:swaps)
   batch = find_batch(graph, [swaps[0].rule.value, grow(64), grow(64)])
   expect batch.size == 64 and batch.count(found => found.rule.name == "grow") == 1
+}
+
+test "spares that are relabeled as ports fill a cap, and no more" {
+  var graph = switch_with(46)
+  for _ in 0..5 { graph.add_edge(n(0), "has", graph.add_node("spare")) }
+  promote = Rule.new(
+    "promote",
+    keep: [:node("s", "switch"), :node("x", "spare"), :edge("s", "has", "x")],
+    absent: [ports(48)],
+    relabel: [:node("x", "port")],
+  )
+
+  matches = find(graph, promote)
+  expect matches.size == 5
+  for a in 0..5 {
+    for b in 0..a {
+      expect conflicts(graph, [matches[a], matches[b]]).is_empty()
+      for c in 0..b {
+        expect conflicts(graph, [matches[a], matches[b], matches[c]]) == [
+          Conflict { blocked: 0, by: [1, 2], cause: :adds_forbidden(0) },
+          Conflict { blocked: 1, by: [0, 2], cause: :adds_forbidden(0) },
+          Conflict { blocked: 2, by: [0, 1], cause: :adds_forbidden(0) },
+        ]
+      }
+    }
+  }
+
+  done = run_by(each(Mode.all), edit graph, [promote], 10)
+  expect done.ending == :finished and done.records.size == 2
+  labels = graph.node_ids().filter_map(id => graph.label(id))
+  expect labels.count(label => label == "port") == 48
+    and labels.count(label => label == "spare") == 3
+}
+
+test "it may take two matches for each port to fill a cap, for its edge and for its label" {
+  var graph = switch_with(10)
+  spares = List.filled_by(54, _ => graph.add_node("spare"))
+  plug = capped(keep: [:any_node("p")], add: [:edge("s", "has", "p")])
+  promote = capped(keep: [:node("p", "spare")], relabel: [:node("p", "port")])
+  matches = [only_candidate(graph, capped())]
+    + [promote, plug].flat_map(rule => spares.map(id => only_candidate(graph, rule, at: [
+      ("p", id),
+    ])))
+  expect conflicts(graph, matches)
+    == [Conflict { blocked: 0, by: List.filled_by(108, at => at + 1), cause: :adds_forbidden(0) }]
+  expect conflicts(graph, matches[..108]).is_empty()
 }

@@ -1,5 +1,5 @@
 import graph_rewrite {
-  Conflict, Graph, Item, RefusedAt, Rule, apply_batch, conflicts, find, find_batch,
+  Conflict, Graph, Item, Match, RefusedAt, Rule, apply_batch, conflicts, find, find_batch,
 }
 
 import ./helpers { bypass, e, graph_of, mark, n, only_candidate, rename }
@@ -151,4 +151,68 @@ test "a batch leaves out a match whose variables turn out to change a label that
   graph = graph_of(["task", "done", "task"], [(0, "from", 1), (0, "from", 2)])
   batch = find_batch(graph, [annotate(:node("t", "task")), copy_label])
   expect batch.filter_map(found => found.node("b")) == [n(2)]
+}
+
+// Keeps the task, unless all of these are there.
+fn wary_of(items: List<Item>) -> Rule {
+  Rule.new("wary", keep: [:node("t", "task")], absent: [items])
+}
+
+fn turn(from: Text, to: Text, add: [Item] = []) -> Rule {
+  Rule.new("turn", keep: [:node("a", from)], add: add, relabel: [:node("a", to)])
+}
+
+fn link(to: Int, graph: Graph) -> Match {
+  rule = Rule.new("link", keep: [:node("t", "task"), :any_node("a")], add: [:edge("t", "has", "a")])
+  only_candidate(graph, rule, at: [("a", n(to))])
+}
+
+fn blamed(graph: Graph, matches: [Match]) -> List<List<Size>> {
+  reported = conflicts(graph, matches)
+  expect reported.all(conflict => conflict.blocked == 0 and conflict.cause == :adds_forbidden(0))
+  reported.map(conflict => conflict.by)
+}
+
+test "a new label counts as adding a part of what another match forbids" {
+  graph = graph_of(["task", "draft"])
+  wary = only_candidate(graph, wary_of([:node("x", "lock"), :edge("t", "has", "x")]))
+  lock = only_candidate(graph, turn("draft", "lock"))
+  expect blamed(graph, [wary, lock]).is_empty() and blamed(graph, [wary, link(1, graph)]).is_empty()
+  expect blamed(graph, [wary, lock, link(1, graph)]) == [[1, 2]]
+}
+
+test "a node doesn't have its old label and its new one at once" {
+  graph = graph_of(["task", "draft"])
+  wary = wary_of([:node("x", "draft"), :node("y", "final")])
+  expect conflicts_among(graph, [wary, turn("draft", "final")]).is_empty()
+  expect conflicts_among(graph, [wary, turn("draft", "old", add: [:node("f", "final")])]).is_empty()
+
+  // If a third match does the relabeling, it may come too late.
+  make = Rule.new("make", add: [:node("f", "final")])
+  expect conflicts_among(graph, [wary, turn("draft", "old"), make])
+    == [Conflict { blocked: 0, by: [2], cause: :adds_forbidden(0) }]
+}
+
+test "a new label isn't blamed where the old one would do as well" {
+  graph = graph_of(["task", "draft"])
+  item = each(Item.any_node("x"), Item.node_with("x", :variable("z")))
+  wary = only_candidate(graph, wary_of([item, :edge("t", "has", "x")]))
+  expect blamed(graph, [wary, only_candidate(graph, turn("draft", "lock")), link(1, graph)])
+    == [[2]]
+}
+
+test "two new labels may together give a list's own variable its label" {
+  graph = graph_of(["task", "p", "q"])
+  twins = wary_of([:node_with("x", :variable("z")), :node_with("y", :variable("z"))])
+  expect blamed(
+    graph,
+    [twins, turn("p", "r"), turn("q", "r")].map(rule => only_candidate(graph, rule)),
+  ) == [[1, 2]]
+  expect conflicts_among(graph, [twins, turn("p", "r"), turn("q", "s")]).is_empty()
+
+  // A swap ends well, but not halfway.
+  expect blamed(
+    graph,
+    [twins, turn("p", "q"), turn("q", "p")].map(rule => only_candidate(graph, rule)),
+  ).sorted() == [[1], [2]]
 }
