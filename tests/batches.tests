@@ -77,8 +77,8 @@ fn shape_after(take graph: Graph, matches: [Match], order: [Int]) -> List<Text>?
   shape(graph, order, records)
 }
 
-const blind_kinds: List<RuleKind> = [:blind, :blind_with_variables]
-const traced_kinds: List<RuleKind> = [:traced, :traced_with_variables]
+const blind_kinds: List<RuleKind> = [:blind, :blind_varied]
+const traced_kinds: List<RuleKind> = [:traced, :traced_varied]
 
 fn random_matches(edit rng: Rng, kind: RuleKind, graph: Graph) -> List<Match> {
   var matches = List<Match>()
@@ -131,9 +131,8 @@ test "one match is said to block another exactly when it does" {
     var rng = random.new(u64(seed))
     graph = random_graph(edit rng)
     matches = match kind {
-      :blind | :blind_with_variables => random_matches(edit rng, kind, graph)
-      :traced | :traced_with_variables =>
-        traced_matches(edit rng, kind, graph, 4, may_overlap: true)
+      :blind | :blind_varied => random_matches(edit rng, kind, graph)
+      :traced | :traced_varied => traced_matches(edit rng, kind, graph, 4, may_overlap: true)
     }
 
     reported = conflicts(graph, matches)
@@ -199,7 +198,7 @@ test "a batch that's found works in every order, and is only empty if no rule ap
 }
 
 // Up to `count` safe matches of traced rules. A rule may forbid what several earlier ones add
-// between them. None deletes what another needs, unless `may_overlap`.
+// between them. None deletes or relabels what another needs, unless `may_overlap`.
 fn traced_matches(
   edit rng: Rng,
   kind: RuleKind,
@@ -211,10 +210,14 @@ fn traced_matches(
   for _ in 0..4 * count {
     if matches.size == count { break }
     var written = traced_rule(edit rng, graph, later)
-    if kind == :traced_with_variables { written = written.varied(edit rng) }
+    if kind == :traced_varied { written = written.varied(edit rng) }
     safe = find(graph, written.rule(), limit: 8)
     found = rng.choice(safe) else continue
-    overlaps = matches.any(other => takes_from(found, other) or takes_from(other, found))
+    overlaps = matches.any(
+      other => takes_from(found, other)
+        or takes_from(other, found)
+        or conflicts(graph, [found, other]).any(conflict => conflict.cause is :relabels_node(_))
+    )
     if overlaps and not may_overlap { continue }
     matches.push(found)
     if check(later, found) is none { _ = apply(edit later, found) }

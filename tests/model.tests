@@ -7,7 +7,7 @@ import graph_rewrite {
 import random
 
 import ./worlds { RuleKind, Written, random_graph, random_large_pattern, rule_for }
-import ./worlds { label_of, random_shape }
+import ./worlds { label_of, name_of, random_bit_part, random_shape }
 
 pub data Place {
   names: List<Text> = [],
@@ -42,10 +42,6 @@ fn Place.allows(self, wanted: Label?, label: Text) -> Bool {
 fn Place.having_read(take self, wanted: Label?, label: Text) -> Place {
   if wanted is some(:variable(name)) { @variables[name] = label }
   self
-}
-
-fn name_of(item: Item) -> Text? {
-  if item is :node(name, _) | :any_node(name) | :node_with(name, _) { name } else { none }
 }
 
 fn ends_of(item: Item) -> (Text, Text)? {
@@ -138,6 +134,7 @@ pub fn safe_places(graph: Graph, written: Written) -> List<Place> {
 // This is for a graph that nothing has been removed from, whose next numbers are its counts.
 fn rewritten(graph: Graph, written: Written, take place: Place) -> Piece {
   var piece = after_deleting(graph, written, place)
+  for id, label in label_changes(graph, written, place) { piece.nodes[id] = label }
   var next_node = graph.node_count(), next_edge = graph.edge_count()
   for item in written.add {
     name = name_of(item) else continue
@@ -193,6 +190,10 @@ test "matching, checking, applying and undoing agree with the model" {
         :safe => {
           record = apply(edit changed, found)
           expect contents(changed) == rewritten(graph, written, place)
+          expect record.relabeled()
+              .map(change => (change.node, some(change.old_label), change.new_label))
+            == label_changes(graph, written, place)
+              .map((id, label) => (id, copy graph.label(id), label))
           undo(edit changed, record)
           if found.deleted_nodes().size > 2 and found.deleted_edges().size > 2 {
             wide_deletions += 1
@@ -248,9 +249,45 @@ test "larger patterns in denser graphs are found just where the model finds them
 
 data Step { written: Written, place: Place, found: Match }
 
-// Adds all that the steps add to one graph, and finds each way for one of them to be forbidden
-// there by the others. It doesn't count if a step that adds to it also deletes from it.
-fn forbidding_conflicts(take graph: Graph, steps: [Step]) -> Set<Conflict> {
+// The labels that a rule changes at a place, with what it changes them to.
+fn label_changes(graph: Graph, written: Written, place: Place) -> Map<NodeId, Text> {
+  Map
+    .of(
+      written.relabel,
+      item => (place.node(name_of(item) else panic("it's a node")), place.written(item)),
+    )
+    .filter((id, label) => graph.label(id) != label)
+}
+
+fn needs_label(step: Step, id: NodeId) -> Bool {
+  (step.written.keep + step.written.delete + step.written.relabel).any(
+    item => name_of(item) is some(name)
+      and step.place.node(name) == id
+      and label_of(item) is not none
+  )
+}
+
+// Draws a graph that nothing has been removed from again, with some other labels.
+fn redrawn(graph: Graph, labels: [Map<NodeId, Text>]) -> Graph {
+  var piece = contents(graph), drawn = Graph.new()
+  for changes in labels {
+    for id, label in changes { piece.nodes[id] = label }
+  }
+
+  for _, label in piece.nodes { drawn.add_node(label) }
+  for _, edge in piece.edges { drawn.add_edge(edge.from, edge.label, edge.to) }
+  drawn
+}
+
+// Two of these steps change the same label, so they can never both be applied.
+fn has_rivals(graph: Graph, steps: [Step], positions: [Size]) -> Bool {
+  changed =
+    positions.flat_map(at => label_changes(graph, steps[at].written, steps[at].place).keys())
+  Set.of(changed).size < changed.size
+}
+
+// Adds what each step adds, and returns that.
+fn add_all(edit graph: Graph, steps: [Step]) -> List<Place> {
   var added = List<Place>()
   for step in steps {
     var place = copy step.place, own = Place {}
@@ -270,23 +307,69 @@ fn forbidding_conflicts(take graph: Graph, steps: [Step]) -> Set<Conflict> {
     added.push(own)
   }
 
-  var all = Set<Conflict>()
+  added
+}
+
+// Adds all that the steps add to one graph, lets each set of them relabel it, and finds each way
+// for one of them to be forbidden there by the others. A step is blamed if the same nodes and edges
+// wouldn't be forbidden without it. It doesn't count if one that's blamed also deletes from those.
+fn forbidding_conflicts(take graph: Graph, steps: [Step]) -> Set<Conflict> {
+  changes = steps.map(step => label_changes(graph, step.written, step.place))
+  added = add_all(edit graph, steps)
   positions: List<Size> = List.filled_by(steps.size, at => at)
+  var sets: List<List<Size>> = [[]]
+  for at in positions.filter(at => not changes[at].is_empty()) {
+    sets.append(sets.map(set => set + [at]).filter(set => not has_rivals(graph, steps, set)))
+  }
+
+  graphs = Map.of(sets, set => (set, redrawn(graph, set.map(at => changes[at]))))
+  var all = Set<Conflict>()
   for blocked, step in steps {
+    harmless = graphs.filter(
+      (set, _) => not set.any(at => changes[at].any((id, _) => needs_label(step, id)))
+    )
     for absent, items in step.written.absent {
-      for seen in places(graph, items, step.place) {
-        by = positions.filter(at => seen.has_any(added[at].nodes, added[at].edges))
-        is_broken = by.any(
-          at => seen.has_any(steps[at].found.deleted_nodes(), steps[at].found.deleted_edges())
-        )
-        if not is_broken and not by.has(blocked) {
-          all.add(Conflict { blocked, by, cause: :adds_forbidden(absent) })
+      seen_after = Map.of(harmless.keys(), set => (set, places(graphs[set], items, step.place)))
+      for set, all_seen in seen_after {
+        for seen in all_seen {
+          by = positions.filter(
+            at => seen.has_any(added[at].nodes, added[at].edges)
+              or (set.has(at)
+                and not seen_after[set.filter(other => other != at)].any(
+                  other => other.nodes == seen.nodes and other.edges == seen.edges
+                ))
+          )
+          is_broken = by.any(
+            at => seen.has_any(steps[at].found.deleted_nodes(), steps[at].found.deleted_edges())
+          )
+          if not is_broken
+              and not by.has(blocked)
+              and set == by.filter(at => not changes[at].is_empty()) {
+            all.add(Conflict { blocked, by, cause: :adds_forbidden(absent) })
+          }
         }
       }
     }
   }
 
   all
+}
+
+fn add_random_step(edit rng: random.Rng, edit steps: List<Step>, graph: Graph, written: Written) {
+  safe = safe_places(graph, written)
+  place = rng.choice(safe) else return
+  for found in find(graph, written.rule()) {
+    if same_places([found], [place]) { steps.push(Step { written, place, found }) }
+  }
+}
+
+// Expects the conflicts over `absent` to be the model's, and returns them.
+fn expect_forbidding(graph: Graph, steps: [Step], reported: [Conflict]) -> List<Conflict> {
+  forbidding = reported.filter(
+    conflict => conflict.cause is :adds_forbidden(_) and not has_rivals(graph, steps, conflict.by)
+  )
+  expect Set.of(forbidding) == forbidding_conflicts(copy graph, steps)
+  forbidding
 }
 
 fn Place.has_any(self, nodes: [NodeId], edges: [EdgeId]) -> Bool {
@@ -316,24 +399,22 @@ test "small caps, and lists that are nearly caps, forbid just what the model say
 
 test "matches that add and delete at small caps have just the conflicts that the model finds" {
   set_time_limit(120s)
-  var joint = 0, by_deleters = 0
+  relabels = each(false, true)
+  var joint = 0, by_deleters = 0, by_relabelers = 0
   for seed in 0..2000 {
     var rng = random.new(u64(seed)), steps = List<Step>()
     shape = random_shape(edit rng)
-    graph = shape.random_hub(edit rng)
+    graph = shape.random_hub(edit rng, has_spares: relabels)
     for _ in 0..8 {
-      written = shape.random_rule(edit rng)
-      safe = safe_places(graph, written)
-      place = rng.choice(safe) else continue
-      for found in find(graph, written.rule()) {
-        if same_places([found], [place]) { steps.push(Step { written, place, found }) }
-      }
+      var written = shape.random_rule(edit rng)
+      if relabels { written = written.relabeling_at_cap(edit rng) }
+      add_random_step(edit rng, edit steps, graph, written)
     }
 
     matches = steps.map(step => step.found)
     reported = conflicts(graph, matches)
-    forbidding = reported.filter(conflict => conflict.cause is :adds_forbidden(_))
-    expect Set.of(forbidding) == forbidding_conflicts(copy graph, steps)
+    forbidding = expect_forbidding(graph, steps, reported)
+    if forbidding.any(conflict => blames_a_label(conflict, steps)) { by_relabelers += 1 }
     if forbidding.any(conflict => conflict.by.size > 2) { joint += 1 }
     if forbidding.any(
       conflict => conflict.by.count(at => matches[at].deleted_edges().size > 0) > 1
@@ -352,5 +433,47 @@ test "matches that add and delete at small caps have just the conflicts that the
     expect reported.is_empty()
   }
 
-  expect joint > 200 and by_deleters > 100
+  if relabels { expect by_relabelers > 100 } else { expect joint > 200 and by_deleters > 100 }
+}
+
+// It blames several steps, and one of those only for a label.
+fn blames_a_label(conflict: Conflict, steps: [Step]) -> Bool {
+  conflict.by.size > 1 and conflict.by.any(at => steps[at].written.add.is_empty())
+}
+
+test "matches with variables and new labels have just the conflicts that the model finds" {
+  set_time_limit(120s)
+  var by_relabelers = 0
+  for seed in 0..2500 {
+    var rng = random.new(u64(seed)), steps = List<Step>()
+    graph = random_graph(edit rng)
+    for _ in 0..8 {
+      written = if rng.below(4) == 0 {
+        rule_for(edit rng, :traced_varied, graph, "rule")
+      } else {
+        random_bit_part(edit rng)
+      }
+
+      add_random_step(edit rng, edit steps, graph, written)
+    }
+
+    reported = conflicts(graph, steps.map(step => step.found))
+    forbidding = expect_forbidding(graph, steps, reported)
+    if forbidding.any(conflict => blames_a_label(conflict, steps)) { by_relabelers += 1 }
+
+    var expected = Set<Conflict>()
+    for by, step in steps {
+      for id, _ in label_changes(graph, step.written, step.place) {
+        for blocked, other in steps {
+          if blocked != by and needs_label(other, id) {
+            expected.add(Conflict { blocked, by: [by], cause: :relabels_node(id) })
+          }
+        }
+      }
+    }
+
+    expect Set.of(reported.filter(conflict => conflict.cause is :relabels_node(_))) == expected
+  }
+
+  expect by_relabelers > 100
 }

@@ -2,7 +2,7 @@ import graph_rewrite { Edge, Graph, Piece, Record, RefusedAt, Rule, apply, find,
 import random
 
 import ./helpers { bypass, circuit, e, graph_of, n, only_candidate }
-import ./worlds { random_graph, random_rule }
+import ./worlds { RuleKind, random_graph, rule_for }
 
 // Puts a relay in the middle of a wire.
 fn split() -> Rule {
@@ -163,6 +163,7 @@ test "a record is undone once on each graph that has it in its history, and on n
 
 // This is the harm that giving identifiers out again could do.
 test "whatever is undone out of order, no record comes to mean a newer node or edge" {
+  kind = each(RuleKind.blind, :blind_varied)
   var out_of_order = 0
   for seed in 0..1500 {
     var rng = random.new(u64(seed))
@@ -174,11 +175,12 @@ test "whatever is undone out of order, no record comes to mean a newer node or e
         undo(edit graph, records[at]) catch _ { continue }
         records.remove(at)
         if at < records.size { out_of_order += 1 }
-      } else if find(graph, random_rule(edit rng, "rule").rule(), limit: 1) is [found] {
+      } else if find(graph, rule_for(edit rng, kind, graph, "rule").rule(), limit: 1) is [found] {
         record = apply(edit graph, found)
         for other in records {
           expect not other.found.deleted_nodes().any(id => record.added().nodes.has(id))
           expect not other.found.deleted_edges().any(id => record.added().edges.has(id))
+          expect not other.relabeled().any(change => record.added().nodes.has(change.node))
           expect not other.deleted().edges
             .any((_, edge) => record.added().nodes.any((id, _) => edge.touches(id)))
         }

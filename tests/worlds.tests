@@ -12,9 +12,10 @@ pub data Written {
   delete: List<Item>,
   add: List<Item>,
   absent: List<List<Item>>,
+  relabel: List<Item> = [],
 }
 
-pub fn Written.rule(self) -> Rule { Rule.new(@name, @keep, @delete, @add, @absent) }
+pub fn Written.rule(self) -> Rule { Rule.new(@name, @keep, @delete, @add, @absent, @relabel) }
 
 pub fn random_graph(edit rng: Rng, max_edges: Int = 6, max_nodes: Int = 5) -> Graph {
   var graph = Graph.new()
@@ -183,14 +184,14 @@ fn traced_edge(edit rng: Rng, graph: Graph, id: EdgeId) -> Item {
   }
 }
 
-pub type RuleKind = blind | traced | blind_with_variables | traced_with_variables
+pub type RuleKind = blind | traced | blind_varied | traced_varied
 
 // A rule of any kind. What a traced one forbids may be in the graph, or lack an edge or two.
 pub fn rule_for(edit rng: Rng, kind: RuleKind, graph: Graph, name: Text) -> Written {
   match kind {
     :blind => return random_rule(edit rng, name)
-    :blind_with_variables => return random_rule(edit rng, name).varied(edit rng)
-    :traced_with_variables => return rule_for(edit rng, :traced, graph, name).varied(edit rng)
+    :blind_varied => return random_rule(edit rng, name).varied(edit rng)
+    :traced_varied => return rule_for(edit rng, :traced, graph, name).varied(edit rng)
     :traced => {}
   }
 
@@ -203,8 +204,8 @@ pub fn rule_for(edit rng: Rng, kind: RuleKind, graph: Graph, name: Text) -> Writ
   Written { ..traced_rule(edit rng, graph, later), name }
 }
 
-// Puts variables and joined labels in place of some of a rule's labels. "p" and "q" are also the
-// labels in the graphs, and "k0" is also a node's name.
+// Has a rule relabel some of its nodes, and puts variables and joined labels in place of some of
+// its labels. The variables "p" and "q" are named like labels, and "k0" like a node.
 pub fn Written.varied(take self, edit rng: Rng) -> Written {
   all: List<Text> = ["p", "q", "k0"]
   for edit item in @keep { vary(edit rng, edit item, all) }
@@ -213,19 +214,48 @@ pub fn Written.varied(take self, edit rng: Rng) -> Written {
     if label_of(item) is some(:variable(name)) { name } else { none }
   })
 
-  for edit item in @add {
-    vary(edit rng, edit item, known)
-    join_now_and_then(edit rng, edit item, known)
+  for name in @keep.filter_map(name_of) {
+    if rng.below(3) == 0 { @relabel.push(:node(name, random_label(edit rng))) }
   }
 
+  for edit item in @add { vary_or_join(edit rng, edit item, known, known) }
+  for edit item in @relabel { vary_or_join(edit rng, edit item, known, known) }
+
   for edit items in @absent {
-    for edit item in items {
-      vary(edit rng, edit item, all)
-      join_now_and_then(edit rng, edit item, known)
-    }
+    for edit item in items { vary_or_join(edit rng, edit item, all, known) }
   }
 
   self
+}
+
+// A small rule that adds an edge, relabels a node or two, or forbids a larger arrangement. Together
+// such rules often complete what one of them forbids.
+pub fn random_bit_part(edit rng: Rng) -> Written {
+  kept = names("k", 1 + rng.below(2))
+  var written = Written {
+    name: "bit part",
+    keep: kept.map(name => Item.any_node(name)),
+    delete: [],
+    add: [],
+    absent: [],
+  }
+
+  if rng.below(2) == 0 {
+    written.add.push(:edge(kept[0], random_label(edit rng), kept[kept.size - 1]))
+  }
+
+  if rng.below(2) == 0 {
+    written.relabel = kept.map(name => Item.node(name, random_label(edit rng)))
+  }
+
+  if rng.below(2) == 0 {
+    own = names("x", 1 + rng.below(3))
+    var items = random_items(edit rng, own, kept + own, max_edges: 2, has_wildcards: false)
+    for edit item in items { vary(edit rng, edit item, ["y", "z"]) }
+    written.absent.push(items)
+  }
+
+  written
 }
 
 fn vary(edit rng: Rng, edit item: Item, variables: [Text]) {
@@ -241,16 +271,17 @@ fn vary(edit rng: Rng, edit item: Item, variables: [Text]) {
   item = with_label(item, label)
 }
 
-// Most of these spell the label that the item had. A longer one may be added by another rule.
-fn join_now_and_then(edit rng: Rng, edit item: Item, variables: [Text]) {
+// Most joined labels spell the one that the item had. A longer one may be added by another rule.
+fn vary_or_join(edit rng: Rng, edit item: Item, variables: [Text], known: [Text]) {
+  vary(edit rng, edit item, variables)
   if rng.below(4) > 0 { return }
   first: Segment = match label_of(item) {
     some(:text(text)) => :text(text)
-    some(:variable(name)) if variables.has(name) => :variable(name)
+    some(:variable(name)) if known.has(name) => :variable(name)
     else => return
   }
 
-  second = if rng.below(4) == 0 and rng.choice(variables) is some(name) {
+  second = if rng.below(4) == 0 and rng.choice(known) is some(name) {
     Segment.variable(name)
   } else {
     Segment.text("")
@@ -265,6 +296,10 @@ fn with_label(item: Item, label: Label) -> Item {
     :edge(from, _, to) | :any_edge(from, to) | :edge_with(from, _, to) =>
       :edge_with(from, label, to)
   }
+}
+
+pub fn name_of(item: Item) -> Text? {
+  if item is :node(name, _) | :any_node(name) | :node_with(name, _) { name } else { none }
 }
 
 pub fn label_of(item: Item) -> Label? {
@@ -320,11 +355,15 @@ fn usual_label(edit rng: Rng) -> Text {
 
 fn CapShape.usual_direction(self, edit rng: Rng) -> Bool { @is_outward == (rng.below(8) > 0) }
 
-// A hub n0 with a few edges, most of which would count toward a cap of this shape.
-pub fn CapShape.random_hub(self, edit rng: Rng) -> Graph {
+// A hub n0 with a few edges, most of which would count toward a cap of this shape. If it has
+// spares, some more of its nodes would only count with another label.
+pub fn CapShape.random_hub(self, edit rng: Rng, has_spares: Bool = false) -> Graph {
   var graph = Graph.new()
   hub = graph.add_node("hub")
-  others = List.filled_by(1 + rng.below(4), _ => graph.add_node(usual_label(edit rng)))
+  others = List.filled_by(
+    1 + rng.below(4),
+    _ => graph.add_node(if has_spares { random_label(edit rng) } else { usual_label(edit rng) }),
+  )
   for _ in 0..rng.below(6) {
     is_loop = (@repeat == :looped) == (rng.below(8) > 0)
     other = if is_loop { hub } else { others[rng.below(others.size)] }
@@ -365,6 +404,29 @@ pub fn CapShape.random_rule(self, edit rng: Rng) -> Written {
 
   rng.shuffle(edit items)
   Written { name: "capped", keep, delete, add, absent: [items] }
+}
+
+// Has a rule at a hub relabel some of what it keeps, and now and then take its cap's labels from a
+// node that it matches.
+pub fn Written.relabeling_at_cap(take self, edit rng: Rng) -> Written {
+  for name in @keep.filter_map(name_of) {
+    if name != "s" and rng.below(2) == 0 { @relabel.push(:node(name, random_label(edit rng))) }
+  }
+
+  if rng.below(3) == 0 {
+    @add.clear()
+    @keep.push(:node("r", "q"))
+    @relabel.push(:node("r", "p"))
+  }
+
+  if rng.below(4) == 0 {
+    @keep.push(:node_with("v", :variable("v")))
+    for edit item in @absent[0] {
+      if label_of(item) is not none { item = with_label(item, :variable("v")) }
+    }
+  }
+
+  self
 }
 
 fn CapShape.random_edges(self, edit rng: Rng, others: [Text], count: Int) -> List<Item> {
