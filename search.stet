@@ -247,25 +247,47 @@ fn Search.best_choice(self, view: View, pattern: Pattern) -> Choice? {
   }
 
   options = @options(pattern)
-  best = try options.min_by(option => {
+  var best = try options.find_min_by(option => {
     size = view.shelf_size(option.shelf)
     (size > 0, Int(option.tie), size)
   })
 
-  var fills: List<Slot> = [best.slot]
-  if best.slot is :edge(at) {
+  // A search can start at a rare plain label, but it only learns a variable's on the way. So it may
+  // jump to one of those, however far that is from what has been filled.
+  if not @variables.is_empty() {
+    for at, option in options {
+      wanted = label_at(pattern, option.slot)
+      if wanted is some(:variable(_) | :joined(_))
+          and unknown_variable(wanted, @variables) is none
+          and view.shelf_size(option.shelf) < view.shelf_size(options[best].shelf) {
+        best = at
+      }
+    }
+  }
+
+  @choice_for(pattern, options[best])
+}
+
+fn Search.choice_for(self, pattern: Pattern, option: Option) -> Choice {
+  claim result.slot == option.slot and result.shelf == option.shelf
+
+  var fills: List<Slot> = [option.slot]
+  if option.slot is :edge(at) {
     for end in [pattern.edges[at].from, pattern.edges[at].to] {
       if @nodes[end] is none { fills.push_unique(:node(end)) }
     }
   }
 
-  binds = fills.filter_map(slot => match slot {
-    :node(at) => unknown_variable(pattern.nodes[at], @variables)
-    :edge(at) => unknown_variable(pattern.edges[at].label, @variables)
-  })
+  binds = fills.filter_map(slot => unknown_variable(label_at(pattern, slot), @variables))
+  last_tried = @unsuited_up_to.get((option.slot, option.shelf))
+  Choice { slot: option.slot, shelf: option.shelf, fills, binds, last_tried }
+}
 
-  last_tried = @unsuited_up_to.get((best.slot, best.shelf))
-  Choice { slot: best.slot, shelf: best.shelf, fills, binds, last_tried }
+fn label_at(pattern: Pattern, slot: Slot) -> read Label? {
+  match slot {
+    :node(at) => try pattern.nodes[at]
+    :edge(at) => try pattern.edges[at].label
+  }
 }
 
 // Chooses between a node and its stand-ins, if an edge has led to one whose label is still open.

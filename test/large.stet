@@ -102,6 +102,43 @@ fn switches(size: Int) -> Case {
   Case { name: "switches", graph, rules: [grow] }
 }
 
+// Each reference finds its class by a name that they share.
+fn names(size: Int) -> Case {
+  var graph = Graph.new()
+  for label in ["class", "ref"] {
+    for at in 0..size {
+      graph.add_edge(graph.add_node(label), "name", graph.add_node("C{at}"))
+    }
+  }
+
+  resolve = Rule.new(
+    "resolve",
+    keep: [
+      :node("c", "class"),
+      :node_with("m", :variable("x")),
+      :edge("c", "name", "m"),
+      :node("r", "ref"),
+    ],
+    delete: [:node_with("k", :variable("x")), :edge("r", "name", "k")],
+    add: [:edge("r", "to", "c")],
+  )
+
+  Case { name: "names", graph, rules: [resolve] }
+}
+
+// Like `flood`, but it relabels the nodes.
+fn paint(size: Int) -> Case {
+  (start, nodes) = path(size - 1, "off")
+  var graph = start
+  graph.add_edge(nodes[size - 2], "next", graph.add_node("on"))
+  spread = Rule.new(
+    "spread",
+    keep: [:node("a", "off"), :node("b", "on"), :edge("a", "next", "b")],
+    relabel: [:node("a", "on")],
+  )
+  Case { name: "paint", graph, rules: [spread], suits_batches: false }
+}
+
 fn measure(case: Case, in_batches: Bool) {
   var graph = copy case.graph
   max_steps = graph.node_count()
@@ -129,7 +166,16 @@ fn main() -> u8 {
     return 2
   }
 
-  for case in [chain(size), hub(size), token(size), flood(size), pairs(size), switches(size)] {
+  for case in [
+    chain(size),
+    hub(size),
+    token(size),
+    flood(size),
+    pairs(size),
+    switches(size),
+    names(size),
+    paint(size),
+  ] {
     measure(case, in_batches: false)
     if case.suits_batches { measure(case, in_batches: true) }
   }

@@ -1,7 +1,7 @@
 // Lists in `absent` that repeat one part. Each test takes a moment if the parts are counted, and
 // runs into a test's limit if they're tried in every order or every combination.
 
-import graph_rewrite { Conflict, Graph, Item, Match, NodeId, Rule }
+import graph_rewrite { Conflict, Graph, Item, Label, Match, NodeId, Rule }
 import graph_rewrite { apply_batch, check, conflicts, find, find_batch }
 import graph_rewrite { run, run_in_batches, undo_all }
 
@@ -295,4 +295,25 @@ test "it may take two matches for each port to fill a cap, for its edge and for 
   expect conflicts(graph, matches)
     == [Conflict { blocked: 0, by: List.filled_by(108, at => at + 1), cause: :adds_forbidden(0) }]
   expect conflicts(graph, matches[..108]).is_empty()
+}
+
+test "a cap is counted when its labels use the match's variables" {
+  kind = Label.variable("kind")
+  label = each(kind, Label.joined([:variable("kind"), :text(" port")]))
+  var cap = List<Item>(), graph = graph_of(["usb", "fiber"], [(0, "switch", 0), (1, "switch", 1)])
+  for at in 0..64 {
+    cap.extend([:node_with("p{at}", label), :edge_with("s", kind, "p{at}")])
+  }
+
+  for _ in 0..70 { graph.add_edge(n(0), "usb", graph.add_node("fiber port")) }
+  rule = Rule.new(
+    "grow",
+    keep: [:node_with("s", kind), :edge("s", "switch", "s")],
+    add: [:node_with("new", label), :edge_with("s", kind, "new")],
+    absent: [cap],
+  )
+
+  done = run_by(each(Mode.all), edit graph, [rule, rule, rule], 1000)
+  expect done.ending == :finished
+  expect done.records.size == 128 and done.records.count(record => record.node("s") == n(0)) == 64
 }

@@ -1,10 +1,13 @@
 // Each of these takes a moment if its work grows in step with the graph, and runs into a test's
 // limit if it grows with the square.
 
-import graph_rewrite { Graph, Item, Rule, apply, check, find_batch, find_candidates, run, undo }
+import graph_rewrite {
+  Graph, Item, NodeId, Rule, apply, check, find_batch, find_candidates, run, undo,
+}
+import graph_rewrite { undo_all }
 import random
 
-import ./helpers { bypass, circuit, graph_of, n, only_candidate }
+import ./helpers { Mode, bypass, circuit, graph_of, n, only_candidate, run_by }
 import ./worlds { CapShape }
 
 const size = 30_000
@@ -136,4 +139,107 @@ test "a batch under a small cap is chosen quickly from a great many matches at o
   wary = Rule.new("wary", keep: keep, add: add, absent: [cap])
   expect find_batch(graph, [wary]).size == 3
   expect find_batch(graph, [Rule.new("eager", keep: keep, add: add), wary]).size == size
+}
+
+// Adds a node, with a "name" edge to a node of its own.
+fn add_named(edit graph: Graph, label: Text, name: Text) -> NodeId {
+  node = graph.add_node(label)
+  graph.add_edge(node, "name", graph.add_node(name))
+  node
+}
+
+test "references are resolved quickly by their names, even if they're all in one model" {
+  has_hub = each(false, true)
+  var graph = Graph.new()
+  classes = List.filled_by(10_000, at => add_named(edit graph, "class", "C{at}"))
+  refs = List.filled_by(10_000, at => add_named(edit graph, "ref", "C{at}"))
+  var keep: List<Item> = [
+    :node("c", "class"),
+    :node_with("m", :variable("x")),
+    :edge("c", "name", "m"),
+    :node("r", "ref"),
+  ]
+  if has_hub {
+    model = graph.add_node("model")
+    for id in classes + refs { graph.add_edge(model, "has", id) }
+    keep.extend([:node("h", "model"), :edge("h", "has", "c"), :edge("h", "has", "r")])
+  }
+
+  resolve = Rule.new(
+    "resolve",
+    keep: keep,
+    delete: [:node_with("k", :variable("x")), :edge("r", "name", "k")],
+    add: [:edge("r", "to", "c")],
+  )
+  start = graph
+  done = run_by(each(Mode.all), edit graph, [resolve], 100_000)
+  expect done.ending == :finished and done.records.size == 10_000
+  links = graph.edge_ids().filter_map(id => graph.edge(id)).filter(edge => edge.label == "to")
+  expect links.map(edge => (edge.from, edge.to)).sorted()
+    == List.filled_by(10_000, at => (refs[at], classes[at]))
+  undo_all(edit graph, done.records)
+  expect graph == start
+}
+
+test "a model's classes quickly get tables, unless it has one of that name" {
+  var graph = graph_of(["model"])
+  for at in 0..10_000 {
+    graph.add_edge(n(0), "has", add_named(edit graph, "class", "C{at / 2}"))
+  }
+
+  its_table: List<Item> = [
+    :node("t", "table"),
+    :edge("h", "has", "t"),
+    :node_with("k", :joined([:variable("x"), :text("_table")])),
+    :edge("t", "name", "k"),
+  ]
+
+  convert = Rule.new(
+    "convert",
+    keep: [
+      :node("h", "model"),
+      :node("c", "class"),
+      :node_with("m", :variable("x")),
+      :edge("h", "has", "c"),
+      :edge("c", "name", "m"),
+    ],
+    add: its_table,
+    absent: [its_table],
+  )
+
+  done = run_by(each(Mode.all), edit graph, [convert], 100_000)
+  expect done.ending == :finished and done.records.size == 5000
+}
+
+test "a label spreads quickly along a path, from its newest node to its oldest" {
+  wires = List.filled_by(9999, at => (at + 1, "wire", at))
+  start = graph_of(List.filled(9999, "off") + ["on"], wires)
+  spread = Rule.new(
+    "spread",
+    keep: [:node("a", "on"), :node("b", "off"), :edge("a", "wire", "b")],
+    relabel: [:node("b", "on")],
+  )
+  var graph = copy start
+  done = run(edit graph, [spread], 100_000)
+  expect done.ending == :finished and done.records.size == 9999
+  expect graph == graph_of(List.filled(10_000, "on"), wires)
+  undo_all(edit graph, done.records)
+  expect graph == start
+}
+
+test "a batch under a small cap is chosen quickly from a great many relabelings at one hub" {
+  graph = graph_of(
+    ["switch"] + List.filled(size, "spare"),
+    List.filled_by(size, at => (0, "has", at + 1)),
+  )
+  cap = CapShape { repeat: :spoke, is_outward: true, edge_label: "has", node_label: "port" }.items(
+    3
+  )
+  promote = Rule.new(
+    "promote",
+    keep: [:node("s", "switch"), :node("p", "spare"), :edge("s", "has", "p")],
+    absent: [cap],
+    relabel: [:node("p", "port")],
+  )
+  expect find_batch(graph, [promote]).size == 3
 }
