@@ -78,7 +78,7 @@ internal fn Label.written(self, variables: Variables) -> Text {
   @spelled(variables) else panic("a rule only writes its match's variables")
 }
 
-internal fn label_is(wanted: Label?, variables: Variables, text: Text) -> Bool {
+internal fn label_is(wanted: Label?, variables: Variables, text: Str) -> Bool {
   claim result == asks_for(wanted, variables, text)
 
   match wanted else return true {
@@ -89,7 +89,7 @@ internal fn label_is(wanted: Label?, variables: Variables, text: Text) -> Bool {
 }
 
 // Like `label_is`, but a label with a variable that isn't known yet fits anything.
-internal fn label_fits(wanted: Label?, variables: Variables, text: Text) -> Bool {
+internal fn label_fits(wanted: Label?, variables: Variables, text: Str) -> Bool {
   match wanted else return true {
     :text(plain) => plain == text
     :variable(name) => (variables.get(name) else return true) == text
@@ -98,7 +98,7 @@ internal fn label_fits(wanted: Label?, variables: Variables, text: Text) -> Bool
 }
 
 // Like `label_is`, but if the label is a variable that isn't known yet, it's given this text.
-internal fn bind(edit variables: Variables, wanted: Label?, text: Text) -> Bool {
+internal fn bind(edit variables: Variables, wanted: Label?, text: Str) -> Bool {
   name = unknown_variable(wanted, variables) else return label_is(wanted, variables, text)
   variables[name] = text
   true

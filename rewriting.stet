@@ -105,6 +105,8 @@ pub fn apply(edit graph: Graph, found: Match) -> Record fails Refusal {
   if check(graph, found) is some(refusal) { fail refusal }
   removed = graph.piece(found.deleted_nodes(), found.deleted_edges())
   (added, after) = found.additions(graph.counters)
+
+  // allow(slow-guard): it only loops over the nodes that this match relabels.
   change = graph.rewrite(removed, added, found.label_changes(), after)
   Record { found, change, before: proof_only(earlier), after: proof_only(graph) }
 }
