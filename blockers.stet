@@ -97,14 +97,8 @@ fn Preview.first_to_fill(self, cap: Cap, parts: [Part]) -> List<Size>? {
   earliest = slots[..cap.count].map(slot => slot[0])
   (nodes, edges) = (earliest.filter_map(part => part.node), earliest.map(part => part.edge))
   by = adders_of(earliest)
-  if not by.any(
-    adder => @matches[adder].deletes_any(nodes, edges)
-      or @matches[adder].changes_any_label(
-        id => earliest.any(part => part.node == id and part.needs_old_label)
-      )
-  ) {
-    return by
-  }
+  labeled = earliest.filter_map(part => if part.needs_old_label { part.node } else { none })
+  if not by.any(adder => @matches[adder].spoils(nodes, edges, id => labeled.has(id))) { return by }
 
   adders = adders_of(parts)
   (try @tally(cap, slots, adders).next_set([])).map(at => adders[at])

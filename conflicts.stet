@@ -188,18 +188,13 @@ fn Preview.next_adders(
     var adders =
       versions.filter_map(id => @node_adders.get(id)) + edges.filter_map(id => @edge_adders.get(id))
 
-    // If one of them deletes or relabels a part as it adds another, the whole is never there at
-    // once.
+    // If one of them spoils a part as it adds another, the whole is never there at once.
     if adders.any(
-      adder => @matches[adder].deletes_any(nodes, edges)
-        or @matches[adder].changes_any_label(id => {
-          at = versions.find(id) else return false
-          if at < around.nodes.size {
-            around.needs_label_at(at)
-          } else {
-            pattern.nodes[at] is not none
-          }
-        })
+      adder => @matches[adder].spoils(
+        nodes,
+        edges,
+        id => needs_old_label(around, pattern, versions, id),
+      )
     ) {
       continue
     }
@@ -251,10 +246,15 @@ fn Preview.fits_without(
   true
 }
 
-fn Match.deletes_any(self, nodes: [NodeId], edges: [EdgeId]) -> Bool {
-  @deleted_nodes().any(id => nodes.has(id)) or @deleted_edges().any(id => edges.has(id))
+// Whether a place around a match relies on the label that a node has now.
+fn needs_old_label(around: Match, pattern: Pattern, versions: [NodeId], id: NodeId) -> Bool {
+  at = versions.find(id) else return false
+  if at < around.nodes.size { around.needs_label_at(at) } else { pattern.nodes[at] is not none }
 }
 
-fn Match.changes_any_label(self, is_needed: fn(NodeId) -> Bool) -> Bool {
-  @relabelings.any(relabeling => relabeling.is_change() and is_needed(relabeling.node))
+// Whether the match deletes one of these nodes or edges, or changes a label that's needed.
+fn Match.spoils(self, nodes: [NodeId], edges: [EdgeId], needs_label: fn(NodeId) -> Bool) -> Bool {
+  @deleted_nodes().any(id => nodes.has(id))
+    or @deleted_edges().any(id => edges.has(id))
+    or @relabelings.any(relabeling => relabeling.is_change() and needs_label(relabeling.node))
 }
