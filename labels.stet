@@ -24,6 +24,14 @@ internal spec fn Label.means(self, variables: Variables, text: Text) -> Bool {
   }
 }
 
+spec fn Label.is_known(self, variables: Variables) -> Bool {
+  match self {
+    :text(_) => true
+    :variable(name) => variables.has(name)
+    :joined(segments) => are_known(segments, variables)
+  }
+}
+
 spec fn are_known(segments: [Segment], variables: Variables) -> Bool {
   every segment in segments {
     if segment is :variable(name) { variables.has(name) }
@@ -43,8 +51,17 @@ internal spec fn asks_for(wanted: Label?, variables: Variables, text: Text) -> B
   if wanted is some(label) { label.means(variables, text) } else { true }
 }
 
+internal spec fn may_ask_for(wanted: Label?, variables: Variables, text: Text) -> Bool {
+  if wanted is some(label) and label.is_known(variables) {
+    label.means(variables, text)
+  } else {
+    true
+  }
+}
+
 // Returns the text that the label means, or none if it has a variable that isn't known.
 internal fn Label.spelled(self, variables: Variables) -> Text? {
+  claim (result is not none) == @is_known(variables)
   claim every text: Text { (result == text) == @means(variables, text) }
 
   match self {

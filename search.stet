@@ -3,7 +3,7 @@
 
 import ./catalog { Shelf, View, belongs_on }
 import ./elements { Edge, EdgeId, NodeId }
-import ./labels { Label, Variables, bind, label_fits, no_variables, unknown_variable }
+import ./labels { Label, Variables, bind, label_fits, may_ask_for, no_variables, unknown_variable }
 import ./patterns { Pattern }
 
 // A position in a pattern's nodes or edges.
@@ -319,7 +319,7 @@ spec fn Search.is_shelf_for(self, pattern: Pattern, slot: Slot, shelf: Shelf) ->
   wanted = pattern.edges.get(at) else return false
   every edge: Edge {
     belongs_on(shelf, none, edge)
-      == (label_fits(wanted.label, @variables, edge.label)
+      == (may_ask_for(wanted.label, @variables, edge.label)
         and (@nodes[wanted.from] is none or @nodes[wanted.from] == edge.from)
         and (@nodes[wanted.to] is none or @nodes[wanted.to] == edge.to))
   }
