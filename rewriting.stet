@@ -57,6 +57,33 @@ pub fn apply(edit graph: Graph, found: Match) -> Record fails Refusal {
       and result.relabeled() == found.label_changes()
   }
 
+  // No node gets a label but the one that the rule writes for it, from the labels that it matched.
+  claim if succeeds {
+    every id, was in (old graph).catalog.nodes {
+      if graph.label(id) is some(now) and now != was {
+        result.relabeled().has(Relabeling { node: id, old_label: was, new_label: now })
+          and any new in found.rule.new_labels {
+            found.nodes.get(new.node) == id and new.label.means(found.variables, now)
+          }
+      }
+    }
+  }
+
+  // Each node that the rule relabels has that label now, unless it already did.
+  claim if succeeds {
+    every new in found.rule.new_labels {
+      id = found.nodes[new.node]
+      (graph.label(id) is some(now) and new.label.means(found.variables, now))
+        or ((old graph).label(id) is some(was) and new.label.means(found.variables, was))
+    }
+  }
+
+  claim if succeeds {
+    every listed in result.relabeled() {
+      graph.label(listed.node) != (old graph).label(listed.node)
+    }
+  }
+
   // What it deletes is gone, and everything else that was there is as it was.
   claim if succeeds {
     every id, label in (old graph).catalog.nodes {

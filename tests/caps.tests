@@ -211,6 +211,7 @@ type Churn =
   | moves          // Two would move each port's edge to the same spare.
   | chained_moves  // Each moves an edge to the port whose edge the next one moves.
   | doubled_edges  // Each moves one of a port's two edges to a new port.
+  | label_swaps    // Each gives a port's label to a spare that's plugged in, and takes the spare's.
 
 // Returns a switch, and matches that could together bring it to 63 ports but no more.
 fn churning(churn: Churn) -> (Graph, List<Match>) {
@@ -219,10 +220,13 @@ fn churning(churn: Churn) -> (Graph, List<Match>) {
   swap = capped(delete: [old_port, old_edge], add: [new_port, new_edge])
   move = capped(keep: [old_port, new_port], delete: [old_edge], add: [new_edge])
   split = capped(keep: [old_port], delete: [old_edge], add: [new_port, new_edge])
+  trade =
+    capped(keep: [old_port, :node("new", "spare")], relabel: [:node("old", "spare"), new_port])
   count = if churn is :rival_swaps | :doubled_edges { 33 } else { 63 }
   var graph = switch_with(count), matches = List<Match>()
   for at in 1..=30 {
-    spare = graph.add_node("port")
+    spare = graph.add_node(if churn == :label_swaps { "spare" } else { "port" })
+    if churn == :label_swaps { graph.add_edge(n(0), "has", spare) }
     if churn == :doubled_edges { graph.add_edge(n(0), "has", n(at)) }
     own = match churn {
       :swaps | :rival_swaps => find(graph, swap, at: [("old", n(at))])
@@ -230,6 +234,7 @@ fn churning(churn: Churn) -> (Graph, List<Match>) {
       :chained_moves => find(graph, move, at: [("old", n(30 + at)), ("new", n(at))])
         + find(graph, move, at: [("old", n(at)), ("new", spare)])
       :doubled_edges => find(graph, split, at: [("old", n(at))])
+      :label_swaps => find(graph, trade, at: [("old", n(at)), ("new", spare)])
     }
 
     expect not own.is_empty()
@@ -316,4 +321,18 @@ test "a cap is counted when its labels use the match's variables" {
   done = run_by(each(Mode.all), edit graph, [rule, rule, rule], 1000)
   expect done.ending == :finished
   expect done.records.size == 128 and done.records.count(record => record.node("s") == n(0)) == 64
+}
+
+test "of hundreds of spares, a batch relabels just the first that fit" {
+  var graph = graph_of(["switch"])
+  spares = List.filled_by(300, _ => graph.add_node("spare"))
+  for id in spares + List.filled_by(10, _ => graph.add_node("port")) {
+    graph.add_edge(n(0), "has", id)
+  }
+
+  promote = capped(keep: [:node("p", "spare")], relabel: [:node("p", "port")])
+  expect apply_batch(edit graph, find(graph, promote)) fails Conflict { .. }
+  done = run_in_batches(edit graph, [promote], 1000)
+  expect done.ending == :finished
+  expect done.records.filter_map(record => record.node("p")) == spares[..54]
 }
