@@ -65,6 +65,7 @@ The owner has settled the first six.
 - Two graphs are `==` if they have the same nodes and edges under the same identifiers.
 - Removing a node by hand is refused while an edge touches it, and doesn't free its identifier. An
   undo only frees its identifiers if none have been given out after them.
+- A match prints its variables after its nodes and edges, as `$x=Order`.
 - An application keeps its place in the history when it's undone, so a redo takes a new one. Edits
   by hand take none.
 - A record that stands for one of the graph's own frees just the identifiers that its own would.
