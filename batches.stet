@@ -216,6 +216,7 @@ proof fn additions_stay(records: [Record], earlier: Graph, next: Record) {
 
   prove every id, _ in next.deleted().nodes { id.number < earlier.counters.next_node }
   prove every id, _ in next.deleted().edges { id.number < earlier.counters.next_edge }
+  prove every change in next.relabeled() { change.node.number < earlier.counters.next_node }
   prove every record in records { next.after.holds(record.added()) }
 }
 

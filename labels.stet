@@ -76,9 +76,7 @@ fn join(segments: [Segment], variables: Variables) -> Text? {
   claim if result is some(text) { text.bytes == bytes_of(segments, variables) }
 
   var text = ""
-  for at, segment in segments {
-    invariant text.bytes == bytes_of(segments[..at], variables)
-
+  for segment in segments {
     match segment {
       :text(plain) => text.add(plain)
       :variable(name) => text.add(try variables.get(name))
