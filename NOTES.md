@@ -1,13 +1,11 @@
 # Notes
 
 ## Open questions about the spec
-- **May an undo free the identifier of a node that a later record relabeled?** No, unless that record
-  has been undone too. Relabel a new node and then relabel it back, and its adding can be undone. If
-  that freed its identifier, the two records could come to change a newer node.
-- **When does a new label "help" to complete a list in `absent`?** When the same nodes and edges
-  wouldn't fit the list without that match. So it doesn't help where any label would do.
-- **Is a list a cap if it repeats a variable of its own?** No, as the ticket only asks that of the
-  match's variables. It gets the right answer, but is searched, so it's slow when it's long.
+- **Does `absent` see past a selection?** Yes. The ticket says that a call "looks only at the selected
+  nodes and the edges between them", but rules 1 and 5 below come first: a selection only limits where
+  matches are found, and the whole graph decides whether each is safe. So an unselected port counts
+  toward a cap, and an edge to an unselected node stops a deletion, though neither would in a copy of
+  the selection. Otherwise `apply` would refuse a match that `find` had just returned.
 - **What kind of graph?** The spec only says "labeled". Graphs are directed, each node and edge has
   one text label, and loops and parallel edges are allowed.
 - **May two parts of a rule match the same thing?** No. Different names stand for different nodes,
@@ -30,15 +28,23 @@
    else. A match is forbidden exactly when all of one `absent` list is there, so no batch or run of
    a rule that adds one port takes a switch past its cap.
 6. A run never takes more steps than its limit, and never says that it finished while a rule still
-   applies.
+   applies, within its selection if it has one.
 7. A graph only undoes the applications of its own history. Whatever records it has been offered, it
    never calls one of its own foreign, and never says "already undone" of one that it hasn't undone.
 8. A variable means one label throughout an application: what a rule writes is made from exactly the
    labels that it matched. Plain text is never taken for a variable.
 9. A relabeling changes only that node's label. The node keeps its identifier and all its edges.
+10. A node that isn't selected keeps its label and all its edges, and gains none. A match is within a
+    selection if every node that it keeps or deletes is selected, or was added earlier in that run.
+11. Selecting every node gives the same answers as giving no selection, in the same order.
 
 ## Other rules
-The owner has settled the first six.
+The owner has settled the first nine.
+- An undo doesn't free the identifier of a node that a later record relabeled, unless that record has
+  been undone too.
+- A new label "helps" to complete a list in `absent` when the same nodes and edges wouldn't fit the
+  list without that match. So it doesn't help where any label would do.
+- A list that repeats a variable of its own isn't a cap. It's searched, so it's slow when it's long.
 - `:foreign_record` comes first for each record. `undo_all` goes from last to first, and names the
   first record that's refused, so a list that has one application twice is refused as a second undo.
 - A cap repeats exactly one part, with one direction and one set of labels.
@@ -52,7 +58,7 @@ The owner has settled the first six.
 - With a cap of up to 64, on a graph of a few hundred nodes and edges, any call judges a match in
   well under a second, except where the answer itself is huge.
 - A rule that fits one place in two ways, such as with two names swapped, has two matches there.
-- A rule with nothing to keep or delete has exactly one match, in any graph.
+- A rule with nothing to keep or delete has exactly one match, in any graph and any selection.
 - `Rule.new` refuses a name that's repeated or unknown, an addition with no label, an empty list in
   `absent`, and a kept or added edge at a deleted node.
 - It also refuses an edge or an `:any_node` in `relabel`, and any `:joined` label in `keep` or
@@ -61,7 +67,11 @@ The owner has settled the first six.
   blamed for what it adds to that one's `absent`. The same goes for one that deletes what it needs.
 - An undo looks at the nodes that it relabeled before anything else but `:foreign_record`.
 - The order of matches depends only on the graph's nodes and edges and on the rule, so it's the same
-  after an undo.
+  after an undo. Within a selection it depends on just the selected nodes and the edges between them,
+  so it may differ from the order that those matches have in the whole graph.
+- A selection's order makes no difference, nor do repeats or nodes that aren't in the graph. An empty
+  one selects nothing.
+- A name that's held to an unselected node gives no match, but an unknown name still fails.
 - Two graphs are `==` if they have the same nodes and edges under the same identifiers.
 - Removing a node by hand is refused while an edge touches it, and doesn't free its identifier. An
   undo only frees its identifiers if none have been given out after them.
