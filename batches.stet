@@ -24,6 +24,7 @@ fn sharing_only_what_is_kept(graph: Graph, rules: [Rule], limit: Size?) -> List<
     while matches.size != limit {
       found = finder.next_safe(
         graph,
+        :whole_graph,
         (at, id) => can_share(nodes.get(id), use_of_node(graph, rule, no_variables, at, id)),
         (at, id) => can_share(edges.get(id), use_of_edge(rule, at)),
       ) else break

@@ -63,17 +63,20 @@ pub UnknownName is Shown {
 }
 
 // Returns the rule's matches, whether or not they're safe to apply. `at` says which nodes some of
-// the rule's names have to stand for, and the search stops once it has `limit` matches.
+// the rule's names have to stand for, and the search stops once it has `limit` matches. If there's
+// a list `within`, every node that a match keeps or deletes is on it.
 pub fn find_candidates(
   graph: Graph,
   rule: Rule,
   at: [(Str, NodeId)] = [],
   limit: Size? = none,
+  within: [NodeId]? = none,
 ) -> List<Match> fails UnknownName {
+  scope = Scope.new(graph, within)
   var finder = Finder.new(Frozen.of(rule)), matches = List<Match>()
-  if not finder.pin(graph, at) { return [] }
+  if not finder.pin(scope.view(graph), at) { return [] }
   while matches.size != limit
-      and finder.next(graph, (_, _) => true, (_, _) => true) is some(found) {
+      and finder.next(scope.view(graph), (_, _) => true, (_, _) => true) is some(found) {
     matches.push(found)
   }
 
@@ -89,12 +92,12 @@ fn Finder.new(take rule: Frozen<Rule>) -> Finder {
 }
 
 // Settles some of the names before the search starts. Returns false if no match can have them.
-fn Finder.pin(edit self, graph: Graph, pins: [(Str, NodeId)]) -> Bool {
+fn Finder.pin(edit self, view: View, pins: [(Str, NodeId)]) -> Bool {
   var all_fit = true
   for (name, id) in pins {
     at = @rule.names[..@rule.present.nodes.size].find_where(other => other == name)
       else fail UnknownName { rule: @rule.name, name }
-    if not @search.pin(View { base: graph.catalog }, @rule.present, at, id) { all_fit = false }
+    if not @search.pin(view, @rule.present, at, id) { all_fit = false }
   }
 
   all_fit
@@ -102,18 +105,16 @@ fn Finder.pin(edit self, graph: Graph, pins: [(Str, NodeId)]) -> Bool {
 
 fn Finder.next(
   edit self,
-  graph: Graph,
+  view: View,
   allows_node: fn(Size, NodeId) -> Bool,
   allows_edge: fn(Size, EdgeId) -> Bool,
 ) -> Match? {
-  if not @search.next(View { base: graph.catalog }, @rule.present, allows_node, allows_edge) {
-    return none
-  }
+  if not @search.next(view, @rule.present, allows_node, allows_edge) { return none }
 
   nodes = @search.found_nodes()
   relabelings = @rule.new_labels.map(new => Relabeling {
     node: nodes[new.node],
-    old_label: graph.catalog.nodes[nodes[new.node]],
+    old_label: view.base.nodes[nodes[new.node]],
     new_label: new.label.written(@search.variables),
   })
 

@@ -68,13 +68,15 @@ fn Finder.next_or_near(edit self, graph: Graph, edit leads: List<NodeId>) -> Mat
   claim identical(@rule, old @rule)
   claim if result is some(found) { identical(found.rule, @rule) }
 
-  if @next_safe(graph, (_, _) => true, (_, _) => true) is some(found) { return found }
+  if @next_safe(graph, :whole_graph, (_, _) => true, (_, _) => true) is some(found) { return found }
   while leads.last() is some(lead) {
     for at in 0..@rule.present.nodes.size {
       var near = Finder.new(copy @rule)
       near.search.give_up_after(tries_near_a_lead)
       if not near.search.pin(View { base: graph.catalog }, @rule.present, at, lead) { continue }
-      if near.next_safe(graph, (_, _) => true, (_, _) => true) is some(found) { return found }
+      if near.next_safe(graph, :whole_graph, (_, _) => true, (_, _) => true) is some(found) {
+        return found
+      }
     }
 
     _ = leads.pop()

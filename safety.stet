@@ -45,19 +45,26 @@ spec fn leaves_no_edge_dangling(graph: Graph, found: Match) -> Bool {
   }
 }
 
-// Like `find_candidates`, but returns only the matches that are safe to apply.
-pub fn find(graph: Graph, rule: Rule, at: [(Str, NodeId)] = [], limit: Size? = none) -> List<Match>
-    fails UnknownName {
+// Like `find_candidates`, but returns only the matches that are safe to apply. The whole graph
+// decides that, even for a match `within` a selection.
+pub fn find(
+  graph: Graph,
+  rule: Rule,
+  at: [(Str, NodeId)] = [],
+  limit: Size? = none,
+  within: [NodeId]? = none,
+) -> List<Match> fails UnknownName {
   claim if succeeds {
     every found in result {
       identical(found.rule.value, rule) and check(graph, found) is none
     }
   }
 
+  scope = Scope.new(graph, within)
   var finder = Finder.new(Frozen.of(rule)), matches = List<Match>()
-  if not finder.pin(graph, at) { return [] }
+  if not finder.pin(scope.view(graph), at) { return [] }
   while matches.size != limit
-      and finder.next_safe(graph, (_, _) => true, (_, _) => true) is some(found) {
+      and finder.next_safe(graph, scope, (_, _) => true, (_, _) => true) is some(found) {
     matches.push(found)
   }
 
@@ -67,13 +74,14 @@ pub fn find(graph: Graph, rule: Rule, at: [(Str, NodeId)] = [], limit: Size? = n
 fn Finder.next_safe(
   edit self,
   graph: Graph,
+  scope: Scope,
   allows_node: fn(Size, NodeId) -> Bool,
   allows_edge: fn(Size, EdgeId) -> Bool,
 ) -> Match? {
   rule = copy @rule
   loop {
     found = try @next(
-      graph,
+      scope.view(graph),
       (at, id) => allows_node(at, id) and has_right_degree(graph, rule, at, id),
       allows_edge,
     )

@@ -7,7 +7,7 @@ import graph_rewrite {
 import random
 
 import ./worlds { RuleKind, Written, random_graph, random_large_pattern, rule_for }
-import ./worlds { label_of, name_of, random_bit_part, random_shape }
+import ./worlds { label_of, name_of, random_bit_part, random_selection, random_shape }
 
 pub data Place {
   names: List<Text> = [],
@@ -17,6 +17,8 @@ pub data Place {
 }
 
 fn Place.node(self, name: Text) -> NodeId { @nodes[@names.find(name) else panic("no such name")] }
+
+pub fn Place.is_within(self, selection: [NodeId]) -> Bool { @nodes.all(id => selection.has(id)) }
 
 fn Place.written(self, item: Item) -> Text { @text(label_of(item) else panic("it has a label")) }
 
@@ -229,6 +231,35 @@ test "holding a name to a node gives just the matches that have it there" (seed:
       expect same_places(pinned, expected.filter(place => place.node(name) == id))
     }
   }
+}
+
+test "a selection has just the matches whose nodes are all selected" {
+  kind = each(RuleKind.all)
+  var narrowed = 0
+  for seed in 0..2000 {
+    var rng = random.new(u64(seed))
+    graph = random_graph(edit rng)
+    written = rule_for(edit rng, kind, graph, "rule")
+    rule = written.rule()
+    selection = random_selection(edit rng, graph)
+    everywhere = places(graph, written.keep + written.delete, Place {})
+    candidates = everywhere.filter(place => place.is_within(selection))
+    safe = candidates.filter(place => verdict(graph, written, place) == :safe)
+    matches = find(graph, rule, within: selection)
+    expect same_places(find_candidates(graph, rule, within: selection), candidates)
+    expect same_places(matches, safe)
+    expect find(graph, rule, limit: 2, within: selection) == matches.first_items(2)
+    expect find(graph, rule, within: graph.node_ids().filter(id => selection.has(id))) == matches
+    if 0 < candidates.size < everywhere.size { narrowed += 1 }
+
+    name = rng.choice((written.keep + written.delete).filter_map(name_of)) else continue
+    for id in graph.node_ids() {
+      pinned = find(graph, rule, at: [(name, id)], within: selection)
+      expect same_places(pinned, safe.filter(place => place.node(name) == id))
+    }
+  }
+
+  expect narrowed > 100
 }
 
 test "larger patterns in denser graphs are found just where the model finds them" {

@@ -28,6 +28,14 @@ pub fn random_graph(edit rng: Rng, max_edges: Int = 6, max_nodes: Int = 5) -> Gr
   graph
 }
 
+// Most of a graph's nodes, in any order. One may come twice, or not be in the graph yet.
+pub fn random_selection(edit rng: Rng, graph: Graph) -> List<NodeId> {
+  var selection = graph.node_ids().filter(_ => rng.below(4) > 0)
+  if rng.below(3) == 0 { selection.push(n(rng.below(graph.node_count() + 2))) }
+  rng.shuffle(edit selection)
+  selection
+}
+
 pub fn random_rule(edit rng: Rng, name: Text) -> Written {
   kept = names("k", rng.below(3))
   deleted = names("d", rng.below(5) / 3)

@@ -1,0 +1,126 @@
+import graph_rewrite { Graph, Match, Rule, UnknownName, apply, check, find, find_candidates, undo }
+import random
+
+import ./helpers { e, graph_of, n }
+import ./worlds { RuleKind, random_graph, rule_for }
+
+fn texts(matches: [Match]) -> List<Text> { matches.map(found => "{found}") }
+
+fn tasks(count: Size) -> Graph { graph_of(List.filled(count, "task")) }
+
+fn finish() -> Rule {
+  Rule.new("finish", keep: [:node("t", "task")], relabel: [:node("t", "done")])
+}
+
+fn note() -> Rule { Rule.new("note", add: [:node("new", "note")]) }
+
+fn merge() -> Rule {
+  Rule.new("merge", keep: [:node_with("a", :variable("x"))], delete: [
+    :node_with("b", :variable("x")),
+  ])
+}
+
+// A plug n0 that's wired to the lamps n2 and n4, through the relays n1 and n3.
+fn two_lamps() -> Graph {
+  graph_of(
+    ["plug", "relay", "lamp", "relay", "lamp"],
+    [(0, "wire", 1), (1, "wire", 2), (0, "wire", 3), (3, "wire", 4)],
+  )
+}
+
+fn splice() -> Rule {
+  Rule.new(
+    "splice",
+    keep: [:any_node("a"), :any_node("b")],
+    delete: [:node("r", "relay"), :edge("a", "wire", "r"), :edge("r", "wire", "b")],
+    add: [:edge("a", "wire", "b")],
+  )
+}
+
+test "just the selected nodes match, whatever their order, repeats and strays" {
+  expected: List<Text> = ["finish(t=n1)", "finish(t=n3)"]
+  selection = each([n(1), n(3)][..], [n(3), n(1), n(1), n(99)][..])
+  expect texts(find(tasks(4), finish(), within: selection)) == expected
+  expect texts(find_candidates(tasks(4), finish(), within: selection)) == expected
+}
+
+test "a limit only counts the matches within a selection" {
+  expect texts(find(tasks(4), finish(), limit: 1, within: [n(1), n(3)])) == ["finish(t=n1)"]
+  expect texts(find_candidates(tasks(4), finish(), limit: 1, within: [n(1), n(3)]))
+    == ["finish(t=n1)"]
+}
+
+test "a name that's held to an unselected node gives no match" {
+  selection = [n(1), n(3)]
+  expect find(tasks(4), finish(), at: [("t", n(0))], within: selection).is_empty()
+  expect find_candidates(tasks(4), finish(), at: [("t", n(0))], within: selection).is_empty()
+  expect texts(find(tasks(4), finish(), at: [("t", n(3))], within: selection)) == ["finish(t=n3)"]
+  expect find(tasks(4), finish(), at: [("x", n(0))], within: []) fails UnknownName { name: "x", .. }
+}
+
+test "every node that a match keeps or deletes has to be selected" {
+  expect texts(find(two_lamps(), splice(), within: [n(0), n(1), n(2)]))
+    == ["splice(a=n0, b=n2, r=n1, e0, e1)"]
+  selection = each([n(0), n(2), n(4)], [n(1), n(2), n(3)])
+  expect find(two_lamps(), splice(), within: selection).is_empty()
+  expect find_candidates(two_lamps(), splice(), within: selection).is_empty()
+}
+
+test "a variable's label is only looked up within a selection" {
+  expect texts(find(graph_of(["a", "a", "a", "b"]), merge(), within: [n(0), n(1), n(3)]))
+    == ["merge(a=n0, b=n1, $x=a)", "merge(a=n1, b=n0, $x=a)"]
+}
+
+test "an empty selection only has the match of a rule that needs nothing" {
+  expect find(tasks(4), finish(), within: []).is_empty()
+  expect find(tasks(4), finish(), within: none).size == 4
+  expect texts(find(tasks(4), note(), within: [])) == ["note()"]
+}
+
+test "a match from a selection is applied and undone like any other" {
+  var graph = tasks(4)
+  matches = find(graph, finish(), within: [n(2)])
+  expect matches == find(graph, finish(), at: [("t", n(2))])
+  record = apply(edit graph, matches[0])
+  expect graph == graph_of(["task", "task", "done", "task"])
+  undo(edit graph, record)
+  expect graph == tasks(4)
+}
+
+test "an edge that leads out of a selection still stops a deletion" {
+  var graph = two_lamps()
+  (from, to) = each((n(1), n(4)), (n(4), n(1)))
+  graph.add_edge(from, "wire", to)
+  selection = [n(0), n(1), n(2)]
+  [found] = find_candidates(graph, splice(), within: selection) else panic("there's one match")
+  expect check(graph, found) == :dangling(n(1), e(4))
+  expect find(graph, splice(), within: selection).is_empty()
+}
+
+test "what's outside a selection still forbids a match" {
+  graph = graph_of(["task", "task", "task"], [(0, "waits for", 2)])
+  patient = Rule.new(
+    "finish",
+    keep: [:node("t", "task")],
+    absent: [[:node("other", "task"), :edge("t", "waits for", "other")]],
+    relabel: [:node("t", "done")],
+  )
+
+  expect texts(find(graph, patient, within: [n(0), n(1)])) == ["finish(t=n1)"]
+}
+
+test "selecting every node gives the same answers as no selection, in the same order" {
+  kind = each(RuleKind.all)
+  for seed in 0..500 {
+    var rng = random.new(u64(seed))
+    graph = random_graph(edit rng, max_nodes: 8)
+    rules = List.filled_by(3, at => rule_for(edit rng, kind, graph, "rule {at}").rule())
+    var all = graph.node_ids()
+    rng.shuffle(edit all)
+    for rule in rules {
+      expect find(graph, rule, limit: 50, within: all) == find(graph, rule, limit: 50)
+      expect find_candidates(graph, rule, limit: 50, within: all)
+        == find_candidates(graph, rule, limit: 50)
+    }
+  }
+}
