@@ -3,17 +3,32 @@
 part of graph_rewrite
 
 // Returns up to `limit` safe matches that have no conflicts. Where two conflict, it prefers the
-// earlier rule. It isn't always the largest such batch, but it has a match if any rule does.
-pub fn find_batch(graph: Graph, rules: [Rule], limit: Size? = none) -> List<Match> {
+// earlier rule. It isn't always the largest such batch, but it has a match if any rule does. If
+// there's a list `within`, it only chooses among the matches whose nodes are all on it.
+pub fn find_batch(
+  graph: Graph,
+  rules: [Rule],
+  limit: Size? = none,
+  within: [NodeId]? = none,
+) -> List<Match> {
   claim if limit is some(most) { result.size <= most }
   claim every found in result { found.is_of_one_of(rules) and is_present(graph, found) }
   claim every found in result { check(graph, found) is none }
 
-  without_forbidding(graph, sharing_only_what_is_kept(graph, rules, limit))
+  batch_in(graph, Scope.new(graph, within), rules, limit)
+}
+
+fn batch_in(graph: Graph, scope: Scope, rules: [Rule], limit: Size?) -> List<Match> {
+  without_forbidding(graph, sharing_only_what_is_kept(graph, scope, rules, limit))
 }
 
 // Returns safe matches, none of which deletes or relabels anything that another one needs.
-fn sharing_only_what_is_kept(graph: Graph, rules: [Rule], limit: Size?) -> List<Match> {
+fn sharing_only_what_is_kept(
+  graph: Graph,
+  scope: Scope,
+  rules: [Rule],
+  limit: Size?,
+) -> List<Match> {
   claim every found in result { found.is_of_one_of(rules) and is_present(graph, found) }
   claim every found in result { check(graph, found) is none }
   claim if limit is some(most) { result.size <= most }
@@ -24,7 +39,7 @@ fn sharing_only_what_is_kept(graph: Graph, rules: [Rule], limit: Size?) -> List<
     while matches.size != limit {
       found = finder.next_safe(
         graph,
-        :whole_graph,
+        scope,
         (at, id) => can_share(nodes.get(id), use_of_node(graph, rule, no_variables, at, id)),
         (at, id) => can_share(edges.get(id), use_of_edge(rule, at)),
       ) else break

@@ -1,8 +1,11 @@
-import graph_rewrite { Graph, Match, Rule, UnknownName, apply, check, find, find_candidates, undo }
+import graph_rewrite { Graph, Match, Rule, UnknownName }
+import graph_rewrite {
+  apply, apply_batch, check, conflicts, find, find_batch, find_candidates, undo,
+}
 import random
 
 import ./helpers { e, graph_of, n }
-import ./worlds { RuleKind, random_graph, rule_for }
+import ./worlds { CapShape, RuleKind, random_graph, random_selection, rule_for }
 
 fn texts(matches: [Match]) -> List<Text> { matches.map(found => "{found}") }
 
@@ -42,12 +45,14 @@ test "just the selected nodes match, whatever their order, repeats and strays" {
   selection = each([n(1), n(3)][..], [n(3), n(1), n(1), n(99)][..])
   expect texts(find(tasks(4), finish(), within: selection)) == expected
   expect texts(find_candidates(tasks(4), finish(), within: selection)) == expected
+  expect texts(find_batch(tasks(4), [finish()], within: selection)) == expected
 }
 
 test "a limit only counts the matches within a selection" {
   expect texts(find(tasks(4), finish(), limit: 1, within: [n(1), n(3)])) == ["finish(t=n1)"]
   expect texts(find_candidates(tasks(4), finish(), limit: 1, within: [n(1), n(3)]))
     == ["finish(t=n1)"]
+  expect texts(find_batch(tasks(4), [finish()], 1, within: [n(1), n(3)])) == ["finish(t=n1)"]
 }
 
 test "a name that's held to an unselected node gives no match" {
@@ -73,6 +78,7 @@ test "a variable's label is only looked up within a selection" {
 
 test "an empty selection only has the match of a rule that needs nothing" {
   expect find(tasks(4), finish(), within: []).is_empty()
+  expect find_batch(tasks(4), [finish()], within: []).is_empty()
   expect find(tasks(4), finish(), within: none).size == 4
   expect texts(find(tasks(4), note(), within: [])) == ["note()"]
 }
@@ -109,6 +115,53 @@ test "what's outside a selection still forbids a match" {
   expect texts(find(graph, patient, within: [n(0), n(1)])) == ["finish(t=n1)"]
 }
 
+test "a batch has one of two selected matches that conflict" {
+  expect texts(find_batch(graph_of(["a", "a", "a", "b"]), [merge()], within: [n(0), n(1), n(3)]))
+    == ["merge(a=n0, b=n1, $x=a)"]
+}
+
+// Plugs a spare into a switch, unless the switch has three ports.
+fn plug_in() -> Rule {
+  cap = CapShape { repeat: :spoke, is_outward: true, edge_label: "has", node_label: "port" }
+  Rule.new(
+    "plug in",
+    keep: [:node("s", "switch"), :node("p", "spare")],
+    add: [:edge("s", "has", "p")],
+    absent: [cap.items(3)],
+    relabel: [:node("p", "port")],
+  )
+}
+
+// A switch n0 that has the ports n1 and n2, and the spares n3 and n4.
+fn nearly_full_switch() -> Graph {
+  graph_of(["switch", "port", "port", "spare", "spare"], [(0, "has", 1), (0, "has", 2)])
+}
+
+test "a batch counts a switch's unselected ports toward its cap" {
+  var graph = nearly_full_switch()
+  selection = [n(0), n(3), n(4)]
+  expect find(graph, plug_in(), within: selection).size == 2
+  expect apply_batch(edit graph, find_batch(graph, [plug_in()], within: selection)).size == 1
+}
+
+test "a batch has a selection's matches, as far as they don't conflict" {
+  kind = each(RuleKind.blind, RuleKind.blind_varied)
+  var trimmed = 0
+  for seed in 0..1500 {
+    var rng = random.new(u64(seed))
+    graph = random_graph(edit rng)
+    rules = List.filled_by(3, at => rule_for(edit rng, kind, graph, "rule {at}").rule())
+    selection = random_selection(edit rng, graph)
+    safe = rules.flat_map(rule => find(graph, rule, within: selection))
+    batch = find_batch(graph, rules, within: selection)
+    expect batch.first() == safe.first() and batch.all(found => safe.has(found))
+    expect conflicts(graph, batch).is_empty()
+    if conflicts(graph, safe).is_empty() { expect batch == safe } else { trimmed += 1 }
+  }
+
+  expect trimmed > 100
+}
+
 test "selecting every node gives the same answers as no selection, in the same order" {
   kind = each(RuleKind.all)
   for seed in 0..500 {
@@ -117,6 +170,7 @@ test "selecting every node gives the same answers as no selection, in the same o
     rules = List.filled_by(3, at => rule_for(edit rng, kind, graph, "rule {at}").rule())
     var all = graph.node_ids()
     rng.shuffle(edit all)
+    expect find_batch(graph, rules, limit: 12, within: all) == find_batch(graph, rules, limit: 12)
     for rule in rules {
       expect find(graph, rule, limit: 50, within: all) == find(graph, rule, limit: 50)
       expect find_candidates(graph, rule, limit: 50, within: all)
