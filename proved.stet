@@ -31,13 +31,19 @@ pub fn batch_then_undo_all(edit graph: Graph, matches: [Match]) {
 }
 
 // The same goes for either kind of run.
-pub fn run_then_undo_all(edit graph: Graph, rules: [Rule], max_steps: Size, in_batches: Bool) {
+pub fn run_then_undo_all(
+  edit graph: Graph,
+  rules: [Rule],
+  max_steps: Size,
+  within: [NodeId]?,
+  in_batches: Bool,
+) {
   claim succeeds and graph == old graph and graph.counters == (old graph).counters
 
   done = if in_batches {
-    run_in_batches(edit graph, rules, max_steps)
+    run_in_batches(edit graph, rules, max_steps, within)
   } else {
-    run(edit graph, rules, max_steps)
+    run(edit graph, rules, max_steps, within)
   }
 
   undo_all(edit graph, done.records)
@@ -51,8 +57,8 @@ pub type Call =
   | remove_edge(EdgeId)
   | apply(Match)
   | apply_batch(List<Match>)
-  | run(List<Rule>, Size)
-  | run_in_batches(List<Rule>, Size)
+  | run(List<Rule>, Size, List<NodeId>?)
+  | run_in_batches(List<Rule>, Size, List<NodeId>?)
   | undo(Record)
   | undo_all(List<Record>)
 
@@ -119,8 +125,9 @@ fn make(edit graph: Graph, call: Call) {
     :remove_edge(edge) => graph.remove_edge(edge)
     :apply(found) => _ = apply(edit graph, found)
     :apply_batch(matches) => _ = apply_batch(edit graph, matches)
-    :run(rules, max_steps) => _ = run(edit graph, rules, max_steps)
-    :run_in_batches(rules, max_steps) => _ = run_in_batches(edit graph, rules, max_steps)
+    :run(rules, max_steps, within) => _ = run(edit graph, rules, max_steps, within)
+    :run_in_batches(rules, max_steps, within) =>
+      _ = run_in_batches(edit graph, rules, max_steps, within)
     :undo(record) => undo(edit graph, record)
     :undo_all(records) => undo_all(edit graph, records)
   }

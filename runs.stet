@@ -6,12 +6,13 @@ part of graph_rewrite
 pub data Run { records: List<Record>, ending: Ending }
 
 pub type Ending =
-  | finished    // No rule has a safe match.
+  | finished    // No rule has a safe match, within the run's selection if it has one.
   | step_limit  // Some rule has one, but the steps have run out.
 
 // Applies one match at a time. Each rule in turn is applied until it has no safe match, and after
-// the last rule comes the first again.
-pub fn run(edit graph: Graph, rules: [Rule], max_steps: Size) -> Run {
+// the last rule comes the first again. If there's a list `within`, it only applies matches whose
+// nodes are all on that list or were added by this run.
+pub fn run(edit graph: Graph, rules: [Rule], max_steps: Size, within: [NodeId]? = none) -> Run {
   claim result.records.size <= max_steps
   claim if result.ending == :step_limit { result.records.size == max_steps }
   claim is_history(result.records, old graph, graph)
@@ -19,6 +20,8 @@ pub fn run(edit graph: Graph, rules: [Rule], max_steps: Size) -> Run {
   claim leaves_the_rest_alone(result.records, old graph, graph) by {
     history_leaves_the_rest_alone(result.records, old graph, graph)
   }
+
+  var scope = Scope.new(graph, within)
 
   // `exhausted` counts the rules that have been found to have no match since the last step.
   var records = List<Record>(), turn = 0, exhausted = 0
@@ -28,13 +31,14 @@ pub fn run(edit graph: Graph, rules: [Rule], max_steps: Size) -> Run {
     var finder = Finder.new(Frozen.of(rules[turn])), leads = List<NodeId>()
     steps_before = records.size
     is_repeat = exhausted == 0 and steps_before > 0
-    while finder.next_or_near(graph, edit leads) is some(found) {
+    while finder.next_or_near(graph, scope, edit leads) is some(found) {
       // The records so far account for all that has happened to the graph.
       invariant is_history(records, old graph, graph)
       invariant every record in records { record.found.is_of_one_of(rules) }
 
       if records.size == max_steps { return Run { records, ending: :step_limit } }
       record = apply(edit graph, found) catch e { panic("a safe match was refused: {e}") }
+      scope.follow(record.change)
 
       // What a repeated pass finds was made by earlier steps, and may be the start of a cascade.
       // Following that from here saves a whole pass for each of its steps.
@@ -64,17 +68,17 @@ const tries_near_a_lead = 32
 
 // Returns the pass's next safe match. When it has no more, looks for one at each of the leads, and
 // drops those that come to nothing.
-fn Finder.next_or_near(edit self, graph: Graph, edit leads: List<NodeId>) -> Match? {
+fn Finder.next_or_near(edit self, graph: Graph, scope: Scope, edit leads: List<NodeId>) -> Match? {
   claim identical(@rule, old @rule)
   claim if result is some(found) { identical(found.rule, @rule) }
 
-  if @next_safe(graph, :whole_graph, (_, _) => true, (_, _) => true) is some(found) { return found }
+  if @next_safe(graph, scope, (_, _) => true, (_, _) => true) is some(found) { return found }
   while leads.last() is some(lead) {
     for at in 0..@rule.present.nodes.size {
       var near = Finder.new(copy @rule)
       near.search.give_up_after(tries_near_a_lead)
-      if not near.search.pin(View { base: graph.catalog }, @rule.present, at, lead) { continue }
-      if near.next_safe(graph, :whole_graph, (_, _) => true, (_, _) => true) is some(found) {
+      if not near.search.pin(scope.view(graph), @rule.present, at, lead) { continue }
+      if near.next_safe(graph, scope, (_, _) => true, (_, _) => true) is some(found) {
         return found
       }
     }
@@ -85,8 +89,14 @@ fn Finder.next_or_near(edit self, graph: Graph, edit leads: List<NodeId>) -> Mat
   none
 }
 
-// Finds a batch of independent matches of all the rules and applies it, again and again.
-pub fn run_in_batches(edit graph: Graph, rules: [Rule], max_steps: Size) -> Run {
+// Finds a batch of independent matches of all the rules and applies it, again and again. It
+// takes `within` as `run` does.
+pub fn run_in_batches(
+  edit graph: Graph,
+  rules: [Rule],
+  max_steps: Size,
+  within: [NodeId]? = none,
+) -> Run {
   claim result.records.size <= max_steps
   claim if result.ending == :step_limit { result.records.size == max_steps }
   claim is_history(result.records, old graph, graph)
@@ -95,18 +105,19 @@ pub fn run_in_batches(edit graph: Graph, rules: [Rule], max_steps: Size) -> Run 
     history_leaves_the_rest_alone(result.records, old graph, graph)
   }
 
-  var records = List<Record>()
+  var records = List<Record>(), scope = Scope.new(graph, within)
   while records.size < max_steps {
     invariant every record in records { record.found.is_of_one_of(rules) }
 
-    batch = find_batch(graph, rules, limit: max_steps - records.size)
+    batch = batch_in(graph, scope, rules, limit: max_steps - records.size)
     if batch.is_empty() { return Run { records, ending: :finished } }
     spec middle = graph
     more = apply_independent(edit graph, batch)
+    for record in more { scope.follow(record.change) }
     proof histories_join(records, more, old graph, middle, graph)
     records.append(more)
   }
 
-  is_finished = find_batch(graph, rules, limit: 1).is_empty()
+  is_finished = batch_in(graph, scope, rules, limit: 1).is_empty()
   Run { records, ending: if is_finished { :finished } else { :step_limit } }
 }

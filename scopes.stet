@@ -2,7 +2,7 @@
 
 import ./catalog { Catalog, Shelf, View }
 import ./elements { EdgeId, NodeId }
-import ./graphs { Graph }
+import ./graphs { Change, Graph }
 
 // A selection has indexes of its own, so a search of it doesn't pay for the rest of the graph. They
 // can't say whether a match is safe, since what would dangle or is forbidden may be outside.
@@ -49,5 +49,18 @@ internal fn Scope.view(self, graph: Graph) -> View {
   match self {
     :whole_graph => View { base: graph.catalog }
     :selection(selected) => View { base: selected }
+  }
+}
+
+// Keeps up with a change that was made at a match in this scope. What it added counts as selected.
+internal fn Scope.follow(edit self, change: Change) {
+  :selection(selected) = edit self else return
+  for id, _ in change.removed.edges { selected.drop_edge(id) }
+  for id, _ in change.removed.nodes { selected.drop_node(id) }
+  for id, label in change.added.nodes { selected.put_node(id, label) }
+  for id, edge in change.added.edges { selected.put_edge(id, edge) }
+  for relabeling in change.relabeled {
+    selected.drop_node(relabeling.node)
+    selected.put_node(relabeling.node, relabeling.new_label)
   }
 }

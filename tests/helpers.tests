@@ -43,10 +43,16 @@ pub fn mark(label: Text, unless: [Text] = []) -> Rule {
 
 pub type Mode = singly | in_batches
 
-pub fn run_by(mode: Mode, edit graph: Graph, rules: [Rule], max_steps: Size) -> Run {
+pub fn run_by(
+  mode: Mode,
+  edit graph: Graph,
+  rules: [Rule],
+  max_steps: Size,
+  within: [NodeId]? = none,
+) -> Run {
   match mode {
-    :singly => run(edit graph, rules, max_steps)
-    :in_batches => run_in_batches(edit graph, rules, max_steps)
+    :singly => run(edit graph, rules, max_steps, within)
+    :in_batches => run_in_batches(edit graph, rules, max_steps, within)
   }
 }
 

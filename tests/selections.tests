@@ -1,10 +1,11 @@
 import graph_rewrite { Graph, Match, Rule, UnknownName }
 import graph_rewrite {
-  apply, apply_batch, check, conflicts, find, find_batch, find_candidates, undo,
+  apply, apply_batch, check, conflicts, find, find_batch, find_candidates, undo, undo_all,
 }
 import random
 
-import ./helpers { e, graph_of, n }
+import ./helpers { Mode, e, graph_of, n, run_by }
+import ./model { safe_places }
 import ./worlds { CapShape, RuleKind, random_graph, random_selection, rule_for }
 
 fn texts(matches: [Match]) -> List<Text> { matches.map(found => "{found}") }
@@ -162,6 +163,111 @@ test "a batch has a selection's matches, as far as they don't conflict" {
   expect trimmed > 100
 }
 
+test "a run finishes once the selected tasks are done, and can be undone" {
+  var graph = tasks(4)
+  done = run_by(each(Mode.all), edit graph, [finish()], each(10, 2), within: [n(1), n(3)])
+  expect done.ending == :finished and done.records.size == 2
+  expect graph == graph_of(["task", "done", "task", "done"])
+  undo_all(edit graph, done.records)
+  expect graph == tasks(4)
+}
+
+test "a run hasn't finished while a selected task is left" {
+  var graph = tasks(4)
+  done = run_by(each(Mode.all), edit graph, [finish()], 1, within: [n(1), n(3)])
+  expect done.ending == :step_limit and done.records.size == 1
+}
+
+test "a run only takes out the selected relay" {
+  var graph = two_lamps()
+  done = run_by(each(Mode.all), edit graph, [splice()], 10, within: [n(0), n(1), n(2)])
+  expect done.ending == :finished and done.records.size == 1
+  expect graph.node_ids() == [n(0), n(2), n(3), n(4)] and graph.edge_ids() == [e(2), e(3), e(4)]
+  expect "{graph}".ends_with("e4: n0 -wire-> n2")
+}
+
+test "what a run adds counts as selected" {
+  var graph = graph_of(["seed", "seed"])
+  sprout = Rule.new("sprout", delete: [:node("s", "seed")], add: [:node("new", "sprout")])
+  grow = Rule.new("grow", keep: [:node("s", "sprout")], relabel: [:node("s", "tree")])
+  done = run_by(each(Mode.all), edit graph, [sprout, grow], 10, within: [n(0)])
+  expect done.ending == :finished and done.records.size == 2
+  expect "{graph}" == "n1: seed\nn2: tree"
+}
+
+test "a run only merges the selected nodes" {
+  var graph = graph_of(["a", "a", "a", "b"])
+  done = run_by(each(Mode.all), edit graph, [merge()], 10, within: [n(0), n(1), n(3)])
+  expect done.ending == :finished and done.records.size == 1
+  expect "{graph}" == "n0: a\nn2: a\nn3: b"
+}
+
+test "a run in an empty selection can only add" {
+  mode = each(Mode.all)
+  var graph = tasks(4)
+  idle = run_by(mode, edit graph, [finish()], 10, within: [])
+  expect idle.ending == :finished and idle.records.is_empty()
+  expect run_by(mode, edit graph, [note()], 3, within: []).ending == :step_limit
+  expect graph == graph_of(List.filled(4, "task") + List.filled(3, "note"))
+}
+
+test "a run counts a switch's unselected ports toward its cap" {
+  var graph = nearly_full_switch()
+  done = run_by(each(Mode.all), edit graph, [plug_in()], 10, within: [n(0), n(3), n(4)])
+  expect done.ending == :finished and done.records.size == 1
+}
+
+test "a cascade stops at the first node that isn't selected" {
+  wires = List.filled_by(9, at => (at + 1, "wire", at))
+  var graph = graph_of(List.filled(9, "off") + ["on"], wires)
+  spread = Rule.new(
+    "spread",
+    keep: [:node("a", "on"), :node("b", "off"), :edge("a", "wire", "b")],
+    relabel: [:node("b", "on")],
+  )
+
+  selection = graph.node_ids().filter(id => id != n(2))
+  expect run_by(each(Mode.all), edit graph, [spread], 10, within: selection).ending == :finished
+  expect graph == graph_of(List.filled(3, "off") + List.filled(7, "on"), wires)
+}
+
+test "a run takes only safe steps in its selection, and says truly whether it finished there" {
+  set_time_limit(120s)
+  mode = each(Mode.all)
+  kind = each(RuleKind.all)
+  var unfinished_outside = 0, on_added_nodes = 0
+  for seed in 0..1500 {
+    var rng = random.new(u64(seed))
+    start = random_graph(edit rng)
+    written = List.filled_by(2, at => rule_for(edit rng, kind, start, "rule {at}"))
+    var selection = random_selection(edit rng, start), graph = copy start, replayed = copy start
+    done = run_by(mode, edit graph, written.map(rule => rule.rule()), rng.below(8), selection)
+    for found in done.records.map(record => record.found) {
+      rule = written.first_where(other => other.name == found.rule.name) else panic("it was given")
+      expect safe_places(replayed, rule).any(
+        place => place.is_within(selection)
+          and place.nodes == found.nodes
+          and place.edges == found.edges
+      )
+      selection.append(apply(edit replayed, found).added().nodes.keys())
+      if found.nodes.any(id => start.label(id) is none) { on_added_nodes += 1 }
+    }
+
+    expect replayed == graph
+    left = written.flat_map(rule => safe_places(graph, rule))
+    expect (done.ending == :step_limit) == left.any(place => place.is_within(selection))
+    if done.ending == :finished and not left.is_empty() { unfinished_outside += 1 }
+    for id in start.node_ids().filter(id => not selection.has(id)) {
+      expect graph.label(id) == start.label(id) and graph.edges_at(id) == start.edges_at(id)
+    }
+
+    undo_all(edit graph, done.records)
+    expect graph == start
+  }
+
+  expect unfinished_outside > 50 and on_added_nodes > 50
+}
+
 test "selecting every node gives the same answers as no selection, in the same order" {
   kind = each(RuleKind.all)
   for seed in 0..500 {
@@ -171,6 +277,14 @@ test "selecting every node gives the same answers as no selection, in the same o
     var all = graph.node_ids()
     rng.shuffle(edit all)
     expect find_batch(graph, rules, limit: 12, within: all) == find_batch(graph, rules, limit: 12)
+    for mode in Mode.all {
+      var selected = copy graph, whole = copy graph
+      one = run_by(mode, edit selected, rules, 8, within: all)
+      other = run_by(mode, edit whole, rules, 8)
+      expect one.records.map(record => record.found) == other.records.map(record => record.found)
+      expect one.ending == other.ending and selected == whole
+    }
+
     for rule in rules {
       expect find(graph, rule, limit: 50, within: all) == find(graph, rule, limit: 50)
       expect find_candidates(graph, rule, limit: 50, within: all)
