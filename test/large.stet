@@ -2,7 +2,13 @@
 
 import graph_rewrite { Graph, Item, NodeId, Rule, run, run_in_batches, undo_all }
 
-data Case { name: Text, graph: Graph, rules: List<Rule>, suits_batches: Bool = true }
+data Case {
+  name: Text,
+  graph: Graph,
+  rules: List<Rule>,
+  suits_batches: Bool = true,
+  within: List<NodeId>? = none,
+}
 
 fn path(size: Int, label: Text) -> (Graph, List<NodeId>) {
   var graph = Graph.new()
@@ -139,14 +145,26 @@ fn paint(size: Int) -> Case {
   Case { name: "paint", graph, rules: [spread], suits_batches: false }
 }
 
+// Every other task is selected.
+fn half(size: Int) -> Case {
+  var graph = Graph.new()
+  tasks = List.filled_by(size, _ => graph.add_node("task"))
+  finish = Rule.new("finish", keep: [:node("t", "task")], relabel: [:node("t", "done")])
+  Case { name: "half", graph, rules: [finish], within: tasks.filter(id => id.number % 2 == 0) }
+}
+
+fn all_selected(case: Case) -> Case {
+  Case { ..case, name: "{case.name} with all selected", within: case.graph.node_ids() }
+}
+
 fn measure(case: Case, in_batches: Bool) {
   var graph = copy case.graph
   max_steps = graph.node_count()
   started = Clock.monotonic()
   done = if in_batches {
-    run_in_batches(edit graph, case.rules, max_steps)
+    run_in_batches(edit graph, case.rules, max_steps, case.within)
   } else {
-    run(edit graph, case.rules, max_steps)
+    run(edit graph, case.rules, max_steps, case.within)
   }
 
   ran = Clock.monotonic()
@@ -175,6 +193,10 @@ fn main() -> u8 {
     switches(size),
     names(size),
     paint(size),
+    half(size),
+    all_selected(chain(size)),
+    all_selected(hub(size)),
+    all_selected(paint(size)),
   ] {
     measure(case, in_batches: false)
     if case.suits_batches { measure(case, in_batches: true) }

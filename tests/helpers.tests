@@ -60,3 +60,8 @@ pub fn run_by(
 pub fn rename(label: Text) -> Rule {
   Rule.new(label, keep: [:any_node("a")], relabel: [:node("a", label)])
 }
+
+// Marks a task as done.
+pub fn finish() -> Rule {
+  Rule.new("finish", keep: [:node("t", "task")], relabel: [:node("t", "done")])
+}

@@ -4,17 +4,13 @@ import graph_rewrite {
 }
 import random
 
-import ./helpers { Mode, e, graph_of, n, run_by }
+import ./helpers { Mode, e, finish, graph_of, n, run_by }
 import ./model { safe_places }
 import ./worlds { CapShape, RuleKind, random_graph, random_selection, rule_for }
 
 fn texts(matches: [Match]) -> List<Text> { matches.map(found => "{found}") }
 
 fn tasks(count: Size) -> Graph { graph_of(List.filled(count, "task")) }
-
-fn finish() -> Rule {
-  Rule.new("finish", keep: [:node("t", "task")], relabel: [:node("t", "done")])
-}
 
 fn note() -> Rule { Rule.new("note", add: [:node("new", "note")]) }
 

@@ -7,7 +7,7 @@ import graph_rewrite {
 import graph_rewrite { undo_all }
 import random
 
-import ./helpers { Mode, bypass, circuit, graph_of, n, only_candidate, run_by }
+import ./helpers { Mode, bypass, circuit, finish, graph_of, n, only_candidate, run_by }
 import ./worlds { CapShape }
 
 const size = 30_000
@@ -242,4 +242,26 @@ test "a batch under a small cap is chosen quickly from a great many relabelings 
     relabel: [:node("p", "port")],
   )
   expect find_batch(graph, [promote]).size == 3
+}
+
+test "half of a great many tasks are selected, and are quickly done" {
+  var graph = graph_of(List.filled(100_000, "task"))
+  evens = List.filled_by(50_000, at => n(2 * at))
+  done = run_by(each(Mode.all), edit graph, [finish()], 100_000, within: evens)
+  expect done.ending == :finished and done.records.size == 50_000
+  expect graph == graph_of(List.filled_by(100_000, at => if at % 2 == 0 { "done" } else { "task" }))
+}
+
+test "a small selection doesn't pay for the rest of the graph, even if it has a hub" {
+  mode = each(Mode.all)
+  var graph =
+    graph_of(["folder"] + List.filled(size, "file"), List.filled_by(size, at => (0, "has", at + 1)))
+  purge = Rule.new("purge", keep: [:node("f", "folder")], delete: [
+    :node("x", "file"),
+    :edge("f", "has", "x"),
+  ])
+  for at in reverse 1..=size {
+    done = run_by(mode, edit graph, [purge], 10, within: [n(0), n(at)])
+    expect done.ending == :finished and done.records.size == 1
+  }
 }
