@@ -14,6 +14,7 @@ pub fn find_batch(
   claim if limit is some(most) { result.size <= most }
   claim every found in result { found.is_of_one_of(rules) and is_present(graph, found) }
   claim every found in result { check(graph, found) is none }
+  claim every found in result { found.is_within(within) }
 
   batch_in(graph, Scope.new(graph, within), rules, limit)
 }
@@ -32,6 +33,7 @@ fn sharing_only_what_is_kept(
   claim every found in result { found.is_of_one_of(rules) and is_present(graph, found) }
   claim every found in result { check(graph, found) is none }
   claim if limit is some(most) { result.size <= most }
+  claim every found in result { found.is_in(scope) }
 
   var matches = List<Match>(), nodes = Map<NodeId, Use>(), edges = Map<EdgeId, Use>()
   for rule in rules {

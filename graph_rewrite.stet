@@ -9,7 +9,7 @@ import ./graphs { Change, Counters, is_numbered_between, relabels }
 import ./labels { Variables, asks_for, bind, label_fits, label_is, no_variables }
 import ./patterns { Pattern }
 import ./rules
-import ./scopes { Scope }
+import ./scopes { Scope, is_selected }
 import ./search { Search }
 import ./tally { Filler, Tally }
 

@@ -61,6 +61,24 @@ spec fn leaves_the_rest_alone(records: [Record], earlier: Graph, graph: Graph) -
   }
 }
 
+spec fn is_selected_or_new(id: NodeId, within: [NodeId]?, earlier: Graph) -> Bool {
+  is_selected(id, within) or id.number >= earlier.counters.next_node
+}
+
+spec fn stays_within(records: [Record], earlier: Graph, within: [NodeId]?) -> Bool {
+  every record in records {
+    every id in record.found.nodes { is_selected_or_new(id, within, earlier) }
+  }
+}
+
+// A node that isn't selected still has its label, and has just the edges that it had.
+spec fn leaves_unselected_alone(within: [NodeId]?, earlier: Graph, graph: Graph) -> Bool {
+  every node, label in earlier.catalog.nodes {
+    is_selected(node, within)
+      or (graph.label(node) == label and has_same_edges_at(graph, earlier, node))
+  }
+}
+
 proof fn history_leaves_the_rest_alone(records: [Record], earlier: Graph, graph: Graph) {
   require is_history(records, earlier, graph)
   claim leaves_the_rest_alone(records, earlier, graph)

@@ -55,6 +55,14 @@ spec fn Match.is_of_one_of(self, rules: [Rule]) -> Bool {
   any rule in rules { identical(@rule.value, rule) }
 }
 
+spec fn Match.is_within(self, within: [NodeId]?) -> Bool {
+  every id in @nodes { is_selected(id, within) }
+}
+
+spec fn Match.is_in(self, scope: Scope) -> Bool {
+  every id in @nodes { scope.has(id) }
+}
+
 // A name was given in `at` that isn't in the rule's `keep` or `delete`.
 pub data UnknownName { rule: Text, name: Text }
 
@@ -72,6 +80,10 @@ pub fn find_candidates(
   limit: Size? = none,
   within: [NodeId]? = none,
 ) -> List<Match> fails UnknownName {
+  claim if succeeds {
+    every found in result { found.is_within(within) }
+  }
+
   scope = Scope.new(graph, within)
   var finder = Finder.new(Frozen.of(rule)), matches = List<Match>()
   if not finder.pin(scope.view(graph), at) { return [] }
@@ -93,6 +105,8 @@ fn Finder.new(take rule: Frozen<Rule>) -> Finder {
 
 // Settles some of the names before the search starts. Returns false if no match can have them.
 fn Finder.pin(edit self, view: View, pins: [(Str, NodeId)]) -> Bool {
+  claim @search.only_took_from(view, old @search)
+
   var all_fit = true
   for (name, id) in pins {
     at = @rule.names[..@rule.present.nodes.size].find_where(other => other == name)
@@ -109,6 +123,11 @@ fn Finder.next(
   allows_node: fn(Size, NodeId) -> Bool,
   allows_edge: fn(Size, EdgeId) -> Bool,
 ) -> Match? {
+  claim @search.only_took_from(view, old @search)
+  claim if result is some(found) {
+    every id in found.nodes { @search.has_node(id) }
+  }
+
   if not @search.next(view, @rule.present, allows_node, allows_edge) { return none }
 
   nodes = @search.found_nodes()

@@ -21,11 +21,22 @@ pub fn run(edit graph: Graph, rules: [Rule], max_steps: Size, within: [NodeId]? 
     history_leaves_the_rest_alone(result.records, old graph, graph)
   }
 
+  claim stays_within(result.records, old graph, within)
+  claim leaves_unselected_alone(within, old graph, graph) by {
+    history_leaves_the_rest_alone(result.records, old graph, graph)
+  }
+
   var scope = Scope.new(graph, within)
 
   // `exhausted` counts the rules that have been found to have no match since the last step.
   var records = List<Record>(), turn = 0, exhausted = 0
   while exhausted < rules.size {
+    invariant stays_within(records, old graph, within)
+    invariant graph.counters.next_node >= (old graph).counters.next_node
+    invariant every id: NodeId {
+      if scope.has(id) { is_selected_or_new(id, within, old graph) }
+    }
+
     // After a step the search carries on, as starting again would pass over the same places each
     // time. It may then miss a new match, so a rule's turn only ends with a pass that finds none.
     var finder = Finder.new(Frozen.of(rules[turn])), leads = List<NodeId>()
@@ -35,6 +46,11 @@ pub fn run(edit graph: Graph, rules: [Rule], max_steps: Size, within: [NodeId]? 
       // The records so far account for all that has happened to the graph.
       invariant is_history(records, old graph, graph)
       invariant every record in records { record.found.is_of_one_of(rules) }
+      invariant stays_within(records, old graph, within)
+      invariant graph.counters.next_node >= (old graph).counters.next_node
+      invariant every id: NodeId {
+        if scope.has(id) or finder.search.has_node(id) { is_selected_or_new(id, within, old graph) }
+      }
 
       if records.size == max_steps { return Run { records, ending: :step_limit } }
       record = apply(edit graph, found) catch e { panic("a safe match was refused: {e}") }
@@ -71,6 +87,13 @@ const tries_near_a_lead = 32
 fn Finder.next_or_near(edit self, graph: Graph, scope: Scope, edit leads: List<NodeId>) -> Match? {
   claim identical(@rule, old @rule)
   claim if result is some(found) { identical(found.rule, @rule) }
+  claim every id: NodeId {
+    if @search.has_node(id) { (old @search).has_node(id) or scope.has(id) }
+  }
+
+  claim if result is some(found) {
+    every id in found.nodes { @search.has_node(id) or scope.has(id) }
+  }
 
   if @next_safe(graph, scope, (_, _) => true, (_, _) => true) is some(found) { return found }
   while leads.last() is some(lead) {
@@ -105,9 +128,19 @@ pub fn run_in_batches(
     history_leaves_the_rest_alone(result.records, old graph, graph)
   }
 
+  claim stays_within(result.records, old graph, within)
+  claim leaves_unselected_alone(within, old graph, graph) by {
+    history_leaves_the_rest_alone(result.records, old graph, graph)
+  }
+
   var records = List<Record>(), scope = Scope.new(graph, within)
   while records.size < max_steps {
     invariant every record in records { record.found.is_of_one_of(rules) }
+    invariant stays_within(records, old graph, within)
+    invariant graph.counters.next_node >= (old graph).counters.next_node
+    invariant every id: NodeId {
+      if scope.has(id) { is_selected_or_new(id, within, old graph) }
+    }
 
     batch = batch_in(graph, scope, rules, limit: max_steps - records.size)
     if batch.is_empty() { return Run { records, ending: :finished } }

@@ -60,6 +60,10 @@ pub fn find(
     }
   }
 
+  claim if succeeds {
+    every found in result { found.is_within(within) }
+  }
+
   scope = Scope.new(graph, within)
   var finder = Finder.new(Frozen.of(rule)), matches = List<Match>()
   if not finder.pin(scope.view(graph), at) { return [] }
@@ -78,6 +82,18 @@ fn Finder.next_safe(
   allows_node: fn(Size, NodeId) -> Bool,
   allows_edge: fn(Size, EdgeId) -> Bool,
 ) -> Match? {
+  claim identical(@rule, old @rule)
+  claim if result is some(found) { identical(found.rule, @rule) and is_present(graph, found) }
+
+  claim if result is some(found) { check(graph, found) is none }
+  claim every id: NodeId {
+    if @search.has_node(id) { (old @search).has_node(id) or scope.has(id) }
+  }
+
+  claim if result is some(found) {
+    every id in found.nodes { @search.has_node(id) }
+  }
+
   rule = copy @rule
   loop {
     found = try @next(

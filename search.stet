@@ -28,6 +28,15 @@ internal type Search {
   tries_left: Size? = none,
 }
 
+internal spec fn Search.has_node(self, id: NodeId) -> Bool { @nodes.has(id) }
+
+// Any node that the search has gained since the earlier one is in the view.
+internal spec fn Search.only_took_from(self, view: View, earlier: Search) -> Bool {
+  view.stand_ins is not none or every id: NodeId {
+    if @has_node(id) { earlier.has_node(id) or view.label(id) is not none }
+  }
+}
+
 // Starts a search in which the first nodes and edges are given, with their variables. The caller
 // answers for those.
 internal fn Search.new(
@@ -44,6 +53,8 @@ internal fn Search.new(
 
 // Settles a node before the search starts. Returns false if it can't stand there.
 internal fn Search.pin(edit self, view: View, pattern: Pattern, at: Size, id: NodeId) -> Bool {
+  claim @only_took_from(view, old self)
+
   node_suits(view, pattern, @variables, at, id, (_, _) => true)
     and @fill(view, pattern, :node(at), id.number)
 }
@@ -61,6 +72,8 @@ internal fn Search.next(
   allows_node: fn(Size, NodeId) -> Bool,
   allows_edge: fn(Size, EdgeId) -> Bool,
 ) -> Bool {
+  claim @only_took_from(view, old self)
+
   if @has_started {
     spoiled = @choices.find_where(choice => {
       choice.last_tried is some(number)
@@ -74,6 +87,8 @@ internal fn Search.next(
   }
 
   while not @choices.is_empty() and @tries_left != 0 {
+    invariant @only_took_from(view, old self)
+
     @tries_left = @tries_left.map(tries => tries - 1)
     level = @choices.size - 1
     @clear(level)
@@ -100,6 +115,8 @@ internal fn Search.next(
 
 // Returns the nodes of the place that `next` has just found.
 internal fn Search.found_nodes(self) -> List<NodeId> {
+  claim every id in result { @has_node(id) }
+
   @nodes.map(node => node else panic("the search is at a place that it found"))
 }
 
@@ -131,6 +148,8 @@ fn suits(
   allows_node: fn(Size, NodeId) -> Bool,
   allows_edge: fn(Size, EdgeId) -> Bool,
 ) -> Bool {
+  claim if result and view.stand_ins is none { is_in_view(view, slot, number) }
+
   match slot {
     :node(at) => node_suits(view, pattern, variables, at, NodeId { number }, allows_node)
     :edge(at) => {
@@ -141,6 +160,16 @@ fn suits(
         and end_suits(view, pattern, variables, wanted.from, edge.from, allows_node)
         and end_suits(view, pattern, variables, wanted.to, edge.to, allows_node)
     }
+  }
+}
+
+// The view has the node, or both ends of the edge.
+spec fn is_in_view(view: View, slot: Slot, number: Int) -> Bool {
+  match slot {
+    :node(_) => view.label(NodeId { number }) is not none
+    :edge(_) => view.edge(EdgeId { number }) is some(edge)
+      and view.label(edge.from) is not none
+      and view.label(edge.to) is not none
   }
 }
 
@@ -175,6 +204,8 @@ fn end_suits(
 // Puts a node or an edge in a slot that it suits, if it agrees with the other slots. A false result
 // may leave the choice partly filled.
 fn Search.fill(edit self, view: View, pattern: Pattern, slot: Slot, number: Int) -> Bool {
+  claim if is_in_view(view, slot, number) { @only_took_from(view, old self) }
+
   match slot {
     :node(at) => {
       id = NodeId { number }
@@ -215,6 +246,10 @@ fn Search.read_label(edit self, view: View, pattern: Pattern, at: Size, id: Node
 }
 
 fn Search.clear(edit self, level: Int) {
+  claim every id: NodeId {
+    if @has_node(id) { (old self).has_node(id) }
+  }
+
   for slot in @choices[level].fills {
     match slot {
       :node(at) => @nodes[at] = none
