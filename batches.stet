@@ -164,7 +164,11 @@ fn apply_independent(edit graph: Graph, matches: [Match]) -> List<Record> {
     invariant records.size == at and changed_only_as_matches_say(graph, old graph, matches[..at])
     invariant graph.counters.next_node >= (old graph).counters.next_node
     invariant graph.counters.next_edge >= (old graph).counters.next_edge
+
+    // The records so far are those of the matches so far, and account for all that has happened.
     invariant is_history(records, old graph, graph) and are_records_of(records, matches[..at])
+
+    // No match has deleted what an earlier one added.
     invariant gained_only_what_is_added(graph, old graph, records)
 
     record = apply(edit graph, found) catch refusal {

@@ -22,21 +22,13 @@ pub fn run(edit graph: Graph, rules: [Rule], max_steps: Size, within: [NodeId]? 
   }
 
   claim stays_within(result.records, old graph, within)
-  claim leaves_unselected_alone(within, old graph, graph) by {
-    history_leaves_the_rest_alone(result.records, old graph, graph)
-  }
+  claim leaves_unselected_alone(within, old graph, graph)
 
   var scope = Scope.new(graph, within)
 
   // `exhausted` counts the rules that have been found to have no match since the last step.
   var records = List<Record>(), turn = 0, exhausted = 0
   while exhausted < rules.size {
-    invariant stays_within(records, old graph, within)
-    invariant graph.counters.next_node >= (old graph).counters.next_node
-    invariant every id: NodeId {
-      if scope.has(id) { is_selected_or_new(id, within, old graph) }
-    }
-
     // After a step the search carries on, as starting again would pass over the same places each
     // time. It may then miss a new match, so a rule's turn only ends with a pass that finds none.
     var finder = Finder.new(Frozen.of(rules[turn])), leads = List<NodeId>()
@@ -48,6 +40,8 @@ pub fn run(edit graph: Graph, rules: [Rule], max_steps: Size, within: [NodeId]? 
       invariant every record in records { record.found.is_of_one_of(rules) }
       invariant stays_within(records, old graph, within)
       invariant graph.counters.next_node >= (old graph).counters.next_node
+
+      // The search may still hold a node that a step has deleted from the scope.
       invariant every id: NodeId {
         if scope.has(id) or finder.search.has_node(id) { is_selected_or_new(id, within, old graph) }
       }
@@ -129,9 +123,7 @@ pub fn run_in_batches(
   }
 
   claim stays_within(result.records, old graph, within)
-  claim leaves_unselected_alone(within, old graph, graph) by {
-    history_leaves_the_rest_alone(result.records, old graph, graph)
-  }
+  claim leaves_unselected_alone(within, old graph, graph)
 
   var records = List<Record>(), scope = Scope.new(graph, within)
   while records.size < max_steps {
