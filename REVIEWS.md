@@ -69,3 +69,107 @@ Each of these was seen, and follows from what the ticket, README.md or NOTES.md 
   On a copy of the selection, n0 would be done. This is the first question in NOTES.md.
 - **An undo can take a switch past its cap.** With a cap of 2, delete a port by a rule, run "grow", and
   undo the deletion. The switch has 3 ports. NOTES.md only promises the cap for batches and runs.
+
+## 2027-01-08, a second review, at d478d14
+No wrong answer, lost data or panic was found. Four more inputs take minutes where a second would do.
+The code hasn't changed, so the three bugs above are still open. Times are from `stet build`, one run
+each, with other runs going on beside them.
+
+### What was tried
+All of it was called from programs outside the package, after `stet add`.
+- 200,000 lists of up to 8 matches at a switch, with 6 to 15 other nodes and caps near its count of
+  ports. The rules plug, unplug, delete and relabel. `conflicts` and `apply_batch` were compared with
+  every state that the matches can reach: each conflict that could be reached was real, each refusal
+  had its conflict, and shuffling the list changed none. An eighth of the cases also tried `find_batch`,
+  and running in batches, undoing that and redoing it. All agreed.
+- 500,000 histories of 150 random calls on three copies, which mixed edits by hand, redos, each
+  other's records, `undo` and `undo_all`, and selections with the least and greatest identifiers. None
+  of 6.7 million accepted undos touched a newer node or edge under a reused identifier, and
+  `:foreign_record` and `:already_undone` were always true.
+- 400,000 valid and 33 million invalid random rules, with empty and repeated names. Shuffling a rule's
+  lists changed neither whether it's accepted nor what it matches.
+- The speed of `find`, `find_batch`, `conflicts`, `apply_batch` and `undo`, changing one thing at a
+  time. 20,000 rules, a rule of 300 nodes, 10,000 parallel edges, README.md's "bypass" and "convert"
+  with many ties, and undoing 50,000 records from first to last each took under half a second.
+
+### Bugs, worst first
+In each, the answer is right, and only the time is wrong.
+
+**1. One unrelated edge makes `find` and `run` thousands of times slower.**
+- Input: a "model" with a "has" edge to each of 20,000 "class" nodes. Apart from those, one "note" has
+  a "locked by" edge to one "user". The rule converts a class unless something in its model is locked.
+  ```stet
+  convert = Rule.new(
+    "convert",
+    keep: [:node("m", "model"), :node("c", "class"), :edge("m", "has", "c")],
+    absent: [[:any_node("x"), :node("u", "user"), :edge("m", "has", "x"), :edge("x", "locked by", "u")]],
+    relabel: [:node("c", "table")],
+  )
+  ```
+- Right: well under a second. Without the note and the user, `find` returns its 20,000 matches in
+  0.02 s, and `run` takes 0.05 s. It's near README.md's slow hub, but that needs locks to be "common
+  elsewhere", and this graph has just one.
+- Seen: 103 s for `find`, and 218 s for `run` with a limit of 10,000,000. For 4,000 classes, they take
+  4.6 s and 7.3 s.
+
+**2. At a cap of 48, `conflicts` takes minutes to find two conflicts on a graph of 69 nodes.**
+- Input: a "switch" with a "has" edge to each of 47 "port" nodes, and 21 "spare" nodes with no edges.
+  List a match of "plug" for each spare, then one of "bond" for each spare, and then the match of
+  README.md's "grow" twice. Bond number i holds `x` to spare i, `a` to port 2i and `b` to port 2i + 1.
+  ```stet
+  plug = Rule.new("plug", keep: [:node("s", "switch"), :any_node("x")], add: [:edge("s", "has", "x")])
+  bond = Rule.new(
+    "bond",
+    keep: [:node("x", "spare"), :node("a", "port"), :node("b", "port")],
+    relabel: [:node("x", "port"), :node("a", "retired"), :node("b", "retired")],
+  )
+  ```
+- Right: the two matches of "grow" block each other, and nothing else conflicts. NOTES.md promises well
+  under a second for a match unless the answer is huge. With the bonds listed before the plugs, the
+  whole call takes 0.001 s. README.md's hard case has matches that share spares, and took 4 s at worst.
+  Here no two plugs share a spare, and no two bonds share anything.
+- Seen: 172 s, and `apply_batch` takes 38 s to refuse the list. Each further spare doubles that. With
+  23 spares and the two of "grow" listed first, `conflicts` takes 337 s.
+
+**3. `find_batch` takes minutes when a later rule adds what an earlier one forbids.**
+- Input: a "model" with a "has" edge to each of 30,000 "class" nodes, and then to each of 30,000
+  "broken" nodes. Call `find_batch(graph, [convert, report])`, with no limit.
+  ```stet
+  convert = Rule.new(
+    "convert",
+    keep: [:node("m", "model"), :node("c", "class"), :edge("m", "has", "c")],
+    absent: [[:any_node("x"), :edge("m", "error", "x")]],
+    relabel: [:node("c", "table")],
+  )
+  report = Rule.new(
+    "report",
+    keep: [:node("m", "model"), :node("b", "broken")],
+    delete: [:edge("m", "has", "b")],
+    add: [:edge("m", "error", "b")],
+  )
+  ```
+- Right: a batch of 30,000 in under a second. `run` takes all 60,000 steps in 0.2 s, and with the rules
+  the other way around, `find_batch` takes 0.1 s. The forbidden edge has a label of its own, so this
+  isn't README.md's slow hub.
+- Seen: 89 s, and 95 s for `run_in_batches` with a limit of 10,000,000. For 4,000 of each, it's 2.3 s.
+
+**4. `find` with the rule of the ticket's case 4 takes minutes if the one loose node is the oldest.**
+- Input: a node "a" with no edges, and then a path of 50,000 more "a" nodes, joined by "next" edges.
+  The rule keeps a node labeled $x, and deletes another labeled $x.
+- Right: 50,000 matches in well under a second. If the loose node is added last, it takes 0.05 s. It's
+  near README.md's "unconnected nodes that a rule keeps", but this rule keeps just one.
+- Seen: 180 s. For a path of 4,000, it's 1.1 s.
+
+### For the owner to decide
+Each of these was seen, and is a gap that README.md names.
+- **`conflicts` at a nearly full cap can use up the caller's memory.** A switch has "has" edges to 47
+  ports and 22 spares, and a rule relabels a spare as a port, with a cap of 48. On those 70 nodes,
+  `conflicts(graph, find(graph, rule))`, which is how the demo calls it, took 80 s and 8.5 GB. Each
+  further spare doubles that. It's settled that every set is listed, but `conflicts` has no `limit`.
+- **Deleting a switch with its ports stalls if one port is in use.** A rule deletes a switch, 12 ports
+  and their "has" edges. If one port also has a cable, `run` takes 159 s on 14 nodes to find that there's
+  nothing to do, and 1.5 s for 10 ports. README.md lists like parts in `delete` as slow, but this is the
+  refusal that SPEC.md is about, and real switches have 24 or 48 ports.
+- **The step limit is a weak guard against a relabeling that keeps matching.** A rule that relabels $x
+  as $x + "_table", on the one node "Order", had used 1.5 GB after 10,000 steps and their undo. That
+  grows with the square of the limit, so 100,000 steps would need about 150 GB.
