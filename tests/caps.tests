@@ -5,17 +5,8 @@ import graph_rewrite { Conflict, Graph, Item, Label, Match, NodeId, Rule }
 import graph_rewrite { apply_batch, check, conflicts, find, find_batch }
 import graph_rewrite { run, run_in_batches, undo_all }
 
-import ./helpers { Mode, graph_of, n, only_candidate, run_by }
+import ./helpers { Mode, graph_of, n, only_candidate, ports, run_by, switch_with }
 import ./worlds { CapShape, Repeat }
-
-fn ports(count: Size) -> List<Item> {
-  var items = List<Item>()
-  for at in 0..count {
-    items.extend([:node("p{at}", "port"), :edge("s", "has", "p{at}")])
-  }
-
-  items
-}
 
 fn grow(cap: Size) -> Rule {
   Rule.new(
@@ -24,13 +15,6 @@ fn grow(cap: Size) -> Rule {
     add: [:node("new", "port"), :edge("s", "has", "new")],
     absent: [ports(cap)],
   )
-}
-
-// A switch n0, whose ports are n1 and on.
-fn switch_with(count: Size) -> Graph {
-  var graph = graph_of(["switch"])
-  for _ in 0..count { graph.add_edge(n(0), "has", graph.add_node("port")) }
-  graph
 }
 
 test "a switch can grow until it has 48 ports" {

@@ -65,3 +65,26 @@ pub fn rename(label: Text) -> Rule {
 pub fn finish() -> Rule {
   Rule.new("finish", keep: [:node("t", "task")], relabel: [:node("t", "done")])
 }
+
+// The ports of the switch "s", each with its edge.
+pub fn ports(count: Size) -> List<Item> {
+  var items = List<Item>()
+  for at in 0..count {
+    items.extend([:node("p{at}", "port"), :edge("s", "has", "p{at}")])
+  }
+
+  items
+}
+
+// Adds a switch, and then its ports.
+pub fn add_switch(edit graph: Graph, port_count: Size) {
+  switch = graph.add_node("switch")
+  for _ in 0..port_count { graph.add_edge(switch, "has", graph.add_node("port")) }
+}
+
+// A switch n0, whose ports are n1 and on.
+pub fn switch_with(count: Size) -> Graph {
+  var graph = Graph.new()
+  add_switch(edit graph, count)
+  graph
+}
