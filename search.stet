@@ -6,6 +6,8 @@ import ./elements { Edge, EdgeId, NodeId }
 import ./labels { Label, Variables, bind, label_fits, may_ask_for, no_variables, unknown_variable }
 import ./patterns { Pattern }
 
+part shortages
+
 // A position in a pattern's nodes or edges.
 internal type Slot = node(Size) | edge(Size)
 
@@ -95,7 +97,10 @@ internal fn Search.next(
     slot = @choices[level].slot
     previous = @choices[level].last_tried
     number = view.next_on(@choices[level].shelf, previous) else {
-      @drop_choice()
+      @back_out(view, pattern, (variables, other, candidate) => {
+        suits(view, pattern, variables, other, candidate, allows_node, allows_edge)
+      })
+
       continue
     }
 
@@ -260,9 +265,9 @@ fn Search.clear(edit self, level: Int) {
   for name in @choices[level].binds { @variables.swap_remove(name) }
 }
 
-fn Search.drop_choice(edit self) {
+fn Search.drop_choice(edit self) -> ignorable Choice {
   @clear(@choices.size - 1)
-  _ = @choices.pop()
+  @choices.remove(@choices.size - 1)
 }
 
 // How a slot is tied to those that are filled. The earlier cases rule out more.

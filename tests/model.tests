@@ -6,7 +6,8 @@ import graph_rewrite {
 }
 import random
 
-import ./worlds { RuleKind, Written, random_graph, random_large_pattern, rule_for }
+import ./helpers { n }
+import ./worlds { CapShape, RuleKind, Written, random_graph, random_large_pattern, rule_for }
 import ./worlds { label_of, name_of, random_bit_part, random_selection, random_shape }
 
 pub data Place {
@@ -276,6 +277,39 @@ test "larger patterns in denser graphs are found just where the model finds them
   }
 
   expect with_matches > 50
+}
+
+test "like parts are found just where the model finds them, whether or not there are enough" {
+  var enough = 0, too_few = 0
+  for seed in 0..4000 {
+    var rng = random.new(u64(seed))
+    shape = CapShape { ..random_shape(edit rng), repeat: :spoke }
+    var graph = shape.random_hub(edit rng, has_spares: true)
+    for _ in 0..2 {
+      other = graph.add_node("p")
+      if shape.is_outward {
+        graph.add_edge(n(0), "p", other)
+      } else {
+        graph.add_edge(other, "p", n(0))
+      }
+    }
+
+    kept = CapShape { ..random_shape(edit rng), repeat: :spoke, is_outward: shape.is_outward }
+    var written = Written {
+      name: "like parts",
+      keep: [Item.node("s", "hub")] + kept.items(rng.below(3), "k"),
+      delete: shape.items(1 + rng.below(3)),
+      add: [],
+      absent: [],
+    }
+
+    if rng.below(2) == 0 { written = written.varied(edit rng) }
+    expected = safe_places(graph, written)
+    expect same_places(find(graph, written.rule()), expected)
+    if expected.is_empty() { too_few += 1 } else { enough += 1 }
+  }
+
+  expect enough > 1000 and too_few > 1000
 }
 
 data Step { written: Written, place: Place, found: Match }
