@@ -7,18 +7,23 @@ type BlockerSearch {
   found: read Match,
   pattern: read Pattern,
   cap: read Cap?,
-  search: Search,
+  race: Race,
   // For a cap, the parts that have been found so far.
   parts: List<Part> = [],
 }
 
 fn BlockerSearch.new(found: Match, absent: Size) -> BlockerSearch {
   if found.rule.caps[absent] is some(cap) {
-    return BlockerSearch { found, pattern: cap.one, cap, search: found.search_around(cap.one) }
+    return BlockerSearch {
+      found,
+      pattern: cap.one,
+      cap,
+      race: Race.new(found.search_around(cap.one)),
+    }
   }
 
   pattern = found.rule.absent[absent]
-  BlockerSearch { found, pattern, cap: none, search: found.search_around(pattern) }
+  BlockerSearch { found, pattern, cap: none, race: Race.new(found.search_around(pattern)) }
 }
 
 // Returns the positions of some matches that count and would complete the list, in order. One of
@@ -28,7 +33,7 @@ fn BlockerSearch.next(
   preview: Preview,
   counts: readonly fn(Size) -> Bool,
 ) -> List<Size>? {
-  cap = @cap else return preview.next_adders(edit @search, @found, @pattern, counts)
+  cap = @cap else return preview.next_adders(edit @race, @found, @pattern, counts)
   @parts.retain(part => [part.adder, part.relabeler].all(other => counts(other else return true)))
 
   // A large batch may add far more parts than it takes, so only read on while they fall short.
@@ -50,8 +55,7 @@ fn BlockerSearch.visit_all<E>(
   visit: fn(List<Size>) fails E,
 ) fails E {
   cap = @cap else {
-    while preview.next_adders(edit @search, @found, @pattern, other => other != blocked)
-        is some(by) {
+    while preview.next_adders(edit @race, @found, @pattern, other => other != blocked) is some(by) {
       visit(by)
     }
 
@@ -71,15 +75,15 @@ fn BlockerSearch.read_part(
   cap: Cap,
   counts: readonly fn(Size) -> Bool,
 ) -> Bool {
-  if preview.next_adders(edit @search, @found, @pattern, counts) is none { return false }
+  if preview.next_adders(edit @race, @found, @pattern, counts) is none { return false }
 
   // Only the match that adds a node can add an edge at it, so a part has at most one adder.
-  var part = found_part(@search, cap)
+  var part = found_part(@race.leader, cap)
   part.adder = preview.edge_adders.get(part.edge)
   if part.node is some(id)
       and preview.stand_ins.by_node.has(id)
       and cap.one.nodes.last() is some(some(_)) {
-    version = @search.found_versions()[@found.nodes.size]
+    version = @race.leader.found_versions()[@found.nodes.size]
     part.needs_old_label = version == id
     part.relabeler = preview.node_adders.get(version)
   }

@@ -171,20 +171,20 @@ fn Preview.view(self) -> View {
 // pattern, and returns the positions of the matches that add to it, in order.
 fn Preview.next_adders(
   self,
-  edit search: Search,
+  edit race: Race,
   around: Match,
   pattern: Pattern,
   counts: readonly fn(Size) -> Bool,
 ) -> List<Size>? {
-  while search.next(
+  while race.next(
     @view(),
     pattern,
     (_, id) => if @node_adders.get(id) is some(adder) { counts(adder) } else { true },
     (_, id) => if @edge_adders.get(id) is some(adder) { counts(adder) } else { true },
   ) {
-    nodes = search.found_nodes()
-    edges = search.found_edges()
-    versions = search.found_versions()
+    nodes = race.leader.found_nodes()
+    edges = race.leader.found_edges()
+    versions = race.leader.found_versions()
     var adders =
       versions.filter_map(id => @node_adders.get(id)) + edges.filter_map(id => @edge_adders.get(id))
 

@@ -161,15 +161,15 @@ fn searched_sighting(graph: Graph, found: Match, absent: Size) -> Sighting? {
   claim if result is some(seen) { seen.absent == absent }
 
   pattern = found.rule.absent[absent]
-  var search = found.search_around(pattern)
-  if not search.next(View { base: graph.catalog }, pattern, (_, _) => true, (_, _) => true) {
+  var race = Race.new(found.search_around(pattern))
+  if not race.next(View { base: graph.catalog }, pattern, (_, _) => true, (_, _) => true) {
     return none
   }
 
   Sighting {
     absent,
-    nodes: search.found_nodes()[found.nodes.size..],
-    edges: search.found_edges()[found.edges.size..],
+    nodes: race.leader.found_nodes()[found.nodes.size..],
+    edges: race.leader.found_edges()[found.edges.size..],
   }
 }
 

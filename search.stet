@@ -6,7 +6,7 @@ import ./elements { Edge, EdgeId, NodeId }
 import ./labels { Label, Variables, bind, label_fits, may_ask_for, no_variables, unknown_variable }
 import ./patterns { Pattern }
 
-part shortages
+part shortages, races
 
 // A position in a pattern's nodes or edges.
 internal type Slot = node(Size) | edge(Size)
@@ -14,7 +14,15 @@ internal type Slot = node(Size) | edge(Size)
 // One level of the search, which tries each identifier on a shelf for a slot. `fills` has that
 // slot, and for an edge, those of its ends that were still empty. `binds` has the variables on
 // those that weren't known yet.
-type Choice { slot: Slot, shelf: Shelf, fills: List<Slot>, binds: List<Text>, last_tried: Int? }
+type Choice {
+  slot: Slot,
+  shelf: Shelf,
+  fills: List<Slot>,
+  binds: List<Text>,
+  last_tried: Int?,
+  // Whether a slot that's further away had a shorter shelf.
+  passes_over_rarer: Bool = false,
+}
 
 // What stands for each of the pattern's nodes and edges so far. Nothing stands for two of them.
 internal type Search {
@@ -28,7 +36,10 @@ internal type Search {
   unsuited_up_to: Map<(Slot, Shelf), Int> = Map(),
   // How many more nodes and edges it may try, if it's to give up early.
   tries_left: Size? = none,
+  strategy: Strategy = :stay_near,
 }
+
+type Strategy = stay_near | rarest_first
 
 internal spec fn Search.has_node(self, id: NodeId) -> Bool { @nodes.has(id) }
 
@@ -61,7 +72,8 @@ internal fn Search.pin(edit self, view: View, pattern: Pattern, at: Size, id: No
     and @fill(view, pattern, :node(at), id.number)
 }
 
-// Makes the search end after trying this many nodes and edges, even if there are places left.
+// Makes the search stop after trying this many more nodes and edges, even if there are places left.
+// It carries on from there if it's given more.
 internal fn Search.give_up_after(edit self, tries: Size) { @tries_left = tries }
 
 // Moves to the next place, and returns false if there's none left. It passes over any place with a
@@ -77,9 +89,12 @@ internal fn Search.next(
   claim @only_took_from(view, old self)
 
   if @has_started {
+    // An edge's ends learn their variables from later choices where they have stand-ins, and the
+    // edge mustn't be blamed for those. No label changes in such a view.
+    known = if view.stand_ins is none { @variables } else { no_variables }
     spoiled = @choices.find_where(choice => {
       choice.last_tried is some(number)
-        and not suits(view, pattern, @variables, choice.slot, number, allows_node, allows_edge)
+        and not suits(view, pattern, known, choice.slot, number, allows_node, allows_edge)
     })
 
     while spoiled is some(level) and @choices.size > level + 1 { @drop_choice() }
@@ -273,12 +288,12 @@ fn Search.drop_choice(edit self) -> ignorable Choice {
 // How a slot is tied to those that are filled. The earlier cases rule out more.
 type Tie = closes_gap | adjacent | apart
 
-// A way to fill a slot.
-type Option { slot: Slot, shelf: Shelf, tie: Tie }
+// A way to fill a slot, from a shelf of this size.
+type Option { slot: Slot, shelf: Shelf, size: Int, tie: Tie }
 
-// Chooses what to fill next, or returns none if the pattern is complete. It stays next to what has
-// been filled, and takes the shortest shelf there, so it starts at a rare label and avoids hubs. An
-// empty shelf comes before all others, since it ends this branch at once.
+// Chooses what to fill next, or returns none if the pattern is complete. By default it stays next
+// to what has been filled, and takes the shortest shelf there, so it starts at a rare label and
+// avoids hubs. An empty shelf comes before all others, since it ends this branch at once.
 fn Search.best_choice(self, view: View, pattern: Pattern) -> Choice? {
   claim if result is some(choice) { @is_shelf_for(pattern, choice.slot, choice.shelf) }
 
@@ -286,11 +301,12 @@ fn Search.best_choice(self, view: View, pattern: Pattern) -> Choice? {
     return choice
   }
 
-  options = @options(pattern)
-  var best = try options.find_min_by(option => {
-    size = view.shelf_size(option.shelf)
-    (size > 0, Int(option.tie), size)
-  })
+  options = @options(view, pattern)
+  if @strategy == :rarest_first {
+    return @choice_for(pattern, try options.min_by(option => (option.size, Int(option.tie))))
+  }
+
+  var best = try options.find_min_by(option => (option.size > 0, Int(option.tie), option.size))
 
   // A search can start at a rare plain label, but it only learns a variable's on the way. So it may
   // jump to one of those, however far that is from what has been filled.
@@ -299,13 +315,14 @@ fn Search.best_choice(self, view: View, pattern: Pattern) -> Choice? {
       wanted = label_at(pattern, option.slot)
       if wanted is some(:variable(_) | :joined(_))
           and unknown_variable(wanted, @variables) is none
-          and view.shelf_size(option.shelf) < view.shelf_size(options[best].shelf) {
+          and option.size < options[best].size {
         best = at
       }
     }
   }
 
-  @choice_for(pattern, options[best])
+  passes_over_rarer = options.any(option => option.size < options[best].size)
+  Choice { ..@choice_for(pattern, options[best]), passes_over_rarer }
 }
 
 fn Search.choice_for(self, pattern: Pattern, option: Option) -> Choice {
@@ -365,7 +382,7 @@ spec fn Search.is_shelf_for(self, pattern: Pattern, slot: Slot, shelf: Shelf) ->
   }
 }
 
-fn Search.options(self, pattern: Pattern) -> List<Option> {
+fn Search.options(self, view: View, pattern: Pattern) -> List<Option> {
   claim every option in result { @is_shelf_for(pattern, option.slot, option.shelf) }
 
   var options = List<Option>(), node_ties = List.filled(@nodes.size, Tie.apart)
@@ -383,7 +400,7 @@ fn Search.options(self, pattern: Pattern) -> List<Option> {
     }
 
     shelf = Shelf.edges(@nodes[edge.from], edge.label?.spelled(@variables), @nodes[edge.to])
-    options.push(Option { slot: :edge(at), shelf, tie })
+    options.push(Option { slot: :edge(at), shelf, size: view.shelf_size(shelf), tie })
   }
 
   for at, label in pattern.nodes {
@@ -391,7 +408,12 @@ fn Search.options(self, pattern: Pattern) -> List<Option> {
 
     if @nodes[at] is none {
       shelf = Shelf.nodes(label?.spelled(@variables))
-      options.push(Option { slot: :node(at), shelf, tie: node_ties[at] })
+      options.push(Option {
+        slot: :node(at),
+        shelf,
+        size: view.shelf_size(shelf),
+        tie: node_ties[at],
+      })
     }
   }
 

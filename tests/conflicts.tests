@@ -216,3 +216,22 @@ test "two new labels may together give a list's own variable its label" {
     [twins, turn("p", "q"), turn("q", "p")].map(rule => only_candidate(graph, rule)),
   ).sorted() == [[1], [2]]
 }
+
+// The edges before it make the search stop for its rival's turn at each point on the way.
+test "two new labels that would agree are blamed, however many edges are read first" {
+  before = each(0..30)
+  graph = graph_of(
+    ["a", "b", "a", "b"] + List.filled(30, "spare"),
+    List.filled(before, (0, "link", 1)) + [(2, "link", 3)],
+  )
+  wary = Rule.new("wary", absent: [
+    [
+      :node_with("x", :variable("same")),
+      :node_with("y", :variable("same")),
+      :edge("x", "link", "y"),
+    ],
+  ])
+  renames = [2, 3].map(at => only_candidate(graph, rename("c"), at: [("a", n(at))]))
+  expect conflicts(graph, [only_candidate(graph, wary)] + renames)
+    == [Conflict { blocked: 0, by: [1, 2], cause: :adds_forbidden(0) }]
+}
