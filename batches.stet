@@ -44,6 +44,7 @@ fn sharing_only_what_is_kept(
         scope,
         (at, id) => can_share(nodes.get(id), use_of_node(graph, rule, no_variables, at, id)),
         (at, id) => can_share(edges.get(id), use_of_edge(rule, at)),
+        (_, _) => {},
       ) else break
 
       if not add_uses(edit nodes, graph, found) { continue }

@@ -12,6 +12,7 @@ import ./rules
 import ./scopes { Scope, is_selected }
 import ./search { Race, Search }
 import ./tally { Filler, Tally }
+import ./waitlists { Waitlist }
 
 part matches, safety, counting, rewriting, histories, conflicts, blockers, batches, runs
 

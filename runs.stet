@@ -27,14 +27,13 @@ pub fn run(edit graph: Graph, rules: [Rule], max_steps: Size, within: [NodeId]? 
   var scope = Scope.new(graph, within)
 
   // `exhausted` counts the rules that have been found to have no match since the last step.
-  var records = List<Record>(), turn = 0, exhausted = 0
+  var records = List<Record>(), turn = 0, passes: Size = 0, exhausted = 0
   while exhausted < rules.size {
     // After a step the search carries on, as starting again would pass over the same places each
     // time. It may then miss a new match, so a rule's turn only ends with a pass that finds none.
-    var finder = Finder.new(Frozen.of(rules[turn])), leads = List<NodeId>()
+    var finder = Finder.new(Frozen.of(rules[turn])), trail = Trail.new(graph, passes)
     steps_before = records.size
-    is_repeat = exhausted == 0 and steps_before > 0
-    while finder.next_or_near(graph, scope, edit leads) is some(found) {
+    while finder.next_or_near(graph, scope, edit trail) is some(found) {
       // The records so far account for all that has happened to the graph.
       invariant is_history(records, old graph, graph)
       invariant every record in records { record.found.is_of_one_of(rules) }
@@ -49,22 +48,17 @@ pub fn run(edit graph: Graph, rules: [Rule], max_steps: Size, within: [NodeId]? 
       if records.size == max_steps { return Run { records, ending: :step_limit } }
       record = apply(edit graph, found) catch e { panic("a safe match was refused: {e}") }
       scope.follow(record.change)
-
-      // What a repeated pass finds was made by earlier steps, and may be the start of a cascade.
-      // Following that from here saves a whole pass for each of its steps.
-      if is_repeat {
-        leads.extend(found.nodes[..found.rule.kept_node_count])
-        leads.append(record.added().nodes.keys())
-      }
-
+      trail.follow(record)
       proof history_grows(records, old graph, record)
       records.push(record)
     }
 
     if records.size > steps_before {
       exhausted = 0
+      passes += 1
     } else {
       exhausted += 1
+      passes = 0
       turn = (turn + 1) % rules.size
     }
   }
@@ -72,13 +66,42 @@ pub fn run(edit graph: Graph, rules: [Rule], max_steps: Size, within: [NodeId]? 
   Run { records, ending: :finished }
 }
 
-// A look around one node stops after this many tries, so that one at a hub costs little. It only
-// decides how soon a match is found, since the next pass finds any that it misses.
+// Where the steps of one pass may have made new matches. It only decides how soon a match is found,
+// since the next pass finds any that it misses.
+type Trail {
+  // How many passes the rule has already had in this turn.
+  earlier_passes: Size,
+  // The nodes that the steps have kept or added.
+  leads: List<NodeId> = [],
+  waitlist: Waitlist,
+}
+
+// A look around one node stops after this many tries, so that one at a hub costs little. Each pass
+// allows one more, in case a cascade keeps being lost at busy nodes.
 const tries_near_a_lead = 32
 
-// Returns the pass's next safe match. When it has no more, looks for one at each of the leads, and
-// drops those that come to nothing.
-fn Finder.next_or_near(edit self, graph: Graph, scope: Scope, edit leads: List<NodeId>) -> Match? {
+// A rule may be forbidden in far more places than the graph has nodes and edges. Noting this many
+// for each of those keeps a waitlist's memory in step with the graph's.
+const waitlist_room_per_element = 4
+
+// Most turns end with a second pass that finds nothing, so only later ones pay for a waitlist.
+fn Trail.new(graph: Graph, earlier_passes: Size) -> Trail {
+  room = waitlist_room_per_element * (graph.node_count() + graph.edge_count())
+  Trail { earlier_passes, waitlist: Waitlist.new(if earlier_passes < 2 { 0 } else { room }) }
+}
+
+// What a repeated pass finds was made by earlier steps, and may be the start of a cascade.
+// Following that from here saves a whole pass for each of its steps.
+fn Trail.follow(edit self, record: Record) {
+  if @earlier_passes == 0 { return }
+  @leads.extend(record.found.nodes[..record.found.rule.kept_node_count])
+  @leads.append(record.added().nodes.keys())
+  @waitlist.follow(record.change)
+}
+
+// Returns the pass's next safe match. When it has no more, looks for one along the trail, and drops
+// whatever comes to nothing there.
+fn Finder.next_or_near(edit self, graph: Graph, scope: Scope, edit trail: Trail) -> Match? {
   claim identical(@rule, old @rule)
   claim if result is some(found) { identical(found.rule, @rule) }
   claim every id: NodeId {
@@ -89,21 +112,50 @@ fn Finder.next_or_near(edit self, graph: Graph, scope: Scope, edit leads: List<N
     every id in found.nodes { @search.has_node(id) or scope.has(id) }
   }
 
-  if @next_safe(graph, scope, (_, _) => true, (_, _) => true) is some(found) { return found }
-  while leads.last() is some(lead) {
-    for at in 0..@rule.present.nodes.size {
-      var near = Finder.new(copy @rule)
-      near.search.give_up_after(tries_near_a_lead)
-      if not near.search.pin(scope.view(graph), @rule.present, at, lead) { continue }
-      if near.next_safe(graph, scope, (_, _) => true, (_, _) => true) is some(found) {
-        return found
-      }
+  if @next_in_run(graph, scope, edit trail.waitlist) is some(found) { return found }
+  loop {
+    while trail.waitlist.next(is_last_resort: trail.leads.is_empty()) is some(nodes) {
+      if trail.match_at(graph, scope, @rule, 0, nodes) is some(found) { return found }
     }
 
-    _ = leads.pop()
+    lead = try trail.leads.last()
+    for at in 0..@rule.present.nodes.size {
+      if trail.match_at(graph, scope, @rule, at, [lead]) is some(found) { return found }
+    }
+
+    _ = trail.leads.pop()
+  }
+}
+
+// Looks briefly for a safe match that has these nodes, from the position `first` on.
+fn Trail.match_at(
+  edit self,
+  graph: Graph,
+  scope: Scope,
+  rule: Frozen<Rule>,
+  first: Size,
+  nodes: [NodeId],
+) -> Match? {
+  claim if result is some(found) { identical(found.rule, rule) and found.is_in(scope) }
+
+  var near = Finder.new(copy rule)
+  near.search.give_up_after(tries_near_a_lead + @earlier_passes)
+  for at, id in nodes {
+    if not near.search.pin(scope.view(graph), rule.present, first + at, id) { return none }
   }
 
-  none
+  near.next_in_run(graph, scope, edit @waitlist)
+}
+
+// Returns the next safe match, and puts the forbidden ones before it on the waitlist.
+fn Finder.next_in_run(edit self, graph: Graph, scope: Scope, edit waitlist: Waitlist) -> Match? {
+  @next_safe(
+    graph,
+    scope,
+    (_, _) => true,
+    (_, _) => true,
+    (found, seen) => waitlist.add(found.nodes, seen),
+  )
 }
 
 // Finds a batch of independent matches of all the rules and applies it, again and again. It

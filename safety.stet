@@ -68,19 +68,22 @@ pub fn find(
   var finder = Finder.new(Frozen.of(rule)), matches = List<Match>()
   if not finder.pin(scope.view(graph), at) { return [] }
   while matches.size != limit
-      and finder.next_safe(graph, scope, (_, _) => true, (_, _) => true) is some(found) {
+      and finder.next_safe(graph, scope, (_, _) => true, (_, _) => true, (_, _) => {})
+        is some(found) {
     matches.push(found)
   }
 
   matches
 }
 
+// Returns the next safe match, and tells `on_forbidden` of each forbidden one on the way.
 fn Finder.next_safe(
   edit self,
   graph: Graph,
   scope: Scope,
   allows_node: fn(Size, NodeId) -> Bool,
   allows_edge: fn(Size, EdgeId) -> Bool,
+  on_forbidden: fn(Match, Sighting),
 ) -> Match? {
   claim identical(@rule, old @rule)
   claim if result is some(found) { identical(found.rule, @rule) and is_present(graph, found) }
@@ -101,7 +104,8 @@ fn Finder.next_safe(
       (at, id) => allows_node(at, id) and has_right_degree(graph, rule, at, id),
       allows_edge,
     )
-    if check(graph, found) is none { return found }
+    refusal = check(graph, found) else return found
+    if refusal is :forbidden(seen) { on_forbidden(found, seen) }
   }
 }
 
