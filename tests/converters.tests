@@ -1,7 +1,7 @@
 // Converting a large model's classes, unless something about the model forbids it. Each test takes
 // a moment, and runs into a test's limit if each class has to read the whole model.
 
-import graph_rewrite { Graph, Item, Rule, find, run }
+import graph_rewrite { Graph, Item, Rule, find, find_batch, run, run_in_batches }
 import random
 
 import ./helpers { Mode, graph_of, n, run_by }
@@ -89,4 +89,28 @@ test "a great many locks elsewhere don't hide one on a model's first classes" {
 
   for at in 1..=2 { graph.add_edge(n(at), "locked by", graph.add_node("user")) }
   expect find(graph, convert(lock)).is_empty()
+}
+
+fn half_broken_model(count: Size) -> Graph {
+  var graph = model_with(count)
+  for _ in 0..count { graph.add_edge(n(0), "has", graph.add_node("broken")) }
+  graph
+}
+
+test "a batch converts a model's classes, and leaves its errors for the next" {
+  var graph = half_broken_model(30_000)
+  report = Rule.new(
+    "report",
+    keep: [:node("m", "model"), :node("b", "broken")],
+    delete: [:edge("m", "has", "b")],
+    add: [:edge("m", "error", "b")],
+  )
+
+  rules = [convert([:any_node("x"), :edge("m", "error", "x")]), report]
+  batch = find_batch(graph, rules)
+  expect batch.size == 30_000 and batch == find(graph, rules[0])
+  done = run_in_batches(edit graph, rules, 100_000)
+  expect done.ending == :finished and done.records.size == 60_000
+  expect graph.node_ids().count(id => graph.label(id) == "table") == 30_000
+  expect graph.edge_ids().count(id => graph.edge(id)?.label == "error") == 30_000
 }
