@@ -114,3 +114,33 @@ test "a batch converts a model's classes, and leaves its errors for the next" {
   expect graph.node_ids().count(id => graph.label(id) == "table") == 30_000
   expect graph.edge_ids().count(id => graph.edge(id)?.label == "error") == 30_000
 }
+
+// What a later rule does about each broken node.
+type Report = adds_an_edge | adds_a_loop | adds_a_node | adds_a_node_and_edge | relabels
+
+// Returns the rule, and one of what it leaves behind, with this name for any further node.
+fn reporting(report: Report, x: Text) -> (Rule, List<Item>) {
+  keep: List<Item> = [:node("m", "model"), :node(x, "broken"), :edge("m", "has", x)]
+  (node, edge) = (Item.node(x, "error"), Item.edge("m", "error", x))
+  looped = Item.edge("m", "error", "m")
+  match report {
+    :adds_an_edge => (Rule.new("report", keep, add: [edge]), [:any_node(x), edge])
+    :adds_a_loop => (Rule.new("report", keep, add: [looped]), [looped])
+    :adds_a_node => (Rule.new("report", keep, add: [:node("new", "error")]), [node])
+    :adds_a_node_and_edge => (
+      Rule.new("report", keep, add: [:node("new", "error"), :edge("m", "error", "new")]),
+      [node, edge],
+    )
+    :relabels => (Rule.new("report", keep, relabel: [node]), [node, :edge("m", "has", x)])
+  }
+}
+
+test "whatever a later rule adds, a batch has all the earlier matches, and just what they allow" {
+  report = each(Report.all)
+  tolerated = each(0, 2)
+  graph = half_broken_model(20_000)
+  first =
+    convert(List.filled_by(tolerated + 1, at => "x{at}").flat_map(x => reporting(report, x).1))
+  batch = find_batch(graph, [first, reporting(report, "b").0])
+  expect batch.size == 20_000 + tolerated and batch[..20_000] == find(graph, first)
+}
