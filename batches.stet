@@ -115,14 +115,16 @@ fn without_forbidding(graph: Graph, matches: [Match]) -> List<Match> {
     any other in matches { identical(found, other) }
   }
 
-  preview = Preview.of(graph, matches) else return matches
+  var preview = Preview.of(graph, matches) else return matches
   var stays = List.filled(matches.size, true), batch = List<Match>()
   for blocked, found in matches {
     for absent in 0..found.rule.absent.size {
       var search = BlockerSearch.new(found, absent)
       while stays[blocked] {
         by = search.next(preview, other => other != blocked and stays[other]) else break
-        stays[max(blocked, by[by.size - 1])] = false
+        last = max(blocked, by[by.size - 1])
+        stays[last] = false
+        preview.withdraw(last)
       }
     }
   }

@@ -128,6 +128,8 @@ type Preview {
   // The position of the match that adds each node or stand-in, and each edge.
   node_adders: Map<NodeId, Size>,
   edge_adders: Map<EdgeId, Size>,
+  // Where the numbers of each match's additions start, and then where the last one's end.
+  bounds: List<Counters>,
 }
 
 // Returns none if no rule forbids anything, since there's then nothing to look for.
@@ -136,6 +138,7 @@ fn Preview.of(graph: Graph, matches: [Match]) -> Preview? {
 
   var additions = Catalog.new(), stand_ins = StandIns {}, next = graph.counters
   var node_adders = Map<NodeId, Size>(), edge_adders = Map<EdgeId, Size>()
+  var bounds: List<Counters> = [next]
   for position, found in matches {
     (piece, after) = found.additions(next)
     next = copy after
@@ -157,9 +160,18 @@ fn Preview.of(graph: Graph, matches: [Match]) -> Preview? {
       stand_ins.by_node.get_or_insert(change.node, []).push(id)
       stand_ins.originals[id] = change.node
     }
+
+    bounds.push(next)
   }
 
-  Preview { graph, matches, additions, stand_ins, node_adders, edge_adders }
+  Preview { graph, matches, additions, stand_ins, node_adders, edge_adders, bounds }
+}
+
+// Takes what a match would add off the shelves, so that no later search has to pass over it.
+fn Preview.withdraw(edit self, position: Size) {
+  (start, end) = (@bounds[position], @bounds[position + 1])
+  for number in start.next_node..end.next_node { @additions.drop_node(NodeId { number }) }
+  for number in start.next_edge..end.next_edge { @additions.drop_edge(EdgeId { number }) }
 }
 
 fn Preview.view(self) -> View {
