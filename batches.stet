@@ -3,8 +3,9 @@
 part of graph_rewrite
 
 // Returns up to `limit` safe matches that have no conflicts. Where two conflict, it prefers the
-// earlier rule. It isn't always the largest such batch, but it has a match if any rule does. If
-// there's a list `within`, it only chooses among the matches whose nodes are all on it.
+// earlier rule. It isn't always the largest such batch, but it has a match if any rule does, and it
+// only falls short of the limit if it would be no larger without one. If there's a
+// list `within`, it only chooses among the matches whose nodes are all on it.
 pub fn find_batch(
   graph: Graph,
   rules: [Rule],
@@ -20,25 +21,27 @@ pub fn find_batch(
 }
 
 fn batch_in(graph: Graph, scope: Scope, rules: [Rule], limit: Size?) -> List<Match> {
-  without_forbidding(graph, sharing_only_what_is_kept(graph, scope, rules, limit))
+  var batch = independent_matches(graph, scope, rules, enough: limit)
+  if limit is some(most) { batch.truncate(most) }
+  batch
 }
 
-// Returns safe matches, none of which deletes or relabels anything that another one needs.
-fn sharing_only_what_is_kept(
-  graph: Graph,
-  scope: Scope,
-  rules: [Rule],
-  limit: Size?,
-) -> List<Match> {
+// Returns safe matches that have no conflicts, and may stop once it has `enough`. That decides only
+// when it stops, so if it returns fewer, it returns what it would have with no limit.
+fn independent_matches(graph: Graph, scope: Scope, rules: [Rule], enough: Size?) -> List<Match> {
   claim every found in result { found.is_of_one_of(rules) and is_present(graph, found) }
   claim every found in result { check(graph, found) is none }
-  claim if limit is some(most) { result.size <= most }
   claim every found in result { found.is_in(scope) }
 
+  if enough == 0 { return [] }
+
+  // No match deletes or relabels what another needs. Those that add what another forbids are
+  // sifted out after each round.
   var matches = List<Match>(), nodes = Map<NodeId, Use>(), edges = Map<EdgeId, Use>()
+  var round = Round {}
   for rule in rules {
     var finder = Finder.new(Frozen.of(rule))
-    while matches.size != limit {
+    loop {
       found = finder.next_safe(
         graph,
         scope,
@@ -50,10 +53,53 @@ fn sharing_only_what_is_kept(
       if not add_uses(edit nodes, graph, found) { continue }
       for at, id in found.edges { edges[id] = use_of_edge(rule, at) }
       matches.push(found)
+      if matches.size == round.settled + round.length {
+        last = copy matches[matches.size - 1]
+        matches = without_forbidding(graph, matches)
+        if enough is some(count) and matches.size >= count { return matches }
+        round = round.next(settled: matches.size)
+
+        // Billions of matches may follow that only differ in nodes which had no part in this.
+        if matches.last() != last and last.nodes_at_odds_with(graph, matches) is some(involved) {
+          finder.search.back_up_to(involved)
+        }
+      } else if matches.size == enough and without_forbidding(graph, matches).size == enough {
+        return matches
+      }
     }
   }
 
-  matches
+  without_forbidding(graph, matches)
+}
+
+// A round starts with some matches that are sure to stay, and reads `length` more.
+type Round { settled: Size = 0, length: Int = read_per_settled_match }
+
+// Each round ends by looking at the settled matches again, and this keeps that a small part of it.
+const read_per_settled_match = 8
+
+fn Round.next(self, settled: Size) -> Round {
+  Round {
+    settled,
+    length: if settled > @settled { read_per_settled_match * settled } else { 2 * @length },
+  }
+}
+
+// Returns the positions of the nodes that keep a match out of a batch, or none if it would fit now.
+// If the batch would complete one of its lists, they're those that the list is attached to, and
+// otherwise they're those that it changes.
+fn Match.nodes_at_odds_with(self, graph: Graph, batch: [Match]) -> List<Size>? {
+  together = batch + [self]
+  preview = try Preview.of(graph, together)
+  for absent, pattern in @rule.absent {
+    var search = BlockerSearch.new(self, absent)
+    if search.next(preview, other => other < batch.size) is not none {
+      return pattern.edges[@edges.size..].flat_map(edge => [edge.from, edge.to])
+    }
+  }
+
+  if without_forbidding(graph, together).size == together.size { return none }
+  @rule.added_edges.flat_map(edge => [edge.from, edge.to]) + @rule.new_labels.map(new => new.node)
 }
 
 // What a match does with one of its nodes or edges.

@@ -133,6 +133,19 @@ internal fn Search.next(
   false
 }
 
+// Makes `next` pass over places until it has gone back on one of these nodes, or on a variable.
+internal fn Search.back_up_to(edit self, nodes: [Size]) {
+  claim every id: NodeId {
+    if @has_node(id) { (old self).has_node(id) }
+  }
+
+  while @choices.last() is some(choice)
+      and choice.binds.is_empty()
+      and not nodes.any(at => choice.fills.has(:node(at))) {
+    @drop_choice()
+  }
+}
+
 // Returns the nodes of the place that `next` has just found.
 internal fn Search.found_nodes(self) -> List<NodeId> {
   claim every id in result { @has_node(id) }

@@ -80,3 +80,11 @@ test "a small limit ends a search among billions of matches that forbid each oth
   eager = Rule.new("eager", keep, add: [:node("f", "flag")])
   expect find_batch(graph, [wary, eager], limit: 50).size == 1
 }
+
+test "matches that only a left-out one forbids don't end their rule's search" {
+  graph = graph_of(List.filled(100, "person"))
+  wary = Rule.new("wary", absent: [[:node("f", "flag")], [:node("n", "note")]])
+  eager = Rule.new("eager", keep: [:any_node("a")], add: [:node("f", "flag")])
+  batch = find_batch(graph, [Rule.new("note", add: [:node("n", "note")]), wary, eager])
+  expect batch[0].rule.name == "note" and batch[batch.size - 1].node("a") == n(99)
+}
