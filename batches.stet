@@ -42,6 +42,12 @@ fn independent_matches(graph: Graph, scope: Scope, rules: [Rule], enough: Size?)
   for rule in rules {
     var finder = Finder.new(Frozen.of(rule))
     loop {
+      invariant every found in matches { check(graph, found) is none }
+      invariant every found in matches { found.is_in(scope) }
+      invariant every id: NodeId {
+        if finder.search.has_node(id) { scope.has(id) }
+      }
+
       found = finder.next_safe(
         graph,
         scope,

@@ -141,6 +141,10 @@ fn Trail.match_at(
   var near = Finder.new(copy rule)
   near.search.give_up_after(tries_near_a_lead + @earlier_passes)
   for at, id in nodes {
+    invariant every other: NodeId {
+      if near.search.has_node(other) { scope.has(other) }
+    }
+
     if not near.search.pin(scope.view(graph), rule.present, first + at, id) { return none }
   }
 
