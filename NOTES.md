@@ -1,11 +1,6 @@
 # Notes
 
 ## Open questions about the spec
-- **Does `absent` see past a selection?** Yes. The ticket says that a call "looks only at the selected
-  nodes and the edges between them", but rules 1 and 5 below come first: a selection only limits where
-  matches are found, and the whole graph decides whether each is safe. So an unselected port counts
-  toward a cap, and an edge to an unselected node stops a deletion, though neither would in a copy of
-  the selection. Otherwise `apply` would refuse a match that `find` had just returned.
 - **What kind of graph?** The spec only says "labeled". Graphs are directed, each node and edge has
   one text label, and loops and parallel edges are allowed.
 - **May two parts of a rule match the same thing?** No. Different names stand for different nodes,
@@ -37,9 +32,16 @@
 10. A node that isn't selected keeps its label and all its edges, and gains none. A match is within a
     selection if every node that it keeps or deletes is selected, or was added earlier in that run.
 11. Selecting every node gives the same answers as giving no selection, in the same order.
+12. A search finds each match once. A batch never exceeds its limit, and has as many matches as its
+    limit, or at least as many as the batch with no limit.
 
 ## Other rules
-The owner has settled the first nine.
+The owner has settled the first fourteen.
+- What a rule forbids is seen past a selection, and so is an edge that would dangle.
+- A selection is just a list of identifiers. It may come to mean newer nodes after an undo, and a
+  second run doesn't inherit the nodes that the first added.
+- An undo restores what was there, even past a cap.
+- There's no limit on a label's length, or on the number of conflicts.
 - An undo doesn't free the identifier of a node that a later record relabeled, unless that record has
   been undone too.
 - A new label "helps" to complete a list in `absent` when the same nodes and edges wouldn't fit the
@@ -53,10 +55,13 @@ The owner has settled the first nine.
   from before the undo may come to mean newer nodes, as README.md warns.
 - An undo out of order may strand a later record. Once a node's adding is undone, a record that
   deleted an edge at that node is refused.
-- A search has no limit on its work, and no call gives up. The first three slow shapes that
-  README.md lists may stay.
+- A search has no limit on its work, and no call gives up. Rules that take turns, a hub whose edges
+  only a common label tells apart, unconnected nodes and like parts other than ports may stay slow.
 - With a cap of up to 64, on a graph of a few hundred nodes and edges, any call judges a match in
-  well under a second, except where the answer itself is huge.
+  well under a second, unless the answer is huge or the matches both add and take away its parts.
+- A rule that deletes up to 64 like ports is refused in under a second if one of them is in use.
+- A handful of locks that a rule forbids, the order of waiting tasks in a `run`, a limit that's just
+  enough, and a later rule that adds what an earlier one forbids don't stall a call.
 - A rule that fits one place in two ways, such as with two names swapped, has two matches there.
 - A rule with nothing to keep or delete has exactly one match, in any graph and any selection.
 - `Rule.new` refuses a name that's repeated or unknown, an addition with no label, an empty list in
@@ -87,5 +92,6 @@ The owner has settled the first nine.
   but always the same one.
 - The same match may be in a batch twice, if applying it doesn't block it.
 - `find_batch` prefers earlier rules. Its batch isn't always the largest, but is only empty when no
-  rule has a safe match or the limit is 0.
+  rule has a safe match or the limit is 0. When it leaves a match out, it may leave out others at the
+  same nodes, even one that would have fitted.
 - A run that uses exactly its limit, and leaves no safe match, has finished.

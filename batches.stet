@@ -4,8 +4,8 @@ part of graph_rewrite
 
 // Returns up to `limit` safe matches that have no conflicts. Where two conflict, it prefers the
 // earlier rule. It isn't always the largest such batch, but it has a match if any rule does, and it
-// only falls short of the limit if it would be no larger without one. If there's a
-// list `within`, it only chooses among the matches whose nodes are all on it.
+// only falls short of the limit if it would be no larger without one. If there's a list `within`,
+// it only chooses among the matches whose nodes are all on it.
 pub fn find_batch(
   graph: Graph,
   rules: [Rule],
