@@ -217,6 +217,8 @@ fn apply_independent(edit graph: Graph, matches: [Match]) -> List<Record> {
   var records = List<Record>()
   for at, found in matches {
     invariant records.size == at and changed_only_as_matches_say(graph, old graph, matches[..at])
+
+    // What's added next is fresh to the old graph too.
     invariant graph.counters.next_node >= (old graph).counters.next_node
     invariant graph.counters.next_edge >= (old graph).counters.next_edge
 
