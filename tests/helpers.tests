@@ -1,4 +1,4 @@
-import graph_rewrite { EdgeId, Graph, Item, Match, NodeId, Rule, Run, find_candidates }
+import graph_rewrite { EdgeId, Graph, Item, Label, Match, NodeId, Rule, Run, find_candidates }
 import graph_rewrite { run, run_in_batches }
 
 pub fn n(number: Int) -> NodeId { NodeId { number } }
@@ -87,4 +87,14 @@ pub fn switch_with(count: Size) -> Graph {
   var graph = Graph.new()
   add_switch(edit graph, count)
   graph
+}
+
+// The labels of the variables "x" and "y", with a slash between them.
+pub const x_and_y = Label.joined([:variable("x"), :text("/"), :variable("y")])
+
+// Adds a node that's named after any two others, unless there's one of that name.
+pub fn name_pair() -> Rule {
+  pair = Item.node_with("pair", x_and_y)
+  keep: List<Item> = [:node_with("a", :variable("x")), :node_with("b", :variable("y"))]
+  Rule.new("name pair", keep, add: [pair], absent: [[pair]])
 }
