@@ -34,6 +34,8 @@
 11. Selecting every node gives the same answers as giving no selection, in the same order.
 12. A search finds each match once. A batch never exceeds its limit, and has as many matches as its
     limit, or at least as many as the batch with no limit.
+13. The memory for choosing a batch with a limit depends on the graph, the rules and the limit. It
+    doesn't need more because more matches are left out.
 
 ## Other rules
 The owner has settled the first fourteen.

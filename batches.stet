@@ -63,7 +63,7 @@ fn independent_matches(graph: Graph, scope: Scope, rules: [Rule], enough: Size?)
         last = copy matches[matches.size - 1]
         matches = without_forbidding(graph, matches)
         if enough is some(count) and matches.size >= count { return matches }
-        round = round.next(settled: matches.size)
+        round = round.next(graph, settled: matches)
 
         // Billions of matches may follow that only differ in nodes which had no part in this.
         if matches.last() != last and last.nodes_at_odds_with(graph, matches) is some(involved) {
@@ -78,17 +78,40 @@ fn independent_matches(graph: Graph, scope: Scope, rules: [Rule], enough: Size?)
   without_forbidding(graph, matches)
 }
 
-// A round starts with some matches that are sure to stay, and reads `length` more.
-type Round { settled: Size = 0, length: Int = read_per_settled_match }
+// A round starts with some matches that are sure to stay, and reads `length` more. It holds all of
+// those at once, so its length decides how much memory choosing a batch takes.
+type Round {
+  settled: Size = 0,
+  length: Int = read_per_settled_match,
+  // How long the rounds may get while no further match stays, once that has been worked out.
+  longest: Int? = none,
+}
 
-// Each round ends by looking at the settled matches again, and this keeps that a small part of it.
+// Each round ends by looking at the settled matches again, and these keep that a small part of it.
 const read_per_settled_match = 8
+const read_per_long_round = 64
 
-fn Round.next(self, settled: Size) -> Round {
-  Round {
-    settled,
-    length: if settled > @settled { read_per_settled_match * settled } else { 2 * @length },
+fn Round.next(self, graph: Graph, settled: [Match]) -> Round {
+  shortest = read_per_settled_match * settled.size
+  if settled.size > @settled { return Round { settled: settled.size, length: shortest } }
+  longest = @longest else longest_round(graph, settled)
+  Round { settled: settled.size, length: max(shortest, min(2 * @length, longest)), longest }
+}
+
+// A match may take a long search to look at again, as at a hub. Longer rounds make up for that, as
+// far as they can while their memory stays in step with the graph's.
+fn longest_round(graph: Graph, settled: [Match]) -> Int {
+  preview = Preview.of(graph, settled) else return read_per_long_round
+  var tries = 0
+  for blocked, found in settled {
+    for absent in 0..found.rule.absent.size {
+      var search = BlockerSearch.new(found, absent)
+      _ = search.next(preview, other => other != blocked)
+      tries += search.race.tries_in_past_turns
+    }
   }
+
+  read_per_long_round + min(tries, graph.node_count() + graph.edge_count())
 }
 
 // Returns the positions of the nodes that keep a match out of a batch, or none if it would fit now.

@@ -9,6 +9,7 @@ internal type Race {
   internal readonly leader: Search,
   rival: Search? = none,
   tries_per_turn: Size = first_turn,
+  internal readonly tries_in_past_turns: Size = 0,
 }
 
 // Most searches end within this many tries, and so never get a rival.
@@ -30,6 +31,7 @@ internal fn Race.next(
 ) -> Bool {
   while not @leader.next(view, pattern, allows_node, allows_edge) {
     if @leader.choices.is_empty() { return false }
+    @tries_in_past_turns += @tries_per_turn
     if @rival is none and @leader.choices.any(choice => choice.passes_over_rarer) {
       @rival = @leader.restarted(:rarest_first)
     }

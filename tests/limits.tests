@@ -88,3 +88,20 @@ test "matches that only a left-out one forbids don't end their rule's search" {
   batch = find_batch(graph, [Rule.new("note", add: [:node("n", "note")]), wary, eager])
   expect batch[0].rule.name == "note" and batch[batch.size - 1].node("a") == n(99)
 }
+
+test "a match that takes a long search isn't looked at again for every few that it keeps out" {
+  var graph = graph_of(List.filled(200, "person"))
+  add_switch(edit graph, 20_000)
+  for _ in 0..20_000 {
+    graph.add_edge(graph.add_node("plug"), "cable", graph.add_node("lamp"))
+  }
+
+  wary = Rule.new("wary", keep: [:node("s", "switch")], absent: [
+    [:any_node("p"), :any_node("q"), :edge("s", "has", "p"), :edge("p", "cable", "q")],
+    [:node("f", "flag")],
+  ])
+
+  keep: List<Item> = [:node("a", "person"), :node("b", "person")]
+  eager = Rule.new("eager", keep, add: [:node("f", "flag"), :edge("a", "with", "b")])
+  expect find_batch(graph, [wary, eager], limit: 10).size == 1
+}

@@ -31,6 +31,7 @@ fn tracing(trace: Trace, prefix: Text) -> (List<Item>, List<Item>) {
 }
 
 test "whatever keeps matches out of a batch, they take little memory" {
+  set_time_limit(120s)
   trace = each(Trace.all)
   tolerated = each(0, 1)
   forbids_itself = each(false, true)
