@@ -1,0 +1,99 @@
+// Batches with a limit, whose rules have variables. Each test with a large graph takes a moment,
+// and runs into a test's limit if it reads matches that only differ in labels with no bearing.
+
+import graph_rewrite { Graph, Item, Label, Rule, apply_batch, find_batch, run_in_batches }
+import runtime
+
+import ./helpers { graph_of, n, name_pair, x_and_y }
+
+// The teams are n0 and on, and each member has a label of its own.
+fn teams(count: Size, members: Size, take_turns: Bool = false) -> Graph {
+  var graph = graph_of(List.filled(count, "team"))
+  for at in 0..count * members {
+    team = n(if take_turns { at % count } else { at / members })
+    graph.add_edge(team, "member", graph.add_node("M{at}"))
+  }
+
+  graph
+}
+
+const two_named: List<Item> = [:node_with("a", :variable("x")), :node_with("b", :variable("y"))]
+const memberships: List<Item> = [:edge("t", "member", "a"), :edge("t", "member", "b")]
+
+fn reviews(count: Size) -> List<Item> {
+  List.filled_by(count, at => "r{at}").flat_map(r => [Item.any_node(r), :edge("t", "review", r)])
+}
+
+fn review() -> Rule {
+  Rule.new(
+    "review",
+    keep: [Item.node("t", "team")] + two_named + memberships,
+    add: [:node_with("new", x_and_y), :edge("t", "review", "new")],
+    absent: [reviews(3)],
+  )
+}
+
+test "a large team gets three reviews, whatever they're named" {
+  limit = each(2, 3, 4, 10)
+  expect find_batch(teams(1, 5000), [review()], limit).size == min(limit, 3)
+}
+
+test "a run gives a small team three reviews, and finishes" {
+  var graph = teams(1, 30)
+  done = run_in_batches(edit graph, [review()], 10)
+  expect done.ending == :finished and done.records.size == 3
+}
+
+test "two large teams get three reviews each" {
+  graph = teams(2, 5000)
+  expect find_batch(graph, [review()], limit: 5).size == 5
+  expect find_batch(graph, [review()], limit: 10).filter_map(found => found.node("t"))
+    == List.filled(3, n(0)) + List.filled(3, n(1))
+}
+
+test "a flag keeps out all other pairs, whatever they're labeled" {
+  graph = graph_of(List.filled(5000, "person"))
+  flag = Item.node("f", "flag")
+  once = Rule.new("once", keep: two_named, add: [flag], absent: [[flag]])
+  expect find_batch(graph, [once], limit: 10).size == 1
+  rules = [Rule.new("wary", absent: [[flag]]), Rule.new("eager", keep: two_named, add: [flag])]
+  expect find_batch(graph, rules, limit: 10).map(found => found.rule.name) == ["wary"]
+}
+
+// Has a worker do 50 of its 20,000 jobs, and returns how much work that took, in a test's steps.
+fn work_for_jobs(job: Label, done: Label) -> Int {
+  var graph = graph_of(["worker"])
+  for _ in 0..20_000 { graph.add_edge(n(0), "queued", graph.add_node("job")) }
+  keep: List<Item> = [:node("w", "worker"), :node_with("j", job)]
+  start = Rule.new(
+    "start",
+    keep,
+    delete: [:edge("w", "queued", "j")],
+    add: [:edge("w", "doing", "j")],
+    absent: [[:any_node("other"), :edge("w", "doing", "other")]],
+  )
+
+  end = Rule.new("end", keep, delete: [:edge("w", "doing", "j")], relabel: [:node_with("j", done)])
+
+  before = steps_so_far()
+  expect run_in_batches(edit graph, [start, end], 100).ending == :step_limit
+  work = steps_so_far() - before
+  expect graph.node_ids().count(id => graph.label(id) == "job_done") == 50
+  expect graph.edge_ids().count(id => graph.edge(id)?.label == "queued") == 19_950
+  work
+}
+
+fn steps_so_far() -> Int { runtime.read(:test_steps) else panic("this is a test") }
+
+test "a worker does its jobs about as quickly with a variable for their label" {
+  set_time_limit(120s)
+  plain = work_for_jobs(:text("job"), :text("job_done"))
+  expect work_for_jobs(:variable("x"), :joined([:variable("x"), :text("_done")])) < plain * 3 / 2
+}
+
+test "a batch has a pair for each name, where the names are what keeps pairs out" {
+  var graph = graph_of(List.filled(49, "Ann") + ["Bo"])
+  batch = find_batch(graph, [name_pair()], if each(false, true) { 10 } else { none })
+  expect apply_batch(edit graph, batch).flat_map(record => record.added().nodes.values())
+    == ["Ann/Ann", "Ann/Bo", "Bo/Ann"]
+}
