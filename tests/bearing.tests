@@ -2,6 +2,7 @@
 // and runs into a test's limit if it reads matches that only differ in labels with no bearing.
 
 import graph_rewrite { Graph, Item, Label, Rule, apply_batch, find_batch, run_in_batches }
+import random
 import runtime
 
 import ./helpers { graph_of, n, name_pair, x_and_y }
@@ -96,4 +97,55 @@ test "a batch has a pair for each name, where the names are what keeps pairs out
   batch = find_batch(graph, [name_pair()], if each(false, true) { 10 } else { none })
   expect apply_batch(edit graph, batch).flat_map(record => record.added().nodes.values())
     == ["Ann/Ann", "Ann/Bo", "Bo/Ann"]
+}
+
+// What keeps most of a team's reviews out of a batch. All but the first two are in an earlier rule.
+type Obstacle = own_cap | own_flag | earlier_cap | earlier_flag | needed_label
+
+// Returns rules with variables in drawn places, and how many matches a batch has for two teams.
+fn reviewing(edit rng: random.Rng, obstacle: Obstacle) -> (List<Rule>, Int) {
+  // A team with no plain label is found again by each of its edges.
+  team = [Item.node("t", "team"), :any_node("t"), :node_with("t", :variable("z"))][rng.below(3)]
+  role = [Label.text("member"), :variable("role")][rng.below(2)]
+  var keep = two_named + [team, :edge_with("t", role, "a"), :edge_with("t", role, "b")]
+  rng.shuffle(edit keep)
+
+  name = [x_and_y, :variable("x"), :variable("y"), role][rng.below(4)]
+  (named, flag) = (Item.node_with("named", name), Item.node("f", "flag"))
+  add: List<Item> = [named, :edge("t", "review", "named"), :node_with("id", x_and_y), flag]
+
+  // This list has variables, but keeps nothing out, since every pair has a name of its own.
+  var absent = List<List<Item>>()
+  if rng.below(2) == 0 { absent.push([:node_with("id", x_and_y)]) }
+
+  cap = 1 + rng.below(3)
+  any_team: List<Item> = [:node("t", "team")]
+  eager = Rule.new("eager", keep, add: add, absent: absent)
+  match obstacle {
+    :own_cap => ([Rule.new("capped", keep, add: add, absent: absent + [reviews(cap)])], 2 * cap)
+    :own_flag => ([Rule.new("once", keep, add: add, absent: absent + [[flag]])], 1)
+    :earlier_cap => ([Rule.new("wary", any_team, absent: [reviews(cap)]), eager], 2 * cap)
+    :earlier_flag => ([Rule.new("wary", absent: [[flag]]), eager], 1)
+    :needed_label =>
+      ([Rule.new("wary", any_team), Rule.new("rename", keep, relabel: [:node_with("t", name)])], 2)
+  }
+}
+
+test "whatever keeps matches out of a batch, variables with no bearing on it don't stall it" {
+  obstacle = each(Obstacle.all)
+  graph = teams(2, 5000, take_turns: each(false, true))
+  for seed in 0..24 {
+    var rng = random.new(u64(seed))
+    (rules, expected) = reviewing(edit rng, obstacle)
+    expect find_batch(graph, rules, limit: 10).size == expected
+  }
+}
+
+test "a batch has a match for each label of a variable that matters, beside one that doesn't" {
+  matters = each("x", "y")
+  graph = graph_of(List.filled(each(9, 60), "Ann") + ["Bo", "Cy"])
+  badge = Item.node_with("badge", :joined([:variable(matters), :text("'s badge")]))
+  award = Rule.new("award", two_named, add: [badge, :node_with("id", x_and_y)], absent: [[badge]])
+  expect find_batch(graph, [award], limit: 10).map(found => found.variables[matters])
+    == ["Ann", "Bo", "Cy"]
 }
