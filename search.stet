@@ -6,7 +6,7 @@ import ./elements { Edge, EdgeId, NodeId }
 import ./labels { Label, Variables, bind, label_fits, may_ask_for, no_variables, unknown_variable }
 import ./patterns { Pattern }
 
-part shortages, races
+part shortages, races, skips
 
 // A position in a pattern's nodes or edges.
 internal type Slot = node(Size) | edge(Size)
@@ -37,6 +37,8 @@ internal type Search {
   // How many more nodes and edges it may try, if it's to give up early.
   tries_left: Size? = none,
   strategy: Strategy = :stay_near,
+  // It passes over each place that looks like one of these.
+  skipped: Map<Aspect, Set<Look>> = Map(),
 }
 
 type Strategy = stay_near | rarest_first
@@ -125,25 +127,12 @@ internal fn Search.next(
     if not suits(view, pattern, no_variables, slot, number, allows_node, allows_edge) {
       key = (slot, @choices[level].shelf)
       if @unsuited_up_to.get(key) == previous { @unsuited_up_to[key] = number }
-    } else if @fill(view, pattern, slot, number) {
+    } else if @fill(view, pattern, slot, number) and not @is_skipped() {
       @choices.push(@best_choice(view, pattern) else return true)
     }
   }
 
   false
-}
-
-// Makes `next` pass over places until it has gone back on one of these nodes, or on a variable.
-internal fn Search.back_up_to(edit self, nodes: [Size]) {
-  claim every id: NodeId {
-    if @has_node(id) { (old self).has_node(id) }
-  }
-
-  while @choices.last() is some(choice)
-      and choice.binds.is_empty()
-      and not nodes.any(at => choice.fills.has(:node(at))) {
-    @drop_choice()
-  }
 }
 
 // Returns the nodes of the place that `next` has just found.

@@ -149,3 +149,12 @@ test "a batch has a match for each label of a variable that matters, beside one 
   expect find_batch(graph, [award], limit: 10).map(found => found.variables[matters])
     == ["Ann", "Bo", "Cy"]
 }
+
+test "a team's name keeps out all its pairs at once, even if each has a reason of its own too" {
+  (done, flag) =
+    (Item.node_with("done", :joined([:variable("z"), :text("_done")])), Item.node("f", "flag"))
+  keep = [Item.node_with("t", :variable("z"))] + two_named + memberships
+  once = Rule.new("once", keep, add: [done, flag, :edge("a", "with", "b")], absent: [[done]])
+  wary = Rule.new("wary", absent: [[flag, :node("g", "flag")]])
+  expect find_batch(teams(1, 5000), [wary, once], limit: 10).size == 2
+}
