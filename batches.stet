@@ -56,7 +56,12 @@ fn independent_matches(graph: Graph, scope: Scope, rules: [Rule], enough: Size?)
         (_, _) => {},
       ) else break
 
-      if not add_uses(edit nodes, graph, found) { continue }
+      if found.contested_label(nodes) is some(reason) {
+        finder.search.skip([reason], room: round.length)
+        continue
+      }
+
+      add_uses(edit nodes, graph, found)
       for at, id in found.edges { edges[id] = use_of_edge(rule, at) }
       matches.push(found)
       if matches.size == round.settled + round.length {
@@ -187,11 +192,11 @@ fn use_of_edge(rule: Rule, at: Size) -> Use {
   if at < rule.kept_edge_count { :kept } else { :deleted }
 }
 
-// A new label isn't taken for a change until its variables are known.
+// A new label isn't taken for a change while its variables might still spell the old one.
 fn use_of_node(graph: Graph, rule: Rule, variables: Variables, at: Size, id: NodeId) -> Use {
   if at >= rule.kept_node_count { return :deleted }
   if rule.new_labels.first_where(new => new.node == at) is some(new) {
-    return if label_fits(new.label, variables, graph.catalog.nodes[id]) {
+    return if new.label.might_spell(variables, graph.catalog.nodes[id]) {
       :label_needed
     } else {
       :relabeled
@@ -201,20 +206,25 @@ fn use_of_node(graph: Graph, rule: Rule, variables: Variables, at: Size, id: Nod
   if rule.present.nodes[at] is none { :kept } else { :label_needed }
 }
 
-// Notes what a match does with its nodes, or returns false if it can't share one of them.
-fn add_uses(edit nodes: Map<NodeId, Use>, graph: Graph, found: Match) -> Bool {
-  for change in found.label_changes() {
-    if not can_share(nodes.get(change.node), :relabeled) { return false }
-  }
+// If the match would change a label that another needs, returns that node with the variables of its
+// new label. Those have a bearing, since others might spell the old one.
+fn Match.contested_label(self, nodes: Map<NodeId, Use>) -> Aspect? {
+  at = try @relabelings.find_where(
+    relabeling => relabeling.is_change() and not can_share(nodes.get(relabeling.node), :relabeled)
+  )
 
+  new = @rule.new_labels[at]
+  Aspect { nodes: [new.node], variables: new.label.variable_names() }
+}
+
+// Notes what a match does with its nodes.
+fn add_uses(edit nodes: Map<NodeId, Use>, graph: Graph, found: Match) {
   for at, id in found.nodes {
     edit noted = nodes.get_or_insert(id, :kept)
     if noted == :kept {
       noted = use_of_node(graph, found.rule, found.variables, at, id)
     }
   }
-
-  true
 }
 
 table can_share(earlier: Use?, wanted: Use) -> Bool {

@@ -6,7 +6,7 @@ import ./caps { Cap }
 import ./catalog { Catalog, StandIns, View }
 import ./elements
 import ./graphs { Change, Counters, is_numbered_between, relabels }
-import ./labels { Variables, asks_for, bind, label_fits, label_is, no_variables }
+import ./labels { Variables, asks_for, bind, label_is, no_variables }
 import ./patterns { Pattern }
 import ./rules
 import ./scopes { Scope, is_selected }

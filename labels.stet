@@ -112,6 +112,13 @@ internal fn label_fits(wanted: Label?, variables: Variables, text: Str) -> Bool 
   }
 }
 
+// Like `label_fits`, but whatever the variables, the text has to contain each plain segment.
+internal fn Label.might_spell(self, variables: Variables, text: Str) -> Bool {
+  lacks_a_segment = self is :joined(segments)
+    and segments.any(segment => segment is :text(plain) and not text.contains(plain))
+  not lacks_a_segment and label_fits(self, variables, text)
+}
+
 // Like `label_is`, but if the label is a variable that isn't known yet, it's given this text.
 internal fn bind(edit variables: Variables, wanted: Label?, text: Str) -> Bool {
   name = unknown_variable(wanted, variables) else return label_is(wanted, variables, text)

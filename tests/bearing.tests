@@ -126,8 +126,11 @@ fn reviewing(edit rng: random.Rng, obstacle: Obstacle) -> (List<Rule>, Int) {
     :own_flag => ([Rule.new("once", keep, add: add, absent: absent + [[flag]])], 1)
     :earlier_cap => ([Rule.new("wary", any_team, absent: [reviews(cap)]), eager], 2 * cap)
     :earlier_flag => ([Rule.new("wary", absent: [[flag]]), eager], 1)
-    :needed_label =>
-      ([Rule.new("wary", any_team), Rule.new("rename", keep, relabel: [:node_with("t", name)])], 2)
+    :needed_label => {
+      // A member's name by itself would have a bearing, since it might be the team's label already.
+      new = [x_and_y, :joined([:variable("y"), :text("'s team")]), role][rng.below(3)]
+      ([Rule.new("wary", any_team), Rule.new("rename", keep, relabel: [:node_with("t", new)])], 2)
+    }
   }
 }
 
