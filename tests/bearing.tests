@@ -1,11 +1,13 @@
 // Batches with a limit, whose rules have variables. Each test with a large graph takes a moment,
 // and runs into a test's limit if it reads matches that only differ in labels with no bearing.
 
-import graph_rewrite { Graph, Item, Label, Rule, apply_batch, find_batch, run_in_batches }
+import graph_rewrite { Graph, Item, Label, Rule, apply_batch, conflicts, find, find_batch }
+import graph_rewrite { run_in_batches }
 import random
 import runtime
 
 import ./helpers { graph_of, n, name_pair, x_and_y }
+import ./worlds { random_graph, random_rule }
 
 // The teams are n0 and on, and each member has a label of its own.
 fn teams(count: Size, members: Size, take_turns: Bool = false) -> Graph {
@@ -160,4 +162,23 @@ test "a team's name keeps out all its pairs at once, even if each has a reason o
   once = Rule.new("once", keep, add: [done, flag, :edge("a", "with", "b")], absent: [[done]])
   wary = Rule.new("wary", absent: [[flag, :node("g", "flag")]])
   expect find_batch(teams(1, 5000), [wary, once], limit: 10).size == 2
+}
+
+test "with variables too, a batch has no conflicts, and is only short if no limit would give more" {
+  set_time_limit(120s)
+  var trimmed = 0
+  for seed in 0..1000 {
+    var rng = random.new(u64(seed))
+    graph = random_graph(edit rng, max_edges: 10, max_nodes: 16)
+    rules = List.filled_by(5, at => random_rule(edit rng, "rule {at}").varied(edit rng).rule())
+    most = find_batch(graph, rules).size
+    if rules.sum(rule => find(graph, rule).size) > most + 50 { trimmed += 1 }
+    for limit in [rng.below(most + 1), most, most + 1] {
+      batch = find_batch(graph, rules, limit)
+      expect min(limit, most) <= batch.size <= limit
+      expect conflicts(graph, batch).is_empty()
+    }
+  }
+
+  expect trimmed > 50
 }
