@@ -48,9 +48,10 @@ test "whatever keeps matches out of a batch, they take little memory" {
   expect size_of_frugal_batch(graph, rules) == min(10, find_batch(graph, rules).size)
 }
 
-test "a batch doesn't remember why it left out each of half a million matches" {
+test "a batch doesn't remember why it left out each of a million matches" {
+  set_time_limit(120s)
   (add, flag) = tracing(:flag_and_edge, "")
   eager = Rule.new("eager", keep: [:any_node("a"), :any_node("b")], add: add)
-  graph = graph_of(List.filled(700, "person"))
+  graph = graph_of(List.filled(1000, "person"))
   expect size_of_frugal_batch(graph, [Rule.new("wary", absent: [flag]), eager]) == 1
 }
