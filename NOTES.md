@@ -38,7 +38,7 @@
     doesn't need more because more matches are left out.
 
 ## Other rules
-The owner has settled the first fourteen.
+The owner has settled the first sixteen.
 - What a rule forbids is seen past a selection, and so is an edge that would dangle.
 - A selection is just a list of identifiers. It may come to mean newer nodes after an undo, and a
   second run doesn't inherit the nodes that the first added.
@@ -61,6 +61,12 @@ The owner has settled the first fourteen.
   only a common label tells apart, unconnected nodes and like parts other than ports may stay slow.
 - With a cap of up to 64, on a graph of a few hundred nodes and edges, any call judges a match in
   well under a second, unless the answer is huge or the matches both add and take away its parts.
+- `find_batch` prefers earlier rules. Its batch isn't always the largest, but is only empty when no
+  rule has a safe match or the limit is 0. When it leaves a match out, it may leave out others at the
+  same nodes, even one that would have fitted.
+- A batch with a limit is about as quick with variables as without, if their labels have no bearing
+  on what keeps matches out. If they have, it may be slow, and so may the shapes that README.md
+  lists. A run may have to try every match to know that it has finished.
 - A rule that deletes up to 64 like ports is refused in under a second if one of them is in use.
 - A handful of locks that a rule forbids, the order of waiting tasks in a `run`, a limit that's just
   enough, and a later rule that adds what an earlier one forbids don't stall a call.
@@ -93,7 +99,4 @@ The owner has settled the first fourteen.
 - Conflicts are in the order of the matches that they block. Those of one match may be in any order,
   but always the same one.
 - The same match may be in a batch twice, if applying it doesn't block it.
-- `find_batch` prefers earlier rules. Its batch isn't always the largest, but is only empty when no
-  rule has a safe match or the limit is 0. When it leaves a match out, it may leave out others at the
-  same nodes, even one that would have fitted.
 - A run that uses exactly its limit, and leaves no safe match, has finished.
