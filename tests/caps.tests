@@ -2,8 +2,8 @@
 // runs into a test's limit if they're tried in every order or every combination.
 
 import graph_rewrite { Conflict, Graph, Item, Label, Match, NodeId, Rule }
-import graph_rewrite { apply_batch, check, conflicts, find, find_batch }
-import graph_rewrite { run, run_in_batches, undo_all }
+import graph_rewrite { apply, apply_batch, check, conflicts, find, find_batch }
+import graph_rewrite { run, run_in_batches, undo, undo_all }
 
 import ./helpers { Mode, graph_of, n, only_candidate, ports, run_by, switch_with }
 import ./worlds { CapShape, Repeat }
@@ -58,6 +58,16 @@ test "a batch may fill a switch, but not take it past its cap" {
   expect conflicts(graph, [found, found]).is_empty()
   _ = apply_batch(edit graph, [found, found])
   expect graph == switch_with(48)
+}
+
+test "an undo may take a switch past its cap" {
+  var graph = switch_with(2)
+  expect find(graph, grow(2)).is_empty()
+  shrink = Rule.new("shrink", keep: [:node("s", "switch")], delete: ports(1))
+  deletion = apply(edit graph, only_candidate(graph, shrink, at: [("p0", n(1))]))
+  _ = apply(edit graph, only_candidate(graph, grow(2)))
+  undo(edit graph, deletion)
+  expect graph == switch_with(3) and find(graph, grow(2)).is_empty()
 }
 
 test "each set of matches that would fill a cap is a conflict, even if fewer would do" {

@@ -34,6 +34,27 @@ test "rules that never stop are stopped by the limit" {
   expect done.ending == :step_limit and done.records.size == 100
 }
 
+test "a label that keeps growing is stopped by the limit, and comes back" {
+  lengthen = Rule.new("lengthen", keep: [:node_with("a", :variable("x"))], relabel: [
+    :node_with("a", :joined([:variable("x"), :text("_table")])),
+  ])
+
+  var graph = graph_of(["Order"])
+  done = run_by(each(Mode.all), edit graph, [lengthen], 3)
+  expect done.ending == :step_limit and graph == graph_of(["Order_table_table_table"])
+  undo_all(edit graph, done.records)
+  expect graph == graph_of(["Order"])
+}
+
+test "giving a node the label that it has takes a step each time, and changes nothing" {
+  same = Rule.new("same", keep: [:node("t", "task")], relabel: [:node("t", "task")])
+  var graph = graph_of(["task"])
+  done = run_by(each(Mode.all), edit graph, [same], 5)
+  expect done.ending == :step_limit and done.records.size == 5
+  expect done.records.all(record => record.relabeled().is_empty())
+  expect graph == graph_of(["task"])
+}
+
 test "a run with no rules has finished" {
   var graph = relays(1)
   expect run_by(each(Mode.all), edit graph, [], each(0, 9)).ending == :finished

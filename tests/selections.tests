@@ -4,7 +4,7 @@ import graph_rewrite {
 }
 import random
 
-import ./helpers { Mode, e, finish, graph_of, n, run_by }
+import ./helpers { Mode, e, finish, graph_of, n, only_candidate, run_by }
 import ./model { safe_places }
 import ./worlds { CapShape, RuleKind, random_graph, random_selection, rule_for }
 
@@ -182,13 +182,49 @@ test "a run only takes out the selected relay" {
   expect "{graph}".ends_with("e4: n0 -wire-> n2")
 }
 
+fn sprout() -> Rule {
+  Rule.new("sprout", delete: [:node("s", "seed")], add: [:node("new", "sprout")])
+}
+
 test "what a run adds counts as selected" {
   var graph = graph_of(["seed", "seed"])
-  sprout = Rule.new("sprout", delete: [:node("s", "seed")], add: [:node("new", "sprout")])
   grow = Rule.new("grow", keep: [:node("s", "sprout")], relabel: [:node("s", "tree")])
-  done = run_by(each(Mode.all), edit graph, [sprout, grow], 10, within: [n(0)])
+  done = run_by(each(Mode.all), edit graph, [sprout(), grow], 10, within: [n(0)])
   expect done.ending == :finished and done.records.size == 2
   expect "{graph}" == "n1: seed\nn2: tree"
+}
+
+test "a second run doesn't inherit what the first added" {
+  mode = each(Mode.all)
+  bloom = Rule.new("bloom", keep: [:node("s", "sprout")], relabel: [:node("s", "flower")])
+  rules = [sprout(), bloom]
+  var graph = graph_of(["seed"])
+  expect run_by(mode, edit graph, rules, 1, within: [n(0)]).ending == :step_limit
+  expect "{graph}" == "n1: sprout"
+
+  second = run_by(mode, edit graph, rules, 10, within: [n(0)])
+  expect second.ending == :finished and second.records.is_empty()
+
+  wider = run_by(mode, edit graph, rules, 10, within: [n(0), n(1)])
+  expect wider.ending == :finished and wider.records.size == 1
+  expect "{graph}" == "n1: flower"
+
+  var afresh = graph_of(["seed"])
+  expect run_by(mode, edit afresh, rules, 10, within: [n(0)]).records.size == 2
+  expect afresh == graph
+}
+
+test "a selection that's kept across an undo may come to mean a newer node" {
+  var graph = graph_of(["seed"])
+  record = apply(edit graph, only_candidate(graph, sprout()))
+  selection = record.added().nodes.keys()
+  expect selection == [n(1)]
+
+  undo(edit graph, record)
+  look = Rule.new("look", keep: [:any_node("a")])
+  expect find(graph, look, within: selection).is_empty()
+  expect graph.add_node("stone") == n(1)
+  expect texts(find(graph, look, within: selection)) == ["look(a=n1)"]
 }
 
 test "a run only merges the selected nodes" {
