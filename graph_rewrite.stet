@@ -14,7 +14,10 @@ import ./search { Aspect, Race, Search }
 import ./tally { Filler, Tally }
 import ./waitlists { Waitlist }
 
-part matches, safety, counting, rewriting, histories, conflicts, blockers, batches, runs
+part matches, safety, counting
+part rewriting, batches, runs, undoing, histories
+part conflicts, blockers
+part choosing, sharing, bearing
 
 pub type Graph = graphs.Graph
 pub type NodeId = elements.NodeId

@@ -1,4 +1,4 @@
-// Applying a match, and reversing that.
+// Applying a match.
 
 part of graph_rewrite
 
@@ -176,63 +176,6 @@ spec fn has_same_edges_at(graph: Graph, earlier: Graph, node: NodeId) -> Bool {
     and every id, edge in earlier.catalog.edges {
       if edge.touches(node) { graph.edge(id) == edge }
     }
-}
-
-// Reverses an application. Later changes may stay, as long as they aren't in the way: what it added
-// has to be there with no other edges attached, and so do the ends of the edges that it deleted.
-// What it relabeled has to have the new label, but may have any edges.
-// A graph only accepts the records of its own history, and undoes each application once.
-pub fn undo(edit graph: Graph, record: Record) fails Refusal {
-  claim succeeds
-    == ((old graph).has_made(record.change)
-      and (old graph).has_labels(:after, record.relabeled())
-      and (old graph).can_exchange(record.added(), record.deleted())
-      and not (old graph).has_undone(record.change.number))
-  claim (fails :foreign_record) == not (old graph).has_made(record.change)
-  claim if fails :already_undone { (old graph).has_undone(record.change.number) }
-  claim if fails { identical(graph, old graph) }
-  claim if succeeds {
-    graph.is_exchange_of(old graph, record.added(), record.deleted(), record.relabeled())
-      and graph.went_to(:before, record.relabeled(), old graph)
-  }
-
-  claim if succeeds
-      and is_in_force(record, old graph)
-      and (old graph).counters == record.change.after
-      and not graph.has_relabeled_any_of(record.added()) {
-    graph.counters == record.change.before
-  }
-
-  // The latest application is never refused, and even its identifiers are given back.
-  claim if is_in_force(record, old graph) and is_just_like(old graph, record.after) {
-    succeeds and is_just_like(graph, record.before)
-  }
-
-  // It frees no identifier that another record could still relabel.
-  claim every id: NodeId {
-    graph.times_relabeled(id) == 0 or id.number < graph.counters.next_node
-  }
-
-  // It frees no identifier but those that the record added.
-  claim every id: NodeId {
-    if graph.counters.next_node <= id.number < (old graph).counters.next_node {
-      record.added().nodes.has(id)
-    }
-  }
-
-  claim every id: EdgeId {
-    if graph.counters.next_edge <= id.number < (old graph).counters.next_edge {
-      record.added().edges.has(id)
-    }
-  }
-
-  claim if succeeds {
-    every number: Size {
-      graph.has_undone(number) == (number == record.change.number or (old graph).has_undone(number))
-    }
-  }
-
-  graph.reverse(record.change)
 }
 
 // Returns what the rule adds here, numbered from `first`, and the counters that follow it.
