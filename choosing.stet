@@ -37,7 +37,7 @@ fn independent_matches(graph: Graph, scope: Scope, rules: [Rule], enough: Size?)
 
   // No match deletes or relabels what another needs. Those that add what another forbids are
   // sifted out after each round.
-  var matches = List<Match>(), nodes = Map<NodeId, Use>(), edges = Map<EdgeId, Use>()
+  var matches = List<Match>(), taken = Uses {}
   var round = Round {}
   for rule in rules {
     var finder = Finder.new(Frozen.of(rule))
@@ -48,21 +48,13 @@ fn independent_matches(graph: Graph, scope: Scope, rules: [Rule], enough: Size?)
         if finder.search.has_node(id) { scope.has(id) }
       }
 
-      found = finder.next_safe(
-        graph,
-        scope,
-        (at, id) => can_share(nodes.get(id), use_of_node(graph, rule, no_variables, at, id)),
-        (at, id) => can_share(edges.get(id), use_of_edge(rule, at)),
-        (_, _) => {},
-      ) else break
-
-      if found.contested_label(nodes) is some(reason) {
+      found = finder.next_safe(graph, scope, pick => taken.allows(graph, rule, pick)) else break
+      if taken.contested_label(found) is some(reason) {
         finder.search.skip([reason], room: round.length)
         continue
       }
 
-      add_uses(edit nodes, graph, found)
-      for at, id in found.edges { edges[id] = use_of_edge(rule, at) }
+      taken.add(graph, found)
       matches.push(found)
       if matches.size == round.settled + round.length {
         last = copy matches[matches.size - 1]

@@ -179,6 +179,14 @@ fn Preview.view(self) -> View {
   View { base: @graph.catalog, additions: @additions, stand_ins: @stand_ins }
 }
 
+// Returns the position of the match that would add a node or an edge, or none if the graph has it.
+fn Preview.adder_of(self, pick: Pick) -> Size? {
+  match pick {
+    :node(_, id) => @node_adders.get(id)
+    :edge(_, id) => @edge_adders.get(id)
+  }
+}
+
 // Moves a search around a match to the next place where the matches that count would complete a
 // pattern, and returns the positions of the matches that add to it, in order.
 fn Preview.next_adders(
@@ -188,12 +196,7 @@ fn Preview.next_adders(
   pattern: Pattern,
   counts: readonly fn(Size) -> Bool,
 ) -> List<Size>? {
-  while race.next(
-    @view(),
-    pattern,
-    (_, id) => if @node_adders.get(id) is some(adder) { counts(adder) } else { true },
-    (_, id) => if @edge_adders.get(id) is some(adder) { counts(adder) } else { true },
-  ) {
+  while race.next(@view(), pattern, pick => counts(@adder_of(pick) else return true)) {
     nodes = race.leader.found_nodes()
     edges = race.leader.found_edges()
     versions = race.leader.found_versions()

@@ -29,7 +29,7 @@ fn counted_sighting(graph: Graph, found: Match, absent: Size, cap: Cap) -> Sight
   view = View { base: graph.catalog }
   var search = found.search_around(cap.one), counted = Set<NodeId>(), edges = List<EdgeId>()
   while edges.size < cap.count {
-    if not search.next(view, cap.one, (_, id) => not counted.has(id), (_, _) => true) {
+    if not search.next(view, cap.one, pick => not (pick is :node(_, id) and counted.has(id))) {
       return none
     }
 

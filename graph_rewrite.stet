@@ -10,7 +10,7 @@ import ./labels { Variables, asks_for, bind, label_is, no_variables }
 import ./patterns { Pattern }
 import ./rules
 import ./scopes { Scope, is_selected }
-import ./search { Aspect, Race, Search }
+import ./search { Aspect, Pick, Race, Search, any_pick }
 import ./tally { Filler, Tally }
 import ./waitlists { Waitlist }
 

@@ -87,8 +87,7 @@ pub fn find_candidates(
   scope = Scope.new(graph, within)
   var finder = Finder.new(Frozen.of(rule)), matches = List<Match>()
   if not finder.pin(scope.view(graph), at) { return [] }
-  while matches.size != limit
-      and finder.next(scope.view(graph), (_, _) => true, (_, _) => true) is some(found) {
+  while matches.size != limit and finder.next(scope.view(graph), any_pick) is some(found) {
     matches.push(found)
   }
 
@@ -117,18 +116,13 @@ fn Finder.pin(edit self, view: View, pins: [(Str, NodeId)]) -> Bool {
   all_fit
 }
 
-fn Finder.next(
-  edit self,
-  view: View,
-  allows_node: fn(Size, NodeId) -> Bool,
-  allows_edge: fn(Size, EdgeId) -> Bool,
-) -> Match? {
+fn Finder.next(edit self, view: View, allows: fn(Pick) -> Bool) -> Match? {
   claim @search.only_took_from(view, old @search)
   claim if result is some(found) {
     every id in found.nodes { @search.has_node(id) }
   }
 
-  if not @search.next(view, @rule.present, allows_node, allows_edge) { return none }
+  if not @search.next(view, @rule.present, allows) { return none }
 
   nodes = @search.found_nodes()
   relabelings = @rule.new_labels.map(new => Relabeling {

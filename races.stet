@@ -22,14 +22,8 @@ internal fn Race.new(take search: Search) -> Race {
 }
 
 // Like `Search.next`, but each of the two may find the same place.
-internal fn Race.next(
-  edit self,
-  view: View,
-  pattern: Pattern,
-  allows_node: fn(Size, NodeId) -> Bool,
-  allows_edge: fn(Size, EdgeId) -> Bool,
-) -> Bool {
-  while not @leader.next(view, pattern, allows_node, allows_edge) {
+internal fn Race.next(edit self, view: View, pattern: Pattern, allows: fn(Pick) -> Bool) -> Bool {
+  while not @leader.next(view, pattern, allows) {
     if @leader.choices.is_empty() { return false }
     @tries_in_past_turns += @tries_per_turn
     if @rival is none and @leader.choices.any(choice => choice.passes_over_rarer) {

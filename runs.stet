@@ -153,13 +153,11 @@ fn Trail.match_at(
 
 // Returns the next safe match, and puts the forbidden ones before it on the waitlist.
 fn Finder.next_in_run(edit self, graph: Graph, scope: Scope, edit waitlist: Waitlist) -> Match? {
-  @next_safe(
-    graph,
-    scope,
-    (_, _) => true,
-    (_, _) => true,
-    (found, seen) => waitlist.add(found.nodes, seen),
-  )
+  loop {
+    found = try @next_to_check(graph, scope, any_pick)
+    refusal = check(graph, found) else return found
+    if refusal is :forbidden(seen) { waitlist.add(found.nodes, seen) }
+  }
 }
 
 // Finds a batch of independent matches of all the rules and applies it, again and again. It

@@ -67,24 +67,14 @@ pub fn find(
   scope = Scope.new(graph, within)
   var finder = Finder.new(Frozen.of(rule)), matches = List<Match>()
   if not finder.pin(scope.view(graph), at) { return [] }
-  while matches.size != limit
-      and finder.next_safe(graph, scope, (_, _) => true, (_, _) => true, (_, _) => {})
-        is some(found) {
+  while matches.size != limit and finder.next_safe(graph, scope, any_pick) is some(found) {
     matches.push(found)
   }
 
   matches
 }
 
-// Returns the next safe match, and tells `on_forbidden` of each forbidden one on the way.
-fn Finder.next_safe(
-  edit self,
-  graph: Graph,
-  scope: Scope,
-  allows_node: fn(Size, NodeId) -> Bool,
-  allows_edge: fn(Size, EdgeId) -> Bool,
-  on_forbidden: fn(Match, Sighting),
-) -> Match? {
+fn Finder.next_safe(edit self, graph: Graph, scope: Scope, allows: fn(Pick) -> Bool) -> Match? {
   claim identical(@rule, old @rule)
   claim if result is some(found) { identical(found.rule, @rule) and is_present(graph, found) }
 
@@ -97,21 +87,22 @@ fn Finder.next_safe(
     every id in found.nodes { @search.has_node(id) }
   }
 
-  rule = copy @rule
   loop {
-    found = try @next(
-      scope.view(graph),
-      (at, id) => allows_node(at, id) and has_right_degree(graph, rule, at, id),
-      allows_edge,
-    )
-    refusal = check(graph, found) else return found
-    if refusal is :forbidden(seen) { on_forbidden(found, seen) }
+    found = try @next_to_check(graph, scope, allows)
+    if check(graph, found) is none { return found }
   }
 }
 
-// A node can only be deleted if it has just as many edges as the rule gives it. `check` decides,
-// but testing this early saves a search from trying every combination of a hub's edges.
-fn has_right_degree(graph: Graph, rule: Rule, at: Size, id: NodeId) -> Bool {
+// Returns the next match that might be safe. `check` decides, but testing each node's degree early
+// saves a search from trying every combination of a hub's edges.
+fn Finder.next_to_check(edit self, graph: Graph, scope: Scope, allows: fn(Pick) -> Bool) -> Match? {
+  rule = copy @rule
+  @next(scope.view(graph), pick => allows(pick) and has_right_degree(graph, rule, pick))
+}
+
+// A node can only be deleted if it has just as many edges as the rule gives it.
+fn has_right_degree(graph: Graph, rule: Rule, pick: Pick) -> Bool {
+  :node(at, id) = pick else return true
   at < rule.kept_node_count
     or graph.degree(id) == rule.present.edges.count(edge => edge.from == at or edge.to == at)
 }
@@ -166,9 +157,7 @@ fn searched_sighting(graph: Graph, found: Match, absent: Size) -> Sighting? {
 
   pattern = found.rule.absent[absent]
   var race = Race.new(found.search_around(pattern))
-  if not race.next(View { base: graph.catalog }, pattern, (_, _) => true, (_, _) => true) {
-    return none
-  }
+  if not race.next(View { base: graph.catalog }, pattern, any_pick) { return none }
 
   Sighting {
     absent,

@@ -11,6 +11,13 @@ part shortages, races, skips
 // A position in a pattern's nodes or edges.
 internal type Slot = node(Size) | edge(Size)
 
+// A node or an edge that the search would put at a position in the pattern. A caller may rule some
+// of these out.
+internal type Pick = node(Size, NodeId) | edge(Size, EdgeId)
+
+// What a caller passes as `allows` to rule nothing out.
+internal fn any_pick(_pick: Pick) -> Bool { true }
+
 // One level of the search, which tries each identifier on a shelf for a slot. `fills` has that
 // slot, and for an edge, those of its ends that were still empty. `binds` has the variables on
 // those that weren't known yet.
@@ -70,7 +77,7 @@ internal fn Search.new(
 internal fn Search.pin(edit self, view: View, pattern: Pattern, at: Size, id: NodeId) -> Bool {
   claim @only_took_from(view, old self)
 
-  node_suits(view, pattern, @variables, at, id, (_, _) => true)
+  node_suits(view, pattern, @variables, at, id, any_pick)
     and @fill(view, pattern, :node(at), id.number)
 }
 
@@ -81,13 +88,7 @@ internal fn Search.give_up_after(edit self, tries: Size) { @tries_left = tries }
 // Moves to the next place, and returns false if there's none left. It passes over any place with a
 // node or an edge that isn't allowed. Less may be allowed from one call to the next. If more is, or
 // the graph has changed, the places that it finds are still right but it may miss some.
-internal fn Search.next(
-  edit self,
-  view: View,
-  pattern: Pattern,
-  allows_node: fn(Size, NodeId) -> Bool,
-  allows_edge: fn(Size, EdgeId) -> Bool,
-) -> Bool {
+internal fn Search.next(edit self, view: View, pattern: Pattern, allows: fn(Pick) -> Bool) -> Bool {
   claim @only_took_from(view, old self)
 
   if @has_started {
@@ -96,7 +97,7 @@ internal fn Search.next(
     known = if view.stand_ins is none { @variables } else { no_variables }
     spoiled = @choices.find_where(choice => {
       choice.last_tried is some(number)
-        and not suits(view, pattern, known, choice.slot, number, allows_node, allows_edge)
+        and not suits(view, pattern, known, choice.slot, number, allows)
     })
 
     while spoiled is some(level) and @choices.size > level + 1 { @drop_choice() }
@@ -115,7 +116,7 @@ internal fn Search.next(
     previous = @choices[level].last_tried
     number = view.next_on(@choices[level].shelf, previous) else {
       @back_out(view, pattern, (variables, other, candidate) => {
-        suits(view, pattern, variables, other, candidate, allows_node, allows_edge)
+        suits(view, pattern, variables, other, candidate, allows)
       })
 
       continue
@@ -124,7 +125,7 @@ internal fn Search.next(
     @choices[level].last_tried = number
 
     // What's found unsuited is remembered, so it mustn't depend on the variables.
-    if not suits(view, pattern, no_variables, slot, number, allows_node, allows_edge) {
+    if not suits(view, pattern, no_variables, slot, number, allows) {
       key = (slot, @choices[level].shelf)
       if @unsuited_up_to.get(key) == previous { @unsuited_up_to[key] = number }
     } else if @fill(view, pattern, slot, number) and not @is_skipped() {
@@ -167,20 +168,19 @@ fn suits(
   variables: Variables,
   slot: Slot,
   number: Int,
-  allows_node: fn(Size, NodeId) -> Bool,
-  allows_edge: fn(Size, EdgeId) -> Bool,
+  allows: fn(Pick) -> Bool,
 ) -> Bool {
   claim if result and view.stand_ins is none { is_in_view(view, slot, number) }
 
   match slot {
-    :node(at) => node_suits(view, pattern, variables, at, NodeId { number }, allows_node)
+    :node(at) => node_suits(view, pattern, variables, at, NodeId { number }, allows)
     :edge(at) => {
       edge = view.edge(EdgeId { number }) else return false
       wanted = pattern.edges[at]
       label_fits(wanted.label, variables, edge.label)
-        and allows_edge(at, EdgeId { number })
-        and end_suits(view, pattern, variables, wanted.from, edge.from, allows_node)
-        and end_suits(view, pattern, variables, wanted.to, edge.to, allows_node)
+        and allows(:edge(at, EdgeId { number }))
+        and end_suits(view, pattern, variables, wanted.from, edge.from, allows)
+        and end_suits(view, pattern, variables, wanted.to, edge.to, allows)
     }
   }
 }
@@ -201,12 +201,12 @@ fn node_suits(
   variables: Variables,
   at: Size,
   id: NodeId,
-  allows: fn(Size, NodeId) -> Bool,
+  allows: fn(Pick) -> Bool,
 ) -> Bool {
   // Where any label will do, a stand-in would only repeat its original.
   view.label(id) is some(label)
     and label_fits(pattern.nodes[at], variables, label)
-    and allows(at, id)
+    and allows(:node(at, id))
     and (pattern.nodes[at] is not none or view.original(id) == id)
 }
 
@@ -217,7 +217,7 @@ fn end_suits(
   variables: Variables,
   at: Size,
   id: NodeId,
-  allows: fn(Size, NodeId) -> Bool,
+  allows: fn(Pick) -> Bool,
 ) -> Bool {
   node_suits(view, pattern, variables, at, id, allows)
     or view.stand_ins_for(id).any(other => node_suits(view, pattern, variables, at, other, allows))
