@@ -21,15 +21,7 @@ internal fn any_pick(_pick: Pick) -> Bool { true }
 // One level of the search, which tries each identifier on a shelf for a slot. `fills` has that
 // slot, and for an edge, those of its ends that were still empty. `binds` has the variables on
 // those that weren't known yet.
-type Choice {
-  slot: Slot,
-  shelf: Shelf,
-  fills: List<Slot>,
-  binds: List<Text>,
-  last_tried: Int?,
-  // Whether a slot that's further away had a shorter shelf.
-  passes_over_rarer: Bool = false,
-}
+type Choice { slot: Slot, shelf: Shelf, fills: List<Slot>, binds: List<Text>, last_tried: Int? }
 
 // What stands for each of the pattern's nodes and edges so far. Nothing stands for two of them.
 internal type Search {
@@ -43,12 +35,9 @@ internal type Search {
   unsuited_up_to: Map<(Slot, Shelf), Int> = Map(),
   // How many more nodes and edges it may try, if it's to give up early.
   tries_left: Size? = none,
-  strategy: Strategy = :stay_near,
   // It passes over each place that looks like one of these.
   skipped: Map<Aspect, Set<Look>> = Map(),
 }
-
-type Strategy = stay_near | rarest_first
 
 internal spec fn Search.has_node(self, id: NodeId) -> Bool { @nodes.has(id) }
 
@@ -91,6 +80,19 @@ internal fn Search.give_up_after(edit self, tries: Size) { @tries_left = tries }
 internal fn Search.next(edit self, view: View, pattern: Pattern, allows: fn(Pick) -> Bool) -> Bool {
   claim @only_took_from(view, old self)
 
+  @next_by(view, pattern, allows, search => search.best_choice(view, pattern))
+}
+
+// Like `next`, but `choose` says what to fill next, or returns none if the pattern is complete.
+fn Search.next_by(
+  edit self,
+  view: View,
+  pattern: Pattern,
+  allows: fn(Pick) -> Bool,
+  choose: fn(Search) -> Choice?,
+) -> Bool {
+  claim @only_took_from(view, old self)
+
   if @has_started {
     // An edge's ends learn their variables from later choices where they have stand-ins, and the
     // edge mustn't be blamed for those. No label changes in such a view.
@@ -103,7 +105,7 @@ internal fn Search.next(edit self, view: View, pattern: Pattern, allows: fn(Pick
     while spoiled is some(level) and @choices.size > level + 1 { @drop_choice() }
   } else {
     @has_started = true
-    @choices.push(@best_choice(view, pattern) else return true)
+    @choices.push(choose(self) else return true)
   }
 
   while not @choices.is_empty() and @tries_left != 0 {
@@ -129,7 +131,7 @@ internal fn Search.next(edit self, view: View, pattern: Pattern, allows: fn(Pick
       key = (slot, @choices[level].shelf)
       if @unsuited_up_to.get(key) == previous { @unsuited_up_to[key] = number }
     } else if @fill(view, pattern, slot, number) and not @is_skipped() {
-      @choices.push(@best_choice(view, pattern) else return true)
+      @choices.push(choose(self) else return true)
     }
   }
 
@@ -293,21 +295,18 @@ type Tie = closes_gap | adjacent | apart
 // A way to fill a slot, from a shelf of this size.
 type Option { slot: Slot, shelf: Shelf, size: Int, tie: Tie }
 
-// Chooses what to fill next, or returns none if the pattern is complete. By default it stays next
-// to what has been filled, and takes the shortest shelf there, so it starts at a rare label and
-// avoids hubs. An empty shelf comes before all others, since it ends this branch at once.
+// Chooses what to fill next, or returns none if the pattern is complete.
 fn Search.best_choice(self, view: View, pattern: Pattern) -> Choice? {
   claim if result is some(choice) { @is_shelf_for(pattern, choice.slot, choice.shelf) }
 
-  if view.stand_ins is not none and @choice_of_label(view, pattern) is some(choice) {
-    return choice
-  }
-
   options = @options(view, pattern)
-  if @strategy == :rarest_first {
-    return @choice_for(pattern, try options.min_by(option => (option.size, Int(option.tie))))
-  }
+  @choice_for(pattern, options[try @find_best(pattern, options)])
+}
 
+// Returns the position of the best option. That's the shortest shelf next to what has been filled,
+// so a search starts at a rare label and avoids hubs. An empty shelf comes before all others, since
+// it ends this branch at once.
+fn Search.find_best(self, pattern: Pattern, options: [Option]) -> Size? {
   var best = try options.find_min_by(option => (option.size > 0, Int(option.tie), option.size))
 
   // A search can start at a rare plain label, but it only learns a variable's on the way. So it may
@@ -323,8 +322,7 @@ fn Search.best_choice(self, view: View, pattern: Pattern) -> Choice? {
     }
   }
 
-  passes_over_rarer = options.any(option => option.size < options[best].size)
-  Choice { ..@choice_for(pattern, options[best]), passes_over_rarer }
+  best
 }
 
 fn Search.choice_for(self, pattern: Pattern, option: Option) -> Choice {
