@@ -81,9 +81,9 @@ fn BlockerSearch.read_part(
   var part = found_part(@race.leader, cap)
   part.adder = preview.edge_adders.get(part.edge)
   if part.node is some(id)
-      and preview.stand_ins.by_node.has(id)
+      and preview.overlay.has_stand_ins(id)
       and cap.one.nodes.last() is some(some(_)) {
-    version = @race.leader.found_versions()[@found.nodes.size]
+    version = @race.leader.found_with_stand_ins()[@found.nodes.size]
     part.needs_old_label = version == id
     part.relabeler = preview.node_adders.get(version)
   }

@@ -7,7 +7,7 @@ import ./numbers { Numbers, follows }
 internal type Shelf =
   | nodes(Text?)                    // The label.
   | edges(NodeId?, Text?, NodeId?)  // The node that they leave, the label and the one they enter.
-  | versions(NodeId)                // A node and its stand-ins, which only a view has.
+  | with_stand_ins(NodeId)          // A node and its stand-ins, which only an overlay has.
 
 // A shelf holds its identifiers' numbers in order, so a search doesn't depend on the order of past
 // edits, and can carry on from where it was after an edit. An edge's ends needn't be in the
@@ -38,7 +38,7 @@ internal spec fn belongs_on(shelf: Shelf, its_label: Text?, its_edge: Edge?) -> 
       and (from is none or from == edge.from)
       and (wanted is none or wanted == edge.label)
       and (to is none or to == edge.to)
-    :versions(_) => false
+    :with_stand_ins(_) => false
   }
 }
 
@@ -142,50 +142,4 @@ spec fn differs_by(
         }
     }
   }
-}
-
-// A label that a node might be given is held by a stand-in, which is an added node with no edges.
-internal data StandIns {
-  by_node: Map<NodeId, List<NodeId>> = Map(),
-  originals: Map<NodeId, NodeId> = Map(),
-}
-
-// A catalog, seen together with additions that haven't been made to it. Their numbers have to be
-// greater than any of its own.
-internal data View {
-  base: read Catalog,
-  additions: read Catalog? = none,
-  stand_ins: read StandIns? = none,
-}
-
-// Returns a node's stand-ins, in order.
-internal fn View.stand_ins_for(self, id: NodeId) -> [NodeId] {
-  (@stand_ins else return []).by_node.get(id) else return []
-}
-
-// Returns the node that this one stands in for, or else the node itself.
-internal fn View.original(self, id: NodeId) -> NodeId {
-  (@stand_ins else return id).originals.get(id) else id
-}
-
-internal fn View.label(self, id: NodeId) -> read Text? {
-  @base.nodes.get(id) else (try @additions).nodes.get(id)
-}
-
-internal fn View.edge(self, id: EdgeId) -> read Edge? {
-  @base.edges.get(id) else (try @additions).edges.get(id)
-}
-
-internal fn View.shelf_size(self, shelf: Shelf) -> Int {
-  @base.shelf_size(shelf) + (@additions?.shelf_size(shelf) else 0)
-}
-
-internal fn View.next_on(self, shelf: Shelf, last: Int?) -> Int? {
-  if shelf is :versions(id) {
-    previous = last else return id.number
-    later = @stand_ins_for(id)
-    return later.get(later.partition_point(other => other.number <= previous))?.number
-  }
-
-  @base.next_on(shelf, last) else (try @additions).next_on(shelf, last)
 }

@@ -121,10 +121,8 @@ fn Match.adds_edge_at(self, id: NodeId) -> Bool {
 // Comparing matches in pairs isn't enough, since two of them may each add half of what a third
 // forbids. But whatever can be seen partway through a batch, in any order, can also be seen here.
 type Preview {
-  graph: read Graph,
   matches: [Match],
-  additions: Catalog,
-  stand_ins: StandIns,
+  overlay: Overlay,
   // The position of the match that adds each node or stand-in, and each edge.
   node_adders: Map<NodeId, Size>,
   edge_adders: Map<EdgeId, Size>,
@@ -136,47 +134,40 @@ type Preview {
 fn Preview.of(graph: Graph, matches: [Match]) -> Preview? {
   if matches.all(found => found.rule.absent.is_empty()) { return none }
 
-  var additions = Catalog.new(), stand_ins = StandIns {}, next = graph.counters
+  var overlay = Overlay.new(graph.catalog), next = graph.counters
   var node_adders = Map<NodeId, Size>(), edge_adders = Map<EdgeId, Size>()
   var bounds: List<Counters> = [next]
   for position, found in matches {
     (piece, after) = found.additions(next)
     next = copy after
     for id, label in piece.nodes {
-      additions.put_node(id, label)
+      overlay.additions.put_node(id, label)
       node_adders[id] = position
     }
 
     for id, edge in piece.edges {
-      additions.put_edge(id, edge)
+      overlay.additions.put_edge(id, edge)
       edge_adders[id] = position
     }
 
     for change in found.label_changes() {
       id = NodeId { number: next.next_node }
       next.next_node += 1
-      additions.put_node(id, change.new_label)
+      overlay.add_stand_in(id, change.node, change.new_label)
       node_adders[id] = position
-      stand_ins.by_node.get_or_insert(change.node, []).push(id)
-      stand_ins.originals[id] = change.node
     }
 
     bounds.push(next)
   }
 
-  Preview { graph, matches, additions, stand_ins, node_adders, edge_adders, bounds }
+  Preview { matches, overlay, node_adders, edge_adders, bounds }
 }
 
 // Takes what a match would add off the shelves, so that no later search has to pass over it.
 fn Preview.withdraw(edit self, position: Size) {
   (start, end) = (@bounds[position], @bounds[position + 1])
-  for number in start.next_node..end.next_node { @additions.drop_node(NodeId { number }) }
-  for number in start.next_edge..end.next_edge { @additions.drop_edge(EdgeId { number }) }
-}
-
-fn Preview.view(self) -> View {
-  if @stand_ins.originals.is_empty() { return View { base: @graph.catalog, additions: @additions } }
-  View { base: @graph.catalog, additions: @additions, stand_ins: @stand_ins }
+  for number in start.next_node..end.next_node { @overlay.additions.drop_node(NodeId { number }) }
+  for number in start.next_edge..end.next_edge { @overlay.additions.drop_edge(EdgeId { number }) }
 }
 
 // Returns the position of the match that would add a node or an edge, or none if the graph has it.
@@ -196,10 +187,12 @@ fn Preview.next_adders(
   pattern: Pattern,
   counts: readonly fn(Size) -> Bool,
 ) -> List<Size>? {
-  while race.next(@view(), pattern, pick => counts(@adder_of(pick) else return true)) {
+  while race.next(@overlay, pattern, pick => {
+    not @overlay.repeats_original(pattern, pick) and counts(@adder_of(pick) else return true)
+  }) {
     nodes = race.leader.found_nodes()
     edges = race.leader.found_edges()
-    versions = race.leader.found_versions()
+    versions = race.leader.found_with_stand_ins()
     var adders =
       versions.filter_map(id => @node_adders.get(id)) + edges.filter_map(id => @edge_adders.get(id))
 
@@ -237,21 +230,20 @@ fn Preview.fits_without(
   versions: [NodeId],
   edges: [EdgeId],
 ) -> Bool {
-  view = @view()
   var variables = copy around.variables
   for at, version in versions {
     id = if @node_adders.get(version) == adder {
-      @stand_ins.originals.get(version) else return false
+      @overlay.original_of(version) else return false
     } else {
       version
     }
 
-    label = view.label(id) else panic("the search found it")
+    label = @overlay.label(id) else panic("the search found it")
     if not bind(edit variables, pattern.nodes[at], label) { return false }
   }
 
   for at, id in edges {
-    edge = view.edge(id) else panic("the search found it")
+    edge = @overlay.edge(id) else panic("the search found it")
     if @edge_adders.get(id) == adder
         or not bind(edit variables, pattern.edges[at].label, edge.label) {
       return false

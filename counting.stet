@@ -26,12 +26,11 @@ fn found_part(search: Search, cap: Cap) -> Part {
 fn counted_sighting(graph: Graph, found: Match, absent: Size, cap: Cap) -> Sighting? {
   claim if result is some(seen) { seen.absent == absent }
 
-  view = View { base: graph.catalog }
   var search = found.search_around(cap.one), counted = Set<NodeId>(), edges = List<EdgeId>()
   while edges.size < cap.count {
-    if not search.next(view, cap.one, pick => not (pick is :node(_, id) and counted.has(id))) {
-      return none
-    }
+    has_another =
+      search.next(graph.catalog, cap.one, pick => not (pick is :node(_, id) and counted.has(id)))
+    if not has_another { return none }
 
     part = found_part(search, cap)
     if part.node is some(id) { counted.add(id) }

@@ -3,14 +3,14 @@
 pub module
 
 import ./caps { Cap }
-import ./catalog { Catalog, StandIns, View }
+import ./catalog { Catalog }
 import ./elements
 import ./graphs { Change, Counters, is_numbered_between, relabels }
 import ./labels { Variables, asks_for, bind, label_is, no_variables }
 import ./patterns { Pattern }
 import ./rules
 import ./scopes { Scope, is_selected }
-import ./search { Aspect, Pick, Race, Search, any_pick }
+import ./search { Aspect, Overlay, Pick, Race, Search, any_pick }
 import ./tally { Filler, Tally }
 import ./waitlists { Waitlist }
 

@@ -86,8 +86,8 @@ pub fn find_candidates(
 
   scope = Scope.new(graph, within)
   var finder = Finder.new(Frozen.of(rule)), matches = List<Match>()
-  if not finder.pin(scope.view(graph), at) { return [] }
-  while matches.size != limit and finder.next(scope.view(graph), any_pick) is some(found) {
+  if not finder.pin(scope.catalog(graph), at) { return [] }
+  while matches.size != limit and finder.next(scope.catalog(graph), any_pick) is some(found) {
     matches.push(found)
   }
 
@@ -103,31 +103,31 @@ fn Finder.new(take rule: Frozen<Rule>) -> Finder {
 }
 
 // Settles some of the names before the search starts. Returns false if no match can have them.
-fn Finder.pin(edit self, view: View, pins: [(Str, NodeId)]) -> Bool {
-  claim @search.only_took_from(view, old @search)
+fn Finder.pin(edit self, catalog: Catalog, pins: [(Str, NodeId)]) -> Bool {
+  claim @search.only_took_from(catalog, old @search)
 
   var all_fit = true
   for (name, id) in pins {
     at = @rule.names[..@rule.present.nodes.size].find_where(other => other == name)
       else fail UnknownName { rule: @rule.name, name }
-    if not @search.pin(view, @rule.present, at, id) { all_fit = false }
+    if not @search.pin(catalog, @rule.present, at, id) { all_fit = false }
   }
 
   all_fit
 }
 
-fn Finder.next(edit self, view: View, allows: fn(Pick) -> Bool) -> Match? {
-  claim @search.only_took_from(view, old @search)
+fn Finder.next(edit self, catalog: Catalog, allows: fn(Pick) -> Bool) -> Match? {
+  claim @search.only_took_from(catalog, old @search)
   claim if result is some(found) {
     every id in found.nodes { @search.has_node(id) }
   }
 
-  if not @search.next(view, @rule.present, allows) { return none }
+  if not @search.next(catalog, @rule.present, allows) { return none }
 
   nodes = @search.found_nodes()
   relabelings = @rule.new_labels.map(new => Relabeling {
     node: nodes[new.node],
-    old_label: view.base.nodes[nodes[new.node]],
+    old_label: catalog.nodes[nodes[new.node]],
     new_label: new.label.written(@search.variables),
   })
 

@@ -23,7 +23,12 @@ internal fn Race.new(take search: Search) -> Race {
 }
 
 // Like `Search.next`, but each of the two may find the same place.
-internal fn Race.next(edit self, view: View, pattern: Pattern, allows: fn(Pick) -> Bool) -> Bool {
+internal fn Race.next(
+  edit self,
+  view: any View,
+  pattern: Pattern,
+  allows: fn(Pick) -> Bool,
+) -> Bool {
   while not @leader.next_by(view, pattern, allows, search => @guide.choose(search, view, pattern)) {
     if @leader.choices.is_empty() { return false }
     @start_next_turn()
@@ -73,13 +78,11 @@ fn Guide.has_passed_over_rarer(self, search: Search) -> Bool {
 }
 
 // Like `Search.best_choice`, but follows the strategy.
-fn Guide.choose(edit self, search: Search, view: View, pattern: Pattern) -> Choice? {
+fn Guide.choose(edit self, search: Search, view: any View, pattern: Pattern) -> Choice? {
   claim if result is some(choice) { search.is_shelf_for(pattern, choice.slot, choice.shelf) }
 
   if not @has_passed_over_rarer(search) { @passed_over_at = none }
-  if view.stand_ins is not none and search.choice_of_label(view, pattern) is some(choice) {
-    return choice
-  }
+  if view.forced_choice(search, pattern) is some(choice) { return choice }
 
   options = search.options(view, pattern)
   best = try match @strategy {

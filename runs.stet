@@ -145,7 +145,7 @@ fn Trail.match_at(
       if near.search.has_node(other) { scope.has(other) }
     }
 
-    if not near.search.pin(scope.view(graph), rule.present, first + at, id) { return none }
+    if not near.search.pin(scope.catalog(graph), rule.present, first + at, id) { return none }
   }
 
   near.next_in_run(graph, scope, edit @waitlist)

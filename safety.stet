@@ -66,7 +66,7 @@ pub fn find(
 
   scope = Scope.new(graph, within)
   var finder = Finder.new(Frozen.of(rule)), matches = List<Match>()
-  if not finder.pin(scope.view(graph), at) { return [] }
+  if not finder.pin(scope.catalog(graph), at) { return [] }
   while matches.size != limit and finder.next_safe(graph, scope, any_pick) is some(found) {
     matches.push(found)
   }
@@ -97,7 +97,7 @@ fn Finder.next_safe(edit self, graph: Graph, scope: Scope, allows: fn(Pick) -> B
 // saves a search from trying every combination of a hub's edges.
 fn Finder.next_to_check(edit self, graph: Graph, scope: Scope, allows: fn(Pick) -> Bool) -> Match? {
   rule = copy @rule
-  @next(scope.view(graph), pick => allows(pick) and has_right_degree(graph, rule, pick))
+  @next(scope.catalog(graph), pick => allows(pick) and has_right_degree(graph, rule, pick))
 }
 
 // A node can only be deleted if it has just as many edges as the rule gives it.
@@ -157,7 +157,7 @@ fn searched_sighting(graph: Graph, found: Match, absent: Size) -> Sighting? {
 
   pattern = found.rule.absent[absent]
   var race = Race.new(found.search_around(pattern))
-  if not race.next(View { base: graph.catalog }, pattern, any_pick) { return none }
+  if not race.next(graph.catalog, pattern, any_pick) { return none }
 
   Sighting {
     absent,

@@ -1,6 +1,6 @@
 // The part of a graph in which a call looks for matches.
 
-import ./catalog { Catalog, Shelf, View, belongs_on }
+import ./catalog { Catalog, Shelf, belongs_on }
 import ./elements { EdgeId, NodeId }
 import ./graphs { Change, Graph }
 import ./numbers { follows }
@@ -26,14 +26,15 @@ internal fn Scope.new(graph: Graph, within: [NodeId]?) -> Scope {
 
   // A search sees just the selected nodes and the edges between them.
   claim every id: NodeId {
-    result.view(graph).label(id) == if is_selected(id, within) { graph.label(id) } else { none }
+    result.catalog(graph).nodes.get(id)
+      == if is_selected(id, within) { graph.label(id) } else { none }
   }
 
   claim every id: EdgeId {
     is_inside = graph.edge(id) is some(edge)
       and is_selected(edge.from, within)
       and is_selected(edge.to, within)
-    result.view(graph).edge(id) == if is_inside { graph.edge(id) } else { none }
+    result.catalog(graph).edges.get(id) == if is_inside { graph.edge(id) } else { none }
   }
 
   var selected = catalog_of_nodes(graph, within else return :whole_graph)
@@ -122,10 +123,10 @@ spec fn enters_selection(id: EdgeId, shelf: Shelf, graph: Graph, selected: Catal
 }
 
 // Returns what a search for matches may see of the graph.
-internal fn Scope.view(self, graph: Graph) -> View {
+internal fn Scope.catalog(self, graph: Graph) -> read Catalog {
   match self {
-    :whole_graph => View { base: graph.catalog }
-    :selection(selected) => View { base: selected }
+    :whole_graph => graph.catalog
+    :selection(selected) => selected
   }
 }
 

@@ -1,12 +1,12 @@
 // A backtracking search for the places where a pattern occurs. It finds one place at a time, and
 // holds no borrow of the graph, so the graph may be rewritten between two of them.
 
-import ./catalog { Shelf, View, belongs_on }
+import ./catalog { Catalog, Shelf, belongs_on }
 import ./elements { Edge, EdgeId, NodeId }
 import ./labels { Label, Variables, bind, label_fits, may_ask_for, no_variables, unknown_variable }
 import ./patterns { Pattern }
 
-part shortages, races, skips
+part views, overlays, shortages, races, skips
 
 // A position in a pattern's nodes or edges.
 internal type Slot = node(Size) | edge(Size)
@@ -42,9 +42,9 @@ internal type Search {
 internal spec fn Search.has_node(self, id: NodeId) -> Bool { @nodes.has(id) }
 
 // Any node that the search has gained since the earlier one is in the view.
-internal spec fn Search.only_took_from(self, view: View, earlier: Search) -> Bool {
-  view.stand_ins is not none or every id: NodeId {
-    if @has_node(id) { earlier.has_node(id) or view.label(id) is not none }
+internal spec fn Search.only_took_from(self, view: any View, earlier: Search) -> Bool {
+  every id: NodeId {
+    if @has_node(id) { earlier.has_node(id) or view.may_have(id) }
   }
 }
 
@@ -63,11 +63,17 @@ internal fn Search.new(
 }
 
 // Settles a node before the search starts. Returns false if it can't stand there.
-internal fn Search.pin(edit self, view: View, pattern: Pattern, at: Size, id: NodeId) -> Bool {
-  claim @only_took_from(view, old self)
+internal fn Search.pin(
+  edit self,
+  catalog: Catalog,
+  pattern: Pattern,
+  at: Size,
+  id: NodeId,
+) -> Bool {
+  claim @only_took_from(catalog, old self)
 
-  node_suits(view, pattern, @variables, at, id, any_pick)
-    and @fill(view, pattern, :node(at), id.number)
+  node_suits(catalog, pattern, @variables, at, id, any_pick)
+    and @fill(catalog, pattern, :node(at), id.number)
 }
 
 // Makes the search stop after trying this many more nodes and edges, even if there are places left.
@@ -77,16 +83,21 @@ internal fn Search.give_up_after(edit self, tries: Size) { @tries_left = tries }
 // Moves to the next place, and returns false if there's none left. It passes over any place with a
 // node or an edge that isn't allowed. Less may be allowed from one call to the next. If more is, or
 // the graph has changed, the places that it finds are still right but it may miss some.
-internal fn Search.next(edit self, view: View, pattern: Pattern, allows: fn(Pick) -> Bool) -> Bool {
-  claim @only_took_from(view, old self)
+internal fn Search.next(
+  edit self,
+  catalog: Catalog,
+  pattern: Pattern,
+  allows: fn(Pick) -> Bool,
+) -> Bool {
+  claim @only_took_from(catalog, old self)
 
-  @next_by(view, pattern, allows, search => search.best_choice(view, pattern))
+  @next_by(catalog, pattern, allows, search => search.best_choice(catalog, pattern))
 }
 
 // Like `next`, but `choose` says what to fill next, or returns none if the pattern is complete.
 fn Search.next_by(
   edit self,
-  view: View,
+  view: any View,
   pattern: Pattern,
   allows: fn(Pick) -> Bool,
   choose: fn(Search) -> Choice?,
@@ -94,15 +105,7 @@ fn Search.next_by(
   claim @only_took_from(view, old self)
 
   if @has_started {
-    // An edge's ends learn their variables from later choices where they have stand-ins, and the
-    // edge mustn't be blamed for those. No label changes in such a view.
-    known = if view.stand_ins is none { @variables } else { no_variables }
-    spoiled = @choices.find_where(choice => {
-      choice.last_tried is some(number)
-        and not suits(view, pattern, known, choice.slot, number, allows)
-    })
-
-    while spoiled is some(level) and @choices.size > level + 1 { @drop_choice() }
+    @back_up_to_spoiled(view, pattern, allows)
   } else {
     @has_started = true
     @choices.push(choose(self) else return true)
@@ -138,23 +141,27 @@ fn Search.next_by(
   false
 }
 
+// Goes back to the first choice whose node or edge has stopped suiting since the last call.
+fn Search.back_up_to_spoiled(
+  edit self,
+  view: any View,
+  pattern: Pattern,
+  allows: fn(Pick) -> Bool,
+) {
+  known = view.variables_to_recheck(@variables)
+  level = @choices.find_where(choice => {
+    choice.last_tried is some(number)
+      and not suits(view, pattern, known, choice.slot, number, allows)
+  }) else return
+
+  while @choices.size > level + 1 { @drop_choice() }
+}
+
 // Returns the nodes of the place that `next` has just found.
 internal fn Search.found_nodes(self) -> List<NodeId> {
   claim every id in result { @has_node(id) }
 
   @nodes.map(node => node else panic("the search is at a place that it found"))
-}
-
-// Like `found_nodes`, but where the place relies on a stand-in's label, it has the stand-in.
-internal fn Search.found_versions(self) -> List<NodeId> {
-  var versions = @found_nodes()
-  for choice in @choices {
-    if choice.slot is :node(at) and choice.last_tried is some(number) {
-      versions[at] = NodeId { number }
-    }
-  }
-
-  versions
 }
 
 // Returns the edges of the place that `next` has just found.
@@ -165,14 +172,14 @@ internal fn Search.found_edges(self) -> List<EdgeId> {
 // Whether a node or an edge could go in a slot with these variables, whatever is in the other
 // slots.
 fn suits(
-  view: View,
+  view: any View,
   pattern: Pattern,
   variables: Variables,
   slot: Slot,
   number: Int,
   allows: fn(Pick) -> Bool,
 ) -> Bool {
-  claim if result and view.stand_ins is none { is_in_view(view, slot, number) }
+  claim if result { is_in_view(view, slot, number) }
 
   match slot {
     :node(at) => node_suits(view, pattern, variables, at, NodeId { number }, allows)
@@ -181,59 +188,44 @@ fn suits(
       wanted = pattern.edges[at]
       label_fits(wanted.label, variables, edge.label)
         and allows(:edge(at, EdgeId { number }))
-        and end_suits(view, pattern, variables, wanted.from, edge.from, allows)
-        and end_suits(view, pattern, variables, wanted.to, edge.to, allows)
+        and view.end_suits(pattern, variables, wanted.from, edge.from, allows)
+        and view.end_suits(pattern, variables, wanted.to, edge.to, allows)
     }
   }
 }
 
 // The view has the node, or both ends of the edge.
-spec fn is_in_view(view: View, slot: Slot, number: Int) -> Bool {
+spec fn is_in_view(view: any View, slot: Slot, number: Int) -> Bool {
   match slot {
-    :node(_) => view.label(NodeId { number }) is not none
+    :node(_) => view.may_have(NodeId { number })
     :edge(_) => view.edge(EdgeId { number }) is some(edge)
-      and view.label(edge.from) is not none
-      and view.label(edge.to) is not none
+      and view.may_have(edge.from)
+      and view.may_have(edge.to)
   }
 }
 
 fn node_suits(
-  view: View,
+  view: any View,
   pattern: Pattern,
   variables: Variables,
   at: Size,
   id: NodeId,
   allows: fn(Pick) -> Bool,
 ) -> Bool {
-  // Where any label will do, a stand-in would only repeat its original.
   view.label(id) is some(label)
     and label_fits(pattern.nodes[at], variables, label)
     and allows(:node(at, id))
-    and (pattern.nodes[at] is not none or view.original(id) == id)
-}
-
-// An edge's end may suit by its own label or by a stand-in's.
-fn end_suits(
-  view: View,
-  pattern: Pattern,
-  variables: Variables,
-  at: Size,
-  id: NodeId,
-  allows: fn(Pick) -> Bool,
-) -> Bool {
-  node_suits(view, pattern, variables, at, id, allows)
-    or view.stand_ins_for(id).any(other => node_suits(view, pattern, variables, at, other, allows))
 }
 
 // Puts a node or an edge in a slot that it suits, if it agrees with the other slots. A false result
 // may leave the choice partly filled.
-fn Search.fill(edit self, view: View, pattern: Pattern, slot: Slot, number: Int) -> Bool {
+fn Search.fill(edit self, view: any View, pattern: Pattern, slot: Slot, number: Int) -> Bool {
   claim if is_in_view(view, slot, number) { @only_took_from(view, old self) }
 
   match slot {
     :node(at) => {
       id = NodeId { number }
-      @fill_node(at, view.original(id)) and @read_label(view, pattern, at, id)
+      @fill_node(at, view.node_for(id)) and @read_label(view, pattern, at, id)
     }
     :edge(at) => {
       id = EdgeId { number }
@@ -242,8 +234,8 @@ fn Search.fill(edit self, view: View, pattern: Pattern, slot: Slot, number: Int)
       @edges[at] = id
       wanted = pattern.edges[at]
       bind(edit @variables, wanted.label, edge.label)
-        and @fill_end(view, pattern, wanted.from, edge.from)
-        and @fill_end(view, pattern, wanted.to, edge.to)
+        and view.fill_end(edit self, pattern, wanted.from, edge.from)
+        and view.fill_end(edit self, pattern, wanted.to, edge.to)
     }
   }
 }
@@ -255,15 +247,13 @@ fn Search.fill_node(edit self, at: Size, id: NodeId) -> Bool {
   true
 }
 
-// If the end has stand-ins, its label is left for the next choice.
-fn Search.fill_end(edit self, view: View, pattern: Pattern, at: Size, id: NodeId) -> Bool {
+fn Search.fill_end(edit self, view: any View, pattern: Pattern, at: Size, id: NodeId) -> Bool {
   if @nodes[at] is some(earlier) { return earlier == id }
-  @fill_node(at, id)
-    and (not view.stand_ins_for(id).is_empty() or @read_label(view, pattern, at, id))
+  @fill_node(at, id) and @read_label(view, pattern, at, id)
 }
 
 // Holds a node that suits its slot to the variables that are known, or learns one from it.
-fn Search.read_label(edit self, view: View, pattern: Pattern, at: Size, id: NodeId) -> Bool {
+fn Search.read_label(edit self, view: any View, pattern: Pattern, at: Size, id: NodeId) -> Bool {
   if pattern.nodes[at] is none | some(:text(_)) { return true }
   label = view.label(id) else panic("a node that suits a slot exists")
   bind(edit @variables, pattern.nodes[at], label)
@@ -296,7 +286,7 @@ type Tie = closes_gap | adjacent | apart
 type Option { slot: Slot, shelf: Shelf, size: Int, tie: Tie }
 
 // Chooses what to fill next, or returns none if the pattern is complete.
-fn Search.best_choice(self, view: View, pattern: Pattern) -> Choice? {
+fn Search.best_choice(self, view: any View, pattern: Pattern) -> Choice? {
   claim if result is some(choice) { @is_shelf_for(pattern, choice.slot, choice.shelf) }
 
   options = @options(view, pattern)
@@ -347,28 +337,6 @@ fn label_at(pattern: Pattern, slot: Slot) -> read Label? {
   }
 }
 
-// Chooses between a node and its stand-ins, if an edge has led to one whose label is still open.
-fn Search.choice_of_label(self, view: View, pattern: Pattern) -> Choice? {
-  claim if result is some(choice) { choice.slot is :node(_) }
-
-  last_edge = try @choices.last_where(choice => choice.slot is :edge(_))
-  for slot in last_edge.fills {
-    :node(at) = slot else continue
-    id = @nodes[at] else panic("an edge's ends are filled with it")
-    if pattern.nodes[at] is none
-        or view.stand_ins_for(id).is_empty()
-        or @choices.any(choice => choice.slot == slot) {
-      continue
-    }
-
-    var binds = List<Text>()
-    if unknown_variable(pattern.nodes[at], @variables) is some(name) { binds.push(name) }
-    return Choice { slot, shelf: :versions(id), fills: [], binds, last_tried: none }
-  }
-
-  none
-}
-
 // An edge's shelf has all that have the wanted label and the ends that are settled, so none is
 // missed. It has no others, so a node's unrelated edges cost nothing, however many there are.
 spec fn Search.is_shelf_for(self, pattern: Pattern, slot: Slot, shelf: Shelf) -> Bool {
@@ -382,7 +350,7 @@ spec fn Search.is_shelf_for(self, pattern: Pattern, slot: Slot, shelf: Shelf) ->
   }
 }
 
-fn Search.options(self, view: View, pattern: Pattern) -> List<Option> {
+fn Search.options(self, view: any View, pattern: Pattern) -> List<Option> {
   claim every option in result { @is_shelf_for(pattern, option.slot, option.shelf) }
 
   var options = List<Option>(), node_ties = List.filled(@nodes.size, Tie.apart)

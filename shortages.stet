@@ -11,7 +11,7 @@ type Shortage { slots: List<Size> = [], suitors: Set<NodeId> = Set() }
 // there would be too few nodes whatever it chose.
 fn Search.back_out(
   edit self,
-  view: View,
+  view: any View,
   pattern: Pattern,
   fits: fn(Variables, Slot, Int) -> Bool,
 ) {
@@ -65,7 +65,7 @@ fn Search.is_short(self, shortage: Shortage) -> Bool {
 fn Search.widen(
   self,
   edit shortage: Shortage,
-  view: View,
+  view: any View,
   pattern: Pattern,
   choice: Choice,
   fits: fn(Variables, Slot, Int) -> Bool,
@@ -76,7 +76,7 @@ fn Search.widen(
   while @next_fit(view, choice.slot, choice.shelf, last, fits) is some(number) {
     last = number
     id = match choice.slot {
-      :node(_) => view.original(NodeId { number })
+      :node(_) => view.node_for(NodeId { number })
       :edge(by) => {
         edge = view.edge(EdgeId { number }) else panic("an edge that suits a slot exists")
         if pattern.edges[by].from == at { edge.from } else { edge.to }
@@ -94,7 +94,7 @@ fn Search.widen(
 // Whether a node has an edge for each of those between its slot and the filled ones.
 fn Search.can_attach(
   self,
-  view: View,
+  view: any View,
   pattern: Pattern,
   at: Size,
   id: NodeId,
@@ -114,7 +114,7 @@ fn Search.can_attach(
 // Returns the first number on a shelf that's greater than `last` and fits the slot.
 fn Search.next_fit(
   self,
-  view: View,
+  view: any View,
   slot: Slot,
   shelf: Shelf,
   last: Int?,
