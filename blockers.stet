@@ -94,24 +94,24 @@ fn BlockerSearch.read_part(
 
 // Returns one set of matches that would fill a cap with some of these parts.
 fn Preview.first_to_fill(self, cap: Cap, parts: [Part]) -> List<Size>? {
-  slots = slots_of(parts)
-  if slots.size < cap.count { return none }
+  units = units_of(parts)
+  if units.size < cap.count { return none }
 
   // The earliest parts will do, unless one of their adders deletes or relabels one of them.
-  earliest = slots[..cap.count].map(slot => slot[0])
+  earliest = units[..cap.count].map(unit => unit[0])
   (nodes, edges) = (earliest.filter_map(part => part.node), earliest.map(part => part.edge))
   by = adders_of(earliest)
   labeled = earliest.filter_map(part => if part.needs_old_label { part.node } else { none })
   if not by.any(adder => @matches[adder].spoils(nodes, edges, id => labeled.has(id))) { return by }
 
   adders = adders_of(parts)
-  (try @tally(cap, slots, adders).next_set([])).map(at => adders[at])
+  (try @tally(cap, units, adders).next_set([])).map(at => adders[at])
 }
 
 // Returns every set of matches that would fill a cap with some of these parts, the smallest first.
 fn Preview.all_to_fill(self, cap: Cap, parts: [Part]) -> List<List<Size>> {
   adders = adders_of(parts)
-  tally = @tally(cap, slots_of(parts), adders)
+  tally = @tally(cap, units_of(parts), adders)
   var all = List<List<Size>>(), chosen = List<Size>()
   loop {
     chosen = tally.next_set(chosen) else break
@@ -123,7 +123,7 @@ fn Preview.all_to_fill(self, cap: Cap, parts: [Part]) -> List<List<Size>> {
 }
 
 // Groups the parts that only count once between them.
-fn slots_of(parts: [Part]) -> List<List<Part>> {
+fn units_of(parts: [Part]) -> List<List<Part>> {
   parts.group_by(part => part.node?.number else part.edge.number).values()
 }
 
@@ -135,23 +135,23 @@ fn adders_of(parts: [Part]) -> List<Size> {
 }
 
 // The tally numbers the matches by their positions in `adders`.
-fn Preview.tally(self, cap: Cap, slots: [List<Part>], adders: [Size]) -> Tally {
-  var deleters = Deleters {}
-  for at, adder in adders { deleters.add(at, @matches[adder]) }
-  fillers = slots.map(slot => slot.map(part => Filler {
+fn Preview.tally(self, cap: Cap, units: [List<Part>], adders: [Size]) -> Tally {
+  var spoilers = Spoilers {}
+  for at, adder in adders { spoilers.add(at, @matches[adder]) }
+  fillers = units.map(unit => unit.map(part => Filler {
     adder: part.adder.map(adder => adders.partition_point(other => other < adder)),
     relabeler: part.relabeler.map(adder => adders.partition_point(other => other < adder)),
-    deleters: deleters.of_part(part),
+    spoilers: spoilers.of_part(part),
   }))
 
-  Tally { cap: cap.count, match_count: adders.size, slots: fillers }
+  Tally { cap: cap.count, match_count: adders.size, units: fillers }
 }
 
-fn Deleters.of_part(self, part: Part) -> List<Size> {
+fn Spoilers.of_part(self, part: Part) -> List<Size> {
   var all = List<Size>()
-  if @edges.get(part.edge) is some(positions) { all.extend(positions) }
-  if part.node is some(id) and @nodes.get(id) is some(positions) { all.extend(positions) }
-  if part.needs_old_label and part.node is some(id) and @labels.get(id) is some(positions) {
+  if @edge_deleters.get(part.edge) is some(positions) { all.extend(positions) }
+  if part.node is some(id) and @node_deleters.get(id) is some(positions) { all.extend(positions) }
+  if part.needs_old_label and part.node is some(id) and @relabelers.get(id) is some(positions) {
     all.extend(positions)
   }
 

@@ -59,12 +59,12 @@ fn require_each_safe(graph: Graph, matches: [Match]) {
 
 // Calls `visit` with each conflict, perhaps more than once.
 fn each_conflict<E>(graph: Graph, matches: [Match], visit: fn(Conflict) fails E) fails E {
-  var deleters = Deleters {}
-  for position, found in matches { deleters.add(position, found) }
+  var spoilers = Spoilers {}
+  for position, found in matches { spoilers.add(position, found) }
 
   for position, found in matches {
     for id in found.nodes {
-      for deleter in deleters.nodes.get(id) else continue {
+      for deleter in spoilers.node_deleters.get(id) else continue {
         if deleter == position { continue }
         visit(Conflict { blocked: position, by: [deleter], cause: :deletes_node(id) })
         if found.adds_edge_at(id) {
@@ -74,14 +74,14 @@ fn each_conflict<E>(graph: Graph, matches: [Match], visit: fn(Conflict) fails E)
     }
 
     for at, id in found.nodes {
-      for relabeler in deleters.labels.get(id) else continue {
+      for relabeler in spoilers.relabelers.get(id) else continue {
         if relabeler == position or not found.needs_label_at(at) { continue }
         visit(Conflict { blocked: position, by: [relabeler], cause: :relabels_node(id) })
       }
     }
 
     for id in found.edges {
-      for deleter in deleters.edges.get(id) else continue {
+      for deleter in spoilers.edge_deleters.get(id) else continue {
         if deleter == position { continue }
         visit(Conflict { blocked: position, by: [deleter], cause: :deletes_edge(id) })
       }
@@ -99,16 +99,16 @@ fn each_conflict<E>(graph: Graph, matches: [Match], visit: fn(Conflict) fails E)
 }
 
 // The positions of the matches that delete each node and each edge, and that replace each label.
-type Deleters {
-  nodes: Map<NodeId, List<Size>> = Map(),
-  edges: Map<EdgeId, List<Size>> = Map(),
-  labels: Map<NodeId, List<Size>> = Map(),
+type Spoilers {
+  node_deleters: Map<NodeId, List<Size>> = Map(),
+  edge_deleters: Map<EdgeId, List<Size>> = Map(),
+  relabelers: Map<NodeId, List<Size>> = Map(),
 }
 
-fn Deleters.add(edit self, position: Size, found: Match) {
-  for id in found.deleted_nodes() { @nodes.get_or_insert(id, []).push(position) }
-  for id in found.deleted_edges() { @edges.get_or_insert(id, []).push(position) }
-  for change in found.label_changes() { @labels.get_or_insert(change.node, []).push(position) }
+fn Spoilers.add(edit self, position: Size, found: Match) {
+  for id in found.deleted_nodes() { @node_deleters.get_or_insert(id, []).push(position) }
+  for id in found.deleted_edges() { @edge_deleters.get_or_insert(id, []).push(position) }
+  for change in found.label_changes() { @relabelers.get_or_insert(change.node, []).push(position) }
 }
 
 fn Match.adds_edge_at(self, id: NodeId) -> Bool {

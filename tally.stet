@@ -2,9 +2,9 @@
 
 import graph { Network, UnionFind }
 
-// Something that fills a slot once its adder and its relabeler are applied, unless one of its
-// deleters is too. One with neither is there from the start.
-internal data Filler { adder: Size?, relabeler: Size? = none, deleters: List<Size> }
+// Something that fills a unit once its adder and its relabeler are applied, unless one of its
+// spoilers is too. One with neither is there from the start.
+internal data Filler { adder: Size?, relabeler: Size? = none, spoilers: List<Size> }
 
 // One match may add a port's edge while another gives the port its label.
 type Role = adder | relabeler
@@ -16,18 +16,18 @@ fn Filler.match_in(self, role: Role) -> Size? {
   }
 }
 
-// A slot is what counts once toward a cap, such as a port with any number of edges from its switch.
+// A unit is what counts once toward a cap, such as a port with any number of edges from its switch.
 // Its fillers pair each of its edges with each of its labels. The matches are numbered from 0.
-internal data Tally { cap: Size, match_count: Size, slots: List<List<Filler>> }
+internal data Tally { cap: Size, match_count: Size, units: List<List<Filler>> }
 
 // What has been decided about a match.
-type Choice = applied | skipped | open
+type Decision = applied | skipped | open
 
-// Returns the set that follows `chosen` in dictionary order, of those that would fill `cap` slots
+// Returns the set that follows `chosen` in dictionary order, of those that would fill `cap` units
 // with something from each of their matches. The first one follows the empty set.
 internal fn Tally.next_set(self, take chosen: List<Size>) -> List<Size>? {
   var next: Size = if chosen.last() is some(last) { last + 1 } else { 0 }
-  most = @cap + @slots.count(slot => slot.any(filler => filler.relabeler is not none))
+  most = @cap + @units.count(unit => unit.any(filler => filler.relabeler is not none))
   loop {
     if chosen.size < most and next < @match_count and @can_complete(chosen, open_from: next) {
       chosen.push(next)
@@ -41,97 +41,97 @@ internal fn Tally.next_set(self, take chosen: List<Size>) -> List<Size>? {
 
 // Whether the chosen matches could fill the cap, with the help of any from `open_from` on.
 fn Tally.can_complete(self, chosen: [Size], open_from: Size) -> Bool {
-  var choices = List.filled(open_from, Choice.skipped)
-  choices.grow_to(@match_count, :open)
-  for at in chosen { choices[at] = :applied }
-  @can_fill(List.filled_by(@slots.size, at => at), @cap, copy choices)
-    and @has_seat_for_each(chosen, choices)
+  var decisions = List.filled(open_from, Decision.skipped)
+  decisions.grow_to(@match_count, :open)
+  for at in chosen { decisions[at] = :applied }
+  @can_fill(List.filled_by(@units.size, at => at), @cap, copy decisions)
+    and @has_seat_for_each(chosen, decisions)
 }
 
-fn Filler.is_possible(self, choices: [Choice]) -> Bool {
-  not (@adder is some(at) and choices[at] == :skipped)
-    and not (@relabeler is some(at) and choices[at] == :skipped)
-    and @deleters.all(at => choices[at] != :applied)
+fn Filler.is_possible(self, decisions: [Decision]) -> Bool {
+  not (@adder is some(at) and decisions[at] == :skipped)
+    and not (@relabeler is some(at) and decisions[at] == :skipped)
+    and @spoilers.all(at => decisions[at] != :applied)
 }
 
-fn Filler.is_unopposed(self, choices: [Choice]) -> Bool {
-  @is_possible(choices) and @deleters.all(at => choices[at] == :skipped)
+fn Filler.is_unopposed(self, decisions: [Decision]) -> Bool {
+  @is_possible(decisions) and @spoilers.all(at => decisions[at] == :skipped)
 }
 
-fn Filler.is_certain(self, choices: [Choice]) -> Bool {
-  @is_unopposed(choices)
-    and @open_match(:adder, choices) is none
-    and @open_match(:relabeler, choices) is none
+fn Filler.is_certain(self, decisions: [Decision]) -> Bool {
+  @is_unopposed(decisions)
+    and @open_match(:adder, decisions) is none
+    and @open_match(:relabeler, decisions) is none
 }
 
-fn Filler.open_match(self, role: Role, choices: [Choice]) -> Size? {
-  if @match_in(role) is some(at) and choices[at] == :open { at } else { none }
+fn Filler.open_match(self, role: Role, decisions: [Decision]) -> Size? {
+  if @match_in(role) is some(at) and decisions[at] == :open { at } else { none }
 }
 
-// Whether some way to decide the open matches fills `needed` of these slots.
+// Whether some way to decide the open matches fills `needed` of these units.
 //
-// If no match deletes a filler, the first two counts settle it. Otherwise it can be as hard as set
-// cover, so it only tries a match both ways once nothing is obvious and the slots can't be split.
+// If no match spoils a filler, the first two counts settle it. Otherwise it can be as hard as set
+// cover, so it only tries a match both ways once nothing is obvious and the units can't be split.
 fn Tally.can_fill(
   self,
-  take slots: List<Size>,
+  take units: List<Size>,
   take needed: Int,
-  take choices: List<Choice>,
+  take decisions: List<Decision>,
 ) -> Bool {
   loop {
-    slots.retain(at => @slots[at].any(filler => filler.is_possible(choices)))
-    possible = slots.size
+    units.retain(at => @units[at].any(filler => filler.is_possible(decisions)))
+    possible = units.size
     if possible < needed { return false }
-    unopposed = slots.count(at => @slots[at].any(filler => filler.is_unopposed(choices)))
+    unopposed = units.count(at => @units[at].any(filler => filler.is_unopposed(decisions)))
     if unopposed >= needed { return true }
 
-    slots.retain(at => not @slots[at].any(filler => filler.is_certain(choices)))
-    needed -= possible - slots.size
-    stakes = @stakes(slots, choices)
-    if decide_obvious(stakes, edit choices) { continue }
+    units.retain(at => not @units[at].any(filler => filler.is_certain(decisions)))
+    needed -= possible - units.size
+    stakes = @stakes(units, decisions)
+    if decide_obvious(stakes, edit decisions) { continue }
 
-    var groups = separate_groups(slots, stakes).sorted_by(group => group.size)
+    var groups = separate_groups(units, stakes).sorted_by(group => group.size)
     if groups.size > 1 {
-      slots = groups.remove(groups.size - 1)
+      units = groups.remove(groups.size - 1)
 
-      // allow(may-not-terminate): each call has fewer slots in doubt, or fewer open matches.
-      needed -= groups.sum(group => @most_filled(group, choices))
+      // allow(may-not-terminate): each call has fewer units in doubt, or fewer open matches.
+      needed -= groups.sum(group => @most_filled(group, decisions))
       continue
     }
 
     busiest = stakes.keys().max_by(at => stakes[at].fills.size + stakes[at].threatens.size)
-      else panic("a slot that's in doubt depends on an open match")
-    choices[busiest] = :applied
-    if @can_fill(copy slots, needed, copy choices) { return true }
-    choices[busiest] = :skipped
+      else panic("a unit that's in doubt depends on an open match")
+    decisions[busiest] = :applied
+    if @can_fill(copy units, needed, copy decisions) { return true }
+    decisions[busiest] = :skipped
   }
 }
 
-fn Tally.most_filled(self, slots: [Size], choices: [Choice]) -> Int {
+fn Tally.most_filled(self, units: [Size], decisions: [Decision]) -> Int {
   var most = 0
-  while @can_fill(copy slots, most + 1, copy choices) { most += 1 }
+  while @can_fill(copy units, most + 1, copy decisions) { most += 1 }
   most
 }
 
-// The slots that applying an open match might fill, those that it might empty, and how many of the
+// The units that applying an open match might fill, those that it might empty, and how many of the
 // latter depend on it alone.
 type Stake { fills: List<Size> = [], threatens: List<Size> = [], sure_losses: Size = 0 }
 
-fn Tally.stakes(self, slots: [Size], choices: [Choice]) -> Map<Size, Stake> {
+fn Tally.stakes(self, units: [Size], decisions: [Decision]) -> Map<Size, Stake> {
   var stakes = Map<Size, Stake>()
-  for slot in slots {
+  for unit in units {
     var involved = List<Size>(), has_adder = false
-    for filler in @slots[slot] {
-      if not filler.is_possible(choices) { continue }
+    for filler in @units[unit] {
+      if not filler.is_possible(decisions) { continue }
       for role in Role.all {
-        at = filler.open_match(role, choices) else continue
-        stakes.get_or_insert(at, Stake {}).fills.push_unique(slot)
+        at = filler.open_match(role, decisions) else continue
+        stakes.get_or_insert(at, Stake {}).fills.push_unique(unit)
         has_adder = true
       }
 
-      for at in filler.deleters {
-        if choices[at] != :open { continue }
-        stakes.get_or_insert(at, Stake {}).threatens.push_unique(slot)
+      for at in filler.spoilers {
+        if decisions[at] != :open { continue }
+        stakes.get_or_insert(at, Stake {}).threatens.push_unique(unit)
         involved.push_unique(at)
       }
     }
@@ -144,53 +144,53 @@ fn Tally.stakes(self, slots: [Size], choices: [Choice]) -> Map<Size, Stake> {
 
 // Applies each match that can do no harm, and skips each that can't make up for the harm that it
 // does. Returns false if there are none of either.
-fn decide_obvious(stakes: Map<Size, Stake>, edit choices: List<Choice>) -> Bool {
+fn decide_obvious(stakes: Map<Size, Stake>, edit decisions: List<Decision>) -> Bool {
   for at, stake in stakes {
     if stake.threatens.is_empty() {
-      choices[at] = :applied
+      decisions[at] = :applied
     } else if stake.fills.size <= stake.sure_losses {
-      choices[at] = :skipped
+      decisions[at] = :skipped
     }
   }
 
-  stakes.any((at, _) => choices[at] != :open)
+  stakes.any((at, _) => decisions[at] != :open)
 }
 
-// Splits the slots so that no open match has a stake in two of the groups.
-fn separate_groups(slots: [Size], stakes: Map<Size, Stake>) -> List<List<Size>> {
+// Splits the units so that no open match has a stake in two of the groups.
+fn separate_groups(units: [Size], stakes: Map<Size, Stake>) -> List<List<Size>> {
   var groups = UnionFind.new()
   for _, stake in stakes {
     linked = stake.fills + stake.threatens
-    for slot in linked { _ = groups.union(linked[0], slot) }
+    for unit in linked { _ = groups.union(linked[0], unit) }
   }
 
-  slots.group_by(slot => groups.find(slot)).values()
+  units.group_by(unit => groups.find(unit)).values()
 }
 
-// A role in a slot, which one match can take.
-type Seat { slot: Size, role: Role }
+// A role in a unit, which one match can take.
+type Seat { unit: Size, role: Role }
 
-// Whether each chosen match can have a seat of its own, in no more slots than the cap has. Two that
+// Whether each chosen match can have a seat of its own, in no more units than the cap has. Two that
 // only plug in the same port aren't to blame together, since one of them would do.
-fn Tally.has_seat_for_each(self, chosen: [Size], choices: [Choice]) -> Bool {
+fn Tally.has_seat_for_each(self, chosen: [Size], decisions: [Decision]) -> Bool {
   var pairings = List.filled(@match_count, Pairing {}), paired = 0
-  for slot in 0..@slots.size {
+  for unit in 0..@units.size {
     if paired == chosen.size { break }
     for role in Role.all {
-      if @pair(Seat { slot, role }, choices, edit pairings, round: paired) { paired += 1 }
+      if @pair(Seat { unit, role }, decisions, edit pairings, round: paired) { paired += 1 }
     }
   }
 
-  paired == chosen.size and (chosen.size <= @cap or @fewest_slots(choices) <= @cap)
+  paired == chosen.size and (chosen.size <= @cap or @fewest_units(decisions) <= @cap)
 }
 
 // The seat that a match has been given, and the last round in which it was asked to take another.
 type Pairing { seat: Seat? = none, asked_in: Int? = none }
 
 // Returns the applied match that could take a seat with this filler.
-fn Filler.taker(self, role: Role, choices: [Choice]) -> Size? {
+fn Filler.taker(self, role: Role, decisions: [Decision]) -> Size? {
   at = try @match_in(role)
-  if choices[at] == :applied and @is_possible(choices) { at } else { none }
+  if decisions[at] == :applied and @is_possible(decisions) { at } else { none }
 }
 
 // Gives a seat to an applied match that can take it, passing that one's seat on to another if need
@@ -198,17 +198,17 @@ fn Filler.taker(self, role: Role, choices: [Choice]) -> Size? {
 fn Tally.pair(
   self,
   seat: Seat,
-  choices: [Choice],
+  decisions: [Decision],
   edit pairings: List<Pairing>,
   round: Int,
 ) -> Bool {
-  for filler in @slots[seat.slot] {
-    at = filler.taker(seat.role, choices) else continue
+  for filler in @units[seat.unit] {
+    at = filler.taker(seat.role, decisions) else continue
     if pairings[at].asked_in == round { continue }
     pairings[at].asked_in = round
 
     // allow(may-not-terminate): each call has asked one more of the applied matches.
-    if pairings[at].seat is some(held) and not @pair(held, choices, edit pairings, round) {
+    if pairings[at].seat is some(held) and not @pair(held, decisions, edit pairings, round) {
       continue
     }
 
@@ -219,25 +219,25 @@ fn Tally.pair(
   false
 }
 
-// Returns how few slots can seat all the applied matches, given that they can be seated.
+// Returns how few units can seat all the applied matches, given that they can be seated.
 //
-// A slot's two seats may be paired with each other, which leaves it unused. So the largest matching
-// has a pair for each applied match, and one for each slot that can be spared.
-fn Tally.fewest_slots(self, choices: [Choice]) -> Int {
+// A unit's two seats may be paired with each other, which leaves it unused. So the largest matching
+// has a pair for each applied match, and one for each unit that can be spared.
+fn Tally.fewest_units(self, decisions: [Decision]) -> Int {
   var links = List<(Int, Int)>()
-  for slot, fillers in @slots {
-    first_seat = @match_count + 2 * slot
+  for unit, fillers in @units {
+    first_seat = @match_count + 2 * unit
     links.push((first_seat, first_seat + 1))
     for role in Role.all {
       for filler in fillers {
-        links.push((filler.taker(role, choices) else continue, first_seat + Int(role)))
+        links.push((filler.taker(role, decisions) else continue, first_seat + Int(role)))
       }
     }
   }
 
-  network = Network.undirected(@match_count + 2 * @slots.size, links)
+  network = Network.undirected(@match_count + 2 * @units.size, links)
     else panic("each link is between two of those")
   pairs = network.maximum_matching().count(partner => partner is not none) / 2
-  spared = pairs - choices.count(choice => choice == :applied)
-  @slots.size - spared
+  spared = pairs - decisions.count(decision => decision == :applied)
+  @units.size - spared
 }

@@ -2,43 +2,43 @@ import random { Rng }
 
 fn random_tally(edit rng: Rng, has_relabelers: Bool) -> Tally {
   match_count = 1 + rng.below(7)
-  slots = List.filled_by(1 + rng.below(12), _ => {
+  units = List.filled_by(1 + rng.below(12), _ => {
     edges = List.filled_by(1 + rng.below(2), _ => random_filler(edit rng, match_count))
     if has_relabelers { with_labels(edit rng, edges, match_count) } else { edges }
   })
 
   spare = rng.below(if has_relabelers { 9 } else { 5 })
-  Tally { cap: max(2, slots.size - spare), match_count, slots }
+  Tally { cap: max(2, units.size - spare), match_count, units }
 }
 
-// Pairs each edge with each of a few labels, except where one's match would delete the other.
+// Pairs each edge with each of a few labels, except where one's match would spoil the other.
 fn with_labels(edit rng: Rng, edges: [Filler], match_count: Int) -> List<Filler> {
   labels = List.filled_by(1 + rng.below(2), _ => random_filler(edit rng, match_count))
   edges
     .flat_map(edge => labels.map(label => Filler {
       adder: edge.adder,
       relabeler: label.adder,
-      deleters: edge.deleters + label.deleters,
+      spoilers: edge.spoilers + label.spoilers,
     }))
-    .filter(filler => filler.deleters.all(at => at != filler.adder and at != filler.relabeler))
+    .filter(filler => filler.spoilers.all(at => at != filler.adder and at != filler.relabeler))
 }
 
 fn random_filler(edit rng: Rng, match_count: Int) -> Filler {
   adder: Size? = if rng.below(2) == 0 { rng.below(match_count) } else { none }
   count = if adder is none { 1 + rng.below(4) / 3 } else { rng.below(8) / 7 }
-  deleters: List<Size> = List.filled_by(count, _ => rng.below(match_count))
-  Filler { adder, deleters: deleters.filter(at => at != adder) }
+  spoilers: List<Size> = List.filled_by(count, _ => rng.below(match_count))
+  Filler { adder, spoilers: spoilers.filter(at => at != adder) }
 }
 
-// Tries every way to take at most one filler from each slot, noting how many and from which adders.
+// Tries every way to take at most one filler from each unit, noting how many and from which adders.
 fn fills_with_all_of(tally: Tally, chosen: [Size]) -> Bool {
   all = chosen.sum(at => 1 << at)
   var ways = Set<(Int, Int)>()
   ways.add((0, 0))
-  for slot in tally.slots {
+  for unit in tally.units {
     for (count, adders) in ways.keys() {
-      for filler in slot {
-        if filler.deleters.any(at => chosen.has(at)) { continue }
+      for filler in unit {
+        if filler.spoilers.any(at => chosen.has(at)) { continue }
         var needed = adders
         if filler.adder is some(at) { needed |= 1 << at }
         if filler.relabeler is some(at) { needed |= 1 << at }
