@@ -48,10 +48,12 @@ fn Match.disguised(self, except: [Text]) -> Match {
 fn Match.nodes_at_odds_with(self, graph: Graph, batch: [Match]) -> List<Size>? {
   together = batch + [self]
   preview = try Preview.of(graph, together)
-  for absent, pattern in @rule.absent {
-    var search = BlockerSearch.new(self, absent)
-    if search.next(preview, other => other < batch.size) is not none {
-      return @matched_among(pattern.edges[@edges.size..].flat_map(edge => [edge.from, edge.to]))
+  for ban in bans_of(together) {
+    if ban.position < batch.size { continue }
+    var search = BlockerSearch.new(ban)
+    if search.next(preview) is not none {
+      listed = ban.pattern().edges[@edges.size..]
+      return @matched_among(listed.flat_map(edge => [edge.from, edge.to]))
     }
   }
 

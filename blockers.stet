@@ -1,159 +1,155 @@
-// Finding the matches that would, between them, add what another one forbids.
+// Finding a match's blockers, which are other matches that would, between them, add what it
+// forbids.
 
 part of graph_rewrite
 
-// A search of a preview for the matches that would complete one list in a safe match's `absent`.
-type BlockerSearch {
+// One list in the `absent` of a safe match.
+type Ban {
   found: read Match,
-  pattern: read Pattern,
-  cap: read Cap?,
-  race: Race,
-  // For a cap, the parts that have been found so far.
-  parts: List<Part> = [],
+  // Where the match is among a preview's matches, and where the list is in its rule's `absent`.
+  position: Size,
+  absent: Size,
 }
 
-fn BlockerSearch.new(found: Match, absent: Size) -> BlockerSearch {
-  if found.rule.caps[absent] is some(cap) {
-    return BlockerSearch {
-      found,
-      pattern: cap.one,
-      cap,
-      race: Race.new(found.search_around(cap.one)),
-    }
+fn bans_of(matches: [Match]) -> List<Ban> {
+  var bans = List<Ban>()
+  for position, found in matches {
+    for absent in 0..found.rule.absent.size { bans.push(Ban { found, position, absent }) }
   }
 
-  pattern = found.rule.absent[absent]
-  BlockerSearch { found, pattern, cap: none, race: Race.new(found.search_around(pattern)) }
+  bans
 }
 
-// Returns the positions of some matches that count and would complete the list, in order. One of
-// them has to stop counting before the next call.
-fn BlockerSearch.next(
-  edit self,
-  preview: Preview,
-  counts: readonly fn(Size) -> Bool,
-) -> List<Size>? {
-  cap = @cap else return preview.next_adders(edit @race, @found, @pattern, counts)
-  @parts.retain(part => [part.adder, part.relabeler].all(other => counts(other else return true)))
+fn Ban.pattern(self) -> read Pattern { @found.rule.absent[@absent] }
 
-  // A large batch may add far more parts than it takes, so only read on while they fall short.
-  var wanted: Int = cap.count
-  loop {
-    while @parts.size < wanted and @read_part(preview, cap, counts) {}
-    if preview.first_to_fill(cap, @parts) is some(by) { return by }
-    if @parts.size < wanted { return none }
-    wanted = 2 * @parts.size
+// A search of a preview for the sets of matches that would complete a ban's list.
+type BlockerSearch = pattern(PatternSearch) | cap(CapSearch)
+
+fn BlockerSearch.new(ban: Ban) -> BlockerSearch {
+  match ban.found.rule.caps[ban.absent] {
+    none => :pattern(PatternSearch.new(ban, ban.pattern()))
+    some(cap) => :cap(CapSearch.new(ban, cap))
   }
 }
 
-// Calls `visit` with each set of the other matches that would complete the list, perhaps more than
-// once.
-fn BlockerSearch.visit_all<E>(
-  take self,
-  preview: Preview,
-  blocked: Size,
-  visit: fn(List<Size>) fails E,
-) fails E {
-  cap = @cap else {
-    while preview.next_adders(edit @race, @found, @pattern, other => other != blocked) is some(by) {
-      visit(by)
-    }
+// Returns the positions of one such set, in order. One of them has to be withdrawn from the preview
+// before the next call.
+fn BlockerSearch.next(edit self, preview: Preview) -> List<Size>? {
+  match edit self {
+    :pattern(search) => search.next(preview)
+    :cap(search) => search.next(preview)
+  }
+}
 
-    return
+// Calls `visit` with each such set, perhaps more than once.
+fn BlockerSearch.visit_all<E>(take self, preview: Preview, visit: fn(List<Size>) fails E) fails E {
+  match edit self {
+    :pattern(search) => while search.next(preview) is some(by) { visit(by) }
+    :cap(search) => search.visit_all(preview, visit)
+  }
+}
+
+// Says roughly how many nodes and edges the search has tried.
+fn BlockerSearch.effort(self) -> Size {
+  match self {
+    :pattern(search) => search.effort()
+    :cap(search) => search.effort()
+  }
+}
+
+// A search around a ban's match for the places where the other matches would complete a pattern.
+type PatternSearch { ban: Ban, pattern: read Pattern, race: Race }
+
+fn PatternSearch.new(ban: Ban, pattern: Pattern) -> PatternSearch {
+  PatternSearch { ban, pattern, race: Race.new(ban.found.search_around(pattern)) }
+}
+
+fn PatternSearch.effort(self) -> Size { @race.effort() }
+
+// Moves to the next place, and returns the positions of the matches that add to it, in order.
+fn PatternSearch.next(edit self, preview: Preview) -> List<Size>? {
+  (try @next_place(preview)).adders
+}
+
+// Where a preview has a pattern.
+type PreviewedPlace {
+  nodes: List<NodeId>,
+  edges: List<EdgeId>,
+  // What holds the label that each node has there, which is the node or one of its stand-ins.
+  holders: List<NodeId>,
+  // The positions of the matches that add any of those, in order.
+  adders: List<Size>,
+}
+
+fn PatternSearch.next_place(edit self, preview: Preview) -> PreviewedPlace? {
+  while @race.next(preview.overlay, @pattern, pick => {
+    preview.adder_of(pick) != @ban.position and not preview.overlay.repeats_original(@pattern, pick)
+  }) {
+    place = PreviewedPlace.of(preview, @race.leader)
+
+    // If one of them spoils a part as it adds another, the whole is never there at once.
+    is_spoiled = place.adders.any(adder => {
+      preview.matches[adder].spoils(place.nodes, place.edges, id => @needs_old_label(place, id))
+    })
+
+    if not is_spoiled and not @has_needless_adder(preview, place) { return place }
   }
 
-  // There may be too many to list, so a caller that stops at the first gets it straight away.
-  visit(@next(preview, other => other != blocked) else return)
-  while @read_part(preview, cap, other => other != blocked) {}
-  for by in preview.all_to_fill(cap, @parts) { visit(by) }
+  none
 }
 
-// Returns false if there are no more.
-fn BlockerSearch.read_part(
-  edit self,
-  preview: Preview,
-  cap: Cap,
-  counts: readonly fn(Size) -> Bool,
-) -> Bool {
-  if preview.next_adders(edit @race, @found, @pattern, counts) is none { return false }
-
-  // Only the match that adds a node can add an edge at it, so a part has at most one adder.
-  var part = found_part(@race.leader, cap)
-  part.adder = preview.edge_adders.get(part.edge)
-  if part.node is some(id)
-      and preview.overlay.has_stand_ins(id)
-      and cap.one.nodes.last() is some(some(_)) {
-    version = @race.leader.found_with_stand_ins()[@found.nodes.size]
-    part.needs_old_label = version == id
-    part.relabeler = preview.node_adders.get(version)
-  }
-
-  @parts.push(part)
-  true
-}
-
-// Returns one set of matches that would fill a cap with some of these parts.
-fn Preview.first_to_fill(self, cap: Cap, parts: [Part]) -> List<Size>? {
-  units = units_of(parts)
-  if units.size < cap.count { return none }
-
-  // The earliest parts will do, unless one of their adders deletes or relabels one of them.
-  earliest = units[..cap.count].map(unit => unit[0])
-  (nodes, edges) = (earliest.filter_map(part => part.node), earliest.map(part => part.edge))
-  by = adders_of(earliest)
-  labeled = earliest.filter_map(part => if part.needs_old_label { part.node } else { none })
-  if not by.any(adder => @matches[adder].spoils(nodes, edges, id => labeled.has(id))) { return by }
-
-  adders = adders_of(parts)
-  (try @tally(cap, units, adders).next_set([])).map(at => adders[at])
-}
-
-// Returns every set of matches that would fill a cap with some of these parts, the smallest first.
-fn Preview.all_to_fill(self, cap: Cap, parts: [Part]) -> List<List<Size>> {
-  adders = adders_of(parts)
-  tally = @tally(cap, units_of(parts), adders)
-  var all = List<List<Size>>(), chosen = List<Size>()
-  loop {
-    chosen = tally.next_set(chosen) else break
-    all.push(chosen.map(at => adders[at]))
-  }
-
-  all.sort_by(by => by.size)
-  all
-}
-
-// Groups the parts that only count once between them.
-fn units_of(parts: [Part]) -> List<List<Part>> {
-  parts.group_by(part => part.node?.number else part.edge.number).values()
-}
-
-fn adders_of(parts: [Part]) -> List<Size> {
-  var adders =
-    (parts.filter_map(part => part.adder) + parts.filter_map(part => part.relabeler)).sorted()
+// Returns the place that a search of the preview has just found.
+fn PreviewedPlace.of(preview: Preview, search: Search) -> PreviewedPlace {
+  holders = search.found_with_stand_ins()
+  edges = search.found_edges()
+  var adders = holders.filter_map(id => preview.node_adders.get(id))
+    + edges.filter_map(id => preview.edge_adders.get(id))
+  adders.sort()
   adders.dedup()
-  adders
+  PreviewedPlace { nodes: search.found_nodes(), edges, holders, adders }
 }
 
-// The tally numbers the matches by their positions in `adders`.
-fn Preview.tally(self, cap: Cap, units: [List<Part>], adders: [Size]) -> Tally {
-  var spoilers = Spoilers {}
-  for at, adder in adders { spoilers.add(at, @matches[adder]) }
-  fillers = units.map(unit => unit.map(part => Filler {
-    adder: part.adder.map(adder => adders.partition_point(other => other < adder)),
-    relabeler: part.relabeler.map(adder => adders.partition_point(other => other < adder)),
-    spoilers: spoilers.of_part(part),
-  }))
-
-  Tally { cap: cap.count, match_count: adders.size, units: fillers }
+// Whether the match deletes one of these nodes or edges, or changes a label that's needed.
+fn Match.spoils(self, nodes: [NodeId], edges: [EdgeId], needs_label: fn(NodeId) -> Bool) -> Bool {
+  @deleted_nodes().any(id => nodes.has(id))
+    or @deleted_edges().any(id => edges.has(id))
+    or @relabelings.any(relabeling => relabeling.is_change() and needs_label(relabeling.node))
 }
 
-fn Spoilers.of_part(self, part: Part) -> List<Size> {
-  var all = List<Size>()
-  if @edge_deleters.get(part.edge) is some(positions) { all.extend(positions) }
-  if part.node is some(id) and @node_deleters.get(id) is some(positions) { all.extend(positions) }
-  if part.needs_old_label and part.node is some(id) and @relabelers.get(id) is some(positions) {
-    all.extend(positions)
+// Whether a place relies on the label that a node has now.
+fn PatternSearch.needs_old_label(self, place: PreviewedPlace, id: NodeId) -> Bool {
+  at = place.holders.find(id) else return false
+  found = @ban.found
+  if at < found.nodes.size { found.needs_label_at(at) } else { @pattern.nodes[at] is not none }
+}
+
+// A match's new labels don't help if it gives one to both of two nodes that only have to agree,
+// say. The place is then found without that match too.
+fn PatternSearch.has_needless_adder(self, preview: Preview, place: PreviewedPlace) -> Bool {
+  place.holders != place.nodes and place.adders.any(adder => @fits_without(preview, place, adder))
+}
+
+// Whether a place would fit just as well without this match.
+fn PatternSearch.fits_without(self, preview: Preview, place: PreviewedPlace, adder: Size) -> Bool {
+  var variables = copy @ban.found.variables
+  for at, holder in place.holders {
+    id = if preview.node_adders.get(holder) == adder {
+      preview.overlay.original_of(holder) else return false
+    } else {
+      holder
+    }
+
+    label = preview.overlay.label(id) else panic("the search found it")
+    if not bind(edit variables, @pattern.nodes[at], label) { return false }
   }
 
-  all
+  for at, id in place.edges {
+    edge = preview.overlay.edge(id) else panic("the search found it")
+    if preview.edge_adders.get(id) == adder
+        or not bind(edit variables, @pattern.edges[at].label, edge.label) {
+      return false
+    }
+  }
+
+  true
 }

@@ -99,16 +99,13 @@ fn Round.next(self, graph: Graph, settled: [Match]) -> Round {
 // far as they can while their memory stays in step with the graph's.
 fn longest_round(graph: Graph, settled: [Match]) -> Int {
   preview = Preview.of(graph, settled) else return read_per_long_round
-  var tries = 0
-  for blocked, found in settled {
-    for absent in 0..found.rule.absent.size {
-      var search = BlockerSearch.new(found, absent)
-      _ = search.next(preview, other => other != blocked)
-      tries += search.race.tries_in_past_turns
-    }
-  }
+  effort = bans_of(settled).sum(ban => {
+    var search = BlockerSearch.new(ban)
+    _ = search.next(preview)
+    search.effort()
+  })
 
-  read_per_long_round + min(tries, graph.node_count() + graph.edge_count())
+  read_per_long_round + min(effort, graph.node_count() + graph.edge_count())
 }
 
 // Wherever some matches would add what another forbids, leaves out the last of those involved.
@@ -120,21 +117,16 @@ fn without_forbidding(graph: Graph, matches: [Match]) -> List<Match> {
   }
 
   var preview = Preview.of(graph, matches) else return matches
-  var stays = List.filled(matches.size, true), batch = List<Match>()
-  for blocked, found in matches {
-    for absent in 0..found.rule.absent.size {
-      var search = BlockerSearch.new(found, absent)
-      while stays[blocked] {
-        by = search.next(preview, other => other != blocked and stays[other]) else break
-        last = max(blocked, by[by.size - 1])
-        stays[last] = false
-        preview.withdraw(last)
-      }
+  for ban in bans_of(matches) {
+    var search = BlockerSearch.new(ban)
+    while not preview.is_withdrawn[ban.position] and search.next(preview) is some(by) {
+      preview.withdraw(max(ban.position, by[by.size - 1]))
     }
   }
 
+  var batch = List<Match>()
   for at, found in matches {
-    if stays[at] { batch.push(found) }
+    if not preview.is_withdrawn[at] { batch.push(found) }
   }
 
   batch

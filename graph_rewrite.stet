@@ -16,7 +16,7 @@ import ./waitlists { Waitlist }
 
 part matches, safety, counting
 part rewriting, batches, runs, undoing, histories
-part conflicts, blockers
+part conflicts, previews, blockers, cap_blockers
 part choosing, sharing, bearing
 
 pub type Graph = graphs.Graph

@@ -10,7 +10,7 @@ internal type Race {
   rival: Search? = none,
   guide: Guide = Guide {},
   tries_per_turn: Size = first_turn,
-  internal readonly tries_in_past_turns: Size = 0,
+  tries_in_past_turns: Size = 0,
 }
 
 // Most searches end within this many tries, and so never get a rival.
@@ -21,6 +21,9 @@ internal fn Race.new(take search: Search) -> Race {
   search.give_up_after(first_turn)
   Race { leader: search }
 }
+
+// Says how many nodes and edges the two have tried, not counting the turn that's under way.
+internal fn Race.effort(self) -> Size { @tries_in_past_turns }
 
 // Like `Search.next`, but each of the two may find the same place.
 internal fn Race.next(
