@@ -4,25 +4,25 @@
 part of graph_rewrite
 
 // Returns the aspects of a match that keep it out of a batch, each of which would do so by itself.
-fn Match.reasons_left_out(self, graph: Graph, batch: [Match]) -> List<Aspect> {
+fn Match.aspects_keeping_it_out(self, graph: Graph, batch: [Match]) -> List<Aspect> {
   involved = @nodes_at_odds_with(graph, batch) else return []
-  var reasons: List<Aspect> = [Aspect { nodes: involved, variables: @variables.keys() }]
+  var aspects: List<Aspect> = [Aspect { nodes: involved, variables: @variables.keys() }]
 
   // A variable has no bearing if the match is still kept out once that's disguised. But if other
-  // nodes are involved then, that's a further reason, and either may rule out more.
+  // nodes are involved then, that's a further aspect, and either may rule out more.
   for name in @variables.keys().reversed() {
-    for at, reason in copy reasons {
-      variables = reason.variables.filter(other => other != name)
+    for at, aspect in copy aspects {
+      variables = aspect.variables.filter(other => other != name)
       nodes = @disguised(except: variables).nodes_at_odds_with(graph, batch) else continue
-      if nodes == reason.nodes {
-        reasons[at].variables = variables
-      } else if reasons.all(other => other.nodes != nodes) {
-        reasons.push(Aspect { nodes, variables })
+      if nodes == aspect.nodes {
+        aspects[at].variables = variables
+      } else if aspects.all(other => other.nodes != nodes) {
+        aspects.push(Aspect { nodes, variables })
       }
     }
   }
 
-  reasons
+  aspects
 }
 
 // Returns the match as it would be if each of its variables, apart from these, had a label that's
@@ -48,8 +48,7 @@ fn Match.disguised(self, except: [Text]) -> Match {
 fn Match.nodes_at_odds_with(self, graph: Graph, batch: [Match]) -> List<Size>? {
   together = batch + [self]
   preview = try Preview.of(graph, together)
-  for ban in bans_of(together) {
-    if ban.position < batch.size { continue }
+  for ban in bans_of(together, first: batch.size) {
     var search = BlockerSearch.new(ban)
     if search.next(preview) is not none {
       listed = ban.pattern().edges[@edges.size..]

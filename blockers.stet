@@ -11,9 +11,11 @@ type Ban {
   absent: Size,
 }
 
-fn bans_of(matches: [Match]) -> List<Ban> {
+// Returns the bans of the matches from the position `first` on.
+fn bans_of(matches: [Match], first: Size = 0) -> List<Ban> {
   var bans = List<Ban>()
-  for position, found in matches {
+  for position in first..matches.size {
+    found = matches[position]
     for absent in 0..found.rule.absent.size { bans.push(Ban { found, position, absent }) }
   }
 

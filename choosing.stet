@@ -1,4 +1,5 @@
-// Choosing a batch of independent matches.
+// Choosing a batch of independent matches. This reads matches that don't delete or relabel what
+// another needs, a round at a time, and sifts out those that add what another forbids.
 
 part of graph_rewrite
 
@@ -35,78 +36,77 @@ fn independent_matches(graph: Graph, scope: Scope, rules: [Rule], enough: Size?)
 
   if enough == 0 { return [] }
 
-  // No match deletes or relabels what another needs. Those that add what another forbids are
-  // sifted out after each round.
-  var matches = List<Match>(), taken = Uses {}
-  var round = Round {}
-  for rule in rules {
-    var finder = Finder.new(Frozen.of(rule))
-    loop {
-      invariant every found in matches { check(graph, found) is none }
-      invariant every found in matches { found.is_in(scope) }
-      invariant every id: NodeId {
-        if finder.search.has_node(id) { scope.has(id) }
-      }
+  var supply = Supply.new(rules) else return []
+  var matches = List<Match>(), round = Round {}
+  loop {
+    invariant every found in matches { found.is_of_one_of(rules) and is_present(graph, found) }
+    invariant every found in matches { check(graph, found) is none }
+    invariant every found in matches { found.is_in(scope) }
+    invariant supply.is_in(scope) and identical(supply.rules, rules)
 
-      found = finder.next_safe(graph, scope, pick => taken.allows(graph, rule, pick)) else break
-      if taken.contested_label(found) is some(reason) {
-        finder.search.skip([reason], room: round.length)
-        continue
-      }
-
-      taken.add(graph, found)
+    wanted = round.next_sifting(have: matches.size, enough: enough)
+    while matches.size < wanted and supply.next(graph, scope, room: round.length) is some(found) {
       matches.push(found)
-      if matches.size == round.settled + round.length {
-        last = copy matches[matches.size - 1]
-        matches = without_forbidding(graph, matches)
-        if enough is some(count) and matches.size >= count { return matches }
-        round = round.next(graph, settled: matches)
+    }
 
-        // Billions of matches may follow that only differ in ways which had no part in this.
-        if matches.last() != last {
-          finder.search.skip(last.reasons_left_out(graph, matches), room: round.length)
-        }
-      } else if matches.size == enough and without_forbidding(graph, matches).size == enough {
-        return matches
-      }
+    sifted = without_forbidding(graph, matches)
+    has_run_out = matches.size < wanted
+    if has_run_out or (enough is some(count) and sifted.size >= count) { return sifted }
+    if matches.size < round.end() { continue }
+
+    last = matches.remove(matches.size - 1)
+    matches = sifted
+    round = round.next(graph, settled: matches)
+
+    // If the last match was left out, billions may follow that would be left out just as it was.
+    if matches.last() != last {
+      supply.skip(last.aspects_keeping_it_out(graph, matches), room: round.length)
     }
   }
-
-  without_forbidding(graph, matches)
 }
 
-// A round starts with some matches that are sure to stay, and reads `length` more. It holds all of
-// those at once, so its length decides how much memory choosing a batch takes.
-type Round {
-  settled: Size = 0,
-  length: Int = read_per_settled_match,
-  // How long the rounds may get while no further match stays, once that has been worked out.
-  longest: Int? = none,
+// The safe matches of each rule in turn, none of which deletes or relabels what another needs.
+type Supply { rules: [Rule], turn: Size = 0, finder: Finder, taken: Uses = Uses {} }
+  claim any rule in @rules { identical(@finder.rule.value, rule) }
+
+spec fn Supply.is_in(self, scope: Scope) -> Bool {
+  every id: NodeId {
+    if @finder.search.has_node(id) { scope.has(id) }
+  }
 }
 
-// Each round ends by looking at the settled matches again, and these keep that a small part of it.
-const read_per_settled_match = 8
-const read_per_long_round = 64
-
-fn Round.next(self, graph: Graph, settled: [Match]) -> Round {
-  shortest = read_per_settled_match * settled.size
-  if settled.size > @settled { return Round { settled: settled.size, length: shortest } }
-  longest = @longest else longest_round(graph, settled)
-  Round { settled: settled.size, length: max(shortest, min(2 * @length, longest)), longest }
+// Returns none if there are no rules.
+fn Supply.new(rules: [Rule]) -> Supply? {
+  Supply { rules, finder: Finder.new(Frozen.of(try rules.first())) }
 }
 
-// A match may take a long search to look at again, as at a hub. Longer rounds make up for that, as
-// far as they can while their memory stays in step with the graph's.
-fn longest_round(graph: Graph, settled: [Match]) -> Int {
-  preview = Preview.of(graph, settled) else return read_per_long_round
-  effort = bans_of(settled).sum(ban => {
-    var search = BlockerSearch.new(ban)
-    _ = search.next(preview)
-    search.effort()
-  })
+// It may skip some matches on the way, and has this much `room` to remember those.
+fn Supply.next(edit self, graph: Graph, scope: Scope, room: Int) -> Match? {
+  proved require @is_in(scope)
+  claim @is_in(scope) and identical(@rules, old @rules)
+  claim if result is some(found) { found.is_of_one_of(@rules) and found.is_in(scope) }
+  claim if result is some(found) { is_present(graph, found) }
+  claim if result is some(found) { check(graph, found) is none }
 
-  read_per_long_round + min(effort, graph.node_count() + graph.edge_count())
+  loop {
+    rule = @rules[@turn]
+    found = @finder.next_safe(graph, scope, pick => @taken.allows(graph, rule, pick)) else {
+      @finder = Finder.new(Frozen.of(try @rules.get(@turn + 1)))
+      @turn += 1
+      continue
+    }
+
+    if @taken.contested_label(found) is some(aspect) {
+      @skip([aspect], room)
+    } else {
+      @taken.add(graph, found)
+      return found
+    }
+  }
 }
+
+// Passes over the rule's matches that agree with its latest one in any of these aspects.
+fn Supply.skip(edit self, aspects: [Aspect], room: Int) { @finder.search.skip(aspects, room) }
 
 // Wherever some matches would add what another forbids, leaves out the last of those involved.
 // Leaving one out never makes a new conflict, so one pass is enough.

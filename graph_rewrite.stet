@@ -17,7 +17,7 @@ import ./waitlists { Waitlist }
 part matches, safety, counting
 part rewriting, batches, runs, undoing, histories
 part conflicts, previews, blockers, cap_blockers
-part choosing, sharing, bearing
+part choosing, sharing, rounds, bearing
 
 pub type Graph = graphs.Graph
 pub type NodeId = elements.NodeId
