@@ -13,6 +13,10 @@ internal data Counters { next_node: Int = 0, next_edge: Int = 0 }
 // A directed graph with a label on each node and edge. It may have loops and parallel edges.
 pub type Graph {
   internal readonly catalog: Catalog,
+  // The edges at each node, in no order. The catalog's shelves have them too, but by direction,
+  // with a loop on both sides. A search asks for the `degree` of each node that it might delete,
+  // and getting that from the shelves makes some searches almost twice as slow, and `edges_at` six
+  // times.
   touching: Map<NodeId, Set<EdgeId>>,
   internal readonly counters: Counters,
   // Each application so far, even those that have been undone. The nodes and edges can't tell which
@@ -113,6 +117,7 @@ internal fn Graph.dangling(self, nodes: [NodeId], edges: [EdgeId]) -> Refusal? {
 }
 
 // Returns the oldest edge that touches a node, apart from some, without reading the newer ones.
+// That takes the shelves, which are in order, and not `touching`.
 fn Graph.oldest_edge_at(self, node: NodeId, except: [EdgeId] = []) -> EdgeId? {
   claim if result is some(id) {
     not except.has(id) and @edge(id) is some(edge) and edge.touches(node)
