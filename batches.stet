@@ -47,6 +47,7 @@ fn apply_independent(edit graph: Graph, matches: [Match]) -> List<Record> {
     }
 
     proof history_grows(records, old graph, record)
+    proof changes_add_up(matches[..at], old graph, record)
     proof additions_stay(records, old graph, record)
     records.push(record)
   }
@@ -81,6 +82,19 @@ spec fn changed_only_as_matches_say(graph: Graph, earlier: Graph, matches: [Matc
       graph.edge(id)
         == if any found in matches { found.deleted_edges().has(id) } { none } else { some(edge) }
     }
+}
+
+// A match that's still present can't relabel a node whose label an earlier one has changed.
+proof fn changes_add_up(matches: [Match], earlier: Graph, next: Record) {
+  require changed_only_as_matches_say(next.before, earlier, matches)
+  require is_present(earlier, next.found), every found in matches { is_present(earlier, found) }
+  require next.change.before.next_node >= earlier.counters.next_node
+  require next.change.before.next_edge >= earlier.counters.next_edge
+  claim changed_only_as_matches_say(next.after, earlier, matches + [next.found])
+
+  prove every change in next.relabeled() {
+    every found in matches { not found.changes_label_of(change.node) }
+  }
 }
 
 // All that the records added is in the graph under fresh identifiers, and nothing else is new. What

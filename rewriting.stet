@@ -10,25 +10,15 @@ pub type Record {
   before: ProofOnly<Graph>,
   after: ProofOnly<Graph>,
 }
-  // The match was safe, and what was deleted, added and relabeled is what its rule says.
+  // These are steps for the proofs about undoing, batches and runs, which only have a record to go
+  // on. The promises to a user are on `apply`.
   claim if check(@before, @found) returns refusal { refusal is none }
   claim is_present(@before, @found) and leaves_no_edge_dangling(@before, @found)
   claim @found.deletes(@change.removed)
     and @found.adds(@change.added, @change.before, @change.after)
   claim @change.relabeled == @found.label_changes()
-  claim every node, label in @before.catalog.nodes {
-    @found.nodes.has(node)
-      or (@after.label(node) == label and has_same_edges_at(@after, @before, node))
-  }
-  // The record has all that changed, and can be reversed.
-  claim @before.holds(@change.removed)
-    and @after.is_exchange_of(@before, @change.removed, @change.added, @change.relabeled)
-  claim @before.has_labels(:before, @change.relabeled)
-    and @after.went_to(:after, @change.relabeled, @before)
-  claim @after.can_exchange(@change.added, @change.removed)
-  claim @change.before == @before.counters and @change.after == @after.counters
-  claim @change.number == @before.history.size
-    and @after.history == @before.history + [@change.application()]
+  claim @found.leaves_other_nodes_alone(@before, @after)
+  claim is_reversible_step(@change, @before, @after)
 
 // Returns the nodes and the edges that were deleted, as they were.
 pub fn Record.deleted(self) -> read Piece { @change.removed }
@@ -47,81 +37,29 @@ pub fn Record.node(self, name: Str) -> NodeId? {
 
 // Rewrites the graph at one match, unless `check` refuses it.
 pub fn apply(edit graph: Graph, found: Match) -> Record fails Refusal {
+  // A safe match is never refused, and a refused one changes nothing.
   claim fails == (check(old graph, found) is not none)
   claim if fails { identical(graph, old graph) }
   claim if succeeds { leaves_no_edge_dangling(old graph, found) }
 
-  // What the match relabels has its new label, and the record lists those that changed.
+  // It deletes, adds and relabels just what the rule says, and nothing outside the match changes.
   claim if succeeds {
-    graph.went_to(:after, result.relabeled(), old graph)
-      and result.relabeled() == found.label_changes()
+    found.removes_just_what_it_deletes(result.relabeled(), old graph, graph)
   }
 
-  // No node gets a label but the one that the rule writes for it, from the labels that it matched.
-  claim if succeeds {
-    every id, was in (old graph).catalog.nodes {
-      if graph.label(id) is some(now) and now != was {
-        result.relabeled().has(Relabeling { node: id, old_label: was, new_label: now })
-          and any new in found.rule.new_labels {
-            found.nodes.get(new.node) == id and new.label.means(found.variables, now)
-          }
-      }
-    }
-  }
-
-  // Each node that the rule relabels has that label now, unless it already did.
-  claim if succeeds {
-    every new in found.rule.new_labels {
-      id = found.nodes[new.node]
-      (graph.label(id) is some(now) and new.label.means(found.variables, now))
-        or ((old graph).label(id) is some(was) and new.label.means(found.variables, was))
-    }
-  }
-
-  claim if succeeds {
-    every listed in result.relabeled() {
-      graph.label(listed.node) != (old graph).label(listed.node)
-    }
-  }
-
-  // What it deletes is gone, and everything else that was there is as it was.
-  claim if succeeds {
-    every id, label in (old graph).catalog.nodes {
-      relabels(result.relabeled(), id)
-        or graph.label(id) == if found.deleted_nodes().has(id) { none } else { some(label) }
-    }
-  }
-
-  claim if succeeds {
-    every id, edge in (old graph).catalog.edges {
-      graph.edge(id) == if found.deleted_edges().has(id) { none } else { some(edge) }
-    }
-  }
-
-  // What it adds is what the rule says, and a node outside the match neither gains nor loses an
-  // edge.
   claim if succeeds {
     found.adds(result.added(), (old graph).counters, graph.counters)
   }
 
+  claim if succeeds { found.writes_each_new_label(old graph, graph) }
+  claim if succeeds { found.writes_no_other_label(old graph, graph) }
   claim if succeeds {
-    every node, _ in (old graph).catalog.nodes {
-      found.nodes.has(node) or has_same_edges_at(graph, old graph, node)
-    }
+    lists_just_the_changed_labels(result.relabeled(), old graph, graph)
   }
 
-  // The record has all that changed, and can be reversed.
-  claim if succeeds {
-    (old graph).holds(result.deleted())
-      and graph.is_exchange_of(old graph, result.deleted(), result.added(), result.relabeled())
-      and (old graph).has_labels(:before, result.relabeled())
-      and graph.can_exchange(result.added(), result.deleted())
-      and result.change.before == (old graph).counters
-      and result.change.after == graph.counters
-      and result.change.number == (old graph).history.size
-      and graph.history == (old graph).history + [result.change.application()]
-  }
+  claim if succeeds { found.leaves_other_nodes_alone(old graph, graph) }
 
+  // For other proofs: all that's claimed on `Record` holds of this match and these two graphs.
   claim if succeeds {
     identical(result.found, found)
       and identical(result.before, old graph)
@@ -136,46 +74,6 @@ pub fn apply(edit graph: Graph, found: Match) -> Record fails Refusal {
   // allow(slow-guard): it only loops over the nodes that this match relabels.
   change = graph.rewrite(removed, added, found.label_changes(), after)
   Record { found, change, before: proof_only(earlier), after: proof_only(graph) }
-}
-
-spec fn Match.deletes(self, piece: Piece) -> Bool {
-  (every id: NodeId { piece.nodes.has(id) == @deleted_nodes().has(id) })
-    and every id: EdgeId { piece.edges.has(id) == @deleted_edges().has(id) }
-}
-
-// The piece is just what the rule adds at this match, numbered in order between the two counts.
-spec fn Match.adds(self, piece: Piece, before: Counters, after: Counters) -> Bool {
-  is_numbered_between(piece, before, after)
-    and after.next_node == before.next_node + @rule.added_labels.size
-    and after.next_edge == before.next_edge + @rule.added_edges.size
-    and (every id, label in piece.nodes {
-      @rule.added_labels[id.number - before.next_node].means(@variables, label)
-    })
-    and every id, edge in piece.edges {
-      wanted = @rule.added_edges[id.number - before.next_edge]
-      wanted.label.means(@variables, edge.label)
-        and @names_node(wanted.from, edge.from, before)
-        and @names_node(wanted.to, edge.to, before)
-    }
-}
-
-// The name at this position in the rule stands for the node, which is a matched or an added one.
-spec fn Match.names_node(self, at: Int, node: NodeId, before: Counters) -> Bool {
-  if @nodes.get(at) is some(matched) {
-    node == matched
-  } else {
-    node.number - before.next_node == at - @nodes.size
-  }
-}
-
-// Any edge that touches the node in one of the graphs is the same in the other.
-spec fn has_same_edges_at(graph: Graph, earlier: Graph, node: NodeId) -> Bool {
-  (every id, edge in graph.catalog.edges {
-    if edge.touches(node) { earlier.edge(id) == edge }
-  })
-    and every id, edge in earlier.catalog.edges {
-      if edge.touches(node) { graph.edge(id) == edge }
-    }
 }
 
 // Returns what the rule adds here, numbered from `first`, and the counters that follow it.
@@ -208,4 +106,115 @@ fn Match.node_at(self, at: Size, first: Counters) -> NodeId {
   } else {
     NodeId { number: first.next_node + (at - @nodes.size) }
   }
+}
+
+// The rest of this file defines the terms of the claims above.
+
+spec fn Match.deletes(self, piece: Piece) -> Bool {
+  (every id: NodeId { piece.nodes.has(id) == @deleted_nodes().has(id) })
+    and every id: EdgeId { piece.edges.has(id) == @deleted_edges().has(id) }
+}
+
+// The piece is just what the rule adds at this match, numbered in order between the two counts.
+spec fn Match.adds(self, piece: Piece, before: Counters, after: Counters) -> Bool {
+  is_numbered_between(piece, before, after)
+    and after.next_node == before.next_node + @rule.added_labels.size
+    and after.next_edge == before.next_edge + @rule.added_edges.size
+    and (every id, label in piece.nodes {
+      @rule.added_labels[id.number - before.next_node].means(@variables, label)
+    })
+    and every id, edge in piece.edges {
+      wanted = @rule.added_edges[id.number - before.next_edge]
+      wanted.label.means(@variables, edge.label)
+        and @names_node(wanted.from, edge.from, before)
+        and @names_node(wanted.to, edge.to, before)
+    }
+}
+
+// The name at this position in the rule stands for the node, which is a matched or an added one.
+spec fn Match.names_node(self, at: Int, node: NodeId, before: Counters) -> Bool {
+  if @nodes.get(at) is some(matched) {
+    node == matched
+  } else {
+    node.number - before.next_node == at - @nodes.size
+  }
+}
+
+// Each node that the rule relabels has that label now, unless it already did.
+spec fn Match.writes_each_new_label(self, earlier: Graph, graph: Graph) -> Bool {
+  every new in @rule.new_labels {
+    id = @nodes[new.node]
+    (graph.label(id) is some(now) and new.label.means(@variables, now))
+      or (earlier.label(id) is some(was) and new.label.means(@variables, was))
+  }
+}
+
+// No node gets a label but the one that the rule writes for it, from the labels that it matched.
+spec fn Match.writes_no_other_label(self, earlier: Graph, graph: Graph) -> Bool {
+  every id, was in earlier.catalog.nodes {
+    if graph.label(id) is some(now) and now != was {
+      any new in @rule.new_labels {
+        @nodes.get(new.node) == id and new.label.means(@variables, now)
+      }
+    }
+  }
+}
+
+spec fn lists_just_the_changed_labels(
+  relabeled: [Relabeling],
+  earlier: Graph,
+  graph: Graph,
+) -> Bool {
+  (every listed in relabeled { graph.label(listed.node) != earlier.label(listed.node) })
+    and every id, was in earlier.catalog.nodes {
+      if graph.label(id) is some(now) and now != was {
+        relabeled.has(Relabeling { node: id, old_label: was, new_label: now })
+      }
+    }
+}
+
+// What the match deletes is gone. All else that was there is as it was, unless it was relabeled.
+spec fn Match.removes_just_what_it_deletes(
+  self,
+  relabeled: [Relabeling],
+  earlier: Graph,
+  graph: Graph,
+) -> Bool {
+  (every id, label in earlier.catalog.nodes {
+    relabels(relabeled, id)
+      or graph.label(id) == if @deleted_nodes().has(id) { none } else { some(label) }
+  })
+    and every id, edge in earlier.catalog.edges {
+      graph.edge(id) == if @deleted_edges().has(id) { none } else { some(edge) }
+    }
+}
+
+// A node outside the match keeps its label, and neither gains nor loses an edge.
+spec fn Match.leaves_other_nodes_alone(self, earlier: Graph, graph: Graph) -> Bool {
+  every node, label in earlier.catalog.nodes {
+    @nodes.has(node) or (graph.label(node) == label and has_same_edges_at(graph, earlier, node))
+  }
+}
+
+// Any edge that touches the node in one of the graphs is the same in the other.
+spec fn has_same_edges_at(graph: Graph, earlier: Graph, node: NodeId) -> Bool {
+  (every id, edge in graph.catalog.edges {
+    if edge.touches(node) { earlier.edge(id) == edge }
+  })
+    and every id, edge in earlier.catalog.edges {
+      if edge.touches(node) { graph.edge(id) == edge }
+    }
+}
+
+// The change has all that differs between the two graphs, and the later one could reverse it.
+spec fn is_reversible_step(change: Change, earlier: Graph, graph: Graph) -> Bool {
+  earlier.holds(change.removed)
+    and graph.is_exchange_of(earlier, change.removed, change.added, change.relabeled)
+    and earlier.has_labels(:before, change.relabeled)
+    and graph.went_to(:after, change.relabeled, earlier)
+    and graph.can_exchange(change.added, change.removed)
+    and change.before == earlier.counters
+    and change.after == graph.counters
+    and change.number == earlier.history.size
+    and graph.history == earlier.history + [change.application()]
 }

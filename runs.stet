@@ -153,6 +153,13 @@ fn Trail.match_at(
 
 // Returns the next safe match, and puts the forbidden ones before it on the waitlist.
 fn Finder.next_in_run(edit self, graph: Graph, scope: Scope, edit waitlist: Waitlist) -> Match? {
+  claim identical(@rule, old @rule)
+  claim if result is some(found) { identical(found.rule, @rule) }
+  claim @search.only_took_from(scope.catalog(graph), old @search)
+  claim if result is some(found) {
+    every id in found.nodes { @search.has_node(id) }
+  }
+
   loop {
     found = try @next_to_check(graph, scope, any_pick)
     refusal = check(graph, found) else return found
