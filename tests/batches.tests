@@ -3,7 +3,7 @@ import graph_rewrite { apply, apply_batch, check, conflicts, find, find_batch, u
 import random { Rng }
 
 import ./helpers { e, graph_of, mark, n, only_candidate }
-import ./worlds { RuleKind, random_graph, rule_for, traced_rule }
+import ./worlds { RuleKind, random_graph, rule_of_kind, traced_rule }
 
 test "a batch with a conflict or an unsafe match changes nothing" {
   var graph = graph_of(["task"])
@@ -83,7 +83,7 @@ const traced_kinds: List<RuleKind> = [:traced, :traced_varied]
 fn random_matches(edit rng: Rng, kind: RuleKind, graph: Graph) -> List<Match> {
   var matches = List<Match>()
   for at in 0..6 {
-    safe = find(graph, rule_for(edit rng, kind, graph, "rule {at}").rule())
+    safe = find(graph, rule_of_kind(edit rng, kind, graph, "rule {at}").rule())
     if rng.choice(safe) is some(found) { matches.push(found) }
   }
 
@@ -181,7 +181,7 @@ test "a batch that's found works in every order, and is only empty if no rule ap
   for seed in 0..3000 {
     var rng = random.new(u64(seed))
     graph = random_graph(edit rng)
-    rules = List.filled_by(3, at => rule_for(edit rng, kind, graph, "rule {at}").rule())
+    rules = List.filled_by(3, at => rule_of_kind(edit rng, kind, graph, "rule {at}").rule())
     safe = rules.flat_map(rule => find(graph, rule))
     whole = find_batch(graph, rules)
     expect whole.first() == safe.first() and whole.all(found => safe.has(found))

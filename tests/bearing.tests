@@ -6,7 +6,7 @@ import graph_rewrite { run_in_batches }
 import random
 import runtime
 
-import ./helpers { graph_of, n, name_pair, x_and_y }
+import ./helpers { graph_of, n, name_pair, two_named, x_and_y }
 import ./worlds { random_graph, random_rule }
 
 // The teams are n0 and on, and each member has a label of its own.
@@ -20,7 +20,6 @@ fn teams(count: Size, members: Size, take_turns: Bool = false) -> Graph {
   graph
 }
 
-const two_named: List<Item> = [:node_with("a", :variable("x")), :node_with("b", :variable("y"))]
 const memberships: List<Item> = [:edge("t", "member", "a"), :edge("t", "member", "b")]
 
 fn reviews(count: Size) -> List<Item> {

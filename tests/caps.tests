@@ -5,7 +5,7 @@ import graph_rewrite { Conflict, Graph, Item, Label, Match, NodeId, Rule }
 import graph_rewrite { apply, apply_batch, check, conflicts, find, find_batch }
 import graph_rewrite { run, run_in_batches, undo, undo_all }
 
-import ./helpers { Mode, graph_of, n, only_candidate, ports, run_by, switch_with }
+import ./helpers { Mode, graph_of, n, only_candidate, ports, promote, run_by, switch_with }
 import ./worlds { CapShape, Repeat }
 
 fn grow(cap: Size) -> Rule {
@@ -161,7 +161,7 @@ fn capped(keep: [Item] = [], delete: [Item] = [], add: [Item] = [], relabel: [It
   Rule.new("capped", [Item.node("s", "switch")] + keep, delete, add, [ports(64)], relabel)
 }
 
-fn plug_in() -> Rule {
+fn plug_in_port() -> Rule {
   Rule.new(
     "plug in",
     keep: [:node("s", "switch"), :node("p", "port")],
@@ -173,7 +173,7 @@ fn plug_in() -> Rule {
 test "of hundreds of spare ports, a batch plugs in just the first that fit" {
   var graph = switch_with(10)
   spares = List.filled_by(300, _ => graph.add_node("port"))
-  done = run_in_batches(edit graph, [plug_in()], 1000)
+  done = run_in_batches(edit graph, [plug_in_port()], 1000)
   expect done.ending == :finished
   expect done.records.filter_map(record => record.node("p")) == spares[..54]
 }
@@ -253,14 +253,7 @@ test "a batch of swaps has room for just the last port" {
 test "spares that are relabeled as ports fill a cap, and no more" {
   var graph = switch_with(46)
   for _ in 0..5 { graph.add_edge(n(0), "has", graph.add_node("spare")) }
-  promote = Rule.new(
-    "promote",
-    keep: [:node("s", "switch"), :node("x", "spare"), :edge("s", "has", "x")],
-    absent: [ports(48)],
-    relabel: [:node("x", "port")],
-  )
-
-  matches = find(graph, promote)
+  matches = find(graph, promote(48))
   expect matches.size == 5
   for a in 0..5 {
     for b in 0..a {
@@ -275,7 +268,7 @@ test "spares that are relabeled as ports fill a cap, and no more" {
     }
   }
 
-  done = run_by(each(Mode.all), edit graph, [promote], 10)
+  done = run_by(each(Mode.all), edit graph, [promote(48)], 10)
   expect done.ending == :finished and done.records.size == 2
   labels = graph.node_ids().filter_map(id => graph.label(id))
   expect labels.count(label => label == "port") == 48
@@ -286,9 +279,9 @@ test "it may take two matches for each port to fill a cap, for its edge and for 
   var graph = switch_with(10)
   spares = List.filled_by(54, _ => graph.add_node("spare"))
   plug = capped(keep: [:any_node("p")], add: [:edge("s", "has", "p")])
-  promote = capped(keep: [:node("p", "spare")], relabel: [:node("p", "port")])
+  make_port = capped(keep: [:node("p", "spare")], relabel: [:node("p", "port")])
   matches = [only_candidate(graph, capped())]
-    + [promote, plug].flat_map(rule => spares.map(id => only_candidate(graph, rule, at: [
+    + [make_port, plug].flat_map(rule => spares.map(id => only_candidate(graph, rule, at: [
       ("p", id),
     ])))
   expect conflicts(graph, matches)
@@ -324,9 +317,9 @@ test "of hundreds of spares, a batch relabels just the first that fit" {
     graph.add_edge(n(0), "has", id)
   }
 
-  promote = capped(keep: [:node("p", "spare")], relabel: [:node("p", "port")])
-  expect apply_batch(edit graph, find(graph, promote)) fails Conflict { .. }
-  done = run_in_batches(edit graph, [promote], 1000)
+  make_port = capped(keep: [:node("p", "spare")], relabel: [:node("p", "port")])
+  expect apply_batch(edit graph, find(graph, make_port)) fails Conflict { .. }
+  done = run_in_batches(edit graph, [make_port], 1000)
   expect done.ending == :finished
   expect done.records.filter_map(record => record.node("p")) == spares[..54]
 }

@@ -66,6 +66,25 @@ pub fn finish() -> Rule {
   Rule.new("finish", keep: [:node("t", "task")], relabel: [:node("t", "done")])
 }
 
+// Marks a task as done, unless it waits for another.
+pub fn finish_in_turn() -> Rule {
+  Rule.new(
+    "finish",
+    keep: [:node("t", "task")],
+    absent: [[:node("other", "task"), :edge("t", "waits for", "other")]],
+    relabel: [:node("t", "done")],
+  )
+}
+
+// Turns a node on if a wire leads to it from one that's on.
+pub fn spread() -> Rule {
+  Rule.new(
+    "spread",
+    keep: [:node("a", "on"), :node("b", "off"), :edge("a", "wire", "b")],
+    relabel: [:node("b", "on")],
+  )
+}
+
 // The ports of the switch "s", each with its edge.
 pub fn ports(count: Size) -> List<Item> {
   var items = List<Item>()
@@ -74,6 +93,16 @@ pub fn ports(count: Size) -> List<Item> {
   }
 
   items
+}
+
+// Relabels one of a switch's spares as a port, unless the switch has this many.
+pub fn promote(cap: Size) -> Rule {
+  Rule.new(
+    "promote",
+    keep: [:node("s", "switch"), :node("x", "spare"), :edge("s", "has", "x")],
+    absent: [ports(cap)],
+    relabel: [:node("x", "port")],
+  )
 }
 
 // Adds a switch, and then its ports.
@@ -89,12 +118,14 @@ pub fn switch_with(count: Size) -> Graph {
   graph
 }
 
+// Any two nodes, whose labels are the variables "x" and "y".
+pub const two_named: List<Item> = [:node_with("a", :variable("x")), :node_with("b", :variable("y"))]
+
 // The labels of the variables "x" and "y", with a slash between them.
 pub const x_and_y = Label.joined([:variable("x"), :text("/"), :variable("y")])
 
 // Adds a node that's named after any two others, unless there's one of that name.
 pub fn name_pair() -> Rule {
   pair = Item.node_with("pair", x_and_y)
-  keep: List<Item> = [:node_with("a", :variable("x")), :node_with("b", :variable("y"))]
-  Rule.new("name pair", keep, add: [pair], absent: [[pair]])
+  Rule.new("name pair", two_named, add: [pair], absent: [[pair]])
 }

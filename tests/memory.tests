@@ -3,7 +3,7 @@
 import graph_rewrite { Graph, Item, Rule, find_batch }
 import tasks
 
-import ./helpers { graph_of, name_pair, x_and_y }
+import ./helpers { graph_of, name_pair, two_named, x_and_y }
 
 // The test fails if choosing the batch takes more than a megabyte.
 fn size_of_frugal_batch(graph: Graph, rules: [Rule]) -> Size {
@@ -35,13 +35,12 @@ test "whatever keeps matches out of a batch, they take little memory" {
   trace = each(Trace.all)
   tolerated = each(0, 1)
   forbids_itself = each(false, true)
-  keep: List<Item> = [:node_with("a", :variable("x")), :node_with("b", :variable("y"))]
   add = tracing(trace, "").0
   too_many = List.filled_by(tolerated + 1, at => "{at}").flat_map(at => tracing(trace, at).1)
   rules: List<Rule> = if forbids_itself {
-    [Rule.new("both", keep, add: add, absent: [too_many])]
+    [Rule.new("both", two_named, add: add, absent: [too_many])]
   } else {
-    [Rule.new("wary", absent: [too_many]), Rule.new("eager", keep, add: add)]
+    [Rule.new("wary", absent: [too_many]), Rule.new("eager", two_named, add: add)]
   }
 
   graph = graph_of(List.filled(100, "Ann"))

@@ -1,13 +1,13 @@
 // A slow, plain version of matching and rewriting, which works from a rule as it was written.
 
-import graph_rewrite { Conflict, Edge, EdgeId, Graph, Item, Label, Match, NodeId, Piece }
+import graph_rewrite { Conflict, Edge, EdgeId, Graph, Item, Label, Match, NodeId, Piece, Run }
 import graph_rewrite {
   apply, apply_batch, check, conflicts, find, find_batch, find_candidates, undo,
 }
 import random
 
 import ./helpers { n }
-import ./worlds { CapShape, RuleKind, Written, random_graph, random_large_pattern, rule_for }
+import ./worlds { CapShape, RuleKind, Written, random_graph, random_large_pattern, rule_of_kind }
 import ./worlds { label_of, name_of, random_bit_part, random_selection, random_shape }
 
 pub data Place {
@@ -134,6 +134,29 @@ pub fn safe_places(graph: Graph, written: Written) -> List<Place> {
     .filter(place => verdict(graph, written, place) == :safe)
 }
 
+// Replays a run, and expects each step to be safe and within the selection, and the last to leave
+// the graph `end`. Returns the selection, with the nodes that the run added.
+pub fn expect_safe_steps(
+  take graph: Graph,
+  rules: [Written],
+  done: Run,
+  end: Graph,
+  take selection: List<NodeId>,
+) -> ignorable List<NodeId> {
+  for found in done.records.map(record => record.found) {
+    rule = rules.first_where(other => other.name == found.rule.name) else panic("it was given")
+    expect safe_places(graph, rule).any(
+      place => place.is_within(selection)
+        and place.nodes == found.nodes
+        and place.edges == found.edges
+    )
+    selection.append(apply(edit graph, found).added().nodes.keys())
+  }
+
+  expect graph == end
+  selection
+}
+
 // This is for a graph that nothing has been removed from, whose next numbers are its counts.
 fn rewritten(graph: Graph, written: Written, take place: Place) -> Piece {
   var piece = after_deleting(graph, written, place)
@@ -172,7 +195,7 @@ test "matching, checking, applying and undoing agree with the model" {
   for seed in 0..3000 {
     var rng = random.new(u64(seed))
     graph = random_graph(edit rng)
-    written = rule_for(edit rng, kind, graph, "rule")
+    written = rule_of_kind(edit rng, kind, graph, "rule")
     rule = written.rule()
     expected = places(graph, written.keep + written.delete, Place {})
     candidates = find_candidates(graph, rule)
@@ -224,7 +247,7 @@ test "matching, checking, applying and undoing agree with the model" {
 test "holding a name to a node gives just the matches that have it there" (seed: u64) {
   var rng = random.new(seed)
   graph = random_graph(edit rng)
-  written = rule_for(edit rng, each(RuleKind.all), graph, "rule")
+  written = rule_of_kind(edit rng, each(RuleKind.all), graph, "rule")
   expected = safe_places(graph, written)
   for name in expected.first_items(1).flat_map(place => place.names) {
     for id in graph.node_ids() {
@@ -240,7 +263,7 @@ test "a selection has just the matches whose nodes are all selected" {
   for seed in 0..2000 {
     var rng = random.new(u64(seed))
     graph = random_graph(edit rng)
-    written = rule_for(edit rng, kind, graph, "rule")
+    written = rule_of_kind(edit rng, kind, graph, "rule")
     rule = written.rule()
     selection = random_selection(edit rng, graph)
     everywhere = places(graph, written.keep + written.delete, Place {})
@@ -514,7 +537,7 @@ test "matches with variables and new labels have just the conflicts that the mod
     graph = random_graph(edit rng)
     for _ in 0..8 {
       written = if rng.below(4) == 0 {
-        rule_for(edit rng, :traced_varied, graph, "rule")
+        rule_of_kind(edit rng, :traced_varied, graph, "rule")
       } else {
         random_bit_part(edit rng)
       }

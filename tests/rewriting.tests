@@ -2,7 +2,7 @@ import graph_rewrite { Edge, Graph, Piece, Record, RefusedAt, Rule, apply, find,
 import random
 
 import ./helpers { bypass, circuit, e, graph_of, n, only_candidate }
-import ./worlds { RuleKind, random_graph, rule_for }
+import ./worlds { RuleKind, random_graph, rule_of_kind }
 
 // Puts a relay in the middle of a wire.
 fn split() -> Rule {
@@ -175,7 +175,8 @@ test "whatever is undone out of order, no record comes to mean a newer node or e
         undo(edit graph, records[at]) catch _ { continue }
         records.remove(at)
         if at < records.size { out_of_order += 1 }
-      } else if find(graph, rule_for(edit rng, kind, graph, "rule").rule(), limit: 1) is [found] {
+      } else if find(graph, rule_of_kind(edit rng, kind, graph, "rule").rule(), limit: 1)
+          is [found] {
         record = apply(edit graph, found)
         for other in records {
           expect not other.found.deleted_nodes().any(id => record.added().nodes.has(id))

@@ -1,9 +1,9 @@
-import graph_rewrite { Graph, Rule, apply, run, undo_all }
+import graph_rewrite { Graph, Rule, run, undo_all }
 import random
 
 import ./helpers { Mode, bypass, graph_of, mark, run_by }
-import ./model { safe_places }
-import ./worlds { RuleKind, random_graph, rule_for }
+import ./model { expect_safe_steps, safe_places }
+import ./worlds { RuleKind, random_graph, rule_of_kind }
 
 fn relays(count: Int) -> Graph {
   labels = List.filled_by(count + 2, at => if 1 <= at <= count { "relay" } else { "end" })
@@ -77,29 +77,23 @@ test "a run takes only safe steps, says truly whether it finished, and can be un
   for seed in 0..3000 {
     var rng = random.new(u64(seed))
     start = random_graph(edit rng)
-    written = List.filled_by(rule_count, at => rule_for(edit rng, kind, start, "rule {at}"))
+    written = List.filled_by(rule_count, at => rule_of_kind(edit rng, kind, start, "rule {at}"))
     rules = written.map(rule => rule.rule())
     max_steps = rng.below(8)
-    var graph = copy start, replayed = copy start
+    var graph = copy start
     done = run_by(mode, edit graph, rules, max_steps)
     expect (done.ending == :finished) == written.all(rule => safe_places(graph, rule).is_empty())
     if done.ending == :step_limit { stopped += 1 } else if done.records.size > 1 { finished += 1 }
 
-    for found in done.records.map(record => record.found) {
-      rule = written.first_where(other => other.name == found.rule.name) else panic("it was given")
-      expect safe_places(replayed, rule)
-        .any(place => place.nodes == found.nodes and place.edges == found.edges)
-      _ = apply(edit replayed, found)
-    }
-
-    expect replayed == graph
+    expect_safe_steps(copy start, written, done, end: graph, selection: start.node_ids())
+    rewritten = graph
 
     // What follows an undo is just what would have followed if nothing had happened.
     undo_all(edit graph, done.records)
     expect graph == start
     again = run_by(mode, edit graph, rules, max_steps)
     expect again.records.map(record => record.found) == done.records.map(record => record.found)
-    expect graph == replayed
+    expect graph == rewritten
   }
 
   expect finished > 50 and stopped > 50

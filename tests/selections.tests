@@ -4,9 +4,9 @@ import graph_rewrite {
 }
 import random
 
-import ./helpers { Mode, e, finish, graph_of, n, only_candidate, run_by }
-import ./model { safe_places }
-import ./worlds { CapShape, RuleKind, random_graph, random_selection, rule_for }
+import ./helpers { Mode, e, finish, finish_in_turn, graph_of, n, only_candidate, run_by, spread }
+import ./model { expect_safe_steps, safe_places }
+import ./worlds { CapShape, RuleKind, random_graph, random_selection, rule_of_kind }
 
 fn texts(matches: [Match]) -> List<Text> { matches.map(found => "{found}") }
 
@@ -102,14 +102,7 @@ test "an edge that leads out of a selection still stops a deletion" {
 
 test "what's outside a selection still forbids a match" {
   graph = graph_of(["task", "task", "task"], [(0, "waits for", 2)])
-  patient = Rule.new(
-    "finish",
-    keep: [:node("t", "task")],
-    absent: [[:node("other", "task"), :edge("t", "waits for", "other")]],
-    relabel: [:node("t", "done")],
-  )
-
-  expect texts(find(graph, patient, within: [n(0), n(1)])) == ["finish(t=n1)"]
+  expect texts(find(graph, finish_in_turn(), within: [n(0), n(1)])) == ["finish(t=n1)"]
 }
 
 test "a batch has one of two selected matches that conflict" {
@@ -118,7 +111,7 @@ test "a batch has one of two selected matches that conflict" {
 }
 
 // Plugs a spare into a switch, unless the switch has three ports.
-fn plug_in() -> Rule {
+fn plug_in_spare() -> Rule {
   cap = CapShape { repeat: :spoke, is_outward: true, edge_label: "has", node_label: "port" }
   Rule.new(
     "plug in",
@@ -137,8 +130,8 @@ fn nearly_full_switch() -> Graph {
 test "a batch counts a switch's unselected ports toward its cap" {
   var graph = nearly_full_switch()
   selection = [n(0), n(3), n(4)]
-  expect find(graph, plug_in(), within: selection).size == 2
-  expect apply_batch(edit graph, find_batch(graph, [plug_in()], within: selection)).size == 1
+  expect find(graph, plug_in_spare(), within: selection).size == 2
+  expect apply_batch(edit graph, find_batch(graph, [plug_in_spare()], within: selection)).size == 1
 }
 
 test "a batch has a selection's matches, as far as they don't conflict" {
@@ -147,7 +140,7 @@ test "a batch has a selection's matches, as far as they don't conflict" {
   for seed in 0..1500 {
     var rng = random.new(u64(seed))
     graph = random_graph(edit rng)
-    rules = List.filled_by(3, at => rule_for(edit rng, kind, graph, "rule {at}").rule())
+    rules = List.filled_by(3, at => rule_of_kind(edit rng, kind, graph, "rule {at}").rule())
     selection = random_selection(edit rng, graph)
     safe = rules.flat_map(rule => find(graph, rule, within: selection))
     batch = find_batch(graph, rules, within: selection)
@@ -245,21 +238,15 @@ test "a run in an empty selection can only add" {
 
 test "a run counts a switch's unselected ports toward its cap" {
   var graph = nearly_full_switch()
-  done = run_by(each(Mode.all), edit graph, [plug_in()], 10, within: [n(0), n(3), n(4)])
+  done = run_by(each(Mode.all), edit graph, [plug_in_spare()], 10, within: [n(0), n(3), n(4)])
   expect done.ending == :finished and done.records.size == 1
 }
 
 test "a cascade stops at the first node that isn't selected" {
   wires = List.filled_by(9, at => (at + 1, "wire", at))
   var graph = graph_of(List.filled(9, "off") + ["on"], wires)
-  spread = Rule.new(
-    "spread",
-    keep: [:node("a", "on"), :node("b", "off"), :edge("a", "wire", "b")],
-    relabel: [:node("b", "on")],
-  )
-
   selection = graph.node_ids().filter(id => id != n(2))
-  expect run_by(each(Mode.all), edit graph, [spread], 10, within: selection).ending == :finished
+  expect run_by(each(Mode.all), edit graph, [spread()], 10, within: selection).ending == :finished
   expect graph == graph_of(List.filled(3, "off") + List.filled(7, "on"), wires)
 }
 
@@ -271,23 +258,16 @@ test "a run takes only safe steps in its selection, and says truly whether it fi
   for seed in 0..1500 {
     var rng = random.new(u64(seed))
     start = random_graph(edit rng)
-    written = List.filled_by(2, at => rule_for(edit rng, kind, start, "rule {at}"))
-    var selection = random_selection(edit rng, start), graph = copy start, replayed = copy start
+    written = List.filled_by(2, at => rule_of_kind(edit rng, kind, start, "rule {at}"))
+    selection = random_selection(edit rng, start)
+    var graph = copy start
     done = run_by(mode, edit graph, written.map(rule => rule.rule()), rng.below(8), selection)
-    for found in done.records.map(record => record.found) {
-      rule = written.first_where(other => other.name == found.rule.name) else panic("it was given")
-      expect safe_places(replayed, rule).any(
-        place => place.is_within(selection)
-          and place.nodes == found.nodes
-          and place.edges == found.edges
-      )
-      selection.append(apply(edit replayed, found).added().nodes.keys())
-      if found.nodes.any(id => start.label(id) is none) { on_added_nodes += 1 }
-    }
-
-    expect replayed == graph
+    grown = expect_safe_steps(copy start, written, done, end: graph, selection: copy selection)
+    on_added_nodes += done.records.count(
+      record => record.found.nodes.any(id => start.label(id) is none)
+    )
     left = written.flat_map(rule => safe_places(graph, rule))
-    expect (done.ending == :step_limit) == left.any(place => place.is_within(selection))
+    expect (done.ending == :step_limit) == left.any(place => place.is_within(grown))
     if done.ending == :finished and not left.is_empty() { unfinished_outside += 1 }
     for id in start.node_ids().filter(id => not selection.has(id)) {
       expect graph.label(id) == start.label(id) and graph.edges_at(id) == start.edges_at(id)
@@ -305,7 +285,7 @@ test "selecting every node gives the same answers as no selection, in the same o
   for seed in 0..500 {
     var rng = random.new(u64(seed))
     graph = random_graph(edit rng, max_nodes: 8)
-    rules = List.filled_by(3, at => rule_for(edit rng, kind, graph, "rule {at}").rule())
+    rules = List.filled_by(3, at => rule_of_kind(edit rng, kind, graph, "rule {at}").rule())
     var all = graph.node_ids()
     rng.shuffle(edit all)
     expect find_batch(graph, rules, limit: 12, within: all) == find_batch(graph, rules, limit: 12)

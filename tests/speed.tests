@@ -7,7 +7,9 @@ import graph_rewrite {
 import graph_rewrite { undo_all }
 import random
 
-import ./helpers { Mode, bypass, circuit, finish, graph_of, n, only_candidate, run_by }
+import ./helpers {
+  Mode, bypass, circuit, finish, graph_of, n, only_candidate, promote, run_by, spread,
+}
 import ./worlds { CapShape }
 
 const size = 30_000
@@ -89,7 +91,7 @@ test "a long dead end is pruned quickly, from its newest step back to its oldest
 // How a step at task `b` makes one possible at the task `a` before it.
 type Cascade = frees_a_node | lifts_a_ban | adds_a_mark
 
-fn rule_for(cascade: Cascade, has_hub: Bool) -> Rule {
+fn cascading_rule(cascade: Cascade, has_hub: Bool) -> Rule {
   var a: List<Item> = [:node("a", "task")]
   var b: List<Item> = [:node("b", "task"), :edge("a", "next", "b")]
   if has_hub {
@@ -125,7 +127,7 @@ test "a run follows any cascade quickly, in whatever order its path was drawn" {
     graph.add_edge(other, "mark", other)
   }
 
-  done = run(edit graph, [rule_for(cascade, has_hub)], size)
+  done = run(edit graph, [cascading_rule(cascade, has_hub)], size)
   expect done.ending == :finished
   expect done.records.map(record => record.node("a"))
     == tasks[..size].reversed().map(task => some(task))
@@ -214,13 +216,8 @@ test "a model's classes quickly get tables, unless it has one of that name" {
 test "a label spreads quickly along a path, from its newest node to its oldest" {
   wires = List.filled_by(9999, at => (at + 1, "wire", at))
   start = graph_of(List.filled(9999, "off") + ["on"], wires)
-  spread = Rule.new(
-    "spread",
-    keep: [:node("a", "on"), :node("b", "off"), :edge("a", "wire", "b")],
-    relabel: [:node("b", "on")],
-  )
   var graph = copy start
-  done = run(edit graph, [spread], 100_000)
+  done = run(edit graph, [spread()], 100_000)
   expect done.ending == :finished and done.records.size == 9999
   expect graph == graph_of(List.filled(10_000, "on"), wires)
   undo_all(edit graph, done.records)
@@ -232,16 +229,7 @@ test "a batch under a small cap is chosen quickly from a great many relabelings 
     ["switch"] + List.filled(size, "spare"),
     List.filled_by(size, at => (0, "has", at + 1)),
   )
-  cap = CapShape { repeat: :spoke, is_outward: true, edge_label: "has", node_label: "port" }.items(
-    3
-  )
-  promote = Rule.new(
-    "promote",
-    keep: [:node("s", "switch"), :node("p", "spare"), :edge("s", "has", "p")],
-    absent: [cap],
-    relabel: [:node("p", "port")],
-  )
-  expect find_batch(graph, [promote]).size == 3
+  expect find_batch(graph, [promote(3)]).size == 3
 }
 
 test "half of a great many tasks are selected, and are quickly done" {

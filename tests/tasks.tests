@@ -4,18 +4,9 @@
 import graph_rewrite { Graph, Item, NodeId, Rule, run }
 import random
 
-import ./helpers { graph_of, n }
+import ./helpers { finish_in_turn, graph_of, n }
 
 const size = 20_000
-
-fn finish_in_turn() -> Rule {
-  Rule.new(
-    "finish",
-    keep: [:node("t", "task")],
-    absent: [[:node("other", "task"), :edge("t", "waits for", "other")]],
-    relabel: [:node("t", "done")],
-  )
-}
 
 fn oldest_first() -> List<NodeId> { List.filled_by(size, at => n(at)) }
 
@@ -71,7 +62,7 @@ fn open_sign(release: Release, task: Text) -> List<Item> {
   }
 }
 
-fn rule_for(link: Link, release: Release, has_project: Bool) -> Rule {
+fn waiting_rule(link: Link, release: Release, has_project: Bool) -> Rule {
   var keep: List<Item> = [:node("t", "task")], relabel = List<Item>()
   var unless = [Item.node("other", "task")] + open_sign(release, "other")
   if has_project { keep.extend([:node("p", "project"), :edge("p", "has", "t")]) }
@@ -124,7 +115,7 @@ test "a run goes on to whatever a step stops forbidding, however the two are lin
     }
   }
 
-  done = run(edit graph, [rule_for(link, release, has_project)], tasks.size)
+  done = run(edit graph, [waiting_rule(link, release, has_project)], tasks.size)
   expect done.ending == :finished
   expect done.records.filter_map(record => record.node("t")) == tasks.reversed()
 }
@@ -146,12 +137,12 @@ test "a run follows a cascade through nodes that each have dozens of other edges
   }
 
   for at in 1..8000 { graph.add_edge(n(at - 1), "next", n(at)) }
-  spread = Rule.new(
-    "spread",
+  spread_back = Rule.new(
+    "spread back",
     keep: [:node("a", "off"), :node("b", "on"), :edge("a", "next", "b")],
     relabel: [:node("a", "on")],
   )
 
-  done = run(edit graph, [spread], 8000)
+  done = run(edit graph, [spread_back], 8000)
   expect done.ending == :finished and done.records.size == 7999
 }

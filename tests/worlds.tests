@@ -195,11 +195,11 @@ fn traced_edge(edit rng: Rng, graph: Graph, id: EdgeId) -> Item {
 pub type RuleKind = blind | traced | blind_varied | traced_varied
 
 // A rule of any kind. What a traced one forbids may be in the graph, or lack an edge or two.
-pub fn rule_for(edit rng: Rng, kind: RuleKind, graph: Graph, name: Text) -> Written {
+pub fn rule_of_kind(edit rng: Rng, kind: RuleKind, graph: Graph, name: Text) -> Written {
   match kind {
     :blind => return random_rule(edit rng, name)
     :blind_varied => return random_rule(edit rng, name).varied(edit rng)
-    :traced_varied => return rule_for(edit rng, :traced, graph, name).varied(edit rng)
+    :traced_varied => return rule_of_kind(edit rng, :traced, graph, name).varied(edit rng)
     :traced => {}
   }
 
