@@ -1,8 +1,11 @@
-import graph_rewrite { Conflict, Graph, Match, NodeId, Record, RefusedAt, Rule }
+// Applying a batch, which gives one graph in every order.
+
+import graph_rewrite { Conflict, Graph, Match, Record, RefusedAt, Rule }
 import graph_rewrite { apply, apply_batch, check, conflicts, find, find_batch, undo, undo_all }
 import random { Rng }
 
 import ./helpers { e, graph_of, mark, n, only_candidate }
+import ./orders { all_orders, shape, shape_after }
 import ./worlds { RuleKind, random_graph, rule_of_kind, traced_rule }
 
 test "a batch with a conflict or an unsafe match changes nothing" {
@@ -39,44 +42,6 @@ test "a batch is undone as a whole or not at all" {
   expect graph == Graph.new()
 }
 
-fn orders(count: Int) -> List<List<Int>> {
-  if count == 0 { return [[]] }
-  orders(count - 1)
-    .flat_map(order => List.filled_by(count, at => order[..at] + [count - 1] + order[at..]))
-}
-
-// Describes a graph, with each fresh node named by the match that added it and not by its number.
-fn shape(graph: Graph, order: [Int], records: [Record]) -> List<Text> {
-  var names = Map<NodeId, Text>(), fresh_edges = Set<Text>(), lines = List<Text>()
-  for id in graph.node_ids() { names[id] = "{id}" }
-  for step, record in records {
-    for at, id in record.added().nodes.keys() { names[id] = "node {at} of match {order[step]}" }
-    for id, _ in record.added().edges { fresh_edges.add("{id}") }
-  }
-
-  for id in graph.node_ids() {
-    lines.push("{names[id]}: {graph.label(id) else panic("it's listed")}")
-  }
-
-  for id in graph.edge_ids() {
-    edge = graph.edge(id) else panic("it's listed")
-    name: Text = if fresh_edges.has("{id}") { "fresh" } else { "{id}" }
-    lines.push("{name}: {names[edge.from]} -{edge.label}-> {names[edge.to]}")
-  }
-
-  lines.sorted()
-}
-
-// Applies the matches one at a time, and returns none if one of them is refused.
-fn shape_after(take graph: Graph, matches: [Match], order: [Int]) -> List<Text>? {
-  var records = List<Record>()
-  for at in order {
-    records.push(apply(edit graph, matches[at]) catch _ { return none })
-  }
-
-  shape(graph, order, records)
-}
-
 const blind_kinds: List<RuleKind> = [:blind, :blind_varied]
 const traced_kinds: List<RuleKind> = [:traced, :traced_varied]
 
@@ -99,7 +64,7 @@ test "there are no conflicts exactly when every order works, and then all give o
     graph = random_graph(edit rng)
     matches = random_matches(edit rng, kind, graph)
     reported = conflicts(graph, matches)
-    shapes = orders(matches.size).map(order => shape_after(copy graph, matches, order))
+    shapes = all_orders(matches.size).map(order => shape_after(copy graph, matches, order))
     expect reported.is_empty() == not shapes.has(none)
 
     var changed = copy graph
@@ -146,55 +111,6 @@ test "one match is said to block another exactly when it does" {
       }
     }
   }
-}
-
-test "a batch prefers the earlier rules, and leaves out no more than one of a trio" {
-  graph = graph_of(["task"])
-  wary = mark("c", unless: ["a", "b"])
-  drop = Rule.new("drop", delete: [:any_node("t")])
-  expect chosen(graph, [mark("a"), mark("b"), wary]) == ["a", "b"]
-  expect chosen(graph, [wary, mark("a"), mark("b")]) == ["c", "a"]
-  expect chosen(graph, [mark("a"), drop, mark("b")]) == ["a", "b"]
-  expect chosen(graph, [drop, mark("a")]) == ["drop"]
-}
-
-test "a match that's left out of a batch doesn't keep another out" {
-  rules = [mark("a", unless: ["b"]), mark("b"), mark("c", unless: ["b"])]
-  expect chosen(graph_of(["task"]), rules) == ["a", "c"]
-}
-
-fn chosen(graph: Graph, rules: [Rule]) -> List<Text> {
-  find_batch(graph, rules).map(found => found.rule.name)
-}
-
-test "a batch has every match when they don't conflict, up to its limit" {
-  graph = graph_of(List.filled(50, "task"))
-  rules = [mark("a", unless: ["a"])]
-  expect find_batch(graph, rules).size == 50
-  limit = each(0, 1, 49)
-  expect find_batch(graph, rules, limit).size == limit
-}
-
-test "a batch that's found works in every order, and is only empty if no rule applies" {
-  kind = each(blind_kinds)
-  var trimmed = 0
-  for seed in 0..3000 {
-    var rng = random.new(u64(seed))
-    graph = random_graph(edit rng)
-    rules = List.filled_by(3, at => rule_of_kind(edit rng, kind, graph, "rule {at}").rule())
-    safe = rules.flat_map(rule => find(graph, rule))
-    whole = find_batch(graph, rules)
-    expect whole.first() == safe.first() and whole.all(found => safe.has(found))
-    expect conflicts(graph, whole).is_empty()
-    if conflicts(graph, safe).is_empty() { expect whole == safe } else { trimmed += 1 }
-
-    batch = find_batch(graph, rules, limit: 4)
-    shapes = orders(batch.size).map(order => shape_after(copy graph, batch, order))
-    expect batch.first() == safe.first()
-    expect shapes.all(other => other is not none and other == shapes[0])
-  }
-
-  expect trimmed > 200
 }
 
 // Up to `count` safe matches of traced rules. A rule may forbid what several earlier ones add

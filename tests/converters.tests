@@ -1,24 +1,10 @@
 // Converting a large model's classes, unless something about the model forbids it. Each test takes
 // a moment, and runs into a test's limit if each class has to read the whole model.
 
-import graph_rewrite { Graph, Item, Rule, find, find_batch, run, run_in_batches }
+import graph_rewrite { Item, find, run }
 import random
 
-import ./helpers { Mode, graph_of, n, run_by }
-
-// A model n0, whose classes are n1 and on.
-fn model_with(count: Size) -> Graph {
-  graph_of(["model"] + List.filled(count, "class"), List.filled_by(count, at => (0, "has", at + 1)))
-}
-
-fn convert(unless: List<Item>) -> Rule {
-  Rule.new(
-    "convert",
-    keep: [:node("m", "model"), :node("c", "class"), :edge("m", "has", "c")],
-    absent: [unless],
-    relabel: [:node("c", "table")],
-  )
-}
+import ./helpers { Mode, convert, model_with, n, run_by }
 
 const lock: List<Item> = [
   :any_node("x"),
@@ -89,58 +75,4 @@ test "a great many locks elsewhere don't hide one on a model's first classes" {
 
   for at in 1..=2 { graph.add_edge(n(at), "locked by", graph.add_node("user")) }
   expect find(graph, convert(lock)).is_empty()
-}
-
-fn half_broken_model(count: Size) -> Graph {
-  var graph = model_with(count)
-  for _ in 0..count { graph.add_edge(n(0), "has", graph.add_node("broken")) }
-  graph
-}
-
-test "a batch converts a model's classes, and leaves its errors for the next" {
-  var graph = half_broken_model(30_000)
-  report = Rule.new(
-    "report",
-    keep: [:node("m", "model"), :node("b", "broken")],
-    delete: [:edge("m", "has", "b")],
-    add: [:edge("m", "error", "b")],
-  )
-
-  rules = [convert([:any_node("x"), :edge("m", "error", "x")]), report]
-  batch = find_batch(graph, rules)
-  expect batch.size == 30_000 and batch == find(graph, rules[0])
-  done = run_in_batches(edit graph, rules, 100_000)
-  expect done.ending == :finished and done.records.size == 60_000
-  expect graph.node_ids().count(id => graph.label(id) == "table") == 30_000
-  expect graph.edge_ids().count(id => graph.edge(id)?.label == "error") == 30_000
-}
-
-// What a later rule does about each broken node.
-type Report = adds_an_edge | adds_a_loop | adds_a_node | adds_a_node_and_edge | relabels
-
-// Returns the rule, and one of what it leaves behind, with this name for any further node.
-fn reporting(report: Report, x: Text) -> (Rule, List<Item>) {
-  keep: List<Item> = [:node("m", "model"), :node(x, "broken"), :edge("m", "has", x)]
-  (node, edge) = (Item.node(x, "error"), Item.edge("m", "error", x))
-  looped = Item.edge("m", "error", "m")
-  match report {
-    :adds_an_edge => (Rule.new("report", keep, add: [edge]), [:any_node(x), edge])
-    :adds_a_loop => (Rule.new("report", keep, add: [looped]), [looped])
-    :adds_a_node => (Rule.new("report", keep, add: [:node("new", "error")]), [node])
-    :adds_a_node_and_edge => (
-      Rule.new("report", keep, add: [:node("new", "error"), :edge("m", "error", "new")]),
-      [node, edge],
-    )
-    :relabels => (Rule.new("report", keep, relabel: [node]), [node, :edge("m", "has", x)])
-  }
-}
-
-test "whatever a later rule adds, a batch has all the earlier matches, and just what they allow" {
-  report = each(Report.all)
-  tolerated = each(0, 2)
-  graph = half_broken_model(20_000)
-  first =
-    convert(List.filled_by(tolerated + 1, at => "x{at}").flat_map(x => reporting(report, x).1))
-  batch = find_batch(graph, [first, reporting(report, "b").0])
-  expect batch.size == 20_000 + tolerated and batch[..20_000] == find(graph, first)
 }

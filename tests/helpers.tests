@@ -1,3 +1,5 @@
+// The graphs and rules that several files of tests share.
+
 import graph_rewrite { EdgeId, Graph, Item, Label, Match, NodeId, Rule, Run, find_candidates }
 import graph_rewrite { run, run_in_batches }
 
@@ -128,4 +130,62 @@ pub const x_and_y = Label.joined([:variable("x"), :text("/"), :variable("y")])
 pub fn name_pair() -> Rule {
   pair = Item.node_with("pair", x_and_y)
   Rule.new("name pair", two_named, add: [pair], absent: [[pair]])
+}
+
+// Gives a switch an uplink to one of its ports, unless it has an uplink.
+pub fn uplink() -> Rule {
+  Rule.new(
+    "uplink",
+    keep: [:node("s", "switch"), :node("p", "port"), :edge("s", "has", "p")],
+    add: [:edge("s", "uplink", "p")],
+    absent: [[:edge("s", "uplink", "p")], [:any_node("q"), :edge("s", "uplink", "q")]],
+  )
+}
+
+pub fn switches(count: Size) -> Graph {
+  var graph = Graph.new()
+  for _ in 0..count { add_switch(edit graph, 48) }
+  graph
+}
+
+// The teams are n0 and on, and each member has a label of its own.
+pub fn teams(count: Size, members: Size, take_turns: Bool = false) -> Graph {
+  var graph = graph_of(List.filled(count, "team"))
+  for at in 0..count * members {
+    team = n(if take_turns { at % count } else { at / members })
+    graph.add_edge(team, "member", graph.add_node("M{at}"))
+  }
+
+  graph
+}
+
+pub const memberships: List<Item> = [:edge("t", "member", "a"), :edge("t", "member", "b")]
+
+pub fn reviews(count: Size) -> List<Item> {
+  List.filled_by(count, at => "r{at}").flat_map(r => [Item.any_node(r), :edge("t", "review", r)])
+}
+
+// Gives a team a review that's named after two of its members, unless it has three.
+pub fn review() -> Rule {
+  Rule.new(
+    "review",
+    keep: [Item.node("t", "team")] + two_named + memberships,
+    add: [:node_with("new", x_and_y), :edge("t", "review", "new")],
+    absent: [reviews(3)],
+  )
+}
+
+// A model n0, whose classes are n1 and on.
+pub fn model_with(count: Size) -> Graph {
+  graph_of(["model"] + List.filled(count, "class"), List.filled_by(count, at => (0, "has", at + 1)))
+}
+
+// Relabels a model's class as a table, unless all of these are there.
+pub fn convert(unless: List<Item>) -> Rule {
+  Rule.new(
+    "convert",
+    keep: [:node("m", "model"), :node("c", "class"), :edge("m", "has", "c")],
+    absent: [unless],
+    relabel: [:node("c", "table")],
+  )
 }

@@ -1,16 +1,11 @@
 // Each of these takes a moment if its work grows in step with the graph, and runs into a test's
 // limit if it grows with the square.
 
-import graph_rewrite {
-  Graph, Item, NodeId, Rule, apply, check, find_batch, find_candidates, run, undo,
-}
-import graph_rewrite { undo_all }
+import graph_rewrite { Graph, Item, NodeId, Rule }
+import graph_rewrite { apply, check, find_candidates, run, undo, undo_all }
 import random
 
-import ./helpers {
-  Mode, bypass, circuit, finish, graph_of, n, only_candidate, promote, run_by, spread,
-}
-import ./worlds { CapShape }
+import ./helpers { Mode, bypass, circuit, finish, graph_of, n, only_candidate, run_by, spread }
 
 const size = 30_000
 
@@ -133,16 +128,6 @@ test "a run follows any cascade quickly, in whatever order its path was drawn" {
     == tasks[..size].reversed().map(task => some(task))
 }
 
-test "a batch under a small cap is chosen quickly from a great many matches at one hub" {
-  graph = graph_of(["switch"] + List.filled(size, "port"))
-  keep: List<Item> = [:node("s", "switch"), :node("p", "port")]
-  add: List<Item> = [:edge("s", "has", "p")]
-  cap = CapShape { repeat: :spoke, is_outward: true, edge_label: "has", node_label: none }.items(3)
-  wary = Rule.new("wary", keep: keep, add: add, absent: [cap])
-  expect find_batch(graph, [wary]).size == 3
-  expect find_batch(graph, [Rule.new("eager", keep: keep, add: add), wary]).size == size
-}
-
 // Adds a node, with a "name" edge to a node of its own.
 fn add_named(edit graph: Graph, label: Text, name: Text) -> NodeId {
   node = graph.add_node(label)
@@ -222,14 +207,6 @@ test "a label spreads quickly along a path, from its newest node to its oldest" 
   expect graph == graph_of(List.filled(10_000, "on"), wires)
   undo_all(edit graph, done.records)
   expect graph == start
-}
-
-test "a batch under a small cap is chosen quickly from a great many relabelings at one hub" {
-  graph = graph_of(
-    ["switch"] + List.filled(size, "spare"),
-    List.filled_by(size, at => (0, "has", at + 1)),
-  )
-  expect find_batch(graph, [promote(3)]).size == 3
 }
 
 test "half of a great many tasks are selected, and are quickly done" {
