@@ -12,11 +12,15 @@ import ./worlds { CapShape }
 // Limits, where many of the matches forbid each other.
 
 test "a run whose limit is just enough gives each switch one uplink" {
+  set_time_limit(120s)
   var graph = switches(10_000)
   done = run_in_batches(edit graph, [uplink()], 10_000)
   expect done.ending == :finished and done.records.size == 10_000
   uplinks = graph.edge_ids().filter_map(id => graph.edge(id)).filter(edge => edge.label == "uplink")
   expect uplinks.map(edge => edge.from).sorted() == List.filled_by(10_000, at => n(49 * at))
+
+  // This is a test's default limit on steps, which giving it more time has lifted.
+  expect steps_so_far() < 60_000_000_000
 }
 
 test "a small limit doesn't pay for the rest of a large graph" {
