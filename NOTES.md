@@ -43,7 +43,8 @@ These are the ones that neither SPEC.md nor README.md gives.
   so it may differ from the order that those matches have in the whole graph.
 - Where a rule has several matches, `run` may take any of them first, but always the same one for
   the same graph and rules.
-- A name that's held to an unselected node gives no match, but an unknown name still fails.
+- Within a selection, a `limit` only counts the matches there. A name that's held to an unselected
+  node gives no match, but an unknown name still fails.
 - A match prints its variables after its nodes and edges, as `$x=Order`.
 - A `:dangling` refusal names the oldest edge that's in the way at its node.
 
@@ -61,8 +62,8 @@ These are the ones that neither SPEC.md nor README.md gives.
 ### Undoing and identifiers
 - An application keeps its place in the history when it's undone, so a redo takes a new one. Edits
   by hand take none.
-- An undo is refused as `:foreign_record` first, then for the nodes that it relabeled, and as
-  `:already_undone` only if nothing else is in its way.
+- An undo is refused as `:foreign_record` first, then as `:missing_node` if a node that it relabeled
+  is gone or lacks its new label, and as `:already_undone` only if nothing else is in its way.
 - `undo_all` goes from last to first, and names the first record that's refused, so a list that has
   one application twice is refused as a second undo.
 - An undo out of order may strand a later record. Once a node's adding is undone, a record that
