@@ -36,6 +36,8 @@ pub fn run(edit graph: Graph, rules: [Rule], max_steps: Size, within: [NodeId]? 
     while finder.next_or_near(graph, scope, edit trail) is some(found) {
       // The records so far account for all that has happened to the graph.
       invariant is_history(records, old graph, graph)
+
+      // Each is of a rule that was given, and within the selection.
       invariant every record in records { record.found.is_of_one_of(rules) }
       invariant stays_within(records, old graph, within)
       invariant graph.counters.next_node >= (old graph).counters.next_node
